@@ -1,0 +1,16 @@
+# Notes
+
+## Open questions about the spec
+1. **What counts as secure?** The spec gives no level. Each study sets its own, `secure_at`, before anyone estimates, and a species is secure when its pooled chance is at least that.
+2. **What are pooled improvements added to?** To the mean estimate for doing nothing, over everyone who estimated the species. If some of them skipped the action, the sum can be higher or lower than any one expert's figure. With baselines of 90 and 10, and only the second expert saying 60 for an action, it's 50 + 50 = 100. So each pooled figure comes with the number of experts behind it.
+3. **What if an action harms a species?** The spec credits a species with the best of a package's actions, and that's followed to the letter. If even the best one takes a species below the level, the package loses it, though it was secure with no help. But one harmless action in the same package hides the harm of another, so a package can include a cheap action for that reason alone.
+4. **How sealed is an estimate after closing?** It's never shown with a name. But the mean of one estimate is that estimate, and managers see who has sent any, so on a very small panel they can work out who said what. No minimum is set, since that would drop the rare species that only one ecologist knows.
+
+## Rules that must always hold
+1. My improvement is measured against my own estimate for doing nothing, and never against someone else's.
+2. What I skip is never treated as zero.
+3. A species counts once in a package, with its best action, however many actions help it.
+4. No package costs more than its budget.
+5. No package within the budget secures more species than the one that we're shown.
+6. Nobody else can read or rewrite my estimates. Managers see only pooled figures, and only after closing.
+7. Once a study is closed, its estimates and results never change.
