@@ -1,0 +1,70 @@
+// These tests run the real server on a simulated network, disk and clock.
+import server/access_test { Customer }
+import server/request_search
+import server/scenarios { Reply, TestClient, anonymous, as_user }
+
+with scenarios
+
+fn with_server(scenario: fn()) { scenarios.run(main, scenario) }
+
+fn sign_up(name: Str) -> TestClient {
+  as_user(name).with_login(anonymous().post("/join", "name={name}&password={name}+password", :form))
+}
+
+const desert =
+  `{"title":"Desert","secure_at":70,"species":["Bilby","Quoll","Parrot","Skink","Moth"],`
+    + `"actions":[{"name":"Fencing","cost":500},{"name":"Baiting","cost":200},{"name":"Weeding","cost":100}]}`
+
+// Returns the new study's path.
+fn create_study(owner: TestClient, body: Str = desert) -> Text {
+  "/studies/{owner.post("/studies", body).text_at("id")}"
+}
+
+// A refusal's status, code and field, to compare in one line.
+fn refusal(reply: Reply) -> Text {
+  field = if reply.body.contains(`"field"`) { " {reply.text_at("field")}" } else { "" }
+  "{reply.status()} {reply.text_at("error")}{field}"
+}
+
+// ## Studies
+
+test "a member can create a study, and a stranger can't" {
+  with_server(() => {
+    expect sign_up("ann").post("/studies", desert).status() == 201
+    expect anonymous().post("/studies", desert).status() == 401
+  })
+}
+
+test "a study with a repeated name or a number out of range is refused" {
+  with_server(() => {
+    ann = sign_up("ann")
+    for (good, bad, expected) in [
+      (`"Moth"`, `"bilby "`, "400 repeated species[4]"),
+      (`"Weeding"`, `"FENCING"`, "400 repeated actions[2]"),
+      (`"Moth"`, `" "`, "400 bad_request species[4]"),
+      ("500", "-1", "400 bad_request actions[0].cost"),
+      ("70", "0", "400 bad_request secure_at"),
+      ("70", "0.7", "400 bad_request secure_at"),
+      ("70", "101", "400 bad_request secure_at"),
+    ] {
+      expect refusal(ann.post("/studies", desert.replace(good, bad))) == expected
+    }
+  })
+}
+
+// ## Every route
+
+fn set_up_customer(name: Str) -> Customer {
+  owner = sign_up(name)
+  _ = create_study(owner, desert.replace("Desert", "{name} desert"))
+  Customer { people: [owner] }
+}
+
+test "each route keeps one study's people out of another's" {
+  set_time_limit(5m)
+  access_test.run(with_server, set_up_customer)
+}
+
+test "no sequence of requests breaks a rule" (seed: request_search.Seed) {
+  request_search.run(with_server, seed, set_up_customer)
+}

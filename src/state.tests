@@ -1,0 +1,31 @@
+// These tests break each rule in `State.rules` on purpose. The routes never do, so nothing else
+// would notice if a rule were weakened or removed.
+import ./study { Action }
+
+fn study_row(id: Str, title: study.Name) -> Private<Study> {
+  actions: List<Action> = [Action { name: "Fencing", cost: 1 }]
+  Private(id, Study { title, secure_at: 70, actions, species: ["Bilby"] })
+}
+
+fn open_study() -> State {
+  var state = State {}
+  state.studies.insert("s", study_row("s", "Desert"))
+  state
+}
+
+// Returns whether the rules let `user_id` make this edit.
+fn is_allowed(before: State, user_id: Str, make_edit: fn(edit State)) -> Bool {
+  var after = copy before, tx = saved_state.fake_tx(user_id, Moment.epoch())
+  make_edit(edit after)
+  saved_state.run_rules(before, after, edit tx)
+  tx.broken_rule is none
+}
+
+test "a study is never edited" {
+  expect is_allowed(open_study(), "ann", state => state.studies.put("t", study_row("t", "Coast")))
+  expect not is_allowed(
+    open_study(),
+    "ann",
+    state => state.studies.put("s", study_row("s", "Coast")),
+  )
+}

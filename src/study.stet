@@ -1,0 +1,38 @@
+// What a study asks: which actions are proposed, for which species, and what counts as secure.
+import json { Json }
+import unicode
+
+// Every combination of actions is tried, so each one more doubles the work of closing.
+pub const max_actions = 16
+pub const max_species = 500
+
+pub type Name = Text
+  where it.size <= 120 and not unicode.trim(it).is_empty(), "must be 1 to 120 bytes, and not blank"
+
+// Whole units of any one currency. The limit keeps a package's total exact in JavaScript.
+pub type Cost = Int where 0 <= it <= 100_000_000_000_000
+
+// The chance of survival, in percent, at which a species counts as secure.
+pub type Level = Int where 1 <= it <= 100
+
+pub data Action is Json { name: Name, cost: Cost }
+
+pub type Actions = List<Action> where 1 <= it.size <= max_actions, "must have 1 to 16 actions"
+
+pub type SpeciesNames = List<Name> where 1 <= it.size <= max_species, "must have 1 to 500 species"
+
+// A study is never edited, so other data refers to its actions and species by their positions.
+pub data Study { title: Name, secure_at: Level, actions: Actions, species: SpeciesNames }
+
+// Returns the position of the first name that repeats an earlier one, in any case or spacing.
+pub fn first_repeat(names: [Name]) -> Int? {
+  var seen = Set<Text>()
+  for at, name in names {
+    if not seen.add(unicode.name_key(name)) { return at }
+  }
+
+  none
+}
+
+expect first_repeat(["Bilby", "Quoll"]) is none
+expect first_repeat(["Bilby", "Quoll", " bilby"]) == 2
