@@ -8,10 +8,15 @@ import server/auth
 import server/config
 import server/http
 import server/members
+import server/private_rows
 import server/saved_state
+import ./access
 import ./accounts
 import ./state { database }
 import ./studies
+
+// Only `access.seated` can open a stored row, and it needs a seat in the study.
+claim never uses private_rows.read_as except [access.seated]
 
 fn add_routes(edit router: http.Router<Text>) {
   accounts.add_routes(edit router)

@@ -1,7 +1,7 @@
 // These tests run the real server on a simulated network, disk and clock.
 import server/access_test { Customer }
 import server/request_search
-import server/scenarios { Reply, TestClient, anonymous, as_user }
+import server/scenarios { Reply, TestClient, anonymous, as_user, power_loss, start }
 
 with scenarios
 
@@ -49,6 +49,40 @@ test "a study with a repeated name or a number out of range is refused" {
     ] {
       expect refusal(ann.post("/studies", desert.replace(good, bad))) == expected
     }
+  })
+}
+
+test "a study is shown only to its people, and survives a power loss" {
+  with_server(() => {
+    (ann, bo) = (sign_up("ann"), sign_up("bo"))
+    path = create_study(ann)
+    power_loss()
+    start([])
+
+    shown = ann.get(path)
+    expect shown.text_at("your_role") == "owner" and shown.int_at("secure_at") == 70
+    expect shown.json_at("actions.1") == `{"name":"Baiting","cost":200}`
+    expect shown.text_at("species.4") == "Moth"
+    expect bo.get(path).status() == 404 and bo.get("/studies").int_at("studies.size") == 0
+  })
+}
+
+test "a member's studies are listed in pages" {
+  with_server(() => {
+    ann = sign_up("ann")
+    for title in ["A", "B", "C"] { _ = create_study(ann, desert.replace("Desert", title)) }
+    first = ann.get("/studies?limit=2")
+    second = ann.get("/studies?limit=2&from={first.text_at("next")}")
+    expect first.int_at("studies.size") == 2 and first.text_at("studies.0.title") == "A"
+    expect second.text_at("studies.0.title") == "C" and second.json_at("next") == "null"
+  })
+}
+
+test "a member owns at most 100 studies" {
+  with_server(() => {
+    ann = sign_up("ann")
+    for _ in 0..100 { expect ann.post("/studies", desert).status() == 201 }
+    expect ann.post("/studies", desert).status() == 409
   })
 }
 

@@ -4,9 +4,24 @@ import server/saved_state { Tx }
 import server/store
 import ./study { Study }
 
+// The owner is the manager who created the study. Experts are the ecologists who estimate.
+pub type Role = owner | manager | expert
+
+pub data SeatIndexes { member: store.Index<Text>, owner: store.Index<Text> }
+
+pub SeatIndexes is store.Indexes<(Text, Text), Role> {
+  fn add_keys(edit self, key: (Text, Text), role: Role) {
+    @member.add(key.1)
+    if role == :owner { @owner.add(key.1) }
+  }
+}
+
 pub type State {
   // By id. Each row's owner is the study itself, since several people share it.
   pub studies: store.Table<Text, Private<Study>> = store.Table(),
+
+  // Who takes part in each study, by study and member.
+  pub seats: store.Table<(Text, Text), Role, store.InMemory, SeatIndexes> = store.Table(),
 }
 
 pub State is store.Tables
@@ -17,9 +32,16 @@ pub State is saved_state.Stored {
   keeps_members = true
 
   fn rules(before: State, after: State, edit tx: Tx) {
-    State { studies } = after  // A new table won't compile until it's listed here.
+    State { studies, seats } = after  // A new table won't compile until it's listed here.
 
     is_unedited = studies.all_changes(before.studies, (_, was, now) => was is none or now is none)
     tx.guard_rule("a study is never edited", is_unedited)
+
+    owned = seats.count_by(it => it.owner, tx.user_id)
+    tx.guard_rule(
+      "a member owns at most 100 studies",
+      owned <= 100 or owned <= before.seats.count_by(it => it.owner, tx.user_id),
+      message: "You already own 100 studies.",
+    )
   }
 }

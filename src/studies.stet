@@ -4,11 +4,14 @@ import json { Json }
 import server/http { Created, Reply, Request, Response, SignedIn }
 import server/private_rows { Private }
 import server/verbs { Verbs }
-import ./state { database }
+import ./access
+import ./state { Role, database }
 import ./study { Actions, Level, Name, SpeciesNames, Study, first_repeat }
 
 pub fn add_routes(edit router: http.Router<Text>) {
   router.with(http.Options { max_body: 512 << 10 }, group => group.write("POST /studies", create))
+  router.read("GET /studies", list)
+  router.read("GET /studies/:id", show)
 }
 
 data NewStudy is Json { title: Name, secure_at: Level, actions: Actions, species: SpeciesNames }
@@ -22,6 +25,7 @@ fn create(caller: SignedIn<Text>, request: Request, new: NewStudy) -> Response {
   database.write(request, caller, (state, tx) => {
     id = tx.new_id()
     state.studies.insert(id, Private(id, Study { title, secure_at, actions, species }))
+    state.seats.insert((id, tx.user_id), :owner)
     Created(CreatedStudy { id }).respond()
   })
 }
@@ -31,4 +35,41 @@ fn refuse_repeats(field: Str, names: [Name]) {
   if first_repeat(names) is some(at) {
     fail error.with_field(error.bad_request("is listed twice", code: "repeated"), "{field}[{at}]")
   }
+}
+
+type PageSize = Int where 1 <= it <= 200
+data Wanted is http.Query { from: Text = "", limit: PageSize = 50 }
+
+data Listed is Json { id: Text, title: Text, your_role: Role }
+data Listing { studies: List<Listed>, next: Text? }
+Listing is Json { writes_null = true }
+
+fn list(caller: SignedIn<Text>, request: Request, wanted: Wanted) -> Listing {
+  database.read(request, state => {
+    seats = state.seats.all_with_key(it => it.member, caller.id)
+    page = seats.page(wanted.from, wanted.limit, ((id, _), _) => id)
+    studies = page.items.map(id => {
+      viewer = access.viewer_for(state, caller, id)
+      Listed { id, title: access.read_study(state, viewer).title, your_role: viewer.role }
+    })
+
+    Listing { studies, next: page.next }
+  })
+}
+
+data StudyReply is Json {
+  id: Text,
+  title: Text,
+  your_role: Role,
+  secure_at: Level,
+  actions: Actions,
+  species: SpeciesNames,
+}
+
+fn show(caller: SignedIn<Text>, request: Request, id: Str) -> StudyReply {
+  database.read(request, state => {
+    viewer = access.viewer_for(state, caller, id)
+    Study { title, secure_at, actions, species } = access.read_study(state, viewer)
+    StudyReply { id, title, your_role: viewer.role, secure_at, actions, species }
+  })
 }
