@@ -3,6 +3,7 @@
 import error
 import server/http
 import server/private_rows { Reader }
+import server/saved_state { Tx }
 import ./state { Role, State }
 import ./study { Study }
 
@@ -13,6 +14,13 @@ pub fn viewer_for(state: State, caller: http.SignedIn<Text>, study_id: Str) -> V
   claim succeeds == state.seats.has((study_id, caller.id))
 
   seated(state, caller.id, study_id)
+}
+
+// Whoever a change is for, which a handler can't set.
+pub fn writer_for(state: State, tx: Tx, study_id: Str) -> Viewer {
+  claim succeeds == state.seats.has((study_id, tx.user_id))
+
+  seated(state, tx.user_id, study_id)
 }
 
 // To someone without a seat, a study looks as if it didn't exist.
@@ -26,6 +34,20 @@ fn seated(state: State, member_id: Str, study_id: Str) -> Viewer {
 
   role = error.found(state.seats.get((study_id, member_id)))
   Viewer { study_id, role, study_reader: private_rows.read_as(study_id) }
+}
+
+pub type Task = manage | estimate
+
+table may(role: Role, task: Task) -> Bool {
+  :owner or :manager | :manage   => true
+  :expert            | :estimate => true
+  _                  | _         => false
+}
+
+pub fn Viewer.permit(self, task: Task) {
+  if not may(@role, task) {
+    fail error.forbidden("Your role in this study doesn't allow that.", code: "wrong_role")
+  }
 }
 
 pub fn read_study(state: State, viewer: Viewer) -> Study {

@@ -1,4 +1,6 @@
 // Signing up, and logging in and out.
+import error
+import server/account
 import server/http { Anyone, NoLimit, Request, Response, SignedIn }
 import server/members
 import server/verbs { Verbs }
@@ -16,6 +18,10 @@ pub fn add_routes(edit router: http.Router<Text>) {
 
 // server/members limits the rate of these two itself.
 fn join(_: Anyone<NoLimit>, request: Request) -> Response {
+  // Managers add people by name, and would trust an address that anyone could have typed.
+  is_address = account.text_in(request, "name").contains("@")
+  error.check(not is_address, "A name can't contain @.", code: "bad_name")
+
   members.sign_up_by_name(request, database)
 }
 

@@ -1,4 +1,5 @@
 // These tests run the real server on a simulated network, disk and clock.
+import json
 import server/access_test { Customer }
 import server/request_search
 import server/scenarios { Reply, TestClient, anonymous, as_user, power_loss, start }
@@ -18,6 +19,14 @@ const desert =
 // Returns the new study's path.
 fn create_study(owner: TestClient, body: Str = desert) -> Text {
   "/studies/{owner.post("/studies", body).text_at("id")}"
+}
+
+// Signs someone up, and has `manager` give them a seat in the study.
+fn seat(manager: TestClient, path: Str, name: Str, role: Str) -> TestClient {
+  person = sign_up(name)
+  expect manager.put("{path}/people/{name}", json.object().put("role", role).finish()).status()
+    == 204
+  person
 }
 
 // A refusal's status, code and field, to compare in one line.
@@ -86,17 +95,67 @@ test "a member owns at most 100 studies" {
   })
 }
 
+// ## People
+
+test "managers add and remove people, and experts can't" {
+  with_server(() => {
+    ann = sign_up("ann")
+    path = create_study(ann)
+    max = seat(ann, path, "max", "manager")
+    eve = seat(max, path, "eve", "expert")
+    expect eve.get(path).text_at("your_role") == "expert"
+    expect eve.get("/studies").text_at("studies.0.title") == "Desert"
+    expect max.get("{path}/people").int_at("people.size") == 3
+    expect refusal(eve.get("{path}/people")) == "403 wrong_role"
+    expect refusal(eve.put("{path}/people/eve", `{"role":"manager"}`)) == "403 wrong_role"
+    expect refusal(eve.delete("{path}/people/max")) == "403 wrong_role"
+
+    expect max.delete("{path}/people/eve").status() == 204
+    expect eve.get(path).status() == 404
+    expect max.delete("{path}/people/eve").status() == 404
+  })
+}
+
+test "a person has one role, and the owner keeps theirs" {
+  with_server(() => {
+    ann = sign_up("ann")
+    path = create_study(ann)
+    max = seat(ann, path, "max", "manager")
+    expect ann.put("{path}/people/MAX", `{"role":"manager"}`).status() == 204
+    expect refusal(max.put("{path}/people/ann", `{"role":"expert"}`)) == "409 has_other_role"
+    expect refusal(max.put("{path}/people/max", `{"role":"owner"}`)) == "400 bad_request role"
+    expect refusal(max.delete("{path}/people/ann")) == "409 is_owner"
+    expect refusal(ann.put("{path}/people/nobody", `{"role":"expert"}`)) == "404 unknown_member"
+  })
+}
+
+test "a name can't be an email address, since nothing would confirm it" {
+  with_server(() => {
+    reply = anonymous().post("/join", `{"name":"eve@example.org","password":"eve password"}`)
+    expect refusal(reply) == "400 bad_name"
+  })
+}
+
 // ## Every route
 
 fn set_up_customer(name: Str) -> Customer {
   owner = sign_up(name)
-  _ = create_study(owner, desert.replace("Desert", "{name} desert"))
-  Customer { people: [owner] }
+  path = create_study(owner, desert.replace("Desert", "{name} desert"))
+  expert = seat(owner, path, "{name}-expert", "expert")
+  spare = seat(owner, path, "{name}-spare", "manager")
+  Customer {
+    people: [owner, expert],
+    leavers: [(spare, owner.new_request("DELETE", "{path}/people/{name}-spare", ""))],
+  }
 }
 
 test "each route keeps one study's people out of another's" {
   set_time_limit(5m)
-  access_test.run(with_server, set_up_customer)
+
+  // A manager may add any member to their own study, since ecologists work for several agencies.
+  access_test.run(with_server, set_up_customer, [
+    :shared_input("PUT /studies/:id/people/:name", "name"),
+  ])
 }
 
 test "no sequence of requests breaks a rule" (seed: request_search.Seed) {

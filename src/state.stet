@@ -37,6 +37,22 @@ pub State is saved_state.Stored {
     is_unedited = studies.all_changes(before.studies, (_, was, now) => was is none or now is none)
     tx.guard_rule("a study is never edited", is_unedited)
 
+    seated_by_manager = seats.all_changes(before.seats, ((study_id, _), _, _) => {
+      before.is_managed_by(study_id, tx.user_id) or not before.studies.has(study_id)
+    })
+
+    tx.guard_rule("only a study's managers choose who takes part", seated_by_manager)
+
+    has_room = seats.all_changes(before.seats, ((study_id, _), _, role) => {
+      role is none or seats.count_under(study_id) <= 100
+    })
+
+    tx.guard_rule(
+      "a study has at most 100 people",
+      has_room,
+      message: "This study already has 100 people.",
+    )
+
     owned = seats.count_by(it => it.owner, tx.user_id)
     tx.guard_rule(
       "a member owns at most 100 studies",
@@ -44,4 +60,8 @@ pub State is saved_state.Stored {
       message: "You already own 100 studies.",
     )
   }
+}
+
+fn State.is_managed_by(self, study_id: Str, member_id: Str) -> Bool {
+  @seats.get((study_id, member_id)) is some(:owner | :manager)
 }

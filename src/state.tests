@@ -7,9 +7,13 @@ fn study_row(id: Str, title: study.Name) -> Private<Study> {
   Private(id, Study { title, secure_at: 70, actions, species: ["Bilby"] })
 }
 
+// Ann owns it, Max manages it too, and Eve and Fay are its experts.
 fn open_study() -> State {
   var state = State {}
   state.studies.insert("s", study_row("s", "Desert"))
+  state.seats.insert(("s", "ann"), :owner)
+  state.seats.insert(("s", "max"), :manager)
+  for expert in ["eve", "fay"] { state.seats.insert(("s", expert), :expert) }
   state
 }
 
@@ -28,4 +32,21 @@ test "a study is never edited" {
     "ann",
     state => state.studies.put("s", study_row("s", "Coast")),
   )
+}
+
+test "only a study's managers choose who takes part" {
+  user = each("ann", "max", "eve", "stranger")
+  is_manager = user == "ann" or user == "max"
+  expect is_allowed(open_study(), user, state => state.seats.put(("s", "bo"), :expert))
+    == is_manager
+  expect is_allowed(open_study(), user, state => state.seats.remove(("s", "fay"))) == is_manager
+}
+
+fn add_experts(edit state: State, count: Int) {
+  for number in 0..count { state.seats.insert(("s", "{number}"), :expert) }
+}
+
+test "a study has at most 100 people" {
+  expect is_allowed(open_study(), "ann", state => add_experts(edit state, 96))
+  expect not is_allowed(open_study(), "ann", state => add_experts(edit state, 97))
 }
