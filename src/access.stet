@@ -4,11 +4,17 @@ import error
 import server/http
 import server/private_rows { Reader }
 import server/saved_state { Tx }
+import ./sheet { Sheet }
 import ./state { Role, State }
 import ./study { Study }
 
 // Someone who has a seat in a study. Only this module can make one.
-pub check Viewer { pub readonly study_id: Text, pub readonly role: Role, study_reader: Reader }
+pub check Viewer {
+  pub readonly study_id: Text,
+  pub readonly role: Role,
+  study_reader: Reader,
+  own_reader: Reader,
+}
 
 pub fn viewer_for(state: State, caller: http.SignedIn<Text>, study_id: Str) -> Viewer {
   claim succeeds == state.seats.has((study_id, caller.id))
@@ -30,10 +36,16 @@ fn seated(state: State, member_id: Str, study_id: Str) -> Viewer {
     state.seats.get((study_id, member_id)) == result.role
       and result.study_id == study_id
       and result.study_reader.owner == study_id
+      and result.own_reader.owner == member_id
   }
 
   role = error.found(state.seats.get((study_id, member_id)))
-  Viewer { study_id, role, study_reader: private_rows.read_as(study_id) }
+  Viewer {
+    study_id,
+    role,
+    study_reader: private_rows.read_as(study_id),
+    own_reader: private_rows.read_as(member_id),
+  }
 }
 
 pub type Task = manage | estimate
@@ -53,4 +65,10 @@ pub fn Viewer.permit(self, task: Task) {
 pub fn read_study(state: State, viewer: Viewer) -> Study {
   stored = state.studies.get(viewer.study_id) else panic("every seat has a study")
   stored.read(viewer.study_reader) else panic("a study's row is owned by that study")
+}
+
+// Returns none if the viewer hasn't sent any estimates.
+pub fn read_own_sheet(state: State, viewer: Viewer) -> Sheet? {
+  stored = try state.sheets.get((viewer.study_id, viewer.own_reader.owner))
+  stored.read(viewer.own_reader) else panic("a sheet is owned by the expert in its key")
 }

@@ -12,6 +12,7 @@ import server/private_rows
 import server/saved_state
 import ./access
 import ./accounts
+import ./estimates
 import ./people
 import ./state { database }
 import ./studies
@@ -23,6 +24,7 @@ fn add_routes(edit router: http.Router<Text>) {
   accounts.add_routes(edit router)
   studies.add_routes(edit router)
   people.add_routes(edit router)
+  estimates.add_routes(edit router)
   router.health("/healthz", () => true)
 }
 

@@ -3,6 +3,7 @@ import json
 import server/access_test { Customer }
 import server/request_search
 import server/scenarios { Reply, TestClient, anonymous, as_user, power_loss, start }
+import server/two_worlds
 
 with scenarios
 
@@ -28,6 +29,13 @@ fn seat(manager: TestClient, path: Str, name: Str, role: Str) -> TestClient {
     == 204
   person
 }
+
+// `entries` is the inside of the JSON list.
+fn estimate(expert: TestClient, path: Str, entries: Str) -> Reply {
+  expert.put("{path}/estimates", `{"estimates":[` + entries + "]}")
+}
+
+const bilby = `{"species":"Bilby","baseline":20,"actions":{"Fencing":80}}`
 
 // A refusal's status, code and field, to compare in one line.
 fn refusal(reply: Reply) -> Text {
@@ -136,12 +144,98 @@ test "a name can't be an email address, since nothing would confirm it" {
   })
 }
 
+// ## Estimates
+
+test "an expert rereads just what they sent, and a zero isn't a skip" {
+  with_server(() => {
+    ann = sign_up("ann")
+    path = create_study(ann)
+    (eve, fay) = (seat(ann, path, "eve", "expert"), seat(ann, path, "fay", "expert"))
+    sent = `{"species":"quoll","baseline":0,"actions":{"weeding":0,"Fencing":null}}`
+    expect estimate(eve, path, sent).status() == 204
+    expect eve.get("{path}/estimates").json_at("estimates")
+      == `[{"species":"Quoll","baseline":0,"actions":{"Weeding":0}}]`
+    expect fay.get("{path}/estimates").json_at("estimates") == "[]"
+    expect refusal(ann.get("{path}/estimates")) == "403 wrong_role"
+    expect refusal(estimate(ann, path, bilby)) == "403 wrong_role"
+  })
+}
+
+test "new estimates replace the old ones, and an empty list withdraws them" {
+  with_server(() => {
+    ann = sign_up("ann")
+    path = create_study(ann)
+    eve = seat(ann, path, "eve", "expert")
+    _ = estimate(eve, path, `{"species":"Quoll","baseline":5}`)
+    _ = estimate(eve, path, bilby)
+    expect eve.get("{path}/estimates").json_at("estimates") == "[{bilby}]"
+    expect ann.get("{path}/people").json_at("people.1.has_estimated") == "true"
+
+    expect estimate(eve, path, "").status() == 204
+    expect ann.get("{path}/people").json_at("people.1.has_estimated") == "false"
+  })
+}
+
+test "bad estimates are refused whole, and the earlier ones stay" {
+  with_server(() => {
+    ann = sign_up("ann")
+    path = create_study(ann)
+    eve = seat(ann, path, "eve", "expert")
+    _ = estimate(eve, path, bilby)
+    for (bad, code, field) in [
+      (`{"species":"Moth","actions":{"Fencing":80}}`, "bad_request", "baseline"),
+      (`{"species":"Moth","baseline":null}`, "bad_request", "baseline"),
+      (`{"species":"Moth","baseline":101}`, "bad_request", "baseline"),
+      (`{"species":"Moth","baseline":0.7}`, "bad_request", "baseline"),
+      (
+        `{"species":"Moth","baseline":1,"actions":{"Fencing":-1}}`,
+        "bad_request",
+        "actions.Fencing",
+      ),
+      (`{"species":"Moth","baseline":1,"actions":{"Fire":2}}`, "unknown_name", "actions.Fire"),
+      (
+        `{"species":"Moth","baseline":1,"actions":{"Fencing":2,"fencing":3}}`,
+        "repeated",
+        "actions.fencing",
+      ),
+      (
+        `{"species":"Moth","baseline":1,"actions":{"Fencing":2,"Fencing":3}}`,
+        "bad_request",
+        "actions.Fencing",
+      ),
+      (`{"species":"Dodo","baseline":1}`, "unknown_name", "species"),
+      (`{"species":"QUOLL","baseline":1}`, "repeated", "species"),
+    ] {
+      reply = estimate(eve, path, `{"species":"Quoll","baseline":5},` + bad)
+      expect refusal(reply) == "400 {code} estimates[1].{field}"
+    }
+
+    expect eve.get("{path}/estimates").json_at("estimates") == "[{bilby}]"
+  })
+}
+
+test "nobody else can tell what an expert estimated" {
+  two_worlds.run(with_server, worlds => {
+    ann = sign_up("ann")
+    path = create_study(ann)
+    (eve, fay) = (seat(ann, path, "eve", "expert"), seat(ann, path, "fay", "expert"))
+    _ = estimate(fay, path, bilby)
+    _ = worlds.secretly_either(
+      owner: eve,
+      outsiders: [ann, fay, anonymous()],
+      () => estimate(eve, path, bilby),
+      () => estimate(eve, path, `{"species":"Quoll","baseline":5,"actions":{"Baiting":90}}`),
+    )
+  })
+}
+
 // ## Every route
 
 fn set_up_customer(name: Str) -> Customer {
   owner = sign_up(name)
   path = create_study(owner, desert.replace("Desert", "{name} desert"))
   expert = seat(owner, path, "{name}-expert", "expert")
+  _ = estimate(expert, path, bilby.replace("80", `80,"Baiting":60`))
   spare = seat(owner, path, "{name}-spare", "manager")
   Customer {
     people: [owner, expert],

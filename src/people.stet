@@ -13,7 +13,7 @@ pub fn add_routes(edit router: http.Router<Text>) {
   router.write("DELETE /studies/:id/people/:name", remove)
 }
 
-data Person is Json { name: Text, role: Role }
+data Person is Json { name: Text, role: Role, has_estimated: Bool }
 data People is Json { people: List<Person> }
 
 fn list(caller: SignedIn<Text>, request: Request, id: Str) -> People {
@@ -22,7 +22,7 @@ fn list(caller: SignedIn<Text>, request: Request, id: Str) -> People {
     access.viewer_for(state, caller, id).permit(:manage)
     people = state.seats.all().under(id).to_list().map((((_, member_id), role)) => {
       account = accounts.get(member_id) else panic("accounts are never removed")
-      Person { name: account.name, role }
+      Person { name: account.name, role, has_estimated: state.sheets.has((id, member_id)) }
     })
 
     People { people: people.sorted_by(person => person.name) }
@@ -60,6 +60,7 @@ fn remove(caller: SignedIn<Text>, request: Request, id: Str, name: Str) -> Respo
     }
 
     state.seats.remove((id, member_id))
+    state.sheets.remove((id, member_id))
     http.empty(204)
   })
 }

@@ -2,6 +2,7 @@
 import server/private_rows { Private }
 import server/saved_state { Tx }
 import server/store
+import ./sheet { Sheet }
 import ./study { Study }
 
 // The owner is the manager who created the study. Experts are the ecologists who estimate.
@@ -22,6 +23,9 @@ pub type State {
 
   // Who takes part in each study, by study and member.
   pub seats: store.Table<(Text, Text), Role, store.InMemory, SeatIndexes> = store.Table(),
+
+  // By study and expert. Each row's owner is its expert.
+  pub sheets: store.Table<(Text, Text), Private<Sheet>> = store.Table(),
 }
 
 pub State is store.Tables
@@ -32,7 +36,7 @@ pub State is saved_state.Stored {
   keeps_members = true
 
   fn rules(before: State, after: State, edit tx: Tx) {
-    State { studies, seats } = after  // A new table won't compile until it's listed here.
+    State { studies, seats, sheets } = after  // A new table won't compile until it's listed here.
 
     is_unedited = studies.all_changes(before.studies, (_, was, now) => was is none or now is none)
     tx.guard_rule("a study is never edited", is_unedited)
@@ -42,6 +46,20 @@ pub State is saved_state.Stored {
     })
 
     tx.guard_rule("only a study's managers choose who takes part", seated_by_manager)
+
+    by_own_expert = sheets.all_changes(before.sheets, ((study_id, expert_id), _, sheet) => {
+      role = seats.get((study_id, expert_id))
+      match sheet {
+        some(row) => expert_id == tx.user_id and row.owner == expert_id and role == :expert
+        none => expert_id == tx.user_id or role is none
+      }
+    })
+
+    tx.guard_rule("only an expert changes their estimates, while they have a seat", by_own_expert)
+
+    no_sheet_left =
+      seats.all_changes(before.seats, (key, _, role) => { role == :expert or not sheets.has(key) })
+    tx.guard_rule("an expert's estimates go with their seat", no_sheet_left)
 
     has_room = seats.all_changes(before.seats, ((study_id, _), _, role) => {
       role is none or seats.count_under(study_id) <= 100

@@ -1,5 +1,6 @@
 // These tests break each rule in `State.rules` on purpose. The routes never do, so nothing else
 // would notice if a rule were weakened or removed.
+import ./sheet { Estimate }
 import ./study { Action }
 
 fn study_row(id: Str, title: study.Name) -> Private<Study> {
@@ -7,13 +8,18 @@ fn study_row(id: Str, title: study.Name) -> Private<Study> {
   Private(id, Study { title, secure_at: 70, actions, species: ["Bilby"] })
 }
 
-// Ann owns it, Max manages it too, and Eve and Fay are its experts.
+fn sheet_row(owner: Str, baseline: sheet.Percent) -> Private<Sheet> {
+  Private(owner, Sheet { estimates: [Estimate { baseline, with_action: [none] }] })
+}
+
+// Ann owns it, Max manages it too, and Eve and Fay are its experts. Only Eve has estimated.
 fn open_study() -> State {
   var state = State {}
   state.studies.insert("s", study_row("s", "Desert"))
   state.seats.insert(("s", "ann"), :owner)
   state.seats.insert(("s", "max"), :manager)
   for expert in ["eve", "fay"] { state.seats.insert(("s", expert), :expert) }
+  state.sheets.insert(("s", "eve"), sheet_row("eve", 10))
   state
 }
 
@@ -49,4 +55,35 @@ fn add_experts(edit state: State, count: Int) {
 test "a study has at most 100 people" {
   expect is_allowed(open_study(), "ann", state => add_experts(edit state, 96))
   expect not is_allowed(open_study(), "ann", state => add_experts(edit state, 97))
+}
+
+test "only an expert changes their estimates" {
+  user = each("ann", "max", "eve", "fay", "stranger")
+  before = open_study()
+  key = ("s", "eve")
+  is_eve = user == "eve"
+  expect is_allowed(before, user, state => state.sheets.put(key, sheet_row("eve", 20))) == is_eve
+  expect is_allowed(before, user, state => state.sheets.remove(key)) == is_eve
+}
+
+test "estimates are owned by their expert, who has a seat" {
+  before = open_study()
+  expect not is_allowed(
+    before,
+    "eve",
+    state => state.sheets.put(("s", "eve"), sheet_row("ann", 20)),
+  )
+  expect not is_allowed(
+    before,
+    "ann",
+    state => state.sheets.put(("s", "ann"), sheet_row("ann", 20)),
+  )
+}
+
+test "an expert's estimates go with their seat" {
+  expect not is_allowed(open_study(), "ann", state => state.seats.remove(("s", "eve")))
+  expect is_allowed(open_study(), "ann", state => {
+    state.seats.remove(("s", "eve"))
+    state.sheets.remove(("s", "eve"))
+  })
 }

@@ -1,0 +1,43 @@
+// The routes by which an expert sends and rereads their own estimates.
+import json { Json }
+import server/http { Request, Response, SignedIn }
+import server/private_rows { Private }
+import server/verbs { Verbs }
+import ./access
+import ./sheet { Entry }
+import ./state { database }
+
+pub fn add_routes(edit router: http.Router<Text>) {
+  router.read("GET /studies/:id/estimates", show)
+
+  // The largest sheet is 1.2 MB, or three times that if its names are sent as JSON escapes.
+  router.with(http.Options { max_body: 4 << 20 }, group => {
+    group.write("PUT /studies/:id/estimates", replace_all)
+  })
+}
+
+data Estimates is Json { estimates: List<Entry> }
+
+fn show(caller: SignedIn<Text>, request: Request, id: Str) -> Estimates {
+  database.read(request, state => {
+    viewer = access.viewer_for(state, caller, id)
+    viewer.permit(:estimate)
+    own = access.read_own_sheet(state, viewer) else return Estimates { estimates: [] }
+    Estimates { estimates: own.to_entries(access.read_study(state, viewer)) }
+  })
+}
+
+fn replace_all(caller: SignedIn<Text>, request: Request, id: Str, sent: Estimates) -> Response {
+  database.write(request, caller, (state, tx) => {
+    viewer = access.writer_for(state, tx, id)
+    viewer.permit(:estimate)
+    if sent.estimates.is_empty() {
+      state.sheets.remove((id, tx.user_id))
+    } else {
+      own = sheet.from_entries(access.read_study(state, viewer), sent.estimates)
+      state.sheets.put((id, tx.user_id), Private(tx.user_id, own))
+    }
+
+    http.empty(204)
+  })
+}
