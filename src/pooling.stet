@@ -93,17 +93,15 @@ pub fn Mean.plus(self, other: Mean) -> Mean {
 }
 
 pub fn Mean.reaches(self, level: Level) -> Bool {
-  claim result == (@total >= level * @count)
-
   @total >= level * @count
 }
 
+pub fn Mean.exceeds(self, other: Mean) -> Bool { @total * other.count > other.total * @count }
+
 // The species' chance under one action, or none if everyone skipped that action.
 pub fn Pooled.chance_with(self, action: Int) -> Mean? {
-  require 0 <= action < @improvements.size
-  claim result == @improvements[action].map(improvement => @baseline.plus(improvement))
-
-  @baseline.plus(try @improvements[action])
+  improvement = try (try @improvements.get(action))
+  @baseline.plus(improvement)
 }
 
 pub type Points = Decimal(2)

@@ -1,0 +1,47 @@
+import ./sheet { Estimate, Percent }
+
+fn one_expert(baseline: Percent, with_action: [Percent?]) -> Pooled {
+  estimate = Estimate { baseline, with_action: copy with_action }
+  pooling.pool([estimate], with_action.size) else panic("there's an estimate")
+}
+
+test "two actions' improvements aren't added together" {
+  pooled = one_expert(30, [55, 60])
+  expect not outlook(pooled, 70).is_secured_by(0b11)
+  expect credit(pooled, 0b11) == Credit { action: 1, chance: Mean { total: 60, count: 1 } }
+}
+
+test "an action that everyone skipped leaves a species at its baseline" {
+  expect outlook(one_expert(80, [none]), 70).is_secured_by(0b1)
+  expect not outlook(one_expert(60, [none]), 70).is_secured_by(0b1)
+  expect credit(one_expert(80, [none]), 0b1).action is none
+}
+
+test "a package whose best action harms a species can lose it" {
+  species = outlook(one_expert(80, [20, none, 75]), 70)
+  expect species.is_secured_by(0b000)
+  expect not species.is_secured_by(0b001) and not species.is_secured_by(0b011)
+  expect species.is_secured_by(0b101)
+}
+
+test "a species that nobody estimated is never counted" {
+  expect not outlook(none, 1).is_secured_by(each(0, 0xffff))
+}
+
+test "the last of 16 actions counts" {
+  pooled = one_expert(0, List.filled_by(16, action => if action == 15 { 90 } else { none }))
+  expect outlook(pooled, 70).is_secured_by(0x8000) and not outlook(pooled, 70).is_secured_by(0x7fff)
+}
+
+test "a species is secured just when the chance that it's credited with reaches the level" (
+  experts: [(Percent, [Percent?; 4])],
+  level: Level,
+) {
+  estimates =
+    experts.map(((baseline, chances)) => Estimate { baseline, with_action: copy chances[..] })
+  pooled = pooling.pool(estimates, 4) else return
+  for package in u16(0)..16 {
+    expect outlook(pooled, level).is_secured_by(package)
+      == credit(pooled, package).chance.reaches(level)
+  }
+}
