@@ -1,0 +1,140 @@
+// Tries every package of actions, and keeps those that are the best at some budget.
+import ./pooling { Pooled }
+import ./securing { Outlook, Package, includes, is_secured }
+import ./study { Actions, Level }
+
+// A package, with its total cost and the number of species that it secures.
+pub data Choice { package: Package, cost: Int, secured: Int }
+
+// Whether the package is made of the study's own actions.
+spec fn is_possible(actions: Actions, package: Package) -> Bool { package < 1 << actions.size }
+
+spec fn exact_cost(actions: Actions, package: Package) -> Int {
+  range_list(0, actions.size).sum(at => if includes(package, at) { actions[at].cost } else { 0 })
+}
+
+// This counts species, so one that several actions help still counts once.
+spec fn exact_count(species: [Pooled?], level: Level, package: Package) -> Int {
+  species.count(each => is_secured(each, level, package))
+}
+
+spec fn is_accurate(choice: Choice, actions: Actions, species: [Pooled?], level: Level) -> Bool {
+  is_possible(actions, choice.package)
+    and choice.cost == exact_cost(actions, choice.package)
+    and choice.secured == exact_count(species, level, choice.package)
+}
+
+// Whether one of the choices does as well as this package, for no more.
+spec fn is_matched(
+  package: Package,
+  choices: [Choice],
+  actions: Actions,
+  species: [Pooled?],
+  level: Level,
+) -> Bool {
+  any choice in choices {
+    choice.cost <= exact_cost(actions, package)
+      and choice.secured >= exact_count(species, level, package)
+  }
+}
+
+spec fn are_all_needed(choices: [Choice]) -> Bool {
+  every a in choices {
+    every b in choices { a == b or not a.is_as_good_as(b) }
+  }
+}
+
+fn Choice.is_as_good_as(self, other: Choice) -> Bool {
+  @cost <= other.cost and @secured >= other.secured
+}
+
+// Returns the packages that no other beats, cheapest first. Of two with the same cost and count, it
+// keeps the one that does without the last action that they differ in. So no package has an action
+// that it could do without, even a free one.
+pub fn frontier(actions: Actions, species: [Pooled?], level: Level) -> List<Choice> {
+  claim every choice in result { is_accurate(choice, actions, species, level) }
+  claim every package: Package {
+    if is_possible(actions, package) { is_matched(package, result, actions, species, level) }
+  }
+
+  claim are_all_needed(result)
+
+  outlooks = species.map(each => securing.outlook(each, level))
+  var kept = List<Choice>()
+  for bits in 0..1 << actions.size {
+    invariant are_all_needed(kept)
+    invariant every choice in kept { is_accurate(choice, actions, species, level) }
+    invariant every tried: Package {
+      if tried < bits { is_matched(tried, kept, actions, species, level) }
+    }
+
+    package = u16(bits)
+    secured = outlooks.count(outlook => outlook.is_secured_by(package))
+    prove secured == exact_count(species, level, package)
+    offer(edit kept, Choice { package, cost: cost_of(actions, package), secured })
+  }
+
+  kept.sorted_by(choice => choice.cost)
+}
+
+fn cost_of(actions: Actions, package: Package) -> Int {
+  claim result == exact_cost(actions, package)
+
+  var total = 0
+  for at, action in actions {
+    if includes(package, at) { total += action.cost }
+  }
+
+  total
+}
+
+fn offer(edit kept: List<Choice>, new: Choice) {
+  claim every choice in kept { choice == new or (old kept).has(choice) }
+  claim if are_all_needed(old kept) { are_all_needed(kept) }
+  claim any choice in kept { choice.is_as_good_as(new) }
+  claim every earlier in old kept {
+    any choice in kept { choice.is_as_good_as(earlier) }
+  }
+
+  if kept.any(choice => choice.is_as_good_as(new)) { return }
+  kept.retain(choice => not new.is_as_good_as(choice))
+  kept.push(new)
+}
+
+// Returns the choice that secures the most species within the budget, and the cheapest such.
+pub fn best_within(choices: [Choice], budget: Int) -> Choice? {
+  claim (result is none) == every choice in choices { choice.cost > budget }
+  claim if result is some(best) {
+    choices.has(best) and best.cost <= budget and every choice in choices {
+      if choice.cost <= budget {
+        choice.secured < best.secured
+          or (choice.secured == best.secured and choice.cost >= best.cost)
+      }
+    }
+  }
+
+  choices.filter(choice => choice.cost <= budget).min_by(choice => (-choice.secured, choice.cost))
+}
+
+// Every budget has an answer, the answer fits the budget, and no rival that fits secures more
+// species, or as many for less.
+pub proof fn no_affordable_package_is_better(
+  actions: Actions,
+  species: [Pooled?],
+  level: Level,
+  budget: Int,
+  rival: Package,
+) {
+  require budget >= 0, is_possible(actions, rival)
+  claim best_within(frontier(actions, species, level), budget) is some(best)
+    and exact_cost(actions, best.package) <= budget
+    and if exact_cost(actions, rival) <= budget {
+      most = exact_count(species, level, best.package)
+      exact_count(species, level, rival) < most
+        or (exact_count(species, level, rival) == most
+          and exact_cost(actions, rival) >= exact_cost(actions, best.package))
+    }
+
+  // Doing nothing is always affordable.
+  prove is_possible(actions, 0) and exact_cost(actions, 0) == 0
+}

@@ -1,0 +1,34 @@
+import ./sheet { Estimate }
+import ./study { Action, Cost }
+
+fn costing(costs: [Cost]) -> List<Action> { costs.map(cost => Action { name: "{cost}", cost }) }
+
+// A species that's doomed with no help, and that each of these actions would secure.
+fn saved_by(helpers: [Int]) -> Pooled? {
+  with_action = List.filled_by<sheet.Percent?>(4, at => if helpers.has(at) { 90 } else { 10 })
+  pooling.pool([Estimate { baseline: 10, with_action }], 4)
+}
+
+fn steps(costs: [Cost], species: [Pooled?]) -> List<(Package, Int, Int)> {
+  frontier(costing(costs), species, 70).map(choice => (choice.package, choice.cost, choice.secured))
+}
+
+test "two actions that complement each other beat two that help the same species" {
+  species = [saved_by([0, 1]), saved_by([0, 1]), saved_by([2])]
+  expect steps([10, 11, 12], species) == [(0b000, 0, 0), (0b001, 10, 2), (0b101, 22, 3)]
+}
+
+test "a larger budget may drop the action that was the best value" {
+  species = [saved_by([0]), saved_by([1]), saved_by([1])]
+  expect steps([1, 10], species) == [(0b00, 0, 0), (0b01, 1, 1), (0b10, 10, 2), (0b11, 11, 3)]
+}
+
+test "a tie goes to the earlier action, and a free one is only taken if it helps" {
+  expect steps([5, 5, 0], [saved_by([0, 1])]) == [(0b000, 0, 0), (0b001, 5, 1)]
+  expect steps([5, 5, 0], [saved_by([2])]) == [(0b100, 0, 1)]
+}
+
+test "a package may cost exactly the budget, and not one more" {
+  choices = frontier(costing([10]), [saved_by([0])], 70)
+  expect best_within(choices, 9)?.package == 0 and best_within(choices, 10)?.package == 1
+}
