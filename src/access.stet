@@ -2,8 +2,9 @@
 // caller themselves.
 import error
 import server/http
-import server/private_rows { Reader }
+import server/private_rows { Private, Reader }
 import server/saved_state { Tx }
+import ./results { Results }
 import ./sheet { Sheet }
 import ./state { Role, State }
 import ./study { Study }
@@ -71,4 +72,26 @@ pub fn read_study(state: State, viewer: Viewer) -> Study {
 pub fn read_own_sheet(state: State, viewer: Viewer) -> Sheet? {
   stored = try state.sheets.get((viewer.study_id, viewer.own_reader.owner))
   stored.read(viewer.own_reader) else panic("a sheet is owned by the expert in its key")
+}
+
+// Pools every expert's estimates and saves the results, which is what closes a study.
+pub fn unseal_into_results(edit state: State, viewer: Viewer, now: Moment) {
+  id = viewer.study_id
+  sheets = state.sheets.all().under(id).values().map(stored => {
+    copy (stored.read(private_rows.read_as(stored.owner))
+      else panic("a row opens for its own owner"))
+  })
+
+  state.results.insert(id, Private(id, results.work_out(read_study(state, viewer), sheets, now)))
+}
+
+pub fn read_results(state: State, viewer: Viewer) -> Results {
+  claim if succeeds {
+    viewer.role != :expert and state.results.has(viewer.study_id)
+  }
+
+  viewer.permit(:manage)
+  stored = state.results.get(viewer.study_id)
+    else fail error.conflict("There are no results until the study is closed.", code: "still_open")
+  stored.read(viewer.study_reader) else panic("results are owned by their study")
 }

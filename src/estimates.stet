@@ -31,6 +31,7 @@ fn replace_all(caller: SignedIn<Text>, request: Request, id: Str, sent: Estimate
   database.write(request, caller, (state, tx) => {
     viewer = access.writer_for(state, tx, id)
     viewer.permit(:estimate)
+    state.require_open(id)
     if sent.estimates.is_empty() {
       state.sheets.remove((id, tx.user_id))
     } else {

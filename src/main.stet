@@ -12,19 +12,22 @@ import server/private_rows
 import server/saved_state
 import ./access
 import ./accounts
+import ./closing
 import ./estimates
 import ./people
 import ./state { database }
 import ./studies
 
-// Only `access.seated` can open a stored row, and it needs a seat in the study.
-claim never uses private_rows.read_as except [access.seated]
+// Two functions can open stored rows. The first gives someone who has a seat their study and their
+// own estimates. The second reads everyone's estimates, returns nothing, and closes the study.
+claim never uses private_rows.read_as except [access.seated, access.unseal_into_results]
 
 fn add_routes(edit router: http.Router<Text>) {
   accounts.add_routes(edit router)
   studies.add_routes(edit router)
   people.add_routes(edit router)
   estimates.add_routes(edit router)
+  closing.add_routes(edit router)
   router.health("/healthz", () => true)
 }
 

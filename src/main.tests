@@ -214,8 +214,8 @@ test "bad estimates are refused whole, and the earlier ones stay" {
   })
 }
 
-test "nobody else can tell what an expert estimated" {
-  two_worlds.run(with_server, worlds => {
+test "until closing, nobody else can tell what an expert estimated" {
+  two_worlds.run(with_server, except: ["POST /studies/:id/close"], worlds => {
     ann = sign_up("ann")
     path = create_study(ann)
     (eve, fay) = (seat(ann, path, "eve", "expert"), seat(ann, path, "fay", "expert"))
@@ -229,6 +229,87 @@ test "nobody else can tell what an expert estimated" {
   })
 }
 
+// ## Closing
+
+// Two experts' estimates, which pool to these chances. Nobody knows the Moth.
+//
+//            nothing  Fencing (500)  Baiting (200)  Weeding (100)
+//   Bilby    30       85             70             -
+//   Quoll    50       90             60             -
+//   Parrot   60       -              -              75
+//   Skink    10       40             -              15
+fn estimated_study(ann: TestClient) -> (Text, TestClient) {
+  path = create_study(ann)
+  (eve, fay) = (seat(ann, path, "eve", "expert"), seat(ann, path, "fay", "expert"))
+  eves = [
+    `{"species":"Bilby","baseline":20,"actions":{"Fencing":80,"Baiting":60}}`,
+    `{"species":"Quoll","baseline":50,"actions":{"Fencing":90,"Baiting":60}}`,
+    `{"species":"Skink","baseline":10,"actions":{"Fencing":40,"Weeding":15}}`,
+  ]
+  fays = [
+    `{"species":"Bilby","baseline":40,"actions":{"Fencing":90}}`,
+    `{"species":"Parrot","baseline":60,"actions":{"Weeding":75}}`,
+  ]
+  expect estimate(eve, path, eves.join(",")).status() == 204
+  expect estimate(fay, path, fays.join(",")).status() == 204
+  (path, eve)
+}
+
+fn close(manager: TestClient, path: Str) -> Reply { manager.post("{path}/close", "") }
+
+test "closing finds the best package at each budget, and the species that none secures" {
+  with_server(() => {
+    ann = sign_up("ann")
+    (path, _) = estimated_study(ann)
+    expect close(ann, path).status() == 204
+    power_loss()
+    start([])
+
+    results = ann.get("{path}/results")
+    expect results.int_at("experts") == 2
+    expect results.json_at("packages")
+      == `[{"cost":0,"actions":[],"species_secured":0},`
+        + `{"cost":100,"actions":["Weeding"],"species_secured":1},`
+        + `{"cost":300,"actions":["Baiting","Weeding"],"species_secured":2},`
+        + `{"cost":600,"actions":["Fencing","Weeding"],"species_secured":3}]`
+    expect results.json_at("cannot_be_secured")
+      == `[{"species":"Skink","best_chance":40.00,"actions_not_estimated":["Baiting"]}]`
+    expect results.json_at("not_estimated") == `["Moth"]`
+  })
+}
+
+test "only managers close a study or see its results, and closing is final" {
+  with_server(() => {
+    ann = sign_up("ann")
+    expect refusal(close(ann, create_study(ann))) == "409 no_estimates"
+    (path, eve) = estimated_study(ann)
+    expect refusal(ann.get("{path}/results")) == "409 still_open"
+    expect refusal(close(eve, path)) == "403 wrong_role"
+    expect close(ann, path).status() == 204
+
+    expect eve.get(path).json_at("is_closed") == "true"
+    expect refusal(eve.get("{path}/results")) == "403 wrong_role"
+    expect refusal(close(ann, path)) == "409 closed"
+    expect refusal(estimate(eve, path, each(bilby, ""))) == "409 closed"
+    expect refusal(ann.delete("{path}/people/eve")) == "409 closed"
+
+    // The panel is fixed, but a new manager can still be let in to read the results.
+    expect seat(ann, path, "max", "manager").get("{path}/results").status() == 200
+    expect ann.delete("{path}/people/max").status() == 204
+    expect refusal(ann.put("{path}/people/max", `{"role":"expert"}`)) == "409 closed"
+  })
+}
+
+test "a removed expert's estimates aren't pooled" {
+  with_server(() => {
+    ann = sign_up("ann")
+    (path, _) = estimated_study(ann)
+    expect ann.delete("{path}/people/fay").status() == 204
+    _ = close(ann, path)
+    expect ann.get("{path}/results").json_at("not_estimated") == `["Parrot","Moth"]`
+  })
+}
+
 // ## Every route
 
 fn set_up_customer(name: Str) -> Customer {
@@ -236,6 +317,10 @@ fn set_up_customer(name: Str) -> Customer {
   path = create_study(owner, desert.replace("Desert", "{name} desert"))
   expert = seat(owner, path, "{name}-expert", "expert")
   _ = estimate(expert, path, bilby.replace("80", `80,"Baiting":60`))
+  closed = create_study(owner, desert.replace("Desert", "{name} closed"))
+  _ = owner.put("{closed}/people/{name}-expert", `{"role":"expert"}`)
+  _ = estimate(expert, closed, bilby)
+  _ = close(owner, closed)
   spare = seat(owner, path, "{name}-spare", "manager")
   Customer {
     people: [owner, expert],

@@ -45,6 +45,7 @@ fn add(caller: SignedIn<Text>, request: Request, id: Str, name: Str, new: NewSea
       fail error.conflict("They already have another role in this study.", code: "has_other_role")
     }
 
+    if role == :expert { state.require_open(id) }
     state.seats.put((id, member_id), role)
     http.empty(204)
   })
@@ -59,6 +60,7 @@ fn remove(caller: SignedIn<Text>, request: Request, id: Str, name: Str) -> Respo
       fail error.conflict("A study's owner can't be removed.", code: "is_owner")
     }
 
+    if role == :expert { state.require_open(id) }
     state.seats.remove((id, member_id))
     state.sheets.remove((id, member_id))
     http.empty(204)

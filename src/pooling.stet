@@ -92,9 +92,7 @@ pub fn Mean.plus(self, other: Mean) -> Mean {
   Mean { total: @total * other.count + other.total * @count, count: @count * other.count }
 }
 
-pub fn Mean.reaches(self, level: Level) -> Bool {
-  @total >= level * @count
-}
+pub fn Mean.reaches(self, level: Level) -> Bool { @total >= level * @count }
 
 pub fn Mean.exceeds(self, other: Mean) -> Bool { @total * other.count > other.total * @count }
 

@@ -39,6 +39,13 @@ pub fn Outlook.is_secured_by(self, package: Package) -> Bool {
   overlap(package, @enough) or (@is_secure_unaided and not overlap(package, @estimated))
 }
 
+pub fn Outlook.can_be_secured(self) -> Bool {
+  claim if result { @is_secured_by(0) or @is_secured_by(@enough) }
+  claim every package: Package { result or not @is_secured_by(package) }
+
+  @is_secure_unaided or @enough != 0
+}
+
 fn overlap(a: Package, b: Package) -> Bool {
   claim result == any action in 0..max_actions { includes(a, action) and includes(b, action) }
 

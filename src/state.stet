@@ -1,7 +1,9 @@
 // The stored data, and the rules that every change to it has to follow.
+import error
 import server/private_rows { Private }
 import server/saved_state { Tx }
 import server/store
+import ./results { Results }
 import ./sheet { Sheet }
 import ./study { Study }
 
@@ -26,6 +28,9 @@ pub type State {
 
   // By study and expert. Each row's owner is its expert.
   pub sheets: store.Table<(Text, Text), Private<Sheet>> = store.Table(),
+
+  // By study, which also owns the row. A study is closed once it has one.
+  pub results: store.Table<Text, Private<Results>> = store.Table(),
 }
 
 pub State is store.Tables
@@ -36,7 +41,8 @@ pub State is saved_state.Stored {
   keeps_members = true
 
   fn rules(before: State, after: State, edit tx: Tx) {
-    State { studies, seats, sheets } = after  // A new table won't compile until it's listed here.
+    // A new table won't compile until it's listed here.
+    State { studies, seats, sheets, results } = after
 
     is_unedited = studies.all_changes(before.studies, (_, was, now) => was is none or now is none)
     tx.guard_rule("a study is never edited", is_unedited)
@@ -61,6 +67,16 @@ pub State is saved_state.Stored {
       seats.all_changes(before.seats, (key, _, role) => { role == :expert or not sheets.has(key) })
     tx.guard_rule("an expert's estimates go with their seat", no_sheet_left)
 
+    closed_by_manager = results.all_changes(before.results, (study_id, _, _) => {
+      before.is_managed_by(study_id, tx.user_id)
+    })
+
+    tx.guard_rule("only a study's managers close it", closed_by_manager)
+
+    stays_closed = results.all_old_rows(before.results, _ => false)
+      and sheets.all_changes(before.sheets, ((study_id, _), _, _) => not results.has(study_id))
+    tx.guard_rule("a closed study's estimates and results never change", stays_closed)
+
     has_room = seats.all_changes(before.seats, ((study_id, _), _, role) => {
       role is none or seats.count_under(study_id) <= 100
     })
@@ -78,6 +94,12 @@ pub State is saved_state.Stored {
       message: "You already own 100 studies.",
     )
   }
+}
+
+pub fn State.is_closed(self, study_id: Str) -> Bool { @results.has(study_id) }
+
+pub fn State.require_open(self, study_id: Str) {
+  if @is_closed(study_id) { fail error.conflict("This study is closed.", code: "closed") }
 }
 
 fn State.is_managed_by(self, study_id: Str, member_id: Str) -> Bool {

@@ -87,3 +87,32 @@ test "an expert's estimates go with their seat" {
     state.sheets.remove(("s", "eve"))
   })
 }
+
+fn close(edit state: State, experts: Int = 1) {
+  results = Results { closed_at: Moment.epoch(), experts, species: [], choices: [] }
+  state.results.put("s", Private("s", results))
+}
+
+test "only a study's managers close it" {
+  user = each("ann", "max", "eve", "stranger")
+  expect is_allowed(open_study(), user, state => close(edit state))
+    == (user == "ann" or user == "max")
+}
+
+test "a closed study's estimates and results never change" {
+  var closed = open_study()
+  close(edit closed)
+  expect not is_allowed(closed, "ann", state => close(edit state, experts: 2))
+  expect not is_allowed(closed, "ann", state => state.results.remove("s"))
+  expect not is_allowed(
+    closed,
+    "eve",
+    state => state.sheets.put(("s", "eve"), sheet_row("eve", 20)),
+  )
+  expect not is_allowed(closed, "eve", state => state.sheets.remove(("s", "eve")))
+  expect not is_allowed(
+    closed,
+    "fay",
+    state => state.sheets.put(("s", "fay"), sheet_row("fay", 20)),
+  )
+}

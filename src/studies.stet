@@ -40,7 +40,7 @@ fn refuse_repeats(field: Str, names: [Name]) {
 type PageSize = Int where 1 <= it <= 200
 data Wanted is http.Query { from: Text = "", limit: PageSize = 50 }
 
-data Listed is Json { id: Text, title: Text, your_role: Role }
+data Listed is Json { id: Text, title: Text, is_closed: Bool, your_role: Role }
 data Listing { studies: List<Listed>, next: Text? }
 Listing is Json { writes_null = true }
 
@@ -50,7 +50,8 @@ fn list(caller: SignedIn<Text>, request: Request, wanted: Wanted) -> Listing {
     page = seats.page(wanted.from, wanted.limit, ((id, _), _) => id)
     studies = page.items.map(id => {
       viewer = access.viewer_for(state, caller, id)
-      Listed { id, title: access.read_study(state, viewer).title, your_role: viewer.role }
+      title = access.read_study(state, viewer).title
+      Listed { id, title, is_closed: state.is_closed(id), your_role: viewer.role }
     })
 
     Listing { studies, next: page.next }
@@ -60,6 +61,7 @@ fn list(caller: SignedIn<Text>, request: Request, wanted: Wanted) -> Listing {
 data StudyReply is Json {
   id: Text,
   title: Text,
+  is_closed: Bool,
   your_role: Role,
   secure_at: Level,
   actions: Actions,
@@ -70,6 +72,14 @@ fn show(caller: SignedIn<Text>, request: Request, id: Str) -> StudyReply {
   database.read(request, state => {
     viewer = access.viewer_for(state, caller, id)
     Study { title, secure_at, actions, species } = access.read_study(state, viewer)
-    StudyReply { id, title, your_role: viewer.role, secure_at, actions, species }
+    StudyReply {
+      id,
+      title,
+      is_closed: state.is_closed(id),
+      your_role: viewer.role,
+      secure_at,
+      actions,
+      species,
+    }
   })
 }

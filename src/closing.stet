@@ -1,0 +1,35 @@
+// The routes by which managers close a study and read its results.
+import error
+import server/http { Request, Response, SignedIn }
+import server/verbs { Verbs }
+import ./access
+import ./reports { Summary }
+import ./state { database }
+
+pub fn add_routes(edit router: http.Router<Text>) {
+  // Closing the largest study takes long enough to come near the default limit on a slow machine.
+  router.with(http.Options { cpu: 1s }, group => group.write("POST /studies/:id/close", close))
+  router.read("GET /studies/:id/results", show_summary)
+}
+
+// The pooling is done inside the change, so every estimate is either counted or refused.
+fn close(caller: SignedIn<Text>, request: Request, id: Str) -> Response {
+  database.write(request, caller, (state, tx) => {
+    viewer = access.writer_for(state, tx, id)
+    viewer.permit(:manage)
+    state.require_open(id)
+    if state.sheets.count_under(id) == 0 {
+      fail error.conflict("No expert has sent estimates yet.", code: "no_estimates")
+    }
+
+    access.unseal_into_results(edit state, viewer, tx.now)
+    http.empty(204)
+  })
+}
+
+fn show_summary(caller: SignedIn<Text>, request: Request, id: Str) -> Summary {
+  database.read(request, state => {
+    viewer = access.viewer_for(state, caller, id)
+    reports.summary(access.read_study(state, viewer), access.read_results(state, viewer))
+  })
+}
