@@ -3,13 +3,16 @@ import error
 import server/http { Request, Response, SignedIn }
 import server/verbs { Verbs }
 import ./access
-import ./reports { Summary }
+import ./reports { Evidence, Plan, Summary }
 import ./state { database }
+import ./study { Budget }
 
 pub fn add_routes(edit router: http.Router<Text>) {
   // Closing the largest study takes long enough to come near the default limit on a slow machine.
   router.with(http.Options { cpu: 1s }, group => group.write("POST /studies/:id/close", close))
   router.read("GET /studies/:id/results", show_summary)
+  router.read("GET /studies/:id/results/best", show_plan)
+  router.read("GET /studies/:id/results/pooled", show_evidence)
 }
 
 // The pooling is done inside the change, so every estimate is either counted or refused.
@@ -31,5 +34,22 @@ fn show_summary(caller: SignedIn<Text>, request: Request, id: Str) -> Summary {
   database.read(request, state => {
     viewer = access.viewer_for(state, caller, id)
     reports.summary(access.read_study(state, viewer), access.read_results(state, viewer))
+  })
+}
+
+data Spending is http.Query { budget: Budget }
+
+fn show_plan(caller: SignedIn<Text>, request: Request, id: Str, spending: Spending) -> Plan {
+  database.read(request, state => {
+    viewer = access.viewer_for(state, caller, id)
+    results = access.read_results(state, viewer)
+    reports.plan(access.read_study(state, viewer), results, spending.budget)
+  })
+}
+
+fn show_evidence(caller: SignedIn<Text>, request: Request, id: Str) -> Evidence {
+  database.read(request, state => {
+    viewer = access.viewer_for(state, caller, id)
+    reports.evidence(access.read_study(state, viewer), access.read_results(state, viewer))
   })
 }

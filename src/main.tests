@@ -278,23 +278,69 @@ test "closing finds the best package at each budget, and the species that none s
   })
 }
 
+test "a budget gets its best package, with the one action that each species is credited with" {
+  with_server(() => {
+    ann = sign_up("ann")
+    (path, _) = estimated_study(ann)
+    _ = close(ann, path)
+    for (budget, cost) in [
+      (0, 0),
+      (99, 0),
+      (100, 100),
+      (599, 300),
+      (600, 600),
+      (Int.max_value(), 600),
+    ] {
+      expect ann.get("{path}/results/best?budget={budget}").int_at("cost") == cost
+    }
+
+    plan = ann.get("{path}/results/best?budget=599")
+    expect plan.json_at("actions") == `["Baiting","Weeding"]`
+    expect plan.json_at("secured")
+      == `[{"species":"Bilby","best_action":"Baiting","chance":70.00},`
+        + `{"species":"Parrot","best_action":"Weeding","chance":75.00}]`
+    expect plan.json_at("not_secured")
+      == `[{"species":"Quoll","best_action":"Baiting","chance":60.00},`
+        + `{"species":"Skink","best_action":"Weeding","chance":15.00}]`
+    expect plan.json_at("not_estimated") == `["Moth"]`
+    expect ann.get("{path}/results/best?budget=0").json_at("not_secured.0")
+      == `{"species":"Bilby","best_action":null,"chance":30.00}`
+    expect ann.get("{path}/results/best{each("", "?budget=-1", "?budget=1.5")}").status() == 400
+  })
+}
+
+test "each pooled figure says how many experts are behind it" {
+  with_server(() => {
+    ann = sign_up("ann")
+    (path, _) = estimated_study(ann)
+    _ = close(ann, path)
+    pooled = ann.get("{path}/results/pooled")
+    expect pooled.int_at("species.size") == 4
+    expect pooled.json_at("species.0")
+      == `{"name":"Bilby","experts":2,"baseline":30.00,"actions":[`
+        + `{"name":"Fencing","experts":2,"improvement":55.00,"chance":85.00},`
+        + `{"name":"Baiting","experts":1,"improvement":40.00,"chance":70.00}]}`
+  })
+}
+
 test "only managers close a study or see its results, and closing is final" {
   with_server(() => {
     ann = sign_up("ann")
     expect refusal(close(ann, create_study(ann))) == "409 no_estimates"
     (path, eve) = estimated_study(ann)
-    expect refusal(ann.get("{path}/results")) == "409 still_open"
+    results = "{path}/results{each("", "/best?budget=1", "/pooled")}"
+    expect refusal(ann.get(results)) == "409 still_open"
     expect refusal(close(eve, path)) == "403 wrong_role"
     expect close(ann, path).status() == 204
 
     expect eve.get(path).json_at("is_closed") == "true"
-    expect refusal(eve.get("{path}/results")) == "403 wrong_role"
+    expect refusal(eve.get(results)) == "403 wrong_role"
     expect refusal(close(ann, path)) == "409 closed"
     expect refusal(estimate(eve, path, each(bilby, ""))) == "409 closed"
     expect refusal(ann.delete("{path}/people/eve")) == "409 closed"
 
     // The panel is fixed, but a new manager can still be let in to read the results.
-    expect seat(ann, path, "max", "manager").get("{path}/results").status() == 200
+    expect seat(ann, path, "max", "manager").get(results).status() == 200
     expect ann.delete("{path}/people/max").status() == 204
     expect refusal(ann.put("{path}/people/max", `{"role":"expert"}`)) == "409 closed"
   })

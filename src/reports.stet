@@ -1,9 +1,10 @@
 // Puts names to a closed study's results, in the shapes that managers are sent.
 import json { Json }
-import ./pooling { Points }
+import ./pooling { Points, Pooled }
 import ./results { Results }
+import ./search
 import ./securing { Package, includes }
-import ./study { Study }
+import ./study { Budget, Study }
 
 pub data Summary is Json {
   closed_at: Moment,
@@ -20,13 +21,9 @@ pub data Step { cost: Int, actions: List<Text>, species_secured: Int }
 pub data OutOfReach { species: Text, best_chance: Points, actions_not_estimated: List<Text> }
 
 pub fn summary(study: Study, results: Results) -> Summary {
-  var cannot_be_secured = List<OutOfReach>(), not_estimated = List<Text>()
+  var cannot_be_secured = List<OutOfReach>()
   for at, species in study.species {
-    pooled = results.species[at] else {
-      not_estimated.push(species)
-      continue
-    }
-
+    pooled = results.species[at] else continue
     outlook = securing.outlook(pooled, study.secure_at)
     if outlook.can_be_secured() { continue }
     with_all_actions = securing.credit(pooled, Package.max_value()).chance
@@ -49,8 +46,91 @@ pub fn summary(study: Study, results: Results) -> Summary {
     secure_at: study.secure_at,
     packages,
     cannot_be_secured,
-    not_estimated,
+    not_estimated: not_estimated(study, results),
   }
+}
+
+// The best package at one budget, and what it does for each species.
+pub data Plan is Json {
+  cost: Int,
+  actions: List<Text>,
+  secured: List<Outcome>,
+  not_secured: List<Outcome>,
+  not_estimated: List<Text>,
+}
+
+// `best_action` is none if the package has no action that was estimated for the species.
+pub data Outcome { species: Text, best_action: Text?, chance: Points }
+pub Outcome is Json { writes_null = true }
+
+pub fn plan(study: Study, results: Results, budget: Budget) -> Plan {
+  claim result.cost <= budget
+
+  best = search.best_within(results.choices, budget) else panic("one package is always free")
+  var secured = List<Outcome>(), not_secured = List<Outcome>()
+  for at, species in study.species {
+    pooled = results.species[at] else continue
+    credit = securing.credit(pooled, best.package)
+    best_action = credit.action.map(action => copy study.actions[action].name)
+    outcome = Outcome { species, best_action, chance: credit.chance.as_chance() }
+    if securing.outlook(pooled, study.secure_at).is_secured_by(best.package) {
+      secured.push(outcome)
+    } else {
+      not_secured.push(outcome)
+    }
+  }
+
+  Plan {
+    cost: best.cost,
+    actions: action_names(study, best.package),
+    secured,
+    not_secured,
+    not_estimated: not_estimated(study, results),
+  }
+}
+
+// The pooled figures that the packages rest on. What nobody estimated is left out.
+pub data Evidence is Json { species: List<SpeciesFigures> }
+pub data SpeciesFigures { name: Text, experts: Int, baseline: Points, actions: List<ActionFigures> }
+pub data ActionFigures { name: Text, experts: Int, improvement: Points, chance: Points }
+
+pub fn evidence(study: Study, results: Results) -> Evidence {
+  var species = List<SpeciesFigures>()
+  for at, name in study.species {
+    pooled = results.species[at] else continue
+    species.push(SpeciesFigures {
+      name,
+      experts: pooled.baseline.count,
+      baseline: pooled.baseline.points(),
+      actions: action_figures(study, pooled),
+    })
+  }
+
+  Evidence { species }
+}
+
+fn action_figures(study: Study, pooled: Pooled) -> List<ActionFigures> {
+  var figures = List<ActionFigures>()
+  for at, action in study.actions {
+    improvement = pooled.improvements[at] else continue
+    figures.push(ActionFigures {
+      name: action.name,
+      experts: improvement.count,
+      improvement: improvement.points(),
+      chance: pooled.baseline.plus(improvement).as_chance(),
+    })
+  }
+
+  figures
+}
+
+fn not_estimated(study: Study, results: Results) -> List<Text> {
+  var names = List<Text>()
+  for at, name in study.species {
+    if results.species[at] is none { names.push(name) }
+  }
+
+  names
 }
 
 fn action_names(study: Study, package: Package) -> List<Text> {

@@ -12,6 +12,8 @@ pub type Name = Text
 // Whole units of any one currency. The limit keeps a package's total exact in JavaScript.
 pub type Cost = Int where 0 <= it <= 100_000_000_000_000
 
+pub type Budget = Int where it >= 0
+
 // The chance of survival, in percent, at which a species counts as secure.
 pub type Level = Int where 1 <= it <= 100
 
