@@ -1,0 +1,135 @@
+// Compares what managers are sent with a slow model, written from SPEC.md and NOTES.md, that goes
+// from the experts' raw figures to the answer and calls none of the real code.
+import ./sheet { Entry }
+import ./study { Action }
+
+const action_count = 4
+const species_count = 5
+
+// Coarse values, so that costs tie and chances land exactly on the level.
+type Tenths = Int where 0 <= it <= 10
+type Price = Int where 0 <= it <= 3
+
+data View { baseline: Tenths, with_action: [Tenths?; action_count] }
+type Expert = [View?; species_count]
+data World { prices: [Price; action_count], experts: [Expert; 3], level: Tenths } where level >= 1
+
+// ## The model
+// Its chances are in sixths of a percent, so that a mean of up to three is exact.
+
+fn mean(tenths: [Int]) -> Int? {
+  if tenths.is_empty() { none } else { tenths.sum() * 60 / tenths.size }
+}
+
+fn World.chance(self, species: Int, package: [Int]) -> Int? {
+  views = @experts.filter_map(expert => expert[species])
+  baseline = try mean(views.map(view => Int(view.baseline)))
+  improvements = package.filter_map(action => {
+    mean(views.filter_map(view => (try view.with_action[action]) - view.baseline))
+  })
+
+  baseline + (improvements.max() else 0)
+}
+
+fn World.secured(self, package: [Int]) -> List<Text> {
+  var names = List<Text>()
+  for species in 0..species_count {
+    if @chance(species, package) is some(chance) and chance >= @level * 60 {
+      names.push("s{species}")
+    }
+  }
+
+  names
+}
+
+fn World.cost(self, package: [Int]) -> Int { package.sum(action => Int(@prices[action])) }
+
+// In the order in which ties are broken.
+fn all_packages() -> List<List<Int>> {
+  var packages: List<List<Int>> = [[]]
+  for action in 0..action_count {
+    for smaller in copy packages { packages.push(smaller + [action]) }
+  }
+
+  packages
+}
+
+fn World.best(self, budget: Int) -> List<Int> {
+  affordable = all_packages().filter(package => @cost(package) <= budget)
+  affordable.sorted_by(package => (-@secured(package).size, @cost(package)))[0]
+}
+
+// ## The real code
+
+fn World.study(self) -> Study {
+  Study {
+    title: "Model",
+    secure_at: @level * 10,
+    actions: List.filled_by(action_count, at => Action { name: "a{at}", cost: @prices[at] }),
+    species: List.filled_by<study.Name>(species_count, at => "s{at}"),
+  }
+}
+
+fn entries(expert: Expert) -> List<Entry> {
+  var sent = List<Entry>()
+  for species, given in reverse expert {
+    view = given else continue
+    var entry = Entry { species: "s{species}", baseline: u8(view.baseline * 10) }
+    for action, chance in reverse view.with_action {
+      if chance is some(tenths) { entry.actions["a{action}"] = u8(tenths * 10) }
+    }
+
+    sent.push(entry)
+  }
+
+  sent
+}
+
+fn World.results(self) -> Results {
+  sheets = @experts.map(expert => sheet.from_entries(@study(), entries(expert)))
+  results.work_out(@study(), sheets, Moment.epoch())
+}
+
+// ## The comparisons
+
+test "every budget gets the model's package, and its chances" (world: World) {
+  closed = world.results()
+  var steps = List<Step>()
+  for budget in 0..=12 {
+    best = world.best(budget)
+    shown = plan(world.study(), closed, budget)
+    expect shown.actions == best.map(action => "a{action}") and shown.cost == world.cost(best)
+    expect shown.secured.map(outcome => outcome.species) == world.secured(best)
+    expect shown.secured.size + shown.not_secured.size + shown.not_estimated.size == species_count
+    for outcome in shown.secured + shown.not_secured {
+      species = outcome.species[1..].to_int() else panic("it's s and a number")
+      chance = world.chance(species, best) else panic("only an estimated species has an outcome")
+      expect outcome.chance.units == chance.clamp(0, 600) * 100 / 6
+    }
+
+    steps.push_unique(Step {
+      cost: shown.cost,
+      actions: shown.actions,
+      species_secured: shown.secured.size,
+    })
+  }
+
+  expect summary(world.study(), closed).packages == steps
+}
+
+test "a species is called out of reach just when it's estimated and no package secures it" (
+  world: World,
+) {
+  shown = summary(world.study(), world.results())
+  for species in 0..species_count {
+    name = "s{species}"
+    best = all_packages().filter_map(package => world.chance(species, package)).max()
+    expect shown.not_estimated.has(name) == (best is none)
+    listed = shown.cannot_be_secured.first_where(lost => lost.species == name)?.best_chance
+    if best is some(chance) and chance < world.level * 60 {
+      expect listed?.units == chance * 100 / 6
+    } else {
+      expect listed is none
+    }
+  }
+}
