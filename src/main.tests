@@ -1,5 +1,6 @@
 // These tests run the real server on a simulated network, disk and clock.
 import json
+import tasks
 import server/access_test { Customer }
 import server/request_search
 import server/scenarios { Reply, TestClient, anonymous, as_user, power_loss, start }
@@ -353,6 +354,53 @@ test "a removed expert's estimates aren't pooled" {
     expect ann.delete("{path}/people/fay").status() == 204
     _ = close(ann, path)
     expect ann.get("{path}/results").json_at("not_estimated") == `["Parrot","Moth"]`
+  })
+}
+
+// ## Races and failures
+
+const moth = `{"species":"Moth","baseline":10,"actions":{"Weeding":90}}`
+
+test "estimates that race with closing are either counted or refused, and only one close wins" {
+  with_server(() => {
+    ann = sign_up("ann")
+    (path, _) = estimated_study(ann)
+    (max, gus, hal) = (
+      seat(ann, path, "max", "manager"),
+      seat(ann, path, "gus", "expert"),
+      seat(ann, path, "hal", "expert"),
+    )
+    statuses = simulate(only: [], () => tasks.map_index(4, turn => match turn {
+      0 => estimate(gus, path, moth).status()
+      1 => close(ann, path).status()
+      2 => estimate(hal, path, moth).status()
+      else => close(max, path).status()
+    }))
+
+    expect [statuses[1], statuses[3]].sorted() == [204, 409]
+    expect statuses.all(status => status == 204 or status == 409)
+    accepted = [statuses[0], statuses[2]].count(status => status == 204)
+    results = ann.get("{path}/results")
+    expect results.int_at("experts") == 2 + accepted
+    expect results.int_at("not_estimated.size") == if accepted == 0 { 1 } else { 0 }
+  })
+}
+
+test "whatever fails, accepted estimates are counted and a closed study stays closed" {
+  with_server(() => {
+    ann = sign_up("ann")
+    (path, _) = estimated_study(ann)
+    gus = seat(ann, path, "gus", "expert")
+    closer = ann.with_header("idempotency-key", "closing")
+    (sent, closed) = simulate(() => (estimate(gus, path, moth), close(closer, path)))
+
+    if closed.end is :status(204) { expect ann.get(path).json_at("is_closed") == "true" }
+    expect close(closer, path).status() == 204
+
+    // A call that was cut off may or may not have been saved, but it's counted just if it was.
+    kept = gus.get("{path}/estimates").int_at("estimates.size")
+    if sent.end is :status(204) { expect kept == 1 }
+    expect ann.get("{path}/results").int_at("experts") == 2 + kept
   })
 }
 
