@@ -13,4 +13,4 @@
 4. No package costs more than its budget.
 5. No package within the budget secures more species than the one that we're shown.
 6. Nobody else can read or rewrite my estimates. Managers see only pooled figures, and only after closing.
-7. Once a study is closed, its estimates and results never change.
+7. Once a study is closed, its estimates and results never change. Its owner can only delete it whole.

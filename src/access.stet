@@ -49,10 +49,11 @@ fn seated(state: State, member_id: Str, study_id: Str) -> Viewer {
   }
 }
 
-pub type Task = manage | estimate
+pub type Task = manage | estimate | delete
 
 table may(role: Role, task: Task) -> Bool {
   :owner or :manager | :manage   => true
+  :owner             | :delete   => true
   :expert            | :estimate => true
   _                  | _         => false
 }

@@ -101,6 +101,8 @@ test "a member owns at most 100 studies" {
     ann = sign_up("ann")
     for _ in 0..100 { expect ann.post("/studies", desert).status() == 201 }
     expect ann.post("/studies", desert).status() == 409
+    expect ann.delete("/studies/{ann.get("/studies").text_at("studies.0.id")}").status() == 204
+    expect ann.post("/studies", desert).status() == 201
   })
 }
 
@@ -354,6 +356,20 @@ test "a removed expert's estimates aren't pooled" {
     expect ann.delete("{path}/people/fay").status() == 204
     _ = close(ann, path)
     expect ann.get("{path}/results").json_at("not_estimated") == `["Parrot","Moth"]`
+  })
+}
+
+test "only its owner deletes a study, open or closed, and others are left alone" {
+  with_server(() => {
+    ann = sign_up("ann")
+    other = create_study(ann)
+    (path, eve) = estimated_study(ann)
+    max = seat(ann, path, "max", "manager")
+    if each(true, false) { _ = close(ann, path) }
+    expect refusal(max.delete(path)) == "403 wrong_role"
+    expect ann.delete(path).status() == 204
+    expect ann.get(path).status() == 404 and eve.get("/studies").int_at("studies.size") == 0
+    expect ann.get(other).status() == 200
   })
 }
 

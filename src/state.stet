@@ -47,6 +47,15 @@ pub State is saved_state.Stored {
     is_unedited = studies.all_changes(before.studies, (_, was, now) => was is none or now is none)
     tx.guard_rule("a study is never edited", is_unedited)
 
+    deleted_whole = studies.all_changes(before.studies, (study_id, _, now) => {
+      now is not none
+        or (before.seats.get((study_id, tx.user_id)) == :owner
+          and seats.count_under(study_id) == 0
+          and not results.has(study_id))
+    })
+
+    tx.guard_rule("only its owner deletes a study, and all of it goes", deleted_whole)
+
     seated_by_manager = seats.all_changes(before.seats, ((study_id, _), _, _) => {
       before.is_managed_by(study_id, tx.user_id) or not before.studies.has(study_id)
     })
@@ -73,8 +82,10 @@ pub State is saved_state.Stored {
 
     tx.guard_rule("only a study's managers close it", closed_by_manager)
 
-    stays_closed = results.all_old_rows(before.results, _ => false)
-      and sheets.all_changes(before.sheets, ((study_id, _), _, _) => not results.has(study_id))
+    stays_closed = results.all_changes(before.results, (study_id, was, _) => {
+      was is none or not studies.has(study_id)
+    }) and sheets.all_changes(before.sheets, ((study_id, _), _, _) => not results.has(study_id))
+
     tx.guard_rule("a closed study's estimates and results never change", stays_closed)
 
     has_room = seats.all_changes(before.seats, ((study_id, _), _, role) => {
@@ -91,7 +102,7 @@ pub State is saved_state.Stored {
     tx.guard_rule(
       "a member owns at most 100 studies",
       owned <= 100 or owned <= before.seats.count_by(it => it.owner, tx.user_id),
-      message: "You already own 100 studies.",
+      message: "You already own 100 studies. Delete one first.",
     )
   }
 }
@@ -100,6 +111,16 @@ pub fn State.is_closed(self, study_id: Str) -> Bool { @results.has(study_id) }
 
 pub fn State.require_open(self, study_id: Str) {
   if @is_closed(study_id) { fail error.conflict("This study is closed.", code: "closed") }
+}
+
+pub fn State.remove_study(edit self, study_id: Str) {
+  // A new table won't compile until it's listed here.
+  State { studies: _, seats: _, sheets: _, results: _ } = self
+
+  @studies.remove(study_id)
+  _ = @seats.remove_range(:under(study_id))
+  _ = @sheets.remove_range(:under(study_id))
+  @results.remove(study_id)
 }
 
 fn State.is_managed_by(self, study_id: Str, member_id: Str) -> Bool {

@@ -116,3 +116,11 @@ test "a closed study's estimates and results never change" {
     state => state.sheets.put(("s", "fay"), sheet_row("fay", 20)),
   )
 }
+
+test "only its owner deletes a study, and all of it goes" {
+  var before = open_study()
+  if each(true, false) { close(edit before) }
+  user = each("ann", "max", "eve", "stranger")
+  expect is_allowed(before, user, state => state.remove_study("s")) == (user == "ann")
+  expect not is_allowed(before, user, state => state.studies.remove("s"))
+}

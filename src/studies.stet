@@ -1,4 +1,4 @@
-// The routes that create and show studies.
+// The routes that create, show and delete studies.
 import error
 import json { Json }
 import server/http { Created, Reply, Request, Response, SignedIn }
@@ -12,6 +12,7 @@ pub fn add_routes(edit router: http.Router<Text>) {
   router.with(http.Options { max_body: 512 << 10 }, group => group.write("POST /studies", create))
   router.read("GET /studies", list)
   router.read("GET /studies/:id", show)
+  router.write("DELETE /studies/:id", delete)
 }
 
 data NewStudy is Json { title: Name, secure_at: Level, actions: Actions, species: SpeciesNames }
@@ -81,5 +82,13 @@ fn show(caller: SignedIn<Text>, request: Request, id: Str) -> StudyReply {
       actions,
       species,
     }
+  })
+}
+
+fn delete(caller: SignedIn<Text>, request: Request, id: Str) -> Response {
+  database.write(request, caller, (state, tx) => {
+    access.writer_for(state, tx, id).permit(:delete)
+    state.remove_study(id)
+    http.empty(204)
   })
 }
