@@ -32,3 +32,8 @@ fn log_in(_: Anyone<NoLimit>, request: Request) -> Response {
 fn log_out(caller: SignedIn<Text>, request: Request) -> Response {
   members.log_out(request, caller, database)
 }
+
+// This reads the latest members, so it knows everyone in a State that was read earlier.
+pub fn name_of(member_id: Str) -> Text {
+  database.members().get(member_id)?.name else panic("accounts are never removed")
+}

@@ -115,6 +115,7 @@ test "managers add and remove people, and experts can't" {
     max = seat(ann, path, "max", "manager")
     eve = seat(max, path, "eve", "expert")
     expect eve.get(path).text_at("your_role") == "expert"
+      and eve.get(path).text_at("owner") == "ann"
     expect eve.get("/studies").text_at("studies.0.title") == "Desert"
     expect max.get("{path}/people").int_at("people.size") == 3
     expect refusal(eve.get("{path}/people")) == "403 wrong_role"

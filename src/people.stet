@@ -5,6 +5,7 @@ import server/http { Request, Response, SignedIn }
 import server/saved_state { Tx }
 import server/verbs { Verbs }
 import ./access
+import ./accounts
 import ./state { Role, database }
 
 pub fn add_routes(edit router: http.Router<Text>) {
@@ -16,17 +17,16 @@ pub fn add_routes(edit router: http.Router<Text>) {
 data Person is Json { name: Text, role: Role, has_estimated: Bool }
 data People is Json { people: List<Person> }
 
-fn list(caller: SignedIn<Text>, request: Request, id: Str) -> People {
-  accounts = database.members()
-  database.read(request, state => {
-    access.viewer_for(state, caller, id).permit(:manage)
-    people = state.seats.all().under(id).to_list().map((((_, member_id), role)) => {
-      account = accounts.get(member_id) else panic("accounts are never removed")
-      Person { name: account.name, role, has_estimated: state.sheets.has((id, member_id)) }
-    })
+fn list(caller: SignedIn<Text>, id: Str) -> People {
+  state = database.state()
+  access.viewer_for(state, caller, id).permit(:manage)
+  var people = List<Person>()
+  for seat in state.seats.all().under(id) {
+    name = accounts.name_of(seat.key().1)
+    people.push(Person { name, role: seat.value(), has_estimated: state.sheets.has(seat.key()) })
+  }
 
-    People { people: people.sorted_by(person => person.name) }
-  })
+  People { people: people.sorted_by(person => person.name) }
 }
 
 type GivenRole = manager | expert

@@ -113,6 +113,14 @@ pub fn State.require_open(self, study_id: Str) {
   if @is_closed(study_id) { fail error.conflict("This study is closed.", code: "closed") }
 }
 
+pub fn State.owner_of(self, study_id: Str) -> Text {
+  for seat in @seats.all().under(study_id) {
+    if seat.value() == :owner { return seat.key().1 }
+  }
+
+  panic("every study has an owner")
+}
+
 pub fn State.remove_study(edit self, study_id: Str) {
   // A new table won't compile until it's listed here.
   State { studies: _, seats: _, sheets: _, results: _ } = self

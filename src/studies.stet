@@ -5,6 +5,7 @@ import server/http { Created, Reply, Request, Response, SignedIn }
 import server/private_rows { Private }
 import server/verbs { Verbs }
 import ./access
+import ./accounts
 import ./state { Role, database }
 import ./study { Actions, Level, Name, SpeciesNames, Study, first_repeat }
 
@@ -62,6 +63,7 @@ fn list(caller: SignedIn<Text>, request: Request, wanted: Wanted) -> Listing {
 data StudyReply is Json {
   id: Text,
   title: Text,
+  owner: Text,  // Anyone can add an expert to a study, so this tells them who is asking.
   is_closed: Bool,
   your_role: Role,
   secure_at: Level,
@@ -69,20 +71,20 @@ data StudyReply is Json {
   species: SpeciesNames,
 }
 
-fn show(caller: SignedIn<Text>, request: Request, id: Str) -> StudyReply {
-  database.read(request, state => {
-    viewer = access.viewer_for(state, caller, id)
-    Study { title, secure_at, actions, species } = access.read_study(state, viewer)
-    StudyReply {
-      id,
-      title,
-      is_closed: state.is_closed(id),
-      your_role: viewer.role,
-      secure_at,
-      actions,
-      species,
-    }
-  })
+fn show(caller: SignedIn<Text>, id: Str) -> StudyReply {
+  state = database.state()
+  viewer = access.viewer_for(state, caller, id)
+  Study { title, secure_at, actions, species } = access.read_study(state, viewer)
+  StudyReply {
+    id,
+    title,
+    owner: accounts.name_of(state.owner_of(id)),
+    is_closed: state.is_closed(id),
+    your_role: viewer.role,
+    secure_at,
+    actions,
+    species,
+  }
 }
 
 fn delete(caller: SignedIn<Text>, request: Request, id: Str) -> Response {
