@@ -60,9 +60,12 @@ fn remove(caller: SignedIn<Text>, request: Request, id: Str, name: Str) -> Respo
       fail error.conflict("A study's owner can't be removed.", code: "is_owner")
     }
 
-    if role == :expert { state.require_open(id) }
+    if role == :expert {
+      state.require_open(id)
+      state.sheets.remove((id, member_id))
+    }
+
     state.seats.remove((id, member_id))
-    state.sheets.remove((id, member_id))
     http.empty(204)
   })
 }

@@ -45,7 +45,8 @@ pub State is saved_state.Stored {
     State { studies, seats, sheets, results } = after
 
     is_unedited = studies.all_changes(before.studies, (_, was, now) => was is none or now is none)
-    tx.guard_rule("a study is never edited", is_unedited)
+    kept_is_unedited = tx.keeps_rule("a study is never edited", is_unedited)
+    proved require kept_is_unedited
 
     deleted_whole = studies.all_changes(before.studies, (study_id, _, now) => {
       now is not none
@@ -54,13 +55,17 @@ pub State is saved_state.Stored {
           and not results.has(study_id))
     })
 
-    tx.guard_rule("only its owner deletes a study, and all of it goes", deleted_whole)
+    kept_deleted_whole =
+      tx.keeps_rule("only its owner deletes a study, and all of it goes", deleted_whole)
+    proved require kept_deleted_whole
 
     seated_by_manager = seats.all_changes(before.seats, ((study_id, _), _, _) => {
       before.is_managed_by(study_id, tx.user_id) or not before.studies.has(study_id)
     })
 
-    tx.guard_rule("only a study's managers choose who takes part", seated_by_manager)
+    kept_seated_by_manager =
+      tx.keeps_rule("only a study's managers choose who takes part", seated_by_manager)
+    proved require kept_seated_by_manager
 
     by_own_expert = sheets.all_changes(before.sheets, ((study_id, expert_id), _, sheet) => {
       role = seats.get((study_id, expert_id))
@@ -70,24 +75,33 @@ pub State is saved_state.Stored {
       }
     })
 
-    tx.guard_rule("only an expert changes their estimates, while they have a seat", by_own_expert)
+    kept_by_own_expert =
+      tx.keeps_rule("only an expert changes their estimates, while they have a seat", by_own_expert)
+    proved require kept_by_own_expert
 
-    no_sheet_left =
-      seats.all_changes(before.seats, (key, _, role) => { role == :expert or not sheets.has(key) })
-    tx.guard_rule("an expert's estimates go with their seat", no_sheet_left)
+    no_sheet_left = seats.all_changes(before.seats, (key, was, now) => {
+      was != :expert or now == :expert or not sheets.has(key)
+    })
+
+    kept_no_sheet_left = tx.keeps_rule("an expert's estimates go with their seat", no_sheet_left)
+    proved require kept_no_sheet_left
 
     closed_by_manager = results.all_changes(before.results, (study_id, _, _) => {
       before.is_managed_by(study_id, tx.user_id)
     })
 
-    tx.guard_rule("only a study's managers close it", closed_by_manager)
+    kept_closed_by_manager = tx.keeps_rule("only a study's managers close it", closed_by_manager)
+    proved require kept_closed_by_manager
 
     stays_closed = results.all_changes(before.results, (study_id, was, _) => {
       was is none or not studies.has(study_id)
     }) and sheets.all_changes(before.sheets, ((study_id, _), _, _) => not results.has(study_id))
 
-    tx.guard_rule("a closed study's estimates and results never change", stays_closed)
+    kept_stays_closed =
+      tx.keeps_rule("a closed study's estimates and results never change", stays_closed)
+    proved require kept_stays_closed
 
+    // A request may run into these two quotas, so they're checked and not proved.
     has_room = seats.all_changes(before.seats, ((study_id, _), _, role) => {
       role is none or seats.count_under(study_id) <= 100
     })
