@@ -11,7 +11,8 @@ pub fn add_routes(edit router: http.Router<Text>) {
   router.read("GET /studies/:id/estimates", show)
 
   // The largest sheet is 1.2 MB, or three times that if its names are sent as JSON escapes.
-  router.with(http.Options { max_body: 4 << 20 }, group => {
+  // Reading it takes long enough to come near the default CPU limit on a slow machine.
+  router.with(http.Options { max_body: 4 << 20, cpu: 1s }, group => {
     group.write("PUT /studies/:id/estimates", replace_all)
   })
 }

@@ -214,6 +214,8 @@ test "bad estimates are refused whole, and the earlier ones stay" {
       expect refusal(reply) == "400 {code} estimates[1].{field}"
     }
 
+    long_name = estimate(eve, path, bilby.replace("Fencing", "x".repeat(121)))
+    expect long_name.status() == 400 and long_name.text_at("error") == "bad_request"
     expect eve.get("{path}/estimates").json_at("estimates") == "[{bilby}]"
   })
 }

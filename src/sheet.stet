@@ -18,7 +18,7 @@ pub data Estimate {
 pub data Sheet { estimates: List<Estimate?> }
 
 // An Estimate as a client writes it. An action that's null or left out is skipped.
-pub data Entry is Json { species: Name, baseline: Percent, actions: Map<Text, Percent?> = Map() }
+pub data Entry is Json { species: Name, baseline: Percent, actions: Map<Name, Percent?> = Map() }
 
 pub fn from_entries(study: Study, entries: [Entry]) -> Sheet {
   species_positions = positions(study.species)
@@ -49,7 +49,7 @@ pub fn Sheet.to_entries(self, study: Study) -> List<Entry> {
   var entries = List<Entry>()
   for species_at, given in @estimates {
     estimate = given else continue
-    var actions = Map<Text, Percent?>()
+    var actions = Map<Name, Percent?>()
     for at, chance in estimate.with_action {
       if chance is not none { actions[study.actions[at].name] = chance }
     }
