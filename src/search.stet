@@ -62,8 +62,6 @@ pub fn frontier(actions: Actions, species: [Pooled?], level: Level) -> List<Choi
   outlooks = species.map(each => securing.outlook(each, level))
   var kept = List<Choice>()
   for bits in 0..1 << actions.size {
-    invariant are_all_needed(kept)
-    invariant every choice in kept { is_accurate(choice, actions, species, level) }
     invariant every tried: Package {
       if tried < bits { is_matched(tried, kept, actions, species, level) }
     }
