@@ -4,7 +4,7 @@
 1. **What counts as secure?** The spec gives no level. Each study sets its own, `secure_at`, before anyone estimates, and a species is secure when its pooled chance is at least that.
 2. **What are pooled improvements added to?** To the mean estimate for doing nothing, over everyone who estimated the species. If some of them skipped the action, the sum can be higher or lower than any one expert's figure. With baselines of 90 and 10, and only the second expert saying 60 for an action, it's 50 + 50 = 100. So each pooled figure comes with the number of experts behind it.
 3. **What if an action harms a species?** The spec credits a species with the best of a package's actions, and that's followed to the letter. If even the best one takes a species below the level, the package loses it, though it was secure with no help. But one harmless action in the same package hides the harm of another, so a package can include a cheap action for that reason alone.
-4. **How sealed is an estimate after closing?** It's never shown with a name. But the mean of one estimate is that estimate, and managers see who has sent any, so on a very small panel they can work out who said what. No minimum is set, since that would drop the rare species that only one ecologist knows.
+4. **How sealed is an estimate after closing?** It's never shown with a name. But the mean of one estimate is that estimate, and managers see who has sent any, so on a very small panel they can work out who said what. A manager could also make the panel that small, by removing experts before closing. No minimum is set, since that would drop the rare species that only one ecologist knows.
 
 ## Rules that must always hold
 1. My improvement is measured against my own estimate for doing nothing, and never against someone else's.
@@ -14,3 +14,18 @@
 5. No package within the budget secures more species than the one that we're shown.
 6. Nobody else can read or rewrite my estimates. Managers see only pooled figures, and only after closing.
 7. Once a study is closed, its estimates and results never change. Its owner can only delete it whole.
+
+## Other rules
+- Of packages that secure equally many species, the cheapest is shown. If they cost the same too, it's the one that does without the last-listed action in which they differ. So a free action is only included if it helps.
+- A package's cost is the sum of its actions' costs, and any actions can be combined.
+- A species that's secure with no help counts in a package like any other. One that nobody estimated is never counted, and is never listed as one that can't be secured.
+- Figures are shown rounded down to two places, so a chance is shown as reaching the level only if it does. A chance below 0 or over 100 is shown as 0 or 100.
+- A null for an action is a skip.
+- Names of species and actions match whatever their case or surrounding spaces, and can't repeat in a study or in an expert's estimates.
+- A study can't be edited. To correct one, delete it and create another.
+- A study can't be closed until an expert has sent estimates. It needn't wait for all of them.
+- A person has one role in a study, so its managers can't estimate, and its experts don't see the results. The owner can't be removed.
+- Experts can't be added or removed after closing, but managers can.
+- A manager can add any member without their consent, and only a manager can remove them. The study shows its owner's name.
+- To anyone who isn't in a study, it's a 404.
+- A member's name can't contain @, since nothing would confirm an email address. Accounts can't be deleted, and a password can't be changed or reset.

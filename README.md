@@ -1,3 +1,94 @@
 # Which Species Can Be Saved
 
 An HTTP service that pools ecologists' sealed survival estimates, and finds which set of conservation actions secures the most species at each budget.
+
+A manager creates a *study*, which lists the actions, their costs, the species, and the chance of survival that counts as secure. Each expert privately estimates each species that they know, with no help and under each action. Closing the study pools the estimates and tries every package of actions.
+
+## Running it
+
+    stet build
+    tmp/main
+
+It listens on http://127.0.0.1:8080 and saves its data in data/. Set `HOST`, `PORT` or `DATA` to change those, and `HOSTS` to the names that it's reached by. Anyone who can reach it can join. In another shell:
+
+```sh
+api=http://127.0.0.1:8080
+field() { python3 -c "import json, sys; print(json.load(sys.stdin)['$1'])"; }
+ann="Authorization: Bearer $(curl -s $api/join --json '{"name": "ann", "password": "a long password"}' | field token)"
+eve="Authorization: Bearer $(curl -s $api/join --json '{"name": "eve", "password": "another long one"}' | field token)"
+
+study=$api/studies/$(curl -s $api/studies -H "$ann" --json '{
+  "title": "Desert", "secure_at": 70, "species": ["Bilby", "Quoll", "Skink", "Moth"],
+  "actions": [{"name": "Fencing", "cost": 500}, {"name": "Baiting", "cost": 200}]}' | field id)
+curl -X PUT $study/people/eve -H "$ann" --json '{"role": "expert"}'
+
+curl -X PUT $study/estimates -H "$eve" --json '{"estimates": [
+  {"species": "Bilby", "baseline": 20, "actions": {"Fencing": 80, "Baiting": 70}},
+  {"species": "Quoll", "baseline": 50, "actions": {"Fencing": 90, "Baiting": 60}},
+  {"species": "Skink", "baseline": 10, "actions": {"Fencing": 40}}]}'
+
+curl -X POST $study/close -H "$ann"
+curl $study/results -H "$ann"
+curl "$study/results/best?budget=300" -H "$ann"
+```
+
+The results are below. Each package is the best for any budget from its own cost until the next one is affordable.
+
+```json
+{"closed_at": "…", "experts": 1, "secure_at": 70,
+ "packages": [{"cost": 0, "actions": [], "species_secured": 0},
+              {"cost": 200, "actions": ["Baiting"], "species_secured": 1},
+              {"cost": 500, "actions": ["Fencing"], "species_secured": 2}],
+ "cannot_be_secured": [{"species": "Skink", "best_chance": 40.00, "actions_not_estimated": ["Baiting"]}],
+ "not_estimated": ["Moth"]}
+```
+
+## Routes
+
+| Route | Who | What it does |
+|-|-|-|
+| `POST /join`, `POST /login` | Anyone | Takes `name` and `password`, and returns a bearer `token` |
+| `POST /logout` | A member | Ends that session |
+| `POST /studies` | A member | Creates a study, of which they're the owner and first manager |
+| `GET /studies?from=&limit=` | A member | Lists their studies. Pass a page's `next` as `from` |
+| `GET /studies/:id` | Its people | Shows its actions, its species and whether it's closed |
+| `DELETE /studies/:id` | Its owner | Deletes it, with its estimates and results |
+| `GET /studies/:id/people` | Its managers | Lists its people, and who has estimated |
+| `PUT /studies/:id/people/:name` | Its managers | Adds a member, with `role` `"expert"` or `"manager"` |
+| `DELETE /studies/:id/people/:name` | Its managers | Removes them, and any estimates of theirs |
+| `PUT /studies/:id/estimates` | Its experts | Replaces **all** of their own estimates. An empty list withdraws them |
+| `GET /studies/:id/estimates` | Its experts | Shows their own estimates |
+| `POST /studies/:id/close` | Its managers | Closes it for good, and works out the results |
+| `GET /studies/:id/results` | Its managers | Shows the best packages, and the species that none secures |
+| `GET /studies/:id/results/best?budget=` | Its managers | Shows one budget's package, with each species' chance and best action |
+| `GET /studies/:id/results/pooled` | Its managers | Shows the pooled figures, and how many experts are behind each |
+| `GET /healthz` | Anyone | Says that the server is up |
+
+Chances are whole percentages, and costs are whole units of any one currency. To skip a species or an action, leave it out. A species that's estimated needs its `baseline`, the chance with no help. A refusal looks like `{"error": "closed", "message": "This study is closed."}`, with a `field` if one is at fault. A write can be retried safely under an `idempotency-key` header.
+
+A study can have 16 actions, 500 species and 100 people, and the largest closes in about 0.2 s. A name can have 120 bytes, a cost can be up to 10¹⁴, and a member can own 100 studies.
+
+## How it pools
+
+- A species' **baseline** is the mean over the experts who estimated it.
+- An action's **improvement** is the mean of each expert's figure minus their own baseline, over those who gave a figure.
+- A species' **chance** in a package is its baseline plus the largest improvement among the package's actions. If none of those was estimated for it, it's the baseline.
+- It's **secure** if that chance is at least `secure_at`, compared in exact fractions.
+
+NOTES.md has the open questions about this, and the smaller rules.
+
+## What's proved, and what's tested
+
+Proved, for calls that return:
+- Pooling a species' estimates gives just the means above. An expert who skips an action doesn't move its improvement, and an action that no expert thinks would help gets no gain.
+- Given the pooled figures, each package's cost and count of species are right. A species counts once, and only if the best of the package's actions, or else its baseline, is enough.
+- Every budget has a package, which fits it. No other that fits secures more species, or as many for less.
+- No route lets someone write another's estimates, though a manager deletes them by removing the expert before closing. Only managers change a study's people or close it. No route edits a study, or changes a closed one's estimates or results, except that its owner can delete it whole. These are also checked at every write, and the proofs trust the store and sign-in.
+- The function that reads results gives them to just a study's managers, and only once it's closed.
+
+Only tested:
+- The steps around that core: matching names in a request to species and actions, gathering every expert's estimates at closing, and writing the replies, with their chances, best actions and lists of species. These are compared with a slow model on generated studies, and with exact fractions on the largest study, in the built server.
+- That replies give away nothing of what an expert estimated before closing, and nothing of one study to another's people. The compiler checks that only two functions can grant access to stored estimates.
+- That estimates which race with closing are either counted or refused, and that what was acknowledged survives a crash or a failing disk.
+
+Checked at run time: the ranges of inputs, the quotas, and that no sum overflows.

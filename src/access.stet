@@ -87,9 +87,7 @@ pub fn unseal_into_results(edit state: State, viewer: Viewer, now: Moment) {
 }
 
 pub fn read_results(state: State, viewer: Viewer) -> Results {
-  claim if succeeds {
-    viewer.role != :expert and state.results.has(viewer.study_id)
-  }
+  claim succeeds == (viewer.role != :expert and state.results.has(viewer.study_id))
 
   viewer.permit(:manage)
   stored = state.results.get(viewer.study_id)

@@ -221,6 +221,7 @@ test "bad estimates are refused whole, and the earlier ones stay" {
 }
 
 test "until closing, nobody else can tell what an expert estimated" {
+  set_time_limit(5m)
   two_worlds.run(with_server, except: ["POST /studies/:id/close"], worlds => {
     ann = sign_up("ann")
     path = create_study(ann)

@@ -6,7 +6,12 @@ import ./study { Level, max_actions }
 pub type Package = u16
 pub type ActionPosition = Int where 0 <= it < max_actions
 
-pub fn includes(package: Package, action: ActionPosition) -> Bool { ((package >> action) & 1) == 1 }
+pub fn includes(package: Package, action: ActionPosition) -> Bool {
+  // The code and its claims both call this, so only this claim would notice a mistake in it.
+  claim result == ((Int(package) / (1 << action)) % 2 == 1)
+
+  ((package >> action) & 1) == 1
+}
 
 // The rule. A species is credited with the best of the package's actions that were estimated for
 // it, and with its baseline if there are none. One that nobody estimated is never counted.
