@@ -44,6 +44,62 @@ fn refusal(reply: Reply) -> Text {
   "{reply.status()} {reply.text_at("error")}{field}"
 }
 
+// ## Accounts
+
+fn log_in(name: Str, password: Str) -> Reply {
+  anonymous().post("/login", json.object().put("name", name).put("password", password).finish())
+}
+
+test "only a member's own password logs them in" {
+  with_server(() => {
+    path = create_study(sign_up("ann"))
+    _ = sign_up("bo")
+    for (name, password) in [
+      ("ann", "wrong password"),
+      ("ann", "bo password"),
+      ("ann", "ANN PASSWORD"),
+      ("ann", ""),
+      ("nobody", "ann password"),
+    ] {
+      reply = log_in(name, password)
+      expect refusal(reply) == "401 bad_password"
+      expect not reply.contains("token")
+    }
+
+    ann = as_user("ann").with_login(log_in("ann", "ann password"))
+    bo = as_user("bo").with_login(log_in("bo", "bo password"))
+    expect ann.get(path).text_at("your_role") == "owner" and bo.get(path).status() == 404
+  })
+}
+
+test "joining under a member's name doesn't take over their account" {
+  with_server(() => {
+    _ = sign_up("ann")
+    reply = anonymous().post("/join", "name={each("ann", "ANN")}&password=other+words", :form)
+    expect refusal(reply) == "409 taken"
+    expect log_in("ann", "other words").status() == 401
+    expect log_in("ann", "ann password").status() == 200
+  })
+}
+
+test "logging out ends that session for good, and no other" {
+  with_server(() => {
+    laptop = sign_up("ann")
+    phone = as_user("ann").with_login(log_in("ann", "ann password"))
+    path = create_study(laptop)
+    expect laptop.post("/logout", "").status() == 204
+    if each(false, true) {
+      power_loss()
+      start([])
+    }
+
+    expect laptop.get(path).status() == 401 and laptop.delete(path).status() == 401
+    expect laptop.post("/logout", "").status() == 401
+    expect anonymous().post("/logout", "").status() == 401
+    expect phone.get(path).status() == 200
+  })
+}
+
 // ## Studies
 
 test "a member can create a study, and a stranger can't" {
