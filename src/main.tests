@@ -433,6 +433,68 @@ test "only its owner deletes a study, open or closed, and others are left alone"
   })
 }
 
+// ## Estimates stay sealed after closing
+
+test "closing tells an expert nothing of another's estimates, or that they sent any" {
+  set_time_limit(5m)
+  others = each(`{"species":"Quoll","baseline":5,"actions":{"Baiting":90}}`, "")
+  two_worlds.run(with_server, worlds => {
+    ann = sign_up("ann")
+    path = create_study(ann)
+    (eve, fay) = (seat(ann, path, "eve", "expert"), seat(ann, path, "fay", "expert"))
+    _ = estimate(fay, path, bilby)
+    _ = worlds.secretly_either(
+      owner: eve,
+      outsiders: [fay, anonymous()],
+      () => estimate(eve, path, bilby),
+      () => estimate(eve, path, others),
+    )
+
+    expect close(ann, path).status() == 204
+    expect refusal(fay.delete("{path}/people/eve")) == "403 wrong_role"
+    worlds.also_get(["{path}/results/best?budget=800"])
+  })
+}
+
+// Two panels' estimates that pool to the same figures, though no expert's are the same in both, and
+// the species and actions that each one skips differ too.
+const one_panel = [
+  `{"species":"Bilby","baseline":20,"actions":{"Fencing":80,"Baiting":60}},`
+    + `{"species":"Quoll","baseline":50,"actions":{"Weeding":60}}`,
+  `{"species":"Bilby","baseline":40,"actions":{"Fencing":90}}`,
+]
+
+const another_panel = [
+  `{"species":"Bilby","baseline":55,"actions":{"Fencing":70}}`,
+  `{"species":"Bilby","baseline":5,"actions":{"Fencing":100,"Baiting":45}},`
+    + `{"species":"Quoll","baseline":50,"actions":{"Weeding":60}}`,
+]
+
+fn estimate_both(first: TestClient, second: TestClient, path: Str, panel: [Str]) -> Reply {
+  expect estimate(first, path, panel[0]).status() == 204
+  estimate(second, path, panel[1])
+}
+
+test "closing tells a manager nothing beyond the pooled figures" {
+  set_time_limit(5m)
+  two_worlds.run(with_server, worlds => {
+    ann = sign_up("ann")
+    path = create_study(ann)
+    (eve, fay) = (seat(ann, path, "eve", "expert"), seat(ann, path, "fay", "expert"))
+    _ = worlds.secretly_either(
+      owner: eve,
+      outsiders: [ann],
+      () => estimate_both(eve, fay, path, one_panel),
+      () => estimate_both(eve, fay, path, another_panel),
+    )
+
+    expect close(ann, path).status() == 204
+    expect ann.get("{path}/results/pooled").int_at("species.0.experts") == 2
+    expect refusal(ann.delete("{path}/people/eve")) == "409 closed"
+    worlds.also_get([0, 200, 800].map(budget => "{path}/results/best?budget={budget}"))
+  })
+}
+
 // ## Races and failures
 
 const moth = `{"species":"Moth","baseline":10,"actions":{"Weeding":90}}`
