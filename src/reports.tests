@@ -5,6 +5,7 @@ import ./study { Action }
 
 const action_count = 4
 const species_count = 5
+const all_actions = List.filled_by<Int>(action_count, action => action)
 
 // Coarse values, so that costs tie and chances land exactly on the level.
 type Tenths = Int where 0 <= it <= 10
@@ -21,14 +22,23 @@ fn mean(tenths: [Int]) -> Int? {
   if tenths.is_empty() { none } else { tenths.sum() * 60 / tenths.size }
 }
 
-fn World.chance(self, species: Int, package: [Int]) -> Int? {
-  views = @experts.filter_map(expert => expert[species])
-  baseline = try mean(views.map(view => Int(view.baseline)))
-  improvements = package.filter_map(action => {
-    mean(views.filter_map(view => (try view.with_action[action]) - view.baseline))
-  })
+fn points(sixths: Int) -> Points { Points.units((sixths * 100).floor_div(6)) }
 
+fn World.views(self, species: Int) -> List<View> { @experts.filter_map(expert => expert[species]) }
+
+fn World.gains(self, species: Int, action: Int) -> List<Int> {
+  @views(species).filter_map(view => (try view.with_action[action]) - view.baseline)
+}
+
+fn World.chance(self, species: Int, package: [Int]) -> Int? {
+  baseline = try mean(@views(species).map(view => Int(view.baseline)))
+  improvements = package.filter_map(action => mean(@gains(species, action)))
   baseline + (improvements.max() else 0)
+}
+
+fn World.best_action(self, species: Int, package: [Int]) -> Text? {
+  most = try package.filter_map(action => mean(@gains(species, action))).max()
+  "a{try package.first_where(action => mean(@gains(species, action)) == most)}"
 }
 
 fn World.secured(self, package: [Int]) -> List<Text> {
@@ -92,7 +102,7 @@ fn World.results(self) -> Results {
 
 // ## The comparisons
 
-test "every budget gets the model's package, and its chances" (world: World) {
+test "every budget gets the model's package, chances and best actions" (world: World) {
   closed = world.results()
   var steps = List<Step>()
   for budget in 0..=12 {
@@ -105,7 +115,11 @@ test "every budget gets the model's package, and its chances" (world: World) {
       species = outcome.species[1..].to_int() else panic("it's s and a number")
       chance = world.chance(species, best) else panic("only an estimated species has an outcome")
       expect outcome.chance.units == chance.clamp(0, 600) * 100 / 6
+      expect outcome.best_action == world.best_action(species, best)
     }
+
+    listed = (shown.secured + shown.not_secured).map(outcome => outcome.species)
+    expect (listed + shown.not_estimated).sorted() == world.study().species
 
     steps.push_unique(Step {
       cost: shown.cost,
@@ -125,11 +139,40 @@ test "a species is called out of reach just when it's estimated and no package s
     name = "s{species}"
     best = all_packages().filter_map(package => world.chance(species, package)).max()
     expect shown.not_estimated.has(name) == (best is none)
-    listed = shown.cannot_be_secured.first_where(lost => lost.species == name)?.best_chance
+    listed = shown.cannot_be_secured.first_where(lost => lost.species == name)
     if best is some(chance) and chance < world.level * 60 {
-      expect listed?.units == chance * 100 / 6
+      skipped = all_actions.filter(action => world.gains(species, action).is_empty())
+      expect listed?.best_chance == points(chance)
+      expect listed?.actions_not_estimated == skipped.map(action => "a{action}")
     } else {
       expect listed is none
     }
   }
+}
+
+test "the pooled figures are the model's, and leave out just what nobody estimated" (world: World) {
+  var expected = List<SpeciesFigures>()
+  for species in 0..species_count {
+    baseline = world.chance(species, []) else continue
+    actions = all_actions.filter_map(action => {
+      gains = world.gains(species, action)
+      improvement = try mean(gains)
+      ActionFigures {
+        name: "a{action}",
+        experts: gains.size,
+        improvement: points(improvement),
+        chance: points((baseline + improvement).clamp(0, 600)),
+      }
+    })
+
+    experts = world.views(species).size
+    expected.push(SpeciesFigures {
+      name: "s{species}",
+      experts,
+      baseline: points(baseline),
+      actions,
+    })
+  }
+
+  expect evidence(world.study(), world.results()).species == expected
 }

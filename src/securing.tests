@@ -11,6 +11,16 @@ test "two actions' improvements aren't added together" {
   expect credit(pooled, 0b11) == Credit { action: 1, chance: Mean { total: 60, count: 1 } }
 }
 
+test "the best action has the highest mean, and the first of equals is named" {
+  baseline = Mean { total: 60, count: 3 }
+  improvements: List<Mean?> = [
+    Mean { total: 30, count: 3 },
+    Mean { total: 11, count: 1 },
+    Mean { total: 22, count: 2 },
+  ]
+  expect credit(Pooled { baseline, improvements }, 0b111).action == 1
+}
+
 test "an action that everyone skipped leaves a species at its baseline" {
   expect outlook(one_expert(80, [none]), 70).is_secured_by(0b1)
   expect not outlook(one_expert(60, [none]), 70).is_secured_by(0b1)
