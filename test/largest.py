@@ -1,7 +1,9 @@
 #!/usr/bin/env python3
 """Runs the largest allowed study through the built server, kills it, and checks what it then
-reports against exact fractions worked out here."""
+reports against exact fractions worked out here. With so many experts nothing goes unestimated, so a
+second study of the same size has only three, who skip half of it."""
 import json
+import math
 import os
 import random
 import subprocess
@@ -64,21 +66,91 @@ def mean(numbers):
     return Fraction(sum(numbers), len(numbers))
 
 
-def expected_steps(sheets):
-    """Returns the (cost, species secured) of each package that no other beats."""
-    secured_by = [0] * ACTIONS
+def pool(sheets):
+    """Maps each estimated species to its experts' baselines, and their own gains by action."""
+    pooled = {}
     for at in range(SPECIES):
         views = [sheet[at] for sheet in sheets if at in sheet]
-        baseline = mean([own for own, _ in views])
-        assert baseline < LEVEL, "this check assumes that every species needs help"
-        for action in range(ACTIONS):
-            gains = [chances[action] - own for own, chances in views if action in chances]
-            if baseline + mean(gains) >= LEVEL:
-                secured_by[action] |= 1 << at
+        gains = {}
+        for own, chances in views:
+            for action, chance in chances.items():
+                gains.setdefault(action, []).append(chance - own)
+        if views:
+            pooled[at] = ([own for own, _ in views], dict(sorted(gains.items())))
+    return pooled
 
-    packages = [(0, 0)]
-    for action, helped in zip(actions, secured_by):
-        packages += [(cost + action["cost"], secured | helped) for cost, secured in packages]
+
+def exact_chances(pooled):
+    """Maps each estimated species to its chance with no help, and its chance by action."""
+    return {
+        at: (mean(baselines), {action: mean(baselines) + mean(own) for action, own in gains.items()})
+        for at, (baselines, gains) in pooled.items()
+    }
+
+
+def points(exact):
+    return Fraction(math.floor(exact * 100), 100)
+
+
+def shown_chance(exact):
+    return min(max(points(exact), 0), 100)
+
+
+def expected_figures(pooled):
+    return [
+        {
+            "name": species[at],
+            "experts": len(baselines),
+            "baseline": points(mean(baselines)),
+            "actions": [
+                {
+                    "name": actions[action]["name"],
+                    "experts": len(own),
+                    "improvement": points(mean(own)),
+                    "chance": shown_chance(mean(baselines) + mean(own)),
+                }
+                for action, own in gains.items()
+            ],
+        }
+        for at, (baselines, gains) in pooled.items()
+    ]
+
+
+def expected_out_of_reach(chances):
+    return [
+        {
+            "species": species[at],
+            "best_chance": shown_chance(best),
+            "actions_not_estimated": [actions[action]["name"] for action in range(ACTIONS) if action not in helped],
+        }
+        for at, (baseline, helped) in chances.items()
+        if (best := max([baseline, *helped.values()])) < LEVEL
+    ]
+
+
+def expected_outcomes(chances, package):
+    """Returns what's shown of the species that the package secures, and of those that it doesn't."""
+    secured, not_secured = [], []
+    for at, (baseline, helped) in chances.items():
+        best = max((action for action in package if action in helped), key=helped.get, default=None)
+        chance, name = (baseline, None) if best is None else (helped[best], actions[best]["name"])
+        outcome = {"species": species[at], "best_action": name, "chance": shown_chance(chance)}
+        (secured if chance >= LEVEL else not_secured).append(outcome)
+    return secured, not_secured
+
+
+def expected_steps(chances):
+    """Returns the (cost, species secured) of each package that no other beats. A set of species is a
+    number with a bit for each."""
+    unaided = sum(1 << at for at, (baseline, _) in chances.items() if baseline >= LEVEL)
+    tried = [(0, 0, 0)]
+    for action in range(ACTIONS):
+        known = {at: helped[action] for at, (_, helped) in chances.items() if action in helped}
+        estimated = sum(1 << at for at in known)
+        enough = sum(1 << at for at in known if known[at] >= LEVEL)
+        price = actions[action]["cost"]
+        tried += [(cost + price, saved | enough, touched | estimated) for cost, saved, touched in tried]
+    packages = [(cost, saved | (unaided & ~touched)) for cost, saved, touched in tried]
 
     steps = []
     for cost, count in sorted((cost, -bin(secured).count("1")) for cost, secured in packages):
@@ -100,17 +172,51 @@ def send_sheet(path, token, sheet):
     assert call("reread estimates", "GET", f"{path}/estimates", token)["estimates"] == entries
 
 
+def check_reports(path, owner, sheets):
+    """Returns the number of packages."""
+    pooled = pool(sheets)
+    assert call("pooled", "GET", f"{path}/results/pooled", owner)["species"] == expected_figures(pooled)
+
+    chances = exact_chances(pooled)
+    steps = expected_steps(chances)
+    not_estimated = [name for at, name in enumerate(species) if at not in pooled]
+    results = call("results", "GET", f"{path}/results", owner)
+    assert [(step["cost"], step["species_secured"]) for step in results["packages"]] == steps
+    assert results["cannot_be_secured"] == expected_out_of_reach(chances)
+    assert (results["experts"], results["not_estimated"]) == (len(sheets), not_estimated)
+
+    # Each package is asked for with the largest budget that should get it.
+    budgets = [cost - 1 for cost, _ in steps[1:]] + [2**63 - 1]
+    for step, budget in zip(results["packages"], budgets):
+        plan = call("best", "GET", f"{path}/results/best?budget={budget}", owner)
+        package = [at for at, action in enumerate(actions) if action["name"] in plan["actions"]]
+        assert plan["actions"] == step["actions"]
+        assert plan["cost"] == step["cost"] == sum(actions[at]["cost"] for at in package)
+        assert len(plan["secured"]) == step["species_secured"]
+        assert (plan["secured"], plan["not_secured"]) == expected_outcomes(chances, package)
+        assert plan["not_estimated"] == not_estimated
+    return len(steps)
+
+
+def run_study(owner, experts, sheets):
+    """Has one expert send each sheet, and closes the study. Returns its path."""
+    study = {"title": longest_name(0), "secure_at": LEVEL, "actions": actions, "species": species}
+    path = "/studies/" + call("create", "POST", "/studies", owner, study)["id"]
+    for (name, token), sheet in zip(experts.items(), sheets):
+        call("add a person", "PUT", f"{path}/people/{name}", owner, {"role": "expert"})
+        send_sheet(path, token, sheet)
+    call("close", "POST", f"{path}/close", owner)
+    return path
+
+
 server = start()
 try:
     owner = join("owner")
-    study = {"title": longest_name(0), "secure_at": LEVEL, "actions": actions, "species": species}
-    path = "/studies/" + call("create", "POST", "/studies", owner, study)["id"]
+    experts = {f"expert{number}": join(f"expert{number}") for number in range(EXPERTS)}
     sheets = [make_sheet(0.05 if number % 2 else 0) for number in range(EXPERTS)]
-    for number, sheet in enumerate(sheets):
-        token = join(f"expert{number}")
-        call("add a person", "PUT", f"{path}/people/expert{number}", owner, {"role": "expert"})
-        send_sheet(path, token, sheet)
-    call("close", "POST", f"{path}/close", owner)
+    path = run_study(owner, experts, sheets)
+    patchy_sheets = [make_sheet(0.5) for _ in range(3)]
+    patchy_path = run_study(owner, experts, patchy_sheets)
 
     server.kill()
     server.wait()
@@ -118,16 +224,7 @@ try:
 
     assert call("show", "GET", path, owner)["species"] == species
     assert len(call("list people", "GET", f"{path}/people", owner)["people"]) == EXPERTS + 1
-    assert len(call("pooled", "GET", f"{path}/results/pooled", owner)["species"]) == SPECIES
-    steps = expected_steps(sheets)
-    results = call("results", "GET", f"{path}/results", owner)
-    assert [(step["cost"], step["species_secured"]) for step in results["packages"]] == steps
-    assert len(results["cannot_be_secured"]) == SPECIES - steps[-1][1]
-    for (cost, count), (next_cost, _) in zip(steps, steps[1:]):
-        plan = call("best", "GET", f"{path}/results/best?budget={next_cost - 1}", owner)
-        assert (plan["cost"], len(plan["secured"])) == (cost, count)
-        assert all(outcome["chance"] >= LEVEL for outcome in plan["secured"])
-        assert all(outcome["chance"] < LEVEL for outcome in plan["not_secured"])
+    package_count = check_reports(path, owner, sheets) + check_reports(patchy_path, owner, patchy_sheets)
     call("delete", "DELETE", path, owner)
 
     server.terminate()
@@ -135,4 +232,4 @@ try:
 finally:
     server.kill()
 
-print(f"{len(steps)} packages;", ", ".join(f"{name} {took * 1000:.0f} ms" for name, took in slowest.items()))
+print(f"{package_count} packages;", ", ".join(f"{name} {took * 1000:.0f} ms" for name, took in slowest.items()))
