@@ -85,16 +85,46 @@ pub proof fn no_gain_is_invented(estimates: [Estimate], action: Int) {
   claim if mean_improvement(estimates, action) is some(mean) { mean.total <= 0 }
 }
 
+pub spec fn is_sum(sum: Mean, a: Mean, b: Mean) -> Bool {
+  sum.count == a.count * b.count and sum.total == a.total * b.count + b.total * a.count
+}
+
 pub fn Mean.plus(self, other: Mean) -> Mean {
-  claim result.count == @count * other.count
-  claim result.total == @total * other.count + other.total * @count
+  claim is_sum(result, self, other)
 
   Mean { total: @total * other.count + other.total * @count, count: @count * other.count }
 }
 
+pub spec fn is_at_least(mean: Mean, level: Level) -> Bool { mean.total >= level * mean.count }
+
 pub fn Mean.reaches(self, level: Level) -> Bool { @total >= level * @count }
 
-pub fn Mean.exceeds(self, other: Mean) -> Bool { @total * other.count > other.total * @count }
+pub spec fn is_less(a: Mean, b: Mean) -> Bool { a.total * b.count < b.total * a.count }
+
+pub fn Mean.exceeds(self, other: Mean) -> Bool {
+  claim result == is_less(other, self)
+
+  // Whichever is called the lesser never reaches a level that the other misses.
+  claim every level: Level {
+    if is_at_least(self, level) != is_at_least(other, level) { result == is_at_least(self, level) }
+  }
+
+  @total * other.count > other.total * @count
+}
+
+pub proof fn order_is_transitive(a: Mean, b: Mean, c: Mean) {
+  about is_less(b, a), is_less(b, c)
+  claim if not is_less(b, a) and is_less(b, c) { is_less(a, c) }
+}
+
+// Two actions' chances are in the same order as their improvements.
+pub proof fn adding_keeps_order(base: Mean, a: Mean, b: Mean, with_a: Mean, with_b: Mean) {
+  about is_sum(with_a, base, a), is_sum(with_b, base, b)
+
+  require is_sum(with_a, base, a), is_sum(with_b, base, b)
+
+  claim is_less(with_a, with_b) == is_less(a, b)
+}
 
 // The species' chance under one action, or none if everyone skipped that action.
 pub fn Pooled.chance_with(self, action: Int) -> Mean? {

@@ -1,5 +1,5 @@
 // Decides whether a package of actions secures a species.
-import ./pooling { Mean, Pooled }
+import ./pooling { Mean, Pooled, is_at_least, is_less, is_sum }
 import ./study { Level, max_actions }
 
 // A set of actions, with a bit for each one's position.
@@ -89,10 +89,43 @@ fn adding(package: Package, action: ActionPosition) -> Package {
 // What a package does for a species. `action` is none if the chance is the baseline.
 pub data Credit { action: ActionPosition?, chance: Mean }
 
+// Whether this is the first of the package's actions to have the largest improvement, out of those
+// that come before `end`.
+pub spec fn is_best(pooled: Pooled, package: Package, action: Int, end: Int) -> Bool {
+  0 <= action < end <= max_actions
+    and includes(package, action)
+    and pooled.improvements.get(action) is some(some(gain))
+    and every other in 0..end {
+      if includes(package, other) and pooled.improvements.get(other) is some(some(rival)) {
+        if other < action { is_less(rival, gain) } else { not is_less(gain, rival) }
+      }
+    }
+}
+
+pub spec fn is_credit(credit: Credit, pooled: Pooled, package: Package, end: Int) -> Bool {
+  match credit.action {
+    some(action) => is_best(pooled, package, action, end)
+      and pooled.improvements.get(action) is some(some(gain))
+      and is_sum(credit.chance, pooled.baseline, gain)
+    none => credit.chance == pooled.baseline and every action in 0..min(end, max_actions) {
+      not (includes(package, action) and is_estimated(pooled, action))
+    }
+  }
+}
+
 // Of several actions that are equally good, this names the first.
 pub fn credit(pooled: Pooled, package: Package) -> Credit {
+  claim is_credit(result, pooled, package, max_actions)
+
+  // A species is never counted as secure while it's credited with too low a chance, or the reverse.
+  claim every level: Level {
+    is_at_least(result.chance, level) == is_secured(pooled, level, package)
+  }
+
   var best = Credit { action: none, chance: pooled.baseline }
   for action in 0..max_actions {
+    invariant is_credit(best, pooled, package, action)
+
     if not includes(package, action) { continue }
     chance = pooled.chance_with(action) else continue
     if best.action is none or chance.exceeds(best.chance) { best = Credit { action, chance } }
