@@ -32,12 +32,12 @@ pub fn pool(estimates: [Estimate], action_count: Size) -> Pooled? {
   }
 }
 
-spec fn answered(estimate: Estimate, action: Int) -> Bool {
+pub spec fn answered(estimate: Estimate, action: Int) -> Bool {
   0 <= action < estimate.with_action.size and estimate.with_action[action] is not none
 }
 
 // What an expert adds to an action's total. One who skipped it isn't counted either.
-spec fn own_gain(estimate: Estimate, action: Int) -> Int {
+pub spec fn own_gain(estimate: Estimate, action: Int) -> Int {
   if estimate.with_action.get(action) is some(some(chance)) {
     Int(chance) - Int(estimate.baseline)
   } else {

@@ -1,7 +1,7 @@
 // What closing works out. It's saved, so a study's results stay as they were first shown.
-import ./pooling { Pooled }
+import ./pooling { Mean, Pooled, answered, own_gain }
 import ./search { Choice }
-import ./sheet { Sheet }
+import ./sheet { Estimate, Sheet }
 import ./study { Study }
 
 pub data Results {
@@ -11,11 +11,87 @@ pub data Results {
   choices: List<Choice>,   // Cheapest first.
 }
 
-pub fn work_out(study: Study, sheets: [Sheet], now: Moment) -> Results {
-  species = List.filled_by(study.species.size, at => {
-    pooling.pool(sheets.filter_map(sheet => sheet.estimates[at]), study.actions.size)
-  })
+// What an expert said of a species with no help, or none if they skipped it.
+spec fn own_baseline(sheet: Sheet, species: Int) -> Int? {
+  if sheet.estimates.get(species) is some(some(estimate)) { Int(estimate.baseline) } else { none }
+}
 
+// What an expert said an action would add to that, or none if they skipped either.
+spec fn own_improvement(sheet: Sheet, species: Int, action: Int) -> Int? {
+  if sheet.estimates.get(species) is some(some(estimate))
+      and estimate.with_action.get(action) is some(some(chance)) {
+    Int(chance) - Int(estimate.baseline)
+  } else {
+    none
+  }
+}
+
+spec fn is_mean(mean: Mean?, total: Int, count: Int) -> Bool {
+  if mean is some(given) { given.total == total and given.count == count } else { count == 0 }
+}
+
+spec fn is_pooled(pooled: Pooled?, sheets: [Sheet], species: Int, action_count: Int) -> Bool {
+  is_mean(
+    pooled?.baseline,
+    total: sheets.sum(sheet => own_baseline(sheet, species) else 0),
+    count: sheets.count(sheet => own_baseline(sheet, species) is not none),
+  )
+    and if pooled is some(Pooled { improvements, .. }) {
+      improvements.size == action_count and every action, improvement in improvements {
+        is_mean(
+          improvement,
+          total: sheets.sum(sheet => own_improvement(sheet, species, action) else 0),
+          count: sheets.count(sheet => own_improvement(sheet, species, action) is not none),
+        )
+      }
+    }
+}
+
+pub spec fn Results.are_pooled_from(self, study: Study, sheets: [Sheet]) -> Bool {
+  @experts == sheets.size
+    and @species.size == study.species.size
+    and every at, pooled in @species { is_pooled(pooled, sheets, at, study.actions.size) }
+}
+
+// Whether these have a place for each of the study's species and actions, and the packages are the
+// best for the pooled figures.
+pub spec fn Results.fit(self, study: Study) -> Bool {
+  @species.size == study.species.size
+    and (every each in @species {
+      if each is some(pooled) { pooled.improvements.size == study.actions.size }
+    })
+    and search.is_frontier(@choices, study.actions, @species, study.secure_at)
+}
+
+pub fn work_out(study: Study, sheets: [Sheet], now: Moment) -> Results {
+  claim result.are_pooled_from(study, sheets)
+  claim result.fit(study)
+  claim result.closed_at == now
+
+  species = List.filled_by(study.species.size, at => pool_species(sheets, at, study.actions.size))
   choices = search.frontier(study.actions, species, study.secure_at)
   Results { closed_at: now, experts: sheets.size, species, choices }
+}
+
+fn pool_species(sheets: [Sheet], species: Int, action_count: Size) -> Pooled? {
+  claim is_pooled(result, sheets, species, action_count)
+
+  pooling.pool(estimates_of(sheets, species), action_count)
+}
+
+fn estimates_of(sheets: [Sheet], species: Int) -> List<Estimate> {
+  claim result.size == sheets.count(sheet => own_baseline(sheet, species) is not none)
+  claim result.sum(estimate => Int(estimate.baseline))
+    == sheets.sum(sheet => own_baseline(sheet, species) else 0)
+  claim every action: Int {
+    result.count(estimate => answered(estimate, action))
+      == sheets.count(sheet => own_improvement(sheet, species, action) is not none)
+  }
+
+  claim every action: Int {
+    result.sum(estimate => own_gain(estimate, action))
+      == sheets.sum(sheet => own_improvement(sheet, species, action) else 0)
+  }
+
+  sheets.filter_map(sheet => sheet.estimates[species])
 }

@@ -7,14 +7,14 @@ import ./study { Actions, Level }
 pub data Choice { package: Package, cost: Int, secured: Int }
 
 // Whether the package is made of the study's own actions.
-spec fn is_possible(actions: Actions, package: Package) -> Bool { package < 1 << actions.size }
+pub spec fn is_possible(actions: Actions, package: Package) -> Bool { package < 1 << actions.size }
 
-spec fn exact_cost(actions: Actions, package: Package) -> Int {
+pub spec fn exact_cost(actions: Actions, package: Package) -> Int {
   range_list(0, actions.size).sum(at => if includes(package, at) { actions[at].cost } else { 0 })
 }
 
 // This counts species, so one that several actions help still counts once.
-spec fn exact_count(species: [Pooled?], level: Level, package: Package) -> Int {
+pub spec fn exact_count(species: [Pooled?], level: Level, package: Package) -> Int {
   species.count(each => is_secured(each, level, package))
 }
 
@@ -39,8 +39,44 @@ spec fn is_matched(
 }
 
 spec fn are_all_needed(choices: [Choice]) -> Bool {
-  every a in choices {
-    every b in choices { a == b or not a.is_as_good_as(b) }
+  every i, a in choices {
+    every j, b in choices { i == j or not a.is_as_good_as(b) }
+  }
+}
+
+pub spec fn is_frontier(
+  choices: [Choice],
+  actions: Actions,
+  species: [Pooled?],
+  level: Level,
+) -> Bool {
+  (every choice in choices { is_accurate(choice, actions, species, level) })
+    and (every package: Package {
+      if is_possible(actions, package) { is_matched(package, choices, actions, species, level) }
+    })
+    and every later in 0..choices.size {
+      every earlier in 0..later {
+        choices[earlier].cost < choices[later].cost
+          and choices[earlier].secured < choices[later].secured
+      }
+    }
+}
+
+// Whether the package fits the budget, and no rival that fits secures more species, or as many for
+// less.
+pub spec fn is_best_within(
+  package: Package,
+  budget: Int,
+  actions: Actions,
+  species: [Pooled?],
+  level: Level,
+) -> Bool {
+  (cost, count) = (exact_cost(actions, package), exact_count(species, level, package))
+  is_possible(actions, package) and cost <= budget and every rival: Package {
+    if is_possible(actions, rival) and exact_cost(actions, rival) <= budget {
+      exact_count(species, level, rival) < count
+        or (exact_count(species, level, rival) == count and exact_cost(actions, rival) >= cost)
+    }
   }
 }
 
@@ -52,11 +88,7 @@ fn Choice.is_as_good_as(self, other: Choice) -> Bool {
 // keeps the one that does without the last action that they differ in. So no package has an action
 // that it could do without, even a free one.
 pub fn frontier(actions: Actions, species: [Pooled?], level: Level) -> List<Choice> {
-  claim every choice in result { is_accurate(choice, actions, species, level) }
-  claim every package: Package {
-    if is_possible(actions, package) { is_matched(package, result, actions, species, level) }
-  }
-
+  claim is_frontier(result, actions, species, level)
   claim are_all_needed(result)
 
   outlooks = species.map(each => securing.outlook(each, level))
