@@ -134,8 +134,23 @@ pub fn Pooled.chance_with(self, action: Int) -> Mean? {
 
 pub type Points = Decimal(2)
 
+pub spec fn is_rounded_down(shown: Points, mean: Mean) -> Bool {
+  shown.units * mean.count <= mean.total * 100 < (shown.units + 1) * mean.count
+}
+
+pub spec fn shows_chance(shown: Points, chance: Mean) -> Bool {
+  if chance.total < 0 {
+    shown == 0
+  } else if chance.total > 100 * chance.count {
+    shown == 100
+  } else {
+    is_rounded_down(shown, chance)
+  }
+}
+
 // Rounds down, so that a chance is shown as reaching a level only if it does.
 pub fn Mean.points(self) -> Points {
+  claim is_rounded_down(result, self)
   claim every level: Level { (result.units >= level * 100) == (@total >= level * @count) }
 
   Points.units((@total * 100).floor_div(@count))
@@ -143,4 +158,9 @@ pub fn Mean.points(self) -> Points {
 
 // A baseline and an improvement can come from different experts, so their sum can fall outside 0 to
 // 100. A level is at least 1 and at most 100, so limiting the sum never changes what's secure.
-pub fn Mean.as_chance(self) -> Points { @points().clamp(0, 100) }
+pub fn Mean.as_chance(self) -> Points {
+  claim shows_chance(result, self)
+  claim every level: Level { (result.units >= level * 100) == is_at_least(self, level) }
+
+  @points().clamp(0, 100)
+}

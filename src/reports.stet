@@ -1,10 +1,12 @@
 // Puts names to a closed study's results, in the shapes that managers are sent.
+part report_specs
+
 import json { Json }
-import ./pooling { Points, Pooled }
+import ./pooling { Mean, Points, Pooled, shows_chance }
 import ./results { Results }
 import ./search
-import ./securing { Package, includes }
-import ./study { Budget, Study }
+import ./securing { Credit, Package, includes, is_credit, is_secured }
+import ./study { Budget, Study, max_actions }
 
 pub data Summary is Json {
   closed_at: Moment,
@@ -65,14 +67,48 @@ pub Outcome is Json { writes_null = true }
 
 pub fn plan(study: Study, results: Results, budget: Budget) -> Plan {
   claim result.cost <= budget
+  claim if results.fit(study) {
+    any choice in results.choices {
+      search.is_best_within(choice.package, budget, study.actions, results.species, study.secure_at)
+        and result.describes(study, results, choice.package)
+        and result.cost == choice.cost
+        and result.secured.size == choice.secured
+    }
+  }
+
+  // A manager who pays for the actions that are named spends just what's reported.
+  claim if results.fit(study) and study.has_distinct_names() {
+    result.cost == price_of(study, result.actions)
+  }
+
+  // No species is left out, listed twice or made up.
+  claim every name: Text {
+    result.times_listed(name) == study.species.count(each => each == name)
+  }
+
+  // No species is called secure beside a chance that's below the level, or the reverse.
+  claim every outcome in result.secured { outcome.chance.units >= study.secure_at * 100 }
+  claim every outcome in result.not_secured { outcome.chance.units < study.secure_at * 100 }
 
   best = search.best_within(results.choices, budget) else panic("one package is always free")
   var secured = List<Outcome>(), not_secured = List<Outcome>()
   for at, species in study.species {
+    invariant are_outcomes(secured, study, results, best.package, are_secured: true, end: at)
+    invariant are_outcomes(not_secured, study, results, best.package, are_secured: false, end: at)
+    invariant at <= results.species.size
+      and secured.size == search.exact_count(results.species[..at], study.secure_at, best.package)
+    invariant every name: Text {
+      times_named(secured, name)
+          + times_named(not_secured, name)
+          + times_unknown(study, results, name, end: at)
+        == study.species[..at].count(each => each == name)
+    }
+
     pooled = results.species[at] else continue
     credit = securing.credit(pooled, best.package)
     best_action = credit.action.map(action => copy study.actions[action].name)
     outcome = Outcome { species, best_action, chance: credit.chance.as_chance() }
+    prove outcome.describes(study, results, at, best.package)
     if securing.outlook(pooled, study.secure_at).is_secured_by(best.package) {
       secured.push(outcome)
     } else {
@@ -125,6 +161,11 @@ fn action_figures(study: Study, pooled: Pooled) -> List<ActionFigures> {
 }
 
 fn not_estimated(study: Study, results: Results) -> List<Text> {
+  claim result == unknown_species(study, results)
+  claim every name: Text {
+    result.count_of(name) == times_unknown(study, results, name, end: study.species.size)
+  }
+
   var names = List<Text>()
   for at, name in study.species {
     if results.species[at] is none { names.push(name) }
@@ -134,9 +175,18 @@ fn not_estimated(study: Study, results: Results) -> List<Text> {
 }
 
 fn action_names(study: Study, package: Package) -> List<Text> {
+  claim result == names_in(study, package)
+  claim if study.has_distinct_names() {
+    price_of(study, result) == search.exact_cost(study.actions, package)
+  }
+
   var names = List<Text>()
   for at, action in study.actions {
     if includes(package, at) { names.push(action.name) }
+  }
+
+  prove if study.has_distinct_names() {
+    every at, action in study.actions { names.has(action.name) == includes(package, at) }
   }
 
   names

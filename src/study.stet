@@ -26,8 +26,20 @@ pub type SpeciesNames = List<Name> where 1 <= it.size <= max_species, "must have
 // A study is never edited, so other data refers to its actions and species by their positions.
 pub data Study { title: Name, secure_at: Level, actions: Actions, species: SpeciesNames }
 
+pub spec fn are_distinct(names: [Name]) -> Bool {
+  every later in 0..names.size {
+    every earlier in 0..later { names[earlier] != names[later] }
+  }
+}
+
+pub spec fn Study.has_distinct_names(self) -> Bool {
+  are_distinct(@actions.map(action => action.name)) and are_distinct(@species)
+}
+
 // Returns the position of the first name that repeats an earlier one, in any case or spacing.
 pub fn first_repeat(names: [Name]) -> Int? {
+  claim if result is none { are_distinct(names) }
+
   var seen = Set<Text>()
   for at, name in names {
     if not seen.add(unicode.name_key(name)) { return at }

@@ -1,0 +1,86 @@
+// What a correct report says, for the claims in reports.stet. None of this runs. Where a function
+// takes an `end`, it's about the species or actions before that position, so a loop can use it too.
+part of reports
+
+// ## Names
+
+spec fn names_in(study: Study, package: Package) -> [Text] {
+  range_list(0, study.actions.size)
+    .filter(at => includes(package, at))
+    .map(at => study.actions[at].name)
+}
+
+// What a manager would pay, who looked these names up in the study.
+spec fn price_of(study: Study, names: [Text]) -> Int {
+  study.actions.sum(action => if names.has(action.name) { action.cost } else { 0 })
+}
+
+spec fn pooled_at(results: Results, at: Int) -> Pooled? { try results.species.get(at) }
+
+spec fn unknown_species(study: Study, results: Results) -> [Text] {
+  range_list(0, study.species.size)
+    .filter(at => pooled_at(results, at) is none)
+    .map(at => study.species[at])
+}
+
+spec fn times_unknown(study: Study, results: Results, name: Text, end: Int) -> Int {
+  range_list(0, end).count(at => pooled_at(results, at) is none and study.species.get(at) == name)
+}
+
+// ## One budget's plan
+
+spec fn Plan.describes(self, study: Study, results: Results, package: Package) -> Bool {
+  end = study.species.size
+  @actions == names_in(study, package)
+    and are_outcomes(@secured, study, results, package, are_secured: true, end)
+    and are_outcomes(@not_secured, study, results, package, are_secured: false, end)
+    and @not_estimated == unknown_species(study, results)
+}
+
+// Whether there's one outcome, in order, for each estimated species that the package secures, or
+// else for each that it doesn't.
+spec fn are_outcomes(
+  outcomes: [Outcome],
+  study: Study,
+  results: Results,
+  package: Package,
+  are_secured: Bool,
+  end: Int,
+) -> Bool {
+  species = range_list(0, end).filter(at => {
+    pooled = pooled_at(results, at)
+    pooled is not none and is_secured(pooled, study.secure_at, package) == are_secured
+  })
+
+  outcomes.size == species.size
+    and every at, outcome in outcomes { outcome.describes(study, results, species[at], package) }
+}
+
+spec fn Outcome.describes(
+  self,
+  study: Study,
+  results: Results,
+  species: Int,
+  package: Package,
+) -> Bool {
+  opaque
+  study.species.get(species) == @species
+    and pooled_at(results, species) is some(pooled)
+    and any credit: Credit {
+      is_credit(credit, pooled, package, max_actions)
+        and shows_chance(@chance, credit.chance)
+        and if credit.action is some(action) {
+          action < study.actions.size and @best_action == study.actions[action].name
+        } else {
+          @best_action is none
+        }
+    }
+}
+
+spec fn times_named(outcomes: [Outcome], name: Text) -> Int {
+  outcomes.count(outcome => outcome.species == name)
+}
+
+spec fn Plan.times_listed(self, name: Text) -> Int {
+  times_named(@secured, name) + times_named(@not_secured, name) + @not_estimated.count_of(name)
+}
