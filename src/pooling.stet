@@ -164,3 +164,11 @@ pub fn Mean.as_chance(self) -> Points {
 
   @points().clamp(0, 100)
 }
+
+pub proof fn rounding_keeps_order(a: Mean, b: Mean, shown_a: Points, shown_b: Points) {
+  about shows_chance(shown_a, a), shows_chance(shown_b, b)
+
+  require shows_chance(shown_a, a), shows_chance(shown_b, b)
+
+  claim is_less(b, a) or shown_a <= shown_b
+}

@@ -27,6 +27,57 @@ spec fn times_unknown(study: Study, results: Results, name: Text, end: Int) -> I
   range_list(0, end).count(at => pooled_at(results, at) is none and study.species.get(at) == name)
 }
 
+// ## The summary
+
+spec fn are_steps(steps: [Step], study: Study, choices: [Choice]) -> Bool {
+  steps.size == choices.size and every at, step in steps {
+    step.cost == choices[at].cost
+      and step.actions == names_in(study, choices[at].package)
+      and step.species_secured == choices[at].secured
+  }
+}
+
+spec fn can_be_secured(study: Study, pooled: Pooled) -> Bool {
+  any package: Package {
+    search.is_possible(study.actions, package) and is_secured(pooled, study.secure_at, package)
+  }
+}
+
+// Whether there's one item, in order, for each estimated species that no package secures.
+spec fn are_out_of_reach(listed: [OutOfReach], study: Study, results: Results, end: Int) -> Bool {
+  species = range_list(0, end).filter(at => {
+    pooled_at(results, at) is some(pooled) and not can_be_secured(study, pooled)
+  })
+
+  listed.size == species.size and every at, lost in listed {
+    study.species.get(species[at]) == lost.species
+      and pooled_at(results, species[at]) is some(pooled)
+      and lost.describes(study, pooled)
+  }
+}
+
+spec fn OutOfReach.describes(self, study: Study, pooled: Pooled) -> Bool {
+  skipped = range_list(0, study.actions.size).filter(at => not securing.is_estimated(pooled, at))
+  is_best_chance(@best_chance, pooled)
+    and @actions_not_estimated == skipped.map(at => study.actions[at].name)
+}
+
+// Whether this is the species' chance with no help, or under one of the actions.
+spec fn is_attainable(chance: Mean, pooled: Pooled) -> Bool {
+  chance == pooled.baseline or any action in 0..max_actions {
+    pooled.improvements.get(action) is some(some(gain)) and is_sum(chance, pooled.baseline, gain)
+  }
+}
+
+spec fn is_best_chance(best: Points, pooled: Pooled) -> Bool {
+  (any chance: Mean { is_attainable(chance, pooled) and shows_chance(best, chance) })
+    and every chance: Mean {
+      every shown: Points {
+        if is_attainable(chance, pooled) and shows_chance(shown, chance) { shown <= best }
+      }
+    }
+}
+
 // ## One budget's plan
 
 spec fn Plan.describes(self, study: Study, results: Results, package: Package) -> Bool {

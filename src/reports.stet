@@ -2,9 +2,9 @@
 part report_specs
 
 import json { Json }
-import ./pooling { Mean, Points, Pooled, shows_chance }
+import ./pooling { Mean, Points, Pooled, is_sum, shows_chance }
 import ./results { Results }
-import ./search
+import ./search { Choice }
 import ./securing { Credit, Package, includes, is_credit, is_secured }
 import ./study { Budget, Study, max_actions }
 
@@ -23,17 +23,24 @@ pub data Step { cost: Int, actions: List<Text>, species_secured: Int }
 pub data OutOfReach { species: Text, best_chance: Points, actions_not_estimated: List<Text> }
 
 pub fn summary(study: Study, results: Results) -> Summary {
+  claim result.closed_at == results.closed_at and result.experts == results.experts
+  claim result.secure_at == study.secure_at
+  claim are_steps(result.packages, study, results.choices)
+  claim if results.fit(study) {
+    are_out_of_reach(result.cannot_be_secured, study, results, end: study.species.size)
+  }
+
+  claim result.not_estimated == unknown_species(study, results)
+
+  // No species is given up on beside a chance that would be enough.
+  claim every lost in result.cannot_be_secured { lost.best_chance.units < study.secure_at * 100 }
+
   var cannot_be_secured = List<OutOfReach>()
   for at, species in study.species {
+    invariant if results.fit(study) { are_out_of_reach(cannot_be_secured, study, results, end: at) }
+
     pooled = results.species[at] else continue
-    outlook = securing.outlook(pooled, study.secure_at)
-    if outlook.can_be_secured() { continue }
-    with_all_actions = securing.credit(pooled, Package.max_value()).chance
-    cannot_be_secured.push(OutOfReach {
-      species,
-      best_chance: max(pooled.baseline.as_chance(), with_all_actions.as_chance()),
-      actions_not_estimated: action_names(study, ~outlook.estimated),
-    })
+    if out_of_reach(study, species, pooled) is some(lost) { cannot_be_secured.push(lost) }
   }
 
   packages = results.choices.map(choice => Step {
@@ -50,6 +57,35 @@ pub fn summary(study: Study, results: Results) -> Summary {
     cannot_be_secured,
     not_estimated: not_estimated(study, results),
   }
+}
+
+// Returns none if some package secures the species.
+fn out_of_reach(study: Study, species: Str, pooled: Pooled) -> OutOfReach? {
+  claim if pooled.improvements.size == study.actions.size {
+    (result is none) == can_be_secured(study, pooled)
+  }
+
+  claim if result is some(lost) { lost.species == species and lost.describes(study, pooled) }
+
+  outlook = securing.outlook(pooled, study.secure_at)
+  prove search.is_possible(study.actions, 0)
+  prove if pooled.improvements.size == study.actions.size {
+    search.is_possible(study.actions, outlook.enough)
+  }
+
+  if outlook.can_be_secured() { return none }
+  OutOfReach {
+    species,
+    best_chance: best_chance(pooled),
+    actions_not_estimated: action_names(study, ~outlook.estimated),
+  }
+}
+
+fn best_chance(pooled: Pooled) -> Points {
+  claim is_best_chance(result, pooled)
+
+  with_all_actions = securing.credit(pooled, Package.max_value()).chance
+  max(pooled.baseline.as_chance(), with_all_actions.as_chance())
 }
 
 // The best package at one budget, and what it does for each species.

@@ -62,6 +62,13 @@ pub fn outlook(species: Pooled?, level: Level) -> Outlook {
     result.is_secured_by(package) == is_secured(species, level, package)
   }
 
+  claim if species is some(pooled) {
+    every action in 0..max_actions {
+      includes(result.estimated, action) == is_estimated(pooled, action)
+        and includes(result.enough, action) == is_enough(pooled, action, level)
+    }
+  }
+
   pooled = species else return Outlook { is_secure_unaided: false, estimated: 0, enough: 0 }
   var estimated: Package = 0, enough: Package = 0
   for action in 0..max_actions {
