@@ -135,3 +135,41 @@ spec fn times_named(outcomes: [Outcome], name: Text) -> Int {
 spec fn Plan.times_listed(self, name: Text) -> Int {
   times_named(@secured, name) + times_named(@not_secured, name) + @not_estimated.count_of(name)
 }
+
+// ## The pooled figures
+
+// Whether there's one item, in order, for each species that anyone estimated.
+spec fn are_species_figures(
+  listed: [SpeciesFigures],
+  study: Study,
+  results: Results,
+  end: Int,
+) -> Bool {
+  species = range_list(0, end).filter(at => pooled_at(results, at) is not none)
+  listed.size == species.size and every at, figures in listed {
+    study.species.get(species[at]) == figures.name
+      and pooled_at(results, species[at]) is some(pooled)
+      and figures.experts == pooled.baseline.count
+      and is_rounded_down(figures.baseline, pooled.baseline)
+      and are_action_figures(figures.actions, study, pooled, end: study.actions.size)
+  }
+}
+
+// Whether there's one item, in order, for each action that anyone estimated for the species.
+spec fn are_action_figures(
+  listed: [ActionFigures],
+  study: Study,
+  pooled: Pooled,
+  end: Int,
+) -> Bool {
+  actions = range_list(0, end).filter(at => securing.is_estimated(pooled, at))
+  listed.size == actions.size and every at, figures in listed {
+    study.actions.get(actions[at])?.name == figures.name
+      and pooled.improvements.get(actions[at]) is some(some(gain))
+      and figures.experts == gain.count
+      and is_rounded_down(figures.improvement, gain)
+      and any chance: Mean {
+        is_sum(chance, pooled.baseline, gain) and shows_chance(figures.chance, chance)
+      }
+  }
+}

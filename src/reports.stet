@@ -2,7 +2,7 @@
 part report_specs
 
 import json { Json }
-import ./pooling { Mean, Points, Pooled, is_sum, shows_chance }
+import ./pooling { Mean, Points, Pooled, is_rounded_down, is_sum, shows_chance }
 import ./results { Results }
 import ./search { Choice }
 import ./securing { Credit, Package, includes, is_credit, is_secured }
@@ -167,8 +167,12 @@ pub data SpeciesFigures { name: Text, experts: Int, baseline: Points, actions: L
 pub data ActionFigures { name: Text, experts: Int, improvement: Points, chance: Points }
 
 pub fn evidence(study: Study, results: Results) -> Evidence {
+  claim are_species_figures(result.species, study, results, end: study.species.size)
+
   var species = List<SpeciesFigures>()
   for at, name in study.species {
+    invariant are_species_figures(species, study, results, end: at)
+
     pooled = results.species[at] else continue
     species.push(SpeciesFigures {
       name,
@@ -182,8 +186,12 @@ pub fn evidence(study: Study, results: Results) -> Evidence {
 }
 
 fn action_figures(study: Study, pooled: Pooled) -> List<ActionFigures> {
+  claim are_action_figures(result, study, pooled, end: study.actions.size)
+
   var figures = List<ActionFigures>()
   for at, action in study.actions {
+    invariant are_action_figures(figures, study, pooled, end: at)
+
     improvement = pooled.improvements[at] else continue
     figures.push(ActionFigures {
       name: action.name,
