@@ -77,13 +77,18 @@ pub fn read_own_sheet(state: State, viewer: Viewer) -> Sheet? {
 
 // Pools every expert's estimates and saves the results, which is what closes a study.
 pub fn unseal_into_results(edit state: State, viewer: Viewer, now: Moment) {
+  claim state.has_true_results(viewer.study_id)
+
   id = viewer.study_id
-  sheets = state.sheets.all().under(id).values().map(stored => {
+  keys = state.sheets.keys_in(:under(id))
+  sheets = keys.map(key => {
+    stored = state.sheets.get(key) else panic("the key was just listed")
     copy (stored.read(private_rows.read_as(stored.owner))
       else panic("a row opens for its own owner"))
   })
 
   state.results.insert(id, Private(id, results.work_out(read_study(state, viewer), sheets, now)))
+  prove state.are_all_sheets(id, keys, sheets)
 }
 
 pub fn read_results(state: State, viewer: Viewer) -> Results {

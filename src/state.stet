@@ -118,7 +118,62 @@ pub State is saved_state.Stored {
       owned <= 100 or owned <= before.seats.count_by(it => it.owner, tx.user_id),
       message: "You already own 100 studies. Delete one first.",
     )
+
+    // These are proved for every route, and aren't checked as the server runs.
+    if not tx.skips_proof {
+      proved require if before.has_distinct_names() { after.has_distinct_names() }
+      proved require if before.has_only_true_results() { after.has_only_true_results() }
+    }
   }
+}
+
+spec fn State.has_distinct_names(self) -> Bool {
+  every id: Text {
+    if inside(@studies.row(id)) is some(study) { study.has_distinct_names() }
+  }
+}
+
+spec fn State.has_only_true_results(self) -> Bool {
+  every id: Text {
+    if @results.row(id) is not none { @has_true_results(id) }
+  }
+}
+
+pub proof fn new_state_is_valid() {
+  claim State {}.has_distinct_names() and State {}.has_only_true_results()
+}
+
+// What's in a row. This never runs, so it opens nothing to anyone.
+pub spec fn inside<T: Copy>(row: Private<T>?) -> T? {
+  stored = try row
+  stored.read(private_rows.read_as(stored.owner))
+}
+
+// Whether `keys` has each of the study's sheets once, and `sheets` is what's in them.
+pub spec fn State.are_all_sheets(
+  self,
+  study_id: Text,
+  keys: [(Text, Text)],
+  sheets: [Sheet],
+) -> Bool {
+  keys.all_distinct(key => key)
+    and (every key: (Text, Text) {
+      keys.has(key) == (key.0 == study_id and @sheets.row(key) is not none)
+    })
+    and sheets.size == keys.size
+    and every at, key in keys { inside(@sheets.row(key)) == sheets[at] }
+}
+
+// Whether the study's results are pooled from all of its sheets, and have the best packages.
+pub spec fn State.has_true_results(self, study_id: Text) -> Bool {
+  inside(@studies.row(study_id)) is some(study)
+    and inside(@results.row(study_id)) is some(saved)
+    and saved.fit(study)
+    and any keys: List<(Text, Text)> {
+      any sheets: List<Sheet> {
+        @are_all_sheets(study_id, keys, sheets) and saved.are_pooled_from(study, sheets)
+      }
+    }
 }
 
 pub fn State.is_closed(self, study_id: Str) -> Bool { @results.has(study_id) }

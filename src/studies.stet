@@ -7,7 +7,7 @@ import server/verbs { Verbs }
 import ./access
 import ./accounts
 import ./state { Role, database }
-import ./study { Actions, Level, Name, SpeciesNames, Study, first_repeat }
+import ./study { Actions, Level, Name, SpeciesNames, Study, are_distinct, first_repeat }
 
 pub fn add_routes(edit router: http.Router<Text>) {
   router.with(http.Options { max_body: 512 << 10 }, group => group.write("POST /studies", create))
@@ -21,10 +21,11 @@ data CreatedStudy is Json { id: Text }
 
 fn create(caller: SignedIn<Text>, request: Request, new: NewStudy) -> Response {
   NewStudy { title, secure_at, actions, species } = new
-  refuse_repeats("actions", actions.map(action => action.name))
-  refuse_repeats("species", species)
-
   database.write(request, caller, (state, tx) => {
+    // These are inside the change so that the proof of `State.rules` can see them.
+    refuse_repeats("actions", actions.map(action => action.name))
+    refuse_repeats("species", species)
+
     id = tx.new_id()
     state.studies.insert(id, Private(id, Study { title, secure_at, actions, species }))
     state.seats.insert((id, tx.user_id), :owner)
@@ -34,6 +35,8 @@ fn create(caller: SignedIn<Text>, request: Request, new: NewStudy) -> Response {
 
 // A species that was listed twice would count twice in a package.
 fn refuse_repeats(field: Str, names: [Name]) {
+  claim if succeeds { are_distinct(names) }
+
   if first_repeat(names) is some(at) {
     fail error.with_field(error.bad_request("is listed twice", code: "repeated"), "{field}[{at}]")
   }
