@@ -2,7 +2,7 @@
 import error
 import server/account
 import server/http { Anyone, NoLimit, Request, Response, SignedIn }
-import server/members
+import server/members { Members }
 import server/verbs { Verbs }
 import ./state { database }
 
@@ -33,7 +33,8 @@ fn log_out(caller: SignedIn<Text>, request: Request) -> Response {
   members.log_out(request, caller, database)
 }
 
-// This reads the latest members, so it knows everyone in a State that was read earlier.
-pub fn name_of(member_id: Str) -> Text {
-  database.members().get(member_id)?.name else panic("accounts are never removed")
+// Read `everyone` after the State that the id comes from, or someone who just joined may be
+// missing.
+pub fn name_of(everyone: Members, member_id: Str) -> Text {
+  everyone.get(member_id)?.name else panic("accounts are never removed")
 }

@@ -4,7 +4,7 @@ import server/http { Request, Response, SignedIn }
 import server/verbs { Verbs }
 import ./access
 import ./reports { Evidence, Plan, Summary }
-import ./state { database }
+import ./state { State, database }
 import ./study { Budget }
 
 pub fn add_routes(edit router: http.Router<Text>) {
@@ -31,25 +31,30 @@ fn close(caller: SignedIn<Text>, request: Request, id: Str) -> Response {
 }
 
 fn show_summary(caller: SignedIn<Text>, request: Request, id: Str) -> Summary {
-  database.read(request, state => {
-    viewer = access.viewer_for(state, caller, id)
-    reports.summary(access.read_study(state, viewer), access.read_results(state, viewer))
-  })
+  database.read(request, state => summary_reply(state, caller, id))
+}
+
+pub fn summary_reply(state: State, caller: SignedIn<Text>, id: Str) -> Summary {
+  viewer = access.viewer_for(state, caller, id)
+  reports.summary(access.read_study(state, viewer), access.read_results(state, viewer))
 }
 
 data Spending is http.Query { budget: Budget }
 
 fn show_plan(caller: SignedIn<Text>, request: Request, id: Str, spending: Spending) -> Plan {
-  database.read(request, state => {
-    viewer = access.viewer_for(state, caller, id)
-    results = access.read_results(state, viewer)
-    reports.plan(access.read_study(state, viewer), results, spending.budget)
-  })
+  database.read(request, state => plan_reply(state, caller, id, spending.budget))
+}
+
+pub fn plan_reply(state: State, caller: SignedIn<Text>, id: Str, budget: Budget) -> Plan {
+  viewer = access.viewer_for(state, caller, id)
+  reports.plan(access.read_study(state, viewer), access.read_results(state, viewer), budget)
 }
 
 fn show_evidence(caller: SignedIn<Text>, request: Request, id: Str) -> Evidence {
-  database.read(request, state => {
-    viewer = access.viewer_for(state, caller, id)
-    reports.evidence(access.read_study(state, viewer), access.read_results(state, viewer))
-  })
+  database.read(request, state => evidence_reply(state, caller, id))
+}
+
+pub fn evidence_reply(state: State, caller: SignedIn<Text>, id: Str) -> Evidence {
+  viewer = access.viewer_for(state, caller, id)
+  reports.evidence(access.read_study(state, viewer), access.read_results(state, viewer))
 }

@@ -5,7 +5,7 @@ import server/private_rows { Private }
 import server/verbs { Verbs }
 import ./access
 import ./sheet { Entry }
-import ./state { database }
+import ./state { State, database }
 
 pub fn add_routes(edit router: http.Router<Text>) {
   router.read("GET /studies/:id/estimates", show)
@@ -17,15 +17,17 @@ pub fn add_routes(edit router: http.Router<Text>) {
   })
 }
 
-data Estimates is Json { estimates: List<Entry> }
+pub data Estimates is Json { estimates: List<Entry> }
 
 fn show(caller: SignedIn<Text>, request: Request, id: Str) -> Estimates {
-  database.read(request, state => {
-    viewer = access.viewer_for(state, caller, id)
-    viewer.permit(:estimate)
-    own = access.read_own_sheet(state, viewer) else return Estimates { estimates: [] }
-    Estimates { estimates: own.to_entries(access.read_study(state, viewer)) }
-  })
+  database.read(request, state => show_reply(state, caller, id))
+}
+
+pub fn show_reply(state: State, caller: SignedIn<Text>, id: Str) -> Estimates {
+  viewer = access.viewer_for(state, caller, id)
+  viewer.permit(:estimate)
+  own = access.read_own_sheet(state, viewer) else return Estimates { estimates: [] }
+  Estimates { estimates: own.to_entries(access.read_study(state, viewer)) }
 }
 
 fn replace_all(caller: SignedIn<Text>, request: Request, id: Str, sent: Estimates) -> Response {

@@ -2,11 +2,12 @@
 import error
 import json { Json }
 import server/http { Request, Response, SignedIn }
+import server/members { Members }
 import server/saved_state { Tx }
 import server/verbs { Verbs }
 import ./access
 import ./accounts
-import ./state { Role, database }
+import ./state { Role, State, database }
 
 pub fn add_routes(edit router: http.Router<Text>) {
   router.read("GET /studies/:id/people", list)
@@ -14,15 +15,18 @@ pub fn add_routes(edit router: http.Router<Text>) {
   router.write("DELETE /studies/:id/people/:name", remove)
 }
 
-data Person is Json { name: Text, role: Role, has_estimated: Bool }
-data People is Json { people: List<Person> }
+pub data Person is Json { name: Text, role: Role, has_estimated: Bool }
+pub data People is Json { people: List<Person> }
 
 fn list(caller: SignedIn<Text>, id: Str) -> People {
-  state = database.state()
+  list_reply(database.state(), database.members(), caller, id)
+}
+
+pub fn list_reply(state: State, everyone: Members, caller: SignedIn<Text>, id: Str) -> People {
   access.viewer_for(state, caller, id).permit(:manage)
   var people = List<Person>()
   for seat in state.seats.all().under(id) {
-    name = accounts.name_of(seat.key().1)
+    name = accounts.name_of(everyone, seat.key().1)
     people.push(Person { name, role: seat.value(), has_estimated: state.sheets.has(seat.key()) })
   }
 

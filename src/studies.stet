@@ -2,11 +2,12 @@
 import error
 import json { Json }
 import server/http { Created, Reply, Request, Response, SignedIn }
+import server/members { Members }
 import server/private_rows { Private }
 import server/verbs { Verbs }
 import ./access
 import ./accounts
-import ./state { Role, database }
+import ./state { Role, State, database }
 import ./study { Actions, Level, Name, SpeciesNames, Study, are_distinct, first_repeat }
 
 pub fn add_routes(edit router: http.Router<Text>) {
@@ -42,28 +43,30 @@ fn refuse_repeats(field: Str, names: [Name]) {
   }
 }
 
-type PageSize = Int where 1 <= it <= 200
-data Wanted is http.Query { from: Text = "", limit: PageSize = 50 }
+pub type PageSize = Int where 1 <= it <= 200
+pub data Wanted is http.Query { from: Text = "", limit: PageSize = 50 }
 
-data Listed is Json { id: Text, title: Text, is_closed: Bool, your_role: Role }
-data Listing { studies: List<Listed>, next: Text? }
-Listing is Json { writes_null = true }
+pub data Listed is Json { id: Text, title: Text, is_closed: Bool, your_role: Role }
+pub data Listing { studies: List<Listed>, next: Text? }
+pub Listing is Json { writes_null = true }
 
 fn list(caller: SignedIn<Text>, request: Request, wanted: Wanted) -> Listing {
-  database.read(request, state => {
-    seats = state.seats.all_with_key(it => it.member, caller.id)
-    page = seats.page(wanted.from, wanted.limit, ((id, _), _) => id)
-    studies = page.items.map(id => {
-      viewer = access.viewer_for(state, caller, id)
-      title = access.read_study(state, viewer).title
-      Listed { id, title, is_closed: state.is_closed(id), your_role: viewer.role }
-    })
-
-    Listing { studies, next: page.next }
-  })
+  database.read(request, state => list_reply(state, caller, wanted))
 }
 
-data StudyReply is Json {
+pub fn list_reply(state: State, caller: SignedIn<Text>, wanted: Wanted) -> Listing {
+  seats = state.seats.all_with_key(it => it.member, caller.id)
+  page = seats.page(wanted.from, wanted.limit, ((id, _), _) => id)
+  studies = page.items.map(id => {
+    viewer = access.viewer_for(state, caller, id)
+    title = access.read_study(state, viewer).title
+    Listed { id, title, is_closed: state.is_closed(id), your_role: viewer.role }
+  })
+
+  Listing { studies, next: page.next }
+}
+
+pub data StudyReply is Json {
   id: Text,
   title: Text,
   owner: Text,  // Anyone can add an expert to a study, so this tells them who is asking.
@@ -75,13 +78,16 @@ data StudyReply is Json {
 }
 
 fn show(caller: SignedIn<Text>, id: Str) -> StudyReply {
-  state = database.state()
+  show_reply(database.state(), database.members(), caller, id)
+}
+
+pub fn show_reply(state: State, everyone: Members, caller: SignedIn<Text>, id: Str) -> StudyReply {
   viewer = access.viewer_for(state, caller, id)
   Study { title, secure_at, actions, species } = access.read_study(state, viewer)
   StudyReply {
     id,
     title,
-    owner: accounts.name_of(state.owner_of(id)),
+    owner: accounts.name_of(everyone, state.owner_of(id)),
     is_closed: state.is_closed(id),
     your_role: viewer.role,
     secure_at,
