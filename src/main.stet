@@ -15,6 +15,7 @@ import ./accounts
 import ./closing
 import ./estimates
 import ./people
+import ./privacy
 import ./state { database }
 import ./studies
 

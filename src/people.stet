@@ -24,11 +24,9 @@ fn list(caller: SignedIn<Text>, id: Str) -> People {
 
 pub fn list_reply(state: State, everyone: Members, caller: SignedIn<Text>, id: Str) -> People {
   access.viewer_for(state, caller, id).permit(:manage)
-  var people = List<Person>()
-  for seat in state.seats.all().under(id) {
-    name = accounts.name_of(everyone, seat.key().1)
-    people.push(Person { name, role: seat.value(), has_estimated: state.sheets.has(seat.key()) })
-  }
+  people = state.seats.all().under(id).to_list().map(((key, role)) => {
+    Person { name: accounts.name_of(everyone, key.1), role, has_estimated: state.sheets.has(key) }
+  })
 
   People { people: people.sorted_by(person => person.name) }
 }

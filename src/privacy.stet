@@ -1,0 +1,104 @@
+// Proves that no GET gives away anything of someone else's estimates. Nothing calls this code.
+import error
+import server/http { SignedIn }
+import server/members { Members }
+import server/private_rows { Private }
+import ./closing
+import ./estimates
+import ./people
+import ./reports
+import ./results { Results, work_out }
+import ./sheet { Sheet }
+import ./state { State }
+import ./studies
+import ./study { Budget, Study }
+
+// Every GET route that reads the stored data, with its inputs. Add a case for each new one.
+pub type Get =
+  | studies(studies.Wanted)
+  | study(id: Text)
+  | people(id: Text)
+  | estimates(id: Text)
+  | summary(id: Text)
+  | plan(id: Text, budget: Budget)
+  | evidence(id: Text)
+
+type Answer =
+  | studies(studies.Listing)
+  | study(studies.StudyReply)
+  | people(people.People)
+  | estimates(estimates.Estimates)
+  | summary(reports.Summary)
+  | plan(reports.Plan)
+  | evidence(reports.Evidence)
+  | refused(error.Error)
+
+fn answer(state: State, everyone: Members, caller: SignedIn<Text>, get: Get) -> Answer {
+  match get {
+    :studies(wanted) => :studies(studies.list_reply(state, caller, wanted))
+    :study(id) => :study(studies.show_reply(state, everyone, caller, id))
+    :people(id) => :people(people.list_reply(state, everyone, caller, id))
+    :estimates(id) => :estimates(estimates.show_reply(state, caller, id))
+    :summary(id) => :summary(closing.summary_reply(state, caller, id))
+    :plan(id, budget) => :plan(closing.plan_reply(state, caller, id, budget))
+    :evidence(id) => :evidence(closing.evidence_reply(state, caller, id))
+  }
+}
+
+// Replacing what's in an expert's sheet makes no difference to anyone else's reply or refusal,
+// whether the study is open or closed. Managers may know who has sent one, so that stays as it is.
+pub fn a_sheet_changes_no_one_elses_reply(
+  edit state: State,
+  everyone: Members,
+  caller: SignedIn<Text>,
+  get: Get,
+  study_id: Str,
+  expert_id: Str,
+  other_sheet: Sheet,
+) -> ProofOnly<Bool> fails nothing {
+  claim result
+
+  if caller.id == expert_id or not state.sheets.has((study_id, expert_id)) {
+    return proof_only(true)
+  }
+
+  before = answer(state, everyone, caller, get) catch refusal { Answer.refused(refusal) }
+  state.sheets.put((study_id, expert_id), Private(expert_id, other_sheet))
+  after = answer(state, everyone, caller, get) catch refusal { Answer.refused(refusal) }
+  proof_only(identical(before, after))
+}
+
+// Nor does replacing a closed study's results, for anyone but its managers. An expert who learned a
+// pooled figure could take their own away from it.
+pub fn results_change_only_managers_replies(
+  edit state: State,
+  everyone: Members,
+  caller: SignedIn<Text>,
+  get: Get,
+  study_id: Str,
+  other_results: Results,
+) -> ProofOnly<Bool> fails nothing {
+  claim result
+
+  is_manager = state.seats.get((study_id, caller.id)) is some(:owner | :manager)
+  if is_manager or not state.results.has(study_id) { return proof_only(true) }
+  before = answer(state, everyone, caller, get) catch refusal { Answer.refused(refusal) }
+  state.results.put(study_id, Private(study_id, other_results))
+  after = answer(state, everyone, caller, get) catch refusal { Answer.refused(refusal) }
+  proof_only(identical(before, after))
+}
+
+// Two panels of one size, whose estimates pool to the same figures, leave just the same results. So
+// there's nothing else in them for a manager to learn.
+pub fn results_keep_only_pooled_figures(
+  study: Study,
+  panel: [Sheet],
+  other_panel: [Sheet],
+  now: Moment,
+) -> ProofOnly<Bool> {
+  claim result
+
+  (saved, other) = (work_out(study, panel, now), work_out(study, other_panel, now))
+  prove if saved.are_pooled_from(study, other_panel) { saved.species == other.species }
+  proof_only(not saved.are_pooled_from(study, other_panel) or identical(saved, other))
+}
