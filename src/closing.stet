@@ -4,8 +4,9 @@ import server/http { Request, Response, SignedIn }
 import server/verbs { Verbs }
 import ./access
 import ./reports { Evidence, Plan, Summary }
-import ./state { State, database }
-import ./study { Budget }
+import ./results { Results }
+import ./state { State, database, inside }
+import ./study { Budget, Study }
 
 pub fn add_routes(edit router: http.Router<Text>) {
   // Closing the largest study takes long enough to come near the default limit on a slow machine.
@@ -30,11 +31,24 @@ fn close(caller: SignedIn<Text>, request: Request, id: Str) -> Response {
   })
 }
 
+spec fn may_see_results(state: State, member_id: Str, id: Str) -> Bool {
+  state.seats.row((id, member_id)) is some(:owner | :manager) and state.results.row(id) is not none
+}
+
+spec fn closed_study(state: State, id: Str) -> (Study, Results)? {
+  (try inside(state.studies.row(id)), try inside(state.results.row(id)))
+}
+
 fn show_summary(caller: SignedIn<Text>, request: Request, id: Str) -> Summary {
   database.read(request, state => summary_reply(state, caller, id))
 }
 
 pub fn summary_reply(state: State, caller: SignedIn<Text>, id: Str) -> Summary {
+  claim succeeds == may_see_results(state, caller.id, id)
+  claim if succeeds {
+    closed_study(state, id) is some((study, saved)) and result == reports.summary(study, saved)
+  }
+
   viewer = access.viewer_for(state, caller, id)
   reports.summary(access.read_study(state, viewer), access.read_results(state, viewer))
 }
@@ -46,6 +60,11 @@ fn show_plan(caller: SignedIn<Text>, request: Request, id: Str, spending: Spendi
 }
 
 pub fn plan_reply(state: State, caller: SignedIn<Text>, id: Str, budget: Budget) -> Plan {
+  claim succeeds == may_see_results(state, caller.id, id)
+  claim if succeeds {
+    closed_study(state, id) is some((study, saved)) and result == reports.plan(study, saved, budget)
+  }
+
   viewer = access.viewer_for(state, caller, id)
   reports.plan(access.read_study(state, viewer), access.read_results(state, viewer), budget)
 }
@@ -55,6 +74,11 @@ fn show_evidence(caller: SignedIn<Text>, request: Request, id: Str) -> Evidence 
 }
 
 pub fn evidence_reply(state: State, caller: SignedIn<Text>, id: Str) -> Evidence {
+  claim succeeds == may_see_results(state, caller.id, id)
+  claim if succeeds {
+    closed_study(state, id) is some((study, saved)) and result == reports.evidence(study, saved)
+  }
+
   viewer = access.viewer_for(state, caller, id)
   reports.evidence(access.read_study(state, viewer), access.read_results(state, viewer))
 }
