@@ -20,7 +20,53 @@ pub data Sheet { estimates: List<Estimate?> }
 // An Estimate as a client writes it. An action that's null or left out is skipped.
 pub data Entry is Json { species: Name, baseline: Percent, actions: Map<Name, Percent?> = Map() }
 
+spec fn is_at(name: Text, names: [Name], at: Int) -> Bool {
+  0 <= at < names.size and unicode.name_key(names[at]) == unicode.name_key(name)
+}
+
+// Whether this has each of the entry's figures under the action that it names, and no others.
+spec fn Estimate.is_as_sent(self, entry: Entry, actions: [Name]) -> Bool {
+  @baseline == entry.baseline
+    and (every name, chance in entry.actions {
+      any at, kept in @with_action { is_at(name, actions, at) and kept == chance }
+    })
+    and every at, kept in @with_action {
+      kept is none
+        or any name, chance in entry.actions { is_at(name, actions, at) and kept == chance }
+    }
+}
+
+spec fn holds(
+  estimates: [Estimate?],
+  at: Int,
+  entry: Entry,
+  species: [Name],
+  actions: [Name],
+) -> Bool {
+  is_at(entry.species, species, at)
+    and estimates.get(at) is some(some(estimate))
+    and estimate.is_as_sent(entry, actions)
+}
+
 pub fn from_entries(study: Study, entries: [Entry]) -> Sheet {
+  spec actions = study.actions.map(action => action.name)
+  claim if succeeds { result.estimates.size == study.species.size }
+
+  // Everything that was sent is kept, under the species that it names.
+  claim if succeeds {
+    every entry in entries {
+      any at in 0..study.species.size { holds(result.estimates, at, entry, study.species, actions) }
+    }
+  }
+
+  // Nothing is filled in for a species that was skipped.
+  claim if succeeds {
+    every at, kept in result.estimates {
+      kept is none
+        or any entry in entries { holds(result.estimates, at, entry, study.species, actions) }
+    }
+  }
+
   species_positions = positions(study.species)
   action_positions = positions(study.actions.map(action => action.name))
   var estimates = List.filled<Estimate?>(study.species.size, none)
@@ -35,8 +81,25 @@ pub fn from_entries(study: Study, entries: [Entry]) -> Sheet {
 }
 
 fn Entry.to_estimate(self, action_positions: Map<Text, Int>, field: Str) -> Estimate {
+  claim every actions: List<Name> {
+    if succeeds and are_positions(action_positions, actions) { result.is_as_sent(self, actions) }
+  }
+
   var with_action = List.filled<Percent?>(action_positions.size, none), seen = Set<Int>()
   for name, chance in @actions {
+    invariant every done, sent in @actions {
+      _rest.has(done)
+        or (action_positions.get(unicode.name_key(done)) is some(at)
+          and seen.has(at)
+          and with_action.get(at) == some(sent))
+    }
+
+    invariant every at, kept in with_action {
+      kept is none or any done, sent in @actions {
+        action_positions.get(unicode.name_key(done)) == at and kept == sent
+      }
+    }
+
     at = action_positions.get(unicode.name_key(name)) else fail unknown("{field}.{name}")
     if not seen.add(at) { fail repeated("{field}.{name}") }
     with_action[at] = chance
@@ -60,7 +123,13 @@ pub fn Sheet.to_entries(self, study: Study) -> List<Entry> {
   entries
 }
 
+spec fn are_positions(found: Map<Text, Int>, names: [Name]) -> Bool {
+  every key, at in found { 0 <= at < names.size and unicode.name_key(names[at]) == key }
+}
+
 fn positions(names: [Name]) -> Map<Text, Int> {
+  claim are_positions(result, names)
+
   var found = Map<Text, Int>()
   for at, name in names { found[unicode.name_key(name)] = at }
   found
