@@ -171,8 +171,6 @@ pub fn evidence(study: Study, results: Results) -> Evidence {
 
   var species = List<SpeciesFigures>()
   for at, name in study.species {
-    invariant are_species_figures(species, study, results, end: at)
-
     pooled = results.species[at] else continue
     species.push(SpeciesFigures {
       name,
@@ -226,11 +224,13 @@ fn action_names(study: Study, package: Package) -> List<Text> {
 
   var names = List<Text>()
   for at, action in study.actions {
-    if includes(package, at) { names.push(action.name) }
-  }
+    invariant if study.has_distinct_names() {
+      every other, each in study.actions {
+        names.has(each.name) == (other < at and includes(package, other))
+      }
+    }
 
-  prove if study.has_distinct_names() {
-    every at, action in study.actions { names.has(action.name) == includes(package, at) }
+    if includes(package, at) { names.push(action.name) }
   }
 
   names

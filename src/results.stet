@@ -30,6 +30,7 @@ spec fn is_mean(mean: Mean?, total: Int, count: Int) -> Bool {
   if mean is some(given) { given.total == total and given.count == count } else { count == 0 }
 }
 
+// Whether each figure is the mean over just the experts who gave it, and is none if nobody did.
 spec fn is_pooled(pooled: Pooled?, sheets: [Sheet], species: Int, action_count: Int) -> Bool {
   is_mean(
     pooled?.baseline,

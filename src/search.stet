@@ -44,6 +44,8 @@ spec fn are_all_needed(choices: [Choice]) -> Bool {
   }
 }
 
+// Whether each choice has its true cost and count, no package beats them all, and each one costs
+// more and secures more than the one before it.
 pub spec fn is_frontier(
   choices: [Choice],
   actions: Actions,

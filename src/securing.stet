@@ -109,6 +109,7 @@ pub spec fn is_best(pooled: Pooled, package: Package, action: Int, end: Int) -> 
     }
 }
 
+// Whether this is the baseline plus the best action's improvement, or else just the baseline.
 pub spec fn is_credit(credit: Credit, pooled: Pooled, package: Package, end: Int) -> Bool {
   match credit.action {
     some(action) => is_best(pooled, package, action, end)

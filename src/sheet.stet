@@ -36,6 +36,7 @@ spec fn Estimate.is_as_sent(self, entry: Entry, actions: [Name]) -> Bool {
     }
 }
 
+// Whether `at` is the position of the entry's species, and the estimate there is the entry's.
 spec fn holds(
   estimates: [Estimate?],
   at: Int,
