@@ -4,7 +4,7 @@
 1. **What counts as secure?** The spec gives no level. Each study sets its own, `secure_at`, before anyone estimates, and a species is secure when its pooled chance is at least that.
 2. **What are pooled improvements added to?** To the mean estimate for doing nothing, over everyone who estimated the species. If some of them skipped the action, the sum can be higher or lower than any one expert's figure. With baselines of 90 and 10, and only the second expert saying 60 for an action, it's 50 + 50 = 100. So each pooled figure comes with the number of experts behind it.
 3. **What if an action harms a species?** The spec credits a species with the best of a package's actions, and that's followed to the letter. If even the best one takes a species below the level, the package loses it, though it was secure with no help. But one harmless action in the same package hides the harm of another, so a package can include a cheap action for that reason alone.
-4. **How sealed is an estimate after closing?** It's never shown with a name. But the mean of one estimate is that estimate, and managers see who has sent any, so on a very small panel they can work out who said what. A manager could also make the panel that small, by removing experts before closing. No minimum is set, since that would drop the rare species that only one ecologist knows.
+4. **How sealed is an estimate after closing?** It's never shown with a name. But the mean of one estimate is that estimate, and managers see who has sent any, so on a very small panel they can work out who said what. A manager could also make the panel that small, by removing experts before closing, or fill it with accounts of their own, whose figures they know. No minimum is set, since that would drop the rare species that only one ecologist knows.
 
 ## Rules that must always hold
 1. My improvement is measured against my own estimate for doing nothing, and never against someone else's.
@@ -17,6 +17,7 @@
 
 ## Other rules
 - Of packages that secure equally many species, the cheapest is shown. If they cost the same too, it's the one that does without the last-listed action in which they differ. So a free action is only included if it helps.
+- If several of a package's actions are equally good for a species, the first-listed is shown as its best.
 - A package's cost is the sum of its actions' costs, and any actions can be combined.
 - A species that's secure with no help counts in a package like any other. One that nobody estimated is never counted, and is never listed as one that can't be secured.
 - Figures are shown rounded down to two places, so a chance is shown as reaching the level only if it does. A chance below 0 or over 100 is shown as 0 or 100.
@@ -29,3 +30,4 @@
 - A manager can add any member without their consent, and only a manager can remove them. The study shows its owner's name.
 - To anyone who isn't in a study, it's a 404.
 - A member's name can't contain @, since nothing would confirm an email address. Accounts can't be deleted, and a password can't be changed or reset.
+- Logging in with an unknown name gets the same refusal as a wrong password.

@@ -80,15 +80,26 @@ NOTES.md has the open questions about this, and the smaller rules.
 ## What's proved, and what's tested
 
 Proved, for calls that return:
-- Pooling a species' estimates gives just the means above. An expert who skips an action doesn't move its improvement, and an action that no expert thinks would help gets no gain.
-- Given the pooled figures, each package's cost and count of species are right. A species counts once, and only if the best of the package's actions, or else its baseline, is enough.
-- Every budget has a package, which fits it. No other that fits secures more species, or as many for less.
-- No route lets someone write another's estimates, though a manager deletes them by removing the expert before closing. Only managers change a study's people or close it. No route edits a study, or changes a closed one's estimates or results, except that its owner can delete it whole. These are also checked at every write, and the proofs trust the store and sign-in.
-- The function that reads results gives them to just a study's managers, and only once it's closed.
+- **Estimates.** When an expert's estimates are accepted, the sheet that's made of them has each figure under the species and action that it named, and nothing for what they skipped.
+- **Pooling.** No route leaves a closed study with any pooled figures but the means above, over each of its stored sheets once. An expert who skips an action doesn't move its improvement, and an action that no expert thinks would help gets no gain.
+- **Packages.** Each saved package's cost and count of species are right. A species counts once, and only if the best of the package's actions, or else its baseline, is enough. Every budget has a package, which fits it. No other that fits secures more species, or as many for less.
+- **The results** show those packages, each costing more and securing more than the last. They list just the estimated species that no package secures, with each one's best chance and the actions that nobody estimated for it. Species that nobody estimated are listed apart.
+- **A budget's plan** names its best package, and its cost is the sum for the actions that it names. Each species is in just one of its lists, and the right one. An estimated species is shown with its best action and its chance, rounded down.
+- **The pooled reply** has each pooled figure, rounded down, and the number of experts behind it.
+- **Who sees results.** Those three reports go to just a study's managers, only once it's closed, and are made from that study's saved results.
+- **Sealed estimates.** No GET's reply or refusal depends on what's in someone else's sheet, except through a closed study's results, and only its managers' replies depend on what's in those. Two panels of one size that pool to the same figures leave the same results. The pooled figures themselves can give away a small panel's (NOTES.md).
+- **Changes.** No route lets someone write another's estimates, though a manager deletes them by removing the expert before closing. Only managers change a study's people or close it. No route edits a study, or changes a closed one's estimates or results, except that its owner can delete it whole. The rules in this item are also checked at every write.
+
+Where the proofs stop:
+- They begin after a request's JSON is read, and end at the record that's sent as JSON. They trust the store, sign-in and the library that compares names, and that each handler passes on the real caller and inputs.
+- That saved results match their sheets, and that no study repeats a name, are proved from an empty store onward. The reports' proofs rely on both, and nothing checks them of data that's already on disk.
+- The proof of sealing covers the GETs that src/privacy.stet lists, which today are all that read stored data. It says nothing of writes' replies, timing, panics or the log.
 
 Only tested:
-- The steps around that core: matching names in a request to species and actions, gathering every expert's estimates at closing, and writing the replies, with their chances, best actions and lists of species. These are compared with a slow model on generated studies, and with exact fractions on the largest study, in the built server.
-- That replies give away nothing of what an expert estimated before closing, and nothing of one study to another's people. The compiler checks that only two functions can grant access to stored estimates.
+- That valid studies and estimates are accepted, that a sheet is stored and read back as it was sent, and which package is shown when two tie.
+- The reports as they're sent. Every figure is compared with exact fractions on the largest study and on a patchy one, in the built server. The reports are also compared with a slow model on generated studies.
+- That writes' replies, like GETs', give away nothing of an expert's figures, before closing or after it, beyond the pooled ones that managers get. Also that one study's people are kept out of another's. The compiler checks that only two functions can grant access to stored estimates.
+- That a wrong password is refused, and that a session is refused once it's logged out, even after a crash.
 - That estimates which race with closing are either counted or refused, and that what was acknowledged survives a crash or a failing disk.
 
 Checked at run time: the ranges of inputs, the quotas, and that no sum overflows.
