@@ -126,6 +126,20 @@ test "a study with a repeated name or a number out of range is refused" {
   })
 }
 
+test "a name that's pasted twice is a repeat, even if the copies differ in ways that don't show" {
+  with_server(() => {
+    ann = sign_up("ann")
+    for (pasted, expected) in [
+      (desert.replace("Parrot", "Night parrot").replace("Moth", "Night\u{a0}parrot"), "species[4]"),
+      (desert.replace("Moth", "\u{feff}Bilby"), "species[4]"),
+      (desert.replace("Weeding", "Fenc\u{ad}ing"), "actions[2]"),
+    ] {
+      reply = ann.post("/studies", pasted)
+      expect reply.status() == 400 and refusal(reply) == "400 repeated {expected}"
+    }
+  })
+}
+
 test "a study is shown only to its people, and survives a power loss" {
   with_server(() => {
     (ann, bo) = (sign_up("ann"), sign_up("bo"))
@@ -218,6 +232,17 @@ test "an expert rereads just what they sent, and a zero isn't a skip" {
     expect fay.get("{path}/estimates").json_at("estimates") == "[]"
     expect refusal(ann.get("{path}/estimates")) == "403 wrong_role"
     expect refusal(estimate(ann, path, bilby)) == "403 wrong_role"
+  })
+}
+
+test "an expert can type a name that was pasted into the study" {
+  with_server(() => {
+    ann = sign_up("ann")
+    pasted = desert.replace("Bilby", "\u{feff}Bilby").replace("Fencing", "Fox\u{a0}fencing")
+    path = create_study(ann, pasted)
+    eve = seat(ann, path, "eve", "expert")
+    expect estimate(eve, path, bilby.replace("Fencing", "Fox fencing")).status() == 204
+    expect eve.get("{path}/estimates").text_at("estimates.0.species") == "\u{feff}Bilby"
   })
 }
 
