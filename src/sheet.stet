@@ -1,8 +1,7 @@
 // One expert's estimates for one study, as they're sent and as they're stored.
 import error
 import json { Json }
-import unicode
-import ./study { Name, Study }
+import ./study { Name, Study, key_of }
 
 // A chance of survival.
 pub type Percent = u8 where it <= 100
@@ -21,7 +20,7 @@ pub data Sheet { estimates: List<Estimate?> }
 pub data Entry is Json { species: Name, baseline: Percent, actions: Map<Name, Percent?> = Map() }
 
 spec fn is_at(name: Text, names: [Name], at: Int) -> Bool {
-  0 <= at < names.size and unicode.name_key(names[at]) == unicode.name_key(name)
+  0 <= at < names.size and key_of(names[at]) == key_of(name)
 }
 
 // Whether this has each of the entry's figures under the action that it names, and no others.
@@ -73,7 +72,7 @@ pub fn from_entries(study: Study, entries: [Entry]) -> Sheet {
   var estimates = List.filled<Estimate?>(study.species.size, none)
   for index, entry in entries {
     field = "estimates[{index}].species"
-    at = species_positions.get(unicode.name_key(entry.species)) else fail unknown(field)
+    at = species_positions.get(key_of(entry.species)) else fail unknown(field)
     if estimates[at] is not none { fail repeated(field) }
     estimates[at] = entry.to_estimate(action_positions, "estimates[{index}].actions")
   }
@@ -90,18 +89,17 @@ fn Entry.to_estimate(self, action_positions: Map<Text, Int>, field: Str) -> Esti
   for name, chance in @actions {
     invariant every done, sent in @actions {
       _rest.has(done)
-        or (action_positions.get(unicode.name_key(done)) is some(at)
+        or (action_positions.get(key_of(done)) is some(at)
           and seen.has(at)
           and with_action.get(at) == some(sent))
     }
 
     invariant every at, kept in with_action {
-      kept is none or any done, sent in @actions {
-        action_positions.get(unicode.name_key(done)) == at and kept == sent
-      }
+      kept is none
+        or any done, sent in @actions { action_positions.get(key_of(done)) == at and kept == sent }
     }
 
-    at = action_positions.get(unicode.name_key(name)) else fail unknown("{field}.{name}")
+    at = action_positions.get(key_of(name)) else fail unknown("{field}.{name}")
     if not seen.add(at) { fail repeated("{field}.{name}") }
     with_action[at] = chance
   }
@@ -125,14 +123,14 @@ pub fn Sheet.to_entries(self, study: Study) -> List<Entry> {
 }
 
 spec fn are_positions(found: Map<Text, Int>, names: [Name]) -> Bool {
-  every key, at in found { 0 <= at < names.size and unicode.name_key(names[at]) == key }
+  every key, at in found { 0 <= at < names.size and key_of(names[at]) == key }
 }
 
 fn positions(names: [Name]) -> Map<Text, Int> {
   claim are_positions(result, names)
 
   var found = Map<Text, Int>()
-  for at, name in names { found[unicode.name_key(name)] = at }
+  for at, name in names { found[key_of(name)] = at }
   found
 }
 

@@ -26,6 +26,17 @@ pub type SpeciesNames = List<Name> where 1 <= it.size <= max_species, "must have
 // A study is never edited, so other data refers to its actions and species by their positions.
 pub data Study { title: Name, secure_at: Level, actions: Actions, species: SpeciesNames }
 
+// Two names are the same if their keys are. A key ignores case and the spaces around a name, and
+// what pasting brings along unseen, such as a no-break space, a soft hyphen or a byte order mark.
+pub fn key_of(name: Str) -> Text {
+  var visible = ""
+  for char in name.chars {
+    if not unicode.is_default_ignorable(char) { visible.push_char(char) }
+  }
+
+  unicode.name_key(unicode.words(visible).join(" "))
+}
+
 pub spec fn are_distinct(names: [Name]) -> Bool {
   every later in 0..names.size {
     every earlier in 0..later { names[earlier] != names[later] }
@@ -42,7 +53,7 @@ pub fn first_repeat(names: [Name]) -> Int? {
 
   var seen = Set<Text>()
   for at, name in names {
-    if not seen.add(unicode.name_key(name)) { return at }
+    if not seen.add(key_of(name)) { return at }
   }
 
   none
