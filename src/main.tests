@@ -301,6 +301,16 @@ test "bad estimates are refused whole, and the earlier ones stay" {
   })
 }
 
+test "an expert whose chance is out of range is told the true range" {
+  with_server(() => {
+    ann = sign_up("ann")
+    path = create_study(ann)
+    eve = seat(ann, path, "eve", "expert")
+    expect estimate(eve, path, bilby.replace("80", "800")).text_at("message")
+      == "estimates[0].actions.Fencing: must be 0 to 100"
+  })
+}
+
 test "until closing, nobody else can tell what an expert estimated" {
   set_time_limit(5m)
   two_worlds.run(with_server, except: ["POST /studies/:id/close"], worlds => {
