@@ -311,6 +311,38 @@ test "an expert whose chance is out of range is told the true range" {
   })
 }
 
+test "a number is accepted at each end of its range, and is refused with that range beyond them" {
+  with_server(() => {
+    ann = sign_up("ann")
+    path = create_study(ann)
+    eve = seat(ann, path, "eve", "expert")
+    for (field, low, high) in [
+      ("secure_at", 1, 100),
+      ("cost", 0, 100_000_000_000_000),
+      ("baseline", 0, 100),
+      ("Fencing", 0, 100),
+      ("limit", 1, 200),
+    ] {
+      for number in [Int.min_value(), low - 1, low, high, high + 1, high * 10, Int.max_value()] {
+        reply = match field {
+          "secure_at" => ann.post("/studies", desert.replace("70", "{number}"))
+          "cost" => ann.post("/studies", desert.replace("500", "{number}"))
+          "baseline" => estimate(eve, path, bilby.replace("20", "{number}"))
+          "Fencing" => estimate(eve, path, bilby.replace("80", "{number}"))
+          else => ann.get("/studies?limit={number}")
+        }
+
+        if low <= number <= high {
+          expect reply.status() < 300
+        } else {
+          expect reply.status() == 400 and reply.text_at("field").ends_with(field)
+          expect reply.text_at("message").cut_text("must be ").1 == "{low} to {high}"
+        }
+      }
+    }
+  })
+}
+
 test "until closing, nobody else can tell what an expert estimated" {
   set_time_limit(5m)
   two_worlds.run(with_server, except: ["POST /studies/:id/close"], worlds => {
