@@ -15,7 +15,7 @@ pub fn pool(estimates: [Estimate], action_count: Size) -> Pooled? {
   claim (result is none) == estimates.is_empty()
   claim if result is some(pooled) {
     pooled.baseline.count == estimates.size
-      and pooled.baseline.total == estimates.sum(estimate => Int(estimate.baseline))
+      and pooled.baseline.total == estimates.sum(estimate => estimate.baseline)
       and pooled.improvements.size == action_count
       and every action in 0..action_count {
         pooled.improvements[action] == mean_improvement(estimates, action)
@@ -24,10 +24,7 @@ pub fn pool(estimates: [Estimate], action_count: Size) -> Pooled? {
 
   if estimates.is_empty() { return none }
   Pooled {
-    baseline: Mean {
-      total: estimates.sum(estimate => Int(estimate.baseline)),
-      count: estimates.size,
-    },
+    baseline: Mean { total: estimates.sum(estimate => estimate.baseline), count: estimates.size },
     improvements: List.filled_by(action_count, action => mean_improvement(estimates, action)),
   }
 }
@@ -39,7 +36,7 @@ pub spec fn answered(estimate: Estimate, action: Int) -> Bool {
 // What an expert adds to an action's total. One who skipped it isn't counted either.
 pub spec fn own_gain(estimate: Estimate, action: Int) -> Int {
   if estimate.with_action.get(action) is some(some(chance)) {
-    Int(chance) - Int(estimate.baseline)
+    chance - estimate.baseline
   } else {
     0
   }
@@ -55,7 +52,7 @@ pub fn mean_improvement(estimates: [Estimate], action: Int) -> Mean? {
   var total = 0, count = 0
   for estimate in estimates {
     if estimate.with_action.get(action) is some(some(chance)) {
-      total += Int(chance) - Int(estimate.baseline)
+      total += chance - estimate.baseline
       count += 1
     }
   }

@@ -84,9 +84,9 @@ fn entries(expert: Expert) -> List<Entry> {
   var sent = List<Entry>()
   for species, given in reverse expert {
     view = given else continue
-    var entry = Entry { species: "s{species}", baseline: u8(view.baseline * 10) }
+    var entry = Entry { species: "s{species}", baseline: view.baseline * 10 }
     for action, chance in reverse view.with_action {
-      if chance is some(tenths) { entry.actions["a{action}"] = u8(tenths * 10) }
+      if chance is some(tenths) { entry.actions["a{action}"] = tenths * 10 }
     }
 
     sent.push(entry)

@@ -13,14 +13,14 @@ pub data Results {
 
 // What an expert said of a species with no help, or none if they skipped it.
 spec fn own_baseline(sheet: Sheet, species: Int) -> Int? {
-  if sheet.estimates.get(species) is some(some(estimate)) { Int(estimate.baseline) } else { none }
+  if sheet.estimates.get(species) is some(some(estimate)) { estimate.baseline } else { none }
 }
 
 // What an expert said an action would add to that, or none if they skipped either.
 spec fn own_improvement(sheet: Sheet, species: Int, action: Int) -> Int? {
   if sheet.estimates.get(species) is some(some(estimate))
       and estimate.with_action.get(action) is some(some(chance)) {
-    Int(chance) - Int(estimate.baseline)
+    chance - estimate.baseline
   } else {
     none
   }
@@ -82,7 +82,7 @@ fn pool_species(sheets: [Sheet], species: Int, action_count: Size) -> Pooled? {
 
 fn estimates_of(sheets: [Sheet], species: Int) -> List<Estimate> {
   claim result.size == sheets.count(sheet => own_baseline(sheet, species) is not none)
-  claim result.sum(estimate => Int(estimate.baseline))
+  claim result.sum(estimate => estimate.baseline)
     == sheets.sum(sheet => own_baseline(sheet, species) else 0)
   claim every action: Int {
     result.count(estimate => answered(estimate, action))

@@ -4,7 +4,7 @@ import json { Json }
 import ./study { Name, Study, key_of }
 
 // A chance of survival.
-pub type Percent = u8 where it <= 100
+pub type Percent = Int where 0 <= it <= 100
 
 // One expert's view of one species. The estimate for doing nothing is required, so a figure for an
 // action can't be stored without the one that it's measured against.
