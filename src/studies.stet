@@ -8,7 +8,9 @@ import server/verbs { Verbs }
 import ./access
 import ./accounts
 import ./state { Role, State, database }
-import ./study { Actions, Level, Name, SpeciesNames, Study, are_distinct, first_repeat }
+import ./study {
+  Actions, Level, Name, SpeciesNames, Study, are_distinct, are_told_apart, first_repeat,
+}
 
 pub fn add_routes(edit router: http.Router<Text>) {
   router.with(http.Options { max_body: 512 << 10 }, group => group.write("POST /studies", create))
@@ -37,6 +39,7 @@ fn create(caller: SignedIn<Text>, request: Request, new: NewStudy) -> Response {
 // A species that was listed twice would count twice in a package.
 fn refuse_repeats(field: Str, names: [Name]) {
   claim if succeeds { are_distinct(names) }
+  claim succeeds == are_told_apart(names)
 
   if first_repeat(names) is some(at) {
     fail error.with_field(error.bad_request("is listed twice", code: "repeated"), "{field}[{at}]")

@@ -43,13 +43,21 @@ pub spec fn are_distinct(names: [Name]) -> Bool {
   }
 }
 
+// Whether no two have the same key, so that an expert's name for something can mean only one.
+pub spec fn are_told_apart(names: [Name]) -> Bool {
+  every later in 0..names.size {
+    every earlier in 0..later { key_of(names[earlier]) != key_of(names[later]) }
+  }
+}
+
 pub spec fn Study.has_distinct_names(self) -> Bool {
   are_distinct(@actions.map(action => action.name)) and are_distinct(@species)
 }
 
-// Returns the position of the first name that repeats an earlier one, in any case or spacing.
+// Returns the position of the first name that repeats an earlier one.
 pub fn first_repeat(names: [Name]) -> Int? {
   claim if result is none { are_distinct(names) }
+  claim (result is none) == are_told_apart(names)
 
   var seen = Set<Text>()
   for at, name in names {
