@@ -67,6 +67,18 @@ pub State is saved_state.Stored {
       tx.keeps_rule("only a study's managers choose who takes part", seated_by_manager)
     proved require kept_seated_by_manager
 
+    roles_are_fixed = seats.all_changes(before.seats, ((study_id, _), was, now) => {
+      was == now or match (was, now) {
+        (none, some(:owner)) => not before.studies.has(study_id)
+        (some(:owner), none) => not studies.has(study_id)
+        _ => was is none or now is none
+      }
+    })
+
+    kept_roles_are_fixed =
+      tx.keeps_rule("a study keeps its owner, and a seat keeps its role", roles_are_fixed)
+    proved require kept_roles_are_fixed
+
     by_own_expert = sheets.all_changes(before.sheets, ((study_id, expert_id), _, sheet) => {
       role = seats.get((study_id, expert_id))
       match sheet {

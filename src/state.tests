@@ -48,6 +48,19 @@ test "only a study's managers choose who takes part" {
   expect is_allowed(open_study(), user, state => state.seats.remove(("s", "fay"))) == is_manager
 }
 
+test "a study keeps its owner, and a seat keeps its role" {
+  before = open_study()
+  user = each("ann", "max")
+  expect not is_allowed(before, user, state => state.seats.remove(("s", "ann")))
+  expect not is_allowed(before, user, state => state.seats.put(("s", "bo"), :owner))
+  for (member, held) in [("ann", Role.owner), ("max", Role.manager), ("fay", Role.expert)] {
+    for role in Role.all {
+      expect is_allowed(before, user, state => state.seats.put(("s", member), role))
+        == (role == held)
+    }
+  }
+}
+
 fn add_experts(edit state: State, count: Int) {
   for number in 0..count { state.seats.insert(("s", "{number}"), :expert) }
 }
