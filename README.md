@@ -64,7 +64,7 @@ The results are below. Each package is the best for any budget from its own cost
 | `GET /studies/:id/results/pooled` | Its managers | Shows the pooled figures, and how many experts are behind each |
 | `GET /healthz` | Anyone | Says that the server is up |
 
-Chances are whole percentages, and costs are whole units of any one currency. To skip a species or an action, leave it out. A species that's estimated needs its `baseline`, the chance with no help. A refusal looks like `{"error": "closed", "message": "This study is closed."}`, with a `field` if one is at fault. A write can be retried safely under an `idempotency-key` header.
+Chances are whole percentages, and costs are whole units of any one currency. To skip a species or an action, leave it out. A species that's estimated needs its `baseline`, the chance with no help. A refusal looks like `{"error": "closed", "message": "This study is closed."}`, with a `field` if one is at fault. A write to a study, or one that creates it, can be retried safely under an `idempotency-key` header. If the reply to `/join` is lost, log in.
 
 A study can have 16 actions, 500 species and 100 people, and the largest closes in about 0.2 s. A name can have 120 bytes, a cost can be up to 10¹⁴, and a member can own 100 studies.
 
@@ -87,16 +87,18 @@ Proved, for calls that return:
 - **A budget's plan** names its best package, and its cost is the sum for the actions that it names. Each species is in just one of its lists, and the right one. An estimated species is shown with its best action and its chance, rounded down.
 - **The pooled reply** has each pooled figure, rounded down, and the number of experts behind it.
 - **Who sees results.** Those three reports go to just a study's managers, only once it's closed, and are made from that study's saved results.
-- **Sealed estimates.** No GET's reply or refusal depends on what's in someone else's sheet, except through a closed study's results, and only its managers' replies depend on what's in those. Two panels of one size that pool to the same figures leave the same results. The pooled figures themselves can give away a small panel's (NOTES.md).
-- **Changes.** No route lets someone write another's estimates, though a manager deletes them by removing the expert before closing. Only managers change a study's people or close it. No route edits a study, or changes a closed one's estimates or results, except that its owner can delete it whole. The rules in this item are also checked at every write.
+- **Sealed estimates.** No GET's reply or refusal depends on what's in someone else's sheet, except through a closed study's results, and only its managers' replies depend on what's in those. Two panels of one size that pool to the same figures leave the same results. **But a manager can still learn an expert's exact figures,** from the pooled ones, as by closing when only that expert has sent any (question 4 in NOTES.md).
+- **Changes.** No route lets someone write another's estimates, though a manager deletes them by removing the expert before closing. Only managers change a study's people or close it, and its owner is never removed or replaced. No route edits a study, or changes a closed one's estimates or results, except that its owner can delete it whole. The rules in this item are also checked at every write.
 
 Where the proofs stop:
-- They begin after a request's JSON is read, and end at the record that's sent as JSON. They trust the store, sign-in and the library that compares names, and that each handler passes on the real caller and inputs.
-- That saved results match their sheets, and that no study repeats a name, are proved from an empty store onward. The reports' proofs rely on both, and nothing checks them of data that's already on disk.
+- They begin after a request's JSON is read, and end at the record that's sent as JSON. They trust the store, sign-in and `study.key_of`, which decides whether two names are the same, and that each handler passes on the real caller and inputs.
+- That saved results match their sheets, and that no study has the very same name twice, are proved from an empty store onward. The reports' proofs rely on both, and nothing checks them of data that's already on disk.
+- They show that the pooling is the one described above, and not that it's the right one. It can call a species secure though no expert's figure reaches the level, and one action can hide another's harm (questions 2 and 3 in NOTES.md).
 - The proof of sealing covers the GETs that src/privacy.stet lists, which today are all that read stored data. It says nothing of writes' replies, timing, panics or the log.
 
 Only tested:
 - That valid studies and estimates are accepted, that a sheet is stored and read back as it was sent, and which package is shown when two tie.
+- That names which differ only in case, spacing or invisible characters count as the same.
 - The reports as they're sent. Every figure is compared with exact fractions on the largest study and on a patchy one, in the built server. The reports are also compared with a slow model on generated studies.
 - That writes' replies, like GETs', give away nothing of an expert's figures, before closing or after it, beyond the pooled ones that managers get. Also that one study's people are kept out of another's. The compiler checks that only two functions can grant access to stored estimates.
 - That a wrong password is refused, and that a session is refused once it's logged out, even after a crash.
