@@ -1,24 +1,27 @@
 # Notes
 
 ## Open questions about the spec
-1. **What counts as secure?** The spec gives no level. Each study sets its own, `secure_at`, before anyone estimates, and a species is secure when its pooled chance is at least that.
-2. **What are pooled improvements added to?** To the mean estimate for doing nothing, over everyone who estimated the species. If some of them skipped the action, the sum can be higher or lower than any one expert's figure. With baselines of 60 and 0, and only the second expert saying 50 for an action, it's 30 + 50 = 80, which is secure at 70 though nobody gave more than 60. With 10 and 60, and only the second saying 90, it's 35 + 30 = 65, and the species is listed as one that can't be secured. Only the pooled reply shows how many experts are behind a figure. The alternative is to add an action's improvement to the mean baseline of just those who estimated it, which gives 50 and 90.
-3. **What if an action harms a species?** The spec credits a species with the best of a package's actions, and that's followed to the letter. If even the best one takes a species below the level, the package loses it, though it was secure with no help. But one harmless action in the same package hides the harm of another, so a package can include a cheap action for that reason alone. If burning takes a species from 90 to 5, and a sign that costs 1 leaves it at 90, burning with the sign is shown as securing it at 90. The alternative is not to count a species that one of the package's actions would take below the level.
-4. **How sealed is an estimate after closing?** It's never shown with a name. But the mean of one estimate is that estimate, and managers see who has sent any, so on a very small panel they can work out who said what. A manager could also make any panel that small, by closing as soon as one expert has sent estimates or by removing the others, or fill it with accounts of their own, whose figures they know. No minimum is set, since that would drop the rare species that only one ecologist knows. The alternatives are a minimum, which needs question 5's closed membership to work, or showing only the packages and the species' names, with no figures.
-5. **Should anyone be able to join?** The spec doesn't say, and today anyone who can reach the server can. So a stranger can add an expert to a study, which the expert can't leave, under a name that looks like a real manager's, such as one with a Cyrillic letter. A stranger can also fill the server's memory, and then everyone's estimates are refused with 507. An account's studies can take about 8 MB, one address can make 600 accounts an hour, and there's no operator's route to remove them. The alternative is that members are invited.
+None.
 
 ## Rules that must always hold
 1. My improvement is measured against my own estimate for doing nothing, and never against someone else's.
 2. What I skip is never treated as zero.
-3. A species counts once in a package, with its best action, however many actions help it.
+3. A species counts once in a package, however many actions help it. Gains don't add up, and nor do losses.
 4. No package costs more than its budget.
 5. No package within the budget secures more species than the one that we're shown.
-6. Nobody else can read or rewrite my estimates. Managers see only pooled figures, and only after closing, though those can give mine away (question 4).
-7. Once a study is closed, its estimates and results never change. Its owner can only delete it whole.
+6. Nobody else can read or rewrite my estimates. Managers see only pooled figures, and only after closing, though on a small panel those can give mine away.
+7. Once a study is closed, its estimates and results never change, even when the rules for working them out do. Its owner can only delete it whole.
+8. Adding an action that doesn't help a species never raises its chance, except in a study that was closed before harm was counted.
+9. While a join code is set, nobody gets an account without it. The code is never stored, logged or sent back.
 
 ## Other rules
+- Each study sets its own level, `secure_at`, before anyone estimates. A species is secure when its chance is at least that.
+- Improvements are added to the mean baseline of everyone who estimated the species, including those who skipped the action.
+- A species' chance in a package is its baseline, plus the largest gain among the package's actions, less the largest loss. A gain is a pooled improvement above zero, and a loss is one below zero. An action that nobody estimated for the species is neither. The sum is exact until it's shown.
+- A plan's `best_action` is the action with that gain, or null if none helps. Its `harmed_by` is the action with that loss, and is left out if none harms. Among equals, each is the first-listed.
+- A study that was closed before harm was counted keeps the rule that it was closed under. A species' chance there is its baseline plus the largest improvement among the package's actions, even if that's zero or less. That action is its `best_action`, and it has no `harmed_by`.
+- There's no minimum panel, since managers are trusted, and some species are known to only one ecologist.
 - Of packages that secure equally many species, the cheapest is shown. If they cost the same too, it's the one that does without the last-listed action in which they differ. So a free action is only included if it helps.
-- If several of a package's actions are equally good for a species, the first-listed is shown as its best.
 - A package's cost is the sum of its actions' costs, and any actions can be combined.
 - A species that's secure with no help counts in a package like any other. One that nobody estimated is never counted, and is never listed as one that can't be secured.
 - Figures are shown rounded down to two places, so a chance is shown as reaching the level only if it does. A chance below 0 or over 100 is shown as 0 or 100.
@@ -30,6 +33,7 @@
 - Experts can't be added or removed after closing, but managers can.
 - A manager can add any member without their consent, and only a manager can remove them. The study shows its owner's name.
 - To anyone who isn't in a study, it's a 404.
+- If `JOIN_CODE` is set, joining needs a `code` that's exactly equal to it. Any other attempt gets 403 `wrong_code`, whether or not the name is taken. Logging in never needs it. If it's set to fewer than 16 bytes, even none, the server doesn't start.
 - A member's name can't contain @, since nothing would confirm an email address. Accounts can't be deleted, and a password can't be changed or reset.
 - A session lasts 30 days, and a member has at most 20. Another login ends the one that was least recently used.
 - Estimates that are withdrawn or deleted can stay in the server's files for a day.

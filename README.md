@@ -75,7 +75,11 @@ A study can have 16 actions, 500 species and 100 people, and the largest closes 
 - A species' **chance** in a package is its baseline plus the largest improvement among the package's actions. If none of those was estimated for it, it's the baseline.
 - It's **secure** if that chance is at least `secure_at`, compared in exact fractions.
 
-NOTES.md has the open questions about this, and the smaller rules.
+This has two limits:
+- **If some experts skip an action,** its improvement is still added to everyone's mean baseline, so the sum can be higher or lower than any expert's figure. With baselines of 60 and 0, and only the second expert saying 50 for an action, it's 30 + 50 = 80, which is secure at 70 though nobody gave more than 60. With 10 and 60, and only the second saying 90, it's 35 + 30 = 65, and the species is listed as one that can't be secured. The pooled reply shows how many experts are behind each figure.
+- **There's no minimum panel,** and the mean of one estimate is that estimate. Managers see who has sent any, so on a very small panel they can work out who said what. A manager could also make any panel that small, by closing early or removing the others, or fill it with accounts of their own.
+
+NOTES.md has the smaller rules.
 
 ## What's proved, and what's tested
 
@@ -87,13 +91,13 @@ Proved, for calls that return:
 - **A budget's plan** names its best package, and its cost is the sum for the actions that it names. Each species is in just one of its lists, and the right one. An estimated species is shown with its best action and its chance, rounded down.
 - **The pooled reply** has each pooled figure, rounded down, and the number of experts behind it.
 - **Who sees results.** Those three reports go to just a study's managers, only once it's closed, and are made from that study's saved results.
-- **Sealed estimates.** No GET's reply or refusal depends on what's in someone else's sheet, except through a closed study's results, and only its managers' replies depend on what's in those. Two panels of one size that pool to the same figures leave the same results. **But a manager can still learn an expert's exact figures,** from the pooled ones, as by closing when only that expert has sent any (question 4 in NOTES.md).
+- **Sealed estimates.** No GET's reply or refusal depends on what's in someone else's sheet, except through a closed study's results, and only its managers' replies depend on what's in those. Two panels of one size that pool to the same figures leave the same results. **But a manager can still learn an expert's exact figures,** from the pooled ones, as by closing when only that expert has sent any.
 - **Changes.** No route lets someone write another's estimates, though a manager deletes them by removing the expert before closing. Only managers change a study's people or close it, and its owner is never removed or replaced. No route edits a study, or changes a closed one's estimates or results, except that its owner can delete it whole. The rules in this item are also checked at every write.
 
 Where the proofs stop:
 - They begin after a request's JSON is read, and end at the record that's sent as JSON. They trust the store, sign-in and `study.key_of`, which decides whether two names are the same, and that each handler passes on the real caller and inputs.
 - That saved results match their sheets, and that no study has the very same name twice, are proved from an empty store onward. The reports' proofs rely on both, and nothing checks them of data that's already on disk.
-- They show that the pooling is the one described above, and not that it's the right one. It can call a species secure though no expert's figure reaches the level, and one action can hide another's harm (questions 2 and 3 in NOTES.md).
+- They show that the pooling is the one described above, and not that it's the right one. It can call a species secure though no expert's figure reaches the level, and one action can hide another's harm.
 - The proof of sealing covers the GETs that src/privacy.stet lists, which today are all that read stored data. It says nothing of writes' replies, timing, panics or the log.
 
 Only tested:
