@@ -1,0 +1,69 @@
+#!/usr/bin/env python3
+"""Starts the built server on data that was saved before harm was counted.
+
+old_store/ was written by the build of commit 781c54b, so never make it again with a later one. It
+has that server's data, and its reply to each GET about its two closed studies. Ann owns every study,
+and Eve is an expert in each."""
+import json
+import os
+import pathlib
+import subprocess
+import tarfile
+import urllib.request
+
+OLD_STORE = pathlib.Path(__file__).parent / "old_store"
+
+
+def start():
+    server = subprocess.Popen([os.environ["PROGRAM"]], stdout=subprocess.PIPE)
+    assert server.stdout.readline(), "the server didn't start"
+    return server
+
+
+def call(method, path, token=None, body=None):
+    headers = {"Content-Type": "application/json"}
+    if token:
+        headers["Authorization"] = f"Bearer {token}"
+    data = None if body is None else json.dumps(body).encode()
+    request = urllib.request.Request(os.environ["URL"] + path, data, headers, method=method)
+    with urllib.request.urlopen(request, timeout=60) as reply:
+        return reply.read().decode()
+
+
+def get(path, token):
+    return json.loads(call("GET", path, token))
+
+
+def log_in(name):
+    return json.loads(call("POST", "/login", body={"name": name, "password": "a long password"}))["token"]
+
+
+def check_old_replies(ann):
+    for line in (OLD_STORE / "replies.txt").read_text().splitlines():
+        path, reply = line.split(" ", 1)
+        assert call("GET", path, ann) == reply, path
+
+
+os.mkdir("data", 0o700)
+with tarfile.open(OLD_STORE / "data.tar.xz") as archive:
+    for file in archive:
+        pathlib.Path(file.name).write_bytes(archive.extractfile(file).read())
+
+server = start()
+try:
+    ann = log_in("ann")
+    paths = {study["title"]: f"/studies/{study['id']}" for study in get("/studies", ann)["studies"]}
+    check_old_replies(ann)
+
+    # Here Signs hid what Bait does to the Quoll, and money may have been spent on that.
+    packages = get(f"{paths['Closed']}/results", ann)["packages"]
+    assert packages[1] == {"cost": 101, "actions": ["Bait", "Signs"], "species_secured": 2}
+    plan = get(f"{paths['Closed']}/results/best?budget=200", ann)
+    assert plan["secured"][1] == {"species": "Quoll", "best_action": "Signs", "chance": 80}
+
+    server.terminate()
+    assert server.wait(10) == 0, "the server didn't stop cleanly"
+    server = start()
+    check_old_replies(ann)
+finally:
+    server.kill()
