@@ -500,6 +500,101 @@ test "only its owner deletes a study, open or closed, and others are left alone"
   })
 }
 
+// ## Harm
+
+// Closes a study in which each of `sheets` is one expert's entries, and returns its path.
+fn closed_study(ann: TestClient, body: Str, sheets: [Str]) -> Text {
+  path = create_study(ann, body)
+  for at, entries in sheets {
+    expect estimate(seat(ann, path, "expert{at}", "expert"), path, entries).status() == 204
+  }
+
+  expect close(ann, path).status() == 204
+  path
+}
+
+test "a useless action doesn't hide a harmful one" {
+  with_server(() => {
+    ann = sign_up("ann")
+    body = `{"title":"Poison","secure_at":70,"species":["Bilby","Quoll"],`
+      + `"actions":[{"name":"Bait","cost":100},{"name":"Signs","cost":1}]}`
+    entries = `{"species":"Bilby","baseline":20,"actions":{"Bait":90,"Signs":20}},`
+      + `{"species":"Quoll","baseline":80,"actions":{"Bait":10,"Signs":80}}`
+    path = closed_study(ann, body, [entries])
+
+    results = ann.get("{path}/results")
+    expect results.json_at("packages") == `[{"cost":0,"actions":[],"species_secured":1}]`
+    expect results.json_at("cannot_be_secured") == "[]"
+    plan = ann.get("{path}/results/best?budget=200")
+    expect plan.int_at("cost") == 0
+    expect plan.json_at("secured") == `[{"species":"Quoll","best_action":null,"chance":80.00}]`
+    expect plan.json_at("not_secured") == `[{"species":"Bilby","best_action":null,"chance":20.00}]`
+  })
+}
+
+test "one action's loss is taken from another's gain" {
+  with_server(() => {
+    ann = sign_up("ann")
+    body = `{"title":"Fire","secure_at":70,"species":["Parrot","Wren","Skink","Quoll"],`
+      + `"actions":[{"name":"Burn","cost":10},{"name":"Fence","cost":20}]}`
+    entries = `{"species":"Parrot","baseline":30,"actions":{"Burn":80,"Fence":30}},`
+      + `{"species":"Wren","baseline":30,"actions":{"Burn":75}},`
+      + `{"species":"Skink","baseline":40,"actions":{"Burn":25,"Fence":90}},`
+      + `{"species":"Quoll","baseline":40,"actions":{"Burn":15,"Fence":90}}`
+    path = closed_study(ann, body, [entries])
+
+    expect ann.get("{path}/results").json_at("packages")
+      == `[{"cost":0,"actions":[],"species_secured":0},`
+        + `{"cost":10,"actions":["Burn"],"species_secured":2},`
+        + `{"cost":30,"actions":["Burn","Fence"],"species_secured":3}]`
+    plan = ann.get("{path}/results/best?budget=30")
+    expect plan.json_at("secured")
+      == `[{"species":"Parrot","best_action":"Burn","chance":80.00},`
+        + `{"species":"Wren","best_action":"Burn","chance":75.00},`
+        + `{"species":"Skink","best_action":"Fence","harmed_by":"Burn","chance":75.00}]`
+    expect plan.json_at("not_secured")
+      == `[{"species":"Quoll","best_action":"Fence","harmed_by":"Burn","chance":65.00}]`
+  })
+}
+
+test "losses don't add up, and the first of the largest is named" {
+  with_server(() => {
+    ann = sign_up("ann")
+    body = `{"title":"Moths","secure_at":50,"species":["X","Y","Z","Moth"],`
+      + `"actions":[{"name":"A","cost":1},{"name":"B","cost":1},{"name":"C","cost":1}]}`
+    entries = `{"species":"X","baseline":0,"actions":{"A":50}},`
+      + `{"species":"Y","baseline":0,"actions":{"B":50}},`
+      + `{"species":"Z","baseline":0,"actions":{"C":50}},`
+      + `{"species":"Moth","baseline":80,"actions":{"A":60,"B":50,"C":50}}`
+    plan = ann.get("{closed_study(ann, body, [entries])}/results/best?budget=3")
+    expect plan.json_at("actions") == `["A","B","C"]` and plan.int_at("secured.size") == 4
+    expect plan.json_at("secured.3")
+      == `{"species":"Moth","best_action":null,"harmed_by":"B","chance":50.00}`
+  })
+}
+
+test "a baseline, a gain and a loss are added exactly" {
+  with_server(() => {
+    ann = sign_up("ann")
+    body = `{"title":"Thirds","secure_at":70,"species":["Parrot","Skink"],`
+      + `"actions":[{"name":"Burn","cost":1},{"name":"Fence","cost":1}]}`
+    skink = `{"species":"Skink","baseline":50,"actions":{"Burn":40,"Fence":80}}`
+    path = closed_study(ann, body, [
+      `{"species":"Parrot","baseline":0,"actions":{"Burn":70}},` + skink,
+      skink,
+      `{"species":"Skink","baseline":49,"actions":{"Fence":79}}`,
+    ])
+
+    expect ann.get("{path}/results").json_at("packages")
+      == `[{"cost":0,"actions":[],"species_secured":0},`
+        + `{"cost":1,"actions":["Burn"],"species_secured":1}]`
+    plan = ann.get("{path}/results/best?budget=2")
+    expect plan.json_at("actions") == `["Burn"]`
+    expect plan.json_at("not_secured")
+      == `[{"species":"Skink","best_action":null,"harmed_by":"Burn","chance":39.66}]`
+  })
+}
+
 // ## Estimates stay sealed after closing
 
 test "closing tells an expert nothing of another's estimates, or that they sent any" {

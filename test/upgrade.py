@@ -44,6 +44,19 @@ def check_old_replies(ann):
         assert call("GET", path, ann) == reply, path
 
 
+def check_harm_is_counted(path, ann):
+    results = get(f"{path}/results", ann)
+    assert results["packages"] == [{"cost": 0, "actions": [], "species_secured": 1}]
+    assert results["cannot_be_secured"] == []
+    assert get(f"{path}/results/best?budget=200", ann) == {
+        "cost": 0,
+        "actions": [],
+        "secured": [{"species": "Quoll", "best_action": None, "chance": 80}],
+        "not_secured": [{"species": "Bilby", "best_action": None, "chance": 20}],
+        "not_estimated": [],
+    }
+
+
 os.mkdir("data", 0o700)
 with tarfile.open(OLD_STORE / "data.tar.xz") as archive:
     for file in archive:
@@ -61,9 +74,14 @@ try:
     plan = get(f"{paths['Closed']}/results/best?budget=200", ann)
     assert plan["secured"][1] == {"species": "Quoll", "best_action": "Signs", "chance": 80}
 
+    # The same study was left open, so it gets the new rule.
+    call("POST", f"{paths['Open']}/close", ann)
+    check_harm_is_counted(paths["Open"], ann)
+
     server.terminate()
     assert server.wait(10) == 0, "the server didn't stop cleanly"
     server = start()
     check_old_replies(ann)
+    check_harm_is_counted(paths["Open"], ann)
 finally:
     server.kill()
