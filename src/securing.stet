@@ -141,3 +141,14 @@ pub fn credit(pooled: Pooled, package: Package) -> Credit {
 
   best
 }
+
+// Nobody is told that an action did a species good, unless the experts said that it would.
+pub proof fn only_help_raises_a_chance(pooled: Pooled, package: Package, action: ActionPosition) {
+  require if pooled.improvements.get(action) is some(some(change)) { change.total <= 0 }
+
+  spec larger = adding(package, action)
+  claim not is_less(credit(pooled, package).chance, credit(pooled, larger).chance)
+  claim every level: Level {
+    if is_secured(pooled, level, larger) { is_secured(pooled, level, package) }
+  }
+}
