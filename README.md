@@ -60,22 +60,24 @@ The results are below. Each package is the best for any budget from its own cost
 | `GET /studies/:id/estimates` | Its experts | Shows their own estimates |
 | `POST /studies/:id/close` | Its managers | Closes it for good, and works out the results |
 | `GET /studies/:id/results` | Its managers | Shows the best packages, and the species that none secures |
-| `GET /studies/:id/results/best?budget=` | Its managers | Shows one budget's package, with each species' chance and best action |
+| `GET /studies/:id/results/best?budget=` | Its managers | Shows one budget's package, with each species' chance and the actions that most help and harm it |
 | `GET /studies/:id/results/pooled` | Its managers | Shows the pooled figures, and how many experts are behind each |
 | `GET /healthz` | Anyone | Says that the server is up |
 
 Chances are whole percentages, and costs are whole units of any one currency. To skip a species or an action, leave it out. A species that's estimated needs its `baseline`, the chance with no help. A refusal looks like `{"error": "closed", "message": "This study is closed."}`, with a `field` if one is at fault. A write to a study, or one that creates it, can be retried safely under an `idempotency-key` header. If the reply to `/join` is lost, log in.
 
-A study can have 16 actions, 500 species and 100 people, and the largest closes in about 0.2 s. A name can have 120 bytes, a cost can be up to 10¹⁴, and a member can own 100 studies.
+A study can have 16 actions, 500 species and 100 people, and the largest closes in about 0.3 s. A name can have 120 bytes, a cost can be up to 10¹⁴, and a member can own 100 studies.
 
 ## How it pools
 
 - A species' **baseline** is the mean over the experts who estimated it.
 - An action's **improvement** is the mean of each expert's figure minus their own baseline, over those who gave a figure.
-- A species' **chance** in a package is its baseline plus the largest improvement among the package's actions. If none of those was estimated for it, it's the baseline.
+- A species' **chance** in a package is its baseline plus the largest gain among the package's actions, less the largest loss. A gain is an improvement above zero, and a loss is one below it. A plan names those two actions as `best_action`, which is null if none helps, and `harmed_by`, which is left out if none harms.
 - It's **secure** if that chance is at least `secure_at`, compared in exact fractions.
 
-This has two limits:
+A study that was closed before harm was counted keeps its replies as they were. It credits a species with the best of a package's actions alone, so there a useless action can hide a harmful one.
+
+The pooling has two limits:
 - **If some experts skip an action,** its improvement is still added to everyone's mean baseline, so the sum can be higher or lower than any expert's figure. With baselines of 60 and 0, and only the second expert saying 50 for an action, it's 30 + 50 = 80, which is secure at 70 though nobody gave more than 60. With 10 and 60, and only the second saying 90, it's 35 + 30 = 65, and the species is listed as one that can't be secured. The pooled reply shows how many experts are behind each figure.
 - **There's no minimum panel,** and the mean of one estimate is that estimate. Managers see who has sent any, so on a very small panel they can work out who said what. A manager could also make any panel that small, by closing early or removing the others, or fill it with accounts of their own.
 

@@ -37,16 +37,17 @@ spec fn are_steps(steps: [Step], study: Study, choices: [Choice]) -> Bool {
   }
 }
 
-spec fn can_be_secured(study: Study, pooled: Pooled) -> Bool {
+spec fn can_be_secured(study: Study, pooled: Pooled, rule: Rule) -> Bool {
   any package: Package {
-    search.is_possible(study.actions, package) and is_secured(pooled, study.secure_at, package)
+    search.is_possible(study.actions, package)
+      and is_secured(pooled, study.secure_at, package, rule)
   }
 }
 
 // Whether there's one item, in order, for each estimated species that no package secures.
 spec fn are_out_of_reach(listed: [OutOfReach], study: Study, results: Results, end: Int) -> Bool {
   species = range_list(0, end).filter(at => {
-    pooled_at(results, at) is some(pooled) and not can_be_secured(study, pooled)
+    pooled_at(results, at) is some(pooled) and not can_be_secured(study, pooled, results.rule)
   })
 
   listed.size == species.size and every at, lost in listed {
@@ -100,7 +101,7 @@ spec fn are_outcomes(
 ) -> Bool {
   species = range_list(0, end).filter(at => {
     pooled = pooled_at(results, at)
-    pooled is not none and is_secured(pooled, study.secure_at, package) == are_secured
+    pooled is not none and is_secured(pooled, study.secure_at, package, results.rule) == are_secured
   })
 
   outcomes.size == species.size
@@ -118,12 +119,17 @@ spec fn Outcome.describes(
   study.species.get(species) == @species
     and pooled_at(results, species) is some(pooled)
     and any credit: Credit {
-      is_credit(credit, pooled, package, max_actions)
+      is_credit(credit, pooled, package, results.rule)
         and shows_chance(@chance, credit.chance)
         and if credit.action is some(action) {
           action < study.actions.size and @best_action == study.actions[action].name
         } else {
           @best_action is none
+        }
+        and if credit.harmed_by is some(action) {
+          action < study.actions.size and @harmed_by == some(some(study.actions[action].name))
+        } else {
+          @harmed_by is none
         }
     }
 }

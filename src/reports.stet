@@ -5,7 +5,7 @@ import json { Json }
 import ./pooling { Mean, Points, Pooled, is_rounded_down, is_sum, shows_chance }
 import ./results { Results }
 import ./search { Choice }
-import ./securing { Credit, Package, includes, is_credit, is_secured }
+import ./securing { Credit, Package, Rule, includes, is_credit, is_secured }
 import ./study { Budget, Study, max_actions }
 
 pub data Summary is Json {
@@ -62,30 +62,18 @@ pub fn summary(study: Study, results: Results) -> Summary {
 // Returns none if some package secures the species.
 fn out_of_reach(study: Study, species: Str, pooled: Pooled) -> OutOfReach? {
   claim if pooled.improvements.size == study.actions.size {
-    (result is none) == can_be_secured(study, pooled)
+    every rule: Rule { (result is none) == can_be_secured(study, pooled, rule) }
   }
 
   claim if result is some(lost) { lost.species == species and lost.describes(study, pooled) }
 
-  outlook = securing.outlook(pooled, study.secure_at)
-  prove search.is_possible(study.actions, 0)
-  prove if pooled.improvements.size == study.actions.size {
-    search.is_possible(study.actions, outlook.enough)
-  }
-
-  if outlook.can_be_secured() { return none }
+  highest = securing.highest_chance(pooled)
+  if highest.reaches(study.secure_at) { return none }
   OutOfReach {
     species,
-    best_chance: best_chance(pooled),
-    actions_not_estimated: action_names(study, ~outlook.estimated),
+    best_chance: highest.as_chance(),
+    actions_not_estimated: action_names(study, ~securing.estimated_actions(pooled)),
   }
-}
-
-fn best_chance(pooled: Pooled) -> Points {
-  claim is_best_chance(result, pooled)
-
-  with_all_actions = securing.credit(pooled, Package.max_value()).chance
-  max(pooled.baseline.as_chance(), with_all_actions.as_chance())
 }
 
 // The best package at one budget, and what it does for each species.
@@ -97,15 +85,17 @@ pub data Plan is Json {
   not_estimated: List<Text>,
 }
 
-// `best_action` is none if the package has no action that was estimated for the species.
-pub data Outcome { species: Text, best_action: Text?, chance: Points }
+// `best_action` is null if no action helps, and `harmed_by` is left out if none harms.
+pub data Outcome { species: Text, best_action: Text?, harmed_by: Text??, chance: Points }
 pub Outcome is Json { writes_null = true }
 
 pub fn plan(study: Study, results: Results, budget: Budget) -> Plan {
   claim result.cost <= budget
   claim if results.fit(study) {
     any choice in results.choices {
-      search.is_best_within(choice.package, budget, study.actions, results.species, study.secure_at)
+      search.is_best_within(
+        choice.package, budget, study.actions, results.species, study.secure_at, results.rule,
+      )
         and result.describes(study, results, choice.package)
         and result.cost == choice.cost
         and result.secured.size == choice.secured
@@ -132,7 +122,8 @@ pub fn plan(study: Study, results: Results, budget: Budget) -> Plan {
     invariant are_outcomes(secured, study, results, best.package, are_secured: true, end: at)
     invariant are_outcomes(not_secured, study, results, best.package, are_secured: false, end: at)
     invariant at <= results.species.size
-      and secured.size == search.exact_count(results.species[..at], study.secure_at, best.package)
+      and secured.size
+        == search.exact_count(results.species[..at], study.secure_at, best.package, results.rule)
     invariant every name: Text {
       times_named(secured, name)
           + times_named(not_secured, name)
@@ -141,11 +132,12 @@ pub fn plan(study: Study, results: Results, budget: Budget) -> Plan {
     }
 
     pooled = results.species[at] else continue
-    credit = securing.credit(pooled, best.package)
+    credit = securing.credit(pooled, best.package, results.rule)
     best_action = credit.action.map(action => copy study.actions[action].name)
-    outcome = Outcome { species, best_action, chance: credit.chance.as_chance() }
+    harmed_by = credit.harmed_by.map(action => some(copy study.actions[action].name))
+    outcome = Outcome { species, best_action, harmed_by, chance: credit.chance.as_chance() }
     prove outcome.describes(study, results, at, best.package)
-    if securing.outlook(pooled, study.secure_at).is_secured_by(best.package) {
+    if credit.chance.reaches(study.secure_at) {
       secured.push(outcome)
     } else {
       not_secured.push(outcome)

@@ -30,15 +30,26 @@ fn World.gains(self, species: Int, action: Int) -> List<Int> {
   @views(species).filter_map(view => (try view.with_action[action]) - view.baseline)
 }
 
-fn World.chance(self, species: Int, package: [Int]) -> Int? {
-  baseline = try mean(@views(species).map(view => Int(view.baseline)))
-  improvements = package.filter_map(action => mean(@gains(species, action)))
-  baseline + (improvements.max() else 0)
+fn World.improvements(self, species: Int, package: [Int]) -> List<Int> {
+  package.filter_map(action => mean(@gains(species, action)))
 }
 
-fn World.best_action(self, species: Int, package: [Int]) -> Text? {
-  most = try package.filter_map(action => mean(@gains(species, action))).max()
-  "a{try package.first_where(action => mean(@gains(species, action)) == most)}"
+fn World.largest_gain(self, species: Int, package: [Int]) -> Int? {
+  @improvements(species, package).filter(change => change > 0).max()
+}
+
+fn World.largest_loss(self, species: Int, package: [Int]) -> Int? {
+  @improvements(species, package).filter(change => change < 0).min()
+}
+
+fn World.chance(self, species: Int, package: [Int]) -> Int? {
+  baseline = try mean(@views(species).map(view => Int(view.baseline)))
+  baseline + (@largest_gain(species, package) else 0) + (@largest_loss(species, package) else 0)
+}
+
+fn World.first_with(self, improvement: Int?, species: Int, package: [Int]) -> Text? {
+  wanted = try improvement
+  "a{try package.first_where(action => mean(@gains(species, action)) == wanted)}"
 }
 
 fn World.secured(self, package: [Int]) -> List<Text> {
@@ -115,7 +126,9 @@ test "every budget gets the model's package, chances and best actions" (world: W
       species = outcome.species[1..].to_int() else panic("it's s and a number")
       chance = world.chance(species, best) else panic("only an estimated species has an outcome")
       expect outcome.chance.units == chance.clamp(0, 600) * 100 / 6
-      expect outcome.best_action == world.best_action(species, best)
+      (gain, loss) = (world.largest_gain(species, best), world.largest_loss(species, best))
+      expect outcome.best_action == world.first_with(gain, species, best)
+      expect outcome.harmed_by == world.first_with(loss, species, best).map(name => some(copy name))
     }
 
     listed = (shown.secured + shown.not_secured).map(outcome => outcome.species)

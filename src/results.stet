@@ -1,6 +1,7 @@
 // What closing works out. It's saved, so a study's results stay as they were first shown.
 import ./pooling { Mean, Pooled, answered, own_gain }
 import ./search { Choice }
+import ./securing { Rule }
 import ./sheet { Estimate, Sheet }
 import ./study { Study }
 
@@ -9,6 +10,9 @@ pub data Results {
   experts: Int,            // How many sent estimates.
   species: List<Pooled?>,  // By the species' position. It's none if everyone skipped it.
   choices: List<Choice>,   // Cheapest first.
+
+  // The default is for results that were saved before there was a second rule.
+  rule: Rule = :best_action_only,
 }
 
 // What an expert said of a species with no help, or none if they skipped it.
@@ -61,17 +65,17 @@ pub spec fn Results.fit(self, study: Study) -> Bool {
     and (every each in @species {
       if each is some(pooled) { pooled.improvements.size == study.actions.size }
     })
-    and search.is_frontier(@choices, study.actions, @species, study.secure_at)
+    and search.is_frontier(@choices, study.actions, @species, study.secure_at, @rule)
 }
 
 pub fn work_out(study: Study, sheets: [Sheet], now: Moment) -> Results {
   claim result.are_pooled_from(study, sheets)
   claim result.fit(study)
-  claim result.closed_at == now
+  claim result.closed_at == now and result.rule == :gain_less_loss
 
   species = List.filled_by(study.species.size, at => pool_species(sheets, at, study.actions.size))
   choices = search.frontier(study.actions, species, study.secure_at)
-  Results { closed_at: now, experts: sheets.size, species, choices }
+  Results { closed_at: now, experts: sheets.size, species, choices, rule: :gain_less_loss }
 }
 
 fn pool_species(sheets: [Sheet], species: Int, action_count: Size) -> Pooled? {

@@ -1,6 +1,6 @@
 // Tries every package of actions, and keeps those that are the best at some budget.
 import ./pooling { Pooled }
-import ./securing { Outlook, Package, includes, is_secured }
+import ./securing { Outlook, Package, Rule, includes, is_secured }
 import ./study { Actions, Level }
 
 // A package, with its total cost and the number of species that it secures.
@@ -14,14 +14,20 @@ pub spec fn exact_cost(actions: Actions, package: Package) -> Int {
 }
 
 // This counts species, so one that several actions help still counts once.
-pub spec fn exact_count(species: [Pooled?], level: Level, package: Package) -> Int {
-  species.count(each => is_secured(each, level, package))
+pub spec fn exact_count(species: [Pooled?], level: Level, package: Package, rule: Rule) -> Int {
+  species.count(each => is_secured(each, level, package, rule))
 }
 
-spec fn is_accurate(choice: Choice, actions: Actions, species: [Pooled?], level: Level) -> Bool {
+spec fn is_accurate(
+  choice: Choice,
+  actions: Actions,
+  species: [Pooled?],
+  level: Level,
+  rule: Rule,
+) -> Bool {
   is_possible(actions, choice.package)
     and choice.cost == exact_cost(actions, choice.package)
-    and choice.secured == exact_count(species, level, choice.package)
+    and choice.secured == exact_count(species, level, choice.package, rule)
 }
 
 // Whether one of the choices does as well as this package, for no more.
@@ -31,10 +37,11 @@ spec fn is_matched(
   actions: Actions,
   species: [Pooled?],
   level: Level,
+  rule: Rule,
 ) -> Bool {
   any choice in choices {
     choice.cost <= exact_cost(actions, package)
-      and choice.secured >= exact_count(species, level, package)
+      and choice.secured >= exact_count(species, level, package, rule)
   }
 }
 
@@ -51,10 +58,13 @@ pub spec fn is_frontier(
   actions: Actions,
   species: [Pooled?],
   level: Level,
+  rule: Rule,
 ) -> Bool {
-  (every choice in choices { is_accurate(choice, actions, species, level) })
+  (every choice in choices { is_accurate(choice, actions, species, level, rule) })
     and (every package: Package {
-      if is_possible(actions, package) { is_matched(package, choices, actions, species, level) }
+      if is_possible(actions, package) {
+        is_matched(package, choices, actions, species, level, rule)
+      }
     })
     and every later in 0..choices.size {
       every earlier in 0..later {
@@ -72,12 +82,14 @@ pub spec fn is_best_within(
   actions: Actions,
   species: [Pooled?],
   level: Level,
+  rule: Rule,
 ) -> Bool {
-  (cost, count) = (exact_cost(actions, package), exact_count(species, level, package))
+  (cost, count) = (exact_cost(actions, package), exact_count(species, level, package, rule))
   is_possible(actions, package) and cost <= budget and every rival: Package {
     if is_possible(actions, rival) and exact_cost(actions, rival) <= budget {
-      exact_count(species, level, rival) < count
-        or (exact_count(species, level, rival) == count and exact_cost(actions, rival) >= cost)
+      exact_count(species, level, rival, rule) < count
+        or (exact_count(species, level, rival, rule) == count
+          and exact_cost(actions, rival) >= cost)
     }
   }
 }
@@ -90,19 +102,21 @@ fn Choice.is_as_good_as(self, other: Choice) -> Bool {
 // keeps the one that does without the last action that they differ in. So no package has an action
 // that it could do without, even a free one.
 pub fn frontier(actions: Actions, species: [Pooled?], level: Level) -> List<Choice> {
-  claim is_frontier(result, actions, species, level)
+  claim is_frontier(result, actions, species, level, :gain_less_loss)
   claim are_all_needed(result)
 
   outlooks = species.map(each => securing.outlook(each, level))
   var kept = List<Choice>()
   for bits in 0..1 << actions.size {
     invariant every tried: Package {
-      if tried < bits { is_matched(tried, kept, actions, species, level) }
+      if tried < bits {
+        is_matched(tried, kept, actions, species, level, :gain_less_loss)
+      }
     }
 
     package = u16(bits)
     secured = outlooks.count(outlook => outlook.is_secured_by(package))
-    prove secured == exact_count(species, level, package)
+    prove secured == exact_count(species, level, package, :gain_less_loss)
     offer(edit kept, Choice { package, cost: cost_of(actions, package), secured })
   }
 
@@ -161,9 +175,9 @@ pub proof fn no_affordable_package_is_better(
   claim best_within(frontier(actions, species, level), budget) is some(best)
     and exact_cost(actions, best.package) <= budget
     and if exact_cost(actions, rival) <= budget {
-      most = exact_count(species, level, best.package)
-      exact_count(species, level, rival) < most
-        or (exact_count(species, level, rival) == most
+      most = exact_count(species, level, best.package, :gain_less_loss)
+      exact_count(species, level, rival, :gain_less_loss) < most
+        or (exact_count(species, level, rival, :gain_less_loss) == most
           and exact_cost(actions, rival) >= exact_cost(actions, best.package))
     }
 

@@ -1,5 +1,8 @@
-// Decides whether a package of actions secures a species.
-import ./pooling { Mean, Pooled, is_at_least, is_less, is_sum }
+// Works out a species' chance in a package of actions, and whether that secures it.
+import ./old_rule
+import ./pooling {
+  Effect, Mean, Pooled, effect_of, is_at_least, is_less, is_net, is_stronger, is_sum, net_reaches,
+}
 import ./study { Level, max_actions }
 
 // A set of actions, with a bit for each one's position.
@@ -13,78 +16,6 @@ pub fn includes(package: Package, action: ActionPosition) -> Bool {
   ((package >> action) & 1) == 1
 }
 
-// The rule. A species is credited with the best of the package's actions that were estimated for
-// it, and with its baseline if there are none. One that nobody estimated is never counted.
-pub spec fn is_secured(species: Pooled?, level: Level, package: Package) -> Bool {
-  pooled = species else return false
-  if any action in 0..max_actions { includes(package, action) and is_estimated(pooled, action) } {
-    any action in 0..max_actions {
-      includes(package, action) and is_enough(pooled, action, level)
-    }
-  } else {
-    pooled.baseline.total >= level * pooled.baseline.count
-  }
-}
-
-pub spec fn is_estimated(pooled: Pooled, action: Int) -> Bool {
-  pooled.improvements.get(action) is some(some(_))
-}
-
-// Whether baseline + improvement >= level, multiplied through by both counts.
-pub spec fn is_enough(pooled: Pooled, action: Int, level: Level) -> Bool {
-  Mean { total, count } = pooled.baseline
-  pooled.improvements.get(action) is some(some(gain))
-    and total * gain.count + gain.total * count >= level * (count * gain.count)
-}
-
-// All that the search needs to know about a species, in a form that's quick to test.
-pub data Outlook { is_secure_unaided: Bool, estimated: Package, enough: Package }
-
-pub fn Outlook.is_secured_by(self, package: Package) -> Bool {
-  overlap(package, @enough) or (@is_secure_unaided and not overlap(package, @estimated))
-}
-
-pub fn Outlook.can_be_secured(self) -> Bool {
-  claim if result { @is_secured_by(0) or @is_secured_by(@enough) }
-  claim every package: Package { result or not @is_secured_by(package) }
-
-  @is_secure_unaided or @enough != 0
-}
-
-fn overlap(a: Package, b: Package) -> Bool {
-  claim result == any action in 0..max_actions { includes(a, action) and includes(b, action) }
-
-  (a & b) != 0
-}
-
-pub fn outlook(species: Pooled?, level: Level) -> Outlook {
-  claim every package: Package {
-    result.is_secured_by(package) == is_secured(species, level, package)
-  }
-
-  claim if species is some(pooled) {
-    every action in 0..max_actions {
-      includes(result.estimated, action) == is_estimated(pooled, action)
-        and includes(result.enough, action) == is_enough(pooled, action, level)
-    }
-  }
-
-  pooled = species else return Outlook { is_secure_unaided: false, estimated: 0, enough: 0 }
-  var estimated: Package = 0, enough: Package = 0
-  for action in 0..max_actions {
-    invariant every other in 0..max_actions {
-      includes(estimated, other) == (other < action and is_estimated(pooled, other))
-        and includes(enough, other) == (other < action and is_enough(pooled, other, level))
-    }
-
-    chance = pooled.chance_with(action) else continue
-    estimated = adding(estimated, action)
-    if chance.reaches(level) { enough = adding(enough, action) }
-  }
-
-  Outlook { is_secure_unaided: pooled.baseline.reaches(level), estimated, enough }
-}
-
 fn adding(package: Package, action: ActionPosition) -> Package {
   claim every other in 0..max_actions {
     includes(result, other) == (other == action or includes(package, other))
@@ -93,53 +24,94 @@ fn adding(package: Package, action: ActionPosition) -> Package {
   package | (u16(1) << action)
 }
 
-// What a package does for a species. `action` is none if the chance is the baseline.
-pub data Credit { action: ActionPosition?, chance: Mean }
+// How a species' chance is worked out. A study keeps the rule that it was closed under, which for
+// an old one may be `best_action_only`, in old_rule.stet.
+pub type Rule = best_action_only | gain_less_loss
 
-// Whether this is the first of the package's actions to have the largest improvement, out of those
-// that come before `end`.
-pub spec fn is_best(pooled: Pooled, package: Package, action: Int, end: Int) -> Bool {
-  0 <= action < end <= max_actions
-    and includes(package, action)
-    and pooled.improvements.get(action) is some(some(gain))
-    and every other in 0..end {
-      if includes(package, other) and pooled.improvements.get(other) is some(some(rival)) {
-        if other < action { is_less(rival, gain) } else { not is_less(gain, rival) }
+// ## A species' chance
+
+// What a package does for a species. `action` has the gain, and `harmed_by` has the loss.
+pub data Credit { action: ActionPosition?, harmed_by: ActionPosition? = none, chance: Mean }
+
+// Whether `found` is the first of the package's actions to have the largest gain, or the largest
+// loss, out of those that come before `end`, and `size` is that. If none has any, `size` is zero.
+pub spec fn is_largest(
+  found: ActionPosition?,
+  size: Mean,
+  effect: Effect,
+  pooled: Pooled,
+  package: Package,
+  end: Int,
+) -> Bool {
+  match found {
+    some(action) => action < end
+      and includes(package, action)
+      and size == effect_of(pooled, action, effect)
+      and size.total != 0
+      and every other in 0..min(end, max_actions) {
+        rival = effect_of(pooled, other, effect)
+        if includes(package, other) {
+          if other < action {
+            is_stronger(size, rival, effect)
+          } else {
+            not is_stronger(rival, size, effect)
+          }
+        }
       }
-    }
-}
-
-// Whether this is the baseline plus the best action's improvement, or else just the baseline.
-pub spec fn is_credit(credit: Credit, pooled: Pooled, package: Package, end: Int) -> Bool {
-  match credit.action {
-    some(action) => is_best(pooled, package, action, end)
-      and pooled.improvements.get(action) is some(some(gain))
-      and is_sum(credit.chance, pooled.baseline, gain)
-    none => credit.chance == pooled.baseline and every action in 0..min(end, max_actions) {
-      not (includes(package, action) and is_estimated(pooled, action))
+    none => size == pooling.no_change and every other in 0..min(end, max_actions) {
+      if includes(package, other) { effect_of(pooled, other, effect) == pooling.no_change }
     }
   }
 }
 
-// Of several actions that are equally good, this names the first.
-pub fn credit(pooled: Pooled, package: Package) -> Credit {
-  claim is_credit(result, pooled, package, max_actions)
+// The rule: the baseline, plus the largest gain among the package's actions, less the largest loss.
+pub spec fn is_credit(credit: Credit, pooled: Pooled, package: Package, rule: Rule) -> Bool {
+  match rule {
+    :best_action_only => old_rule.is_credit(credit, pooled, package, max_actions)
+    :gain_less_loss => any gain: Mean {
+      any loss: Mean {
+        is_largest(credit.action, gain, :gain, pooled, package, max_actions)
+          and is_largest(credit.harmed_by, loss, :loss, pooled, package, max_actions)
+          and is_net(credit.chance, pooled.baseline, gain, loss)
+      }
+    }
+  }
+}
+
+pub fn credit(pooled: Pooled, package: Package, rule: Rule) -> Credit {
+  claim is_credit(result, pooled, package, rule)
 
   // A species is never counted as secure while it's credited with too low a chance, or the reverse.
   claim every level: Level {
-    is_at_least(result.chance, level) == is_secured(pooled, level, package)
+    is_at_least(result.chance, level) == is_secured(pooled, level, package, rule)
   }
 
-  var best = Credit { action: none, chance: pooled.baseline }
+  match rule {
+    :best_action_only => old_rule.credit(pooled, package)
+    :gain_less_loss => {
+      (action, gain) = largest(:gain, pooled, package)
+      (harmed_by, loss) = largest(:loss, pooled, package)
+      Credit { action, harmed_by, chance: pooled.baseline.net(gain, loss) }
+    }
+  }
+}
+
+// Returns the first action that has the largest gain, or the largest loss, and its improvement.
+fn largest(effect: Effect, pooled: Pooled, package: Package) -> (ActionPosition?, Mean) {
+  claim is_largest(result.0, result.1, effect, pooled, package, max_actions)
+
+  var found: ActionPosition? = none, size = pooling.no_change
   for action in 0..max_actions {
-    invariant is_credit(best, pooled, package, action)
+    invariant is_largest(found, size, effect, pooled, package, action)
 
-    if not includes(package, action) { continue }
-    chance = pooled.chance_with(action) else continue
-    if best.action is none or chance.exceeds(best.chance) { best = Credit { action, chance } }
+    own = pooled.effect(action, effect)
+    if includes(package, action) and own.outdoes(size, effect) {
+      found = action
+      size = own
+    }
   }
 
-  best
+  (found, size)
 }
 
 // Nobody is told that an action did a species good, unless the experts said that it would.
@@ -147,8 +119,106 @@ pub proof fn only_help_raises_a_chance(pooled: Pooled, package: Package, action:
   require if pooled.improvements.get(action) is some(some(change)) { change.total <= 0 }
 
   spec larger = adding(package, action)
-  claim not is_less(credit(pooled, package).chance, credit(pooled, larger).chance)
+  spec rule = Rule.gain_less_loss
+  claim not is_less(credit(pooled, package, rule).chance, credit(pooled, larger, rule).chance)
   claim every level: Level {
-    if is_secured(pooled, level, larger) { is_secured(pooled, level, package) }
+    if is_secured(pooled, level, larger, rule) { is_secured(pooled, level, package, rule) }
   }
+}
+
+// The most that any package can give a species, under either rule. Its best action alone gives
+// that, or else doing nothing does.
+pub fn highest_chance(pooled: Pooled) -> Mean {
+  (action, gain) = largest(:gain, pooled, Package.max_value())
+  if action is none { pooled.baseline } else { pooled.baseline.plus(gain) }
+}
+
+pub spec fn is_estimated(pooled: Pooled, action: Int) -> Bool {
+  pooled.improvements.get(action) is some(some(_))
+}
+
+pub fn estimated_actions(pooled: Pooled) -> Package {
+  claim every action in 0..max_actions { includes(result, action) == is_estimated(pooled, action) }
+
+  var estimated: Package = 0
+  for action in 0..max_actions {
+    invariant every other in 0..max_actions {
+      includes(estimated, other) == (other < action and is_estimated(pooled, other))
+    }
+
+    if pooled.improvements.get(action) is some(some(_)) { estimated = adding(estimated, action) }
+  }
+
+  estimated
+}
+
+// ## Whether it's secure
+
+// Whether the species reaches the level with one action's gain and another's loss, if they have
+// any.
+pub spec fn withstands(pooled: Pooled, helper: Int, harmer: Int, level: Level) -> Bool {
+  (gain, loss) = (effect_of(pooled, helper, :gain), effect_of(pooled, harmer, :loss))
+  net_reaches(pooled.baseline, gain, loss, level)
+}
+
+// The largest gain makes up for the largest loss just if some gain makes up for each loss, as
+// `credit` proves. A species that nobody estimated is never counted.
+pub spec fn is_secured(species: Pooled?, level: Level, package: Package, rule: Rule) -> Bool {
+  pooled = species else return false
+  if rule == :best_action_only { return old_rule.is_secured(pooled, level, package) }
+  if package == 0 { return is_at_least(pooled.baseline, level) }
+  every harmer in 0..max_actions {
+    if includes(package, harmer) {
+      any helper in 0..max_actions {
+        includes(package, helper) and withstands(pooled, helper, harmer, level)
+      }
+    }
+  }
+}
+
+// All that the search needs to know about a species, in a form that's quick to test.
+pub data Outlook {
+  is_secure_unaided: Bool,
+  withstood: [Package; max_actions],  // For each action, those whose loss its gain makes up for.
+}
+
+// This takes the same time however the gains and losses fall.
+pub fn Outlook.is_secured_by(self, package: Package) -> Bool {
+  if package == 0 { return @is_secure_unaided }
+  var withstood: Package = 0
+  for helper in 0..max_actions {
+    withstood |= if includes(package, helper) { @withstood[helper] } else { 0 }
+  }
+
+  (package & ~withstood) == 0
+}
+
+pub fn outlook(species: Pooled?, level: Level) -> Outlook {
+  claim every package: Package {
+    result.is_secured_by(package) == is_secured(species, level, package, :gain_less_loss)
+  }
+
+  var withstood: [Package; max_actions] = [0; max_actions]
+  pooled = species else return Outlook { is_secure_unaided: false, withstood }
+  for helper in 0..max_actions { withstood[helper] = withstood_with(pooled, helper, level) }
+  Outlook { is_secure_unaided: pooled.baseline.reaches(level), withstood }
+}
+
+fn withstood_with(pooled: Pooled, helper: ActionPosition, level: Level) -> Package {
+  claim every harmer in 0..max_actions {
+    includes(result, harmer) == withstands(pooled, helper, harmer, level)
+  }
+
+  gain = pooled.effect(helper, :gain)
+  var harmers: Package = 0
+  for harmer in 0..max_actions {
+    invariant every other in 0..max_actions {
+      includes(harmers, other) == (other < harmer and withstands(pooled, helper, other, level))
+    }
+
+    chance = pooled.baseline.net(gain, pooled.effect(harmer, :loss))
+    if chance.reaches(level) { harmers = adding(harmers, harmer) }
+  }
+
+  harmers
 }

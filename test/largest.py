@@ -12,6 +12,8 @@ import urllib.request
 from fractions import Fraction
 
 ACTIONS, SPECIES, EXPERTS, LEVEL = 16, 500, 99, 70
+ALL_PACKAGES = (1 << 2**ACTIONS) - 1
+HAVING = [sum(1 << package for package in range(2**ACTIONS) if package >> at & 1) for at in range(ACTIONS)]
 slowest = {}
 
 
@@ -132,28 +134,43 @@ def expected_outcomes(chances, package):
     """Returns what's shown of the species that the package secures, and of those that it doesn't."""
     secured, not_secured = [], []
     for at, (baseline, helped) in chances.items():
-        best = max((action for action in package if action in helped), key=helped.get, default=None)
-        chance, name = (baseline, None) if best is None else (helped[best], actions[best]["name"])
+        best = max((one for one in package if helped.get(one, baseline) > baseline), key=helped.get, default=None)
+        worst = min((one for one in package if helped.get(one, baseline) < baseline), key=helped.get, default=None)
+        chance = helped.get(best, baseline) - (baseline - helped.get(worst, baseline))
+        name = None if best is None else actions[best]["name"]
         outcome = {"species": species[at], "best_action": name, "chance": shown_chance(chance)}
+        if worst is not None:
+            outcome["harmed_by"] = actions[worst]["name"]
         (secured if chance >= LEVEL else not_secured).append(outcome)
     return secured, not_secured
 
 
+def securing_packages(baseline, helped):
+    """Returns the set of packages that secure a species, as a number with a bit for each package. It
+    sorts them by their largest loss, and keeps those that have enough of a gain for it."""
+    changes = sorted((chance - baseline, action) for action, chance in helped.items())
+    losses = [(change, HAVING[action]) for change, action in changes if change < 0]
+    secured, unsorted = 0, ALL_PACKAGES
+    for loss, harmed in losses + [(0, ALL_PACKAGES)]:
+        enough = ALL_PACKAGES if baseline + loss >= LEVEL else 0
+        for change, action in changes:
+            if change > 0 and baseline + change + loss >= LEVEL:
+                enough |= HAVING[action]
+        secured |= unsorted & harmed & enough
+        unsorted &= ~harmed
+    return secured
+
+
 def expected_steps(chances):
-    """Returns the (cost, species secured) of each package that no other beats. A set of species is a
-    number with a bit for each."""
-    unaided = sum(1 << at for at, (baseline, _) in chances.items() if baseline >= LEVEL)
-    tried = [(0, 0, 0)]
-    for action in range(ACTIONS):
-        known = {at: helped[action] for at, (_, helped) in chances.items() if action in helped}
-        estimated = sum(1 << at for at in known)
-        enough = sum(1 << at for at in known if known[at] >= LEVEL)
-        price = actions[action]["cost"]
-        tried += [(cost + price, saved | enough, touched | estimated) for cost, saved, touched in tried]
-    packages = [(cost, saved | (unaided & ~touched)) for cost, saved, touched in tried]
+    """Returns the (cost, species secured) of each package that no other beats."""
+    costs = [0]
+    for action in actions:
+        costs += [cost + action["cost"] for cost in costs]
+    rows = [f"{securing_packages(*each):0{len(costs)}b}"[::-1] for each in chances.values()]
+    counts = [column.count("1") for column in zip(*rows)]
 
     steps = []
-    for cost, count in sorted((cost, -bin(secured).count("1")) for cost, secured in packages):
+    for cost, count in sorted((cost, -count) for cost, count in zip(costs, counts)):
         if not steps or -count > steps[-1][1]:
             steps.append((cost, -count))
     return steps
