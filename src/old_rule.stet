@@ -1,7 +1,7 @@
 // The rule that studies were closed under before harm was counted. Their plans are still made by
 // it, and money may have been spent on those, so don't change what it gives.
-import ./pooling { Mean, Pooled, is_at_least, is_less, is_sum }
-import ./securing { Credit, Package, includes, is_estimated }
+import ./pooling { Pooled, is_at_least, is_less, is_sum }
+import ./securing { Credit, Package, includes, is_enough, is_estimated }
 import ./study { Level, max_actions }
 
 // A species is credited with the best of the package's actions that were estimated for it, and with
@@ -14,13 +14,6 @@ pub spec fn is_secured(pooled: Pooled, level: Level, package: Package) -> Bool {
   } else {
     pooled.baseline.total >= level * pooled.baseline.count
   }
-}
-
-// Whether baseline + improvement >= level, multiplied through by both counts.
-spec fn is_enough(pooled: Pooled, action: Int, level: Level) -> Bool {
-  Mean { total, count } = pooled.baseline
-  pooled.improvements.get(action) is some(some(gain))
-    and total * gain.count + gain.total * count >= level * (count * gain.count)
 }
 
 // Whether this is the first of the package's actions to have the largest improvement, out of those

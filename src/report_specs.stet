@@ -44,6 +44,28 @@ spec fn can_be_secured(study: Study, pooled: Pooled, rule: Rule) -> Bool {
   }
 }
 
+proof fn reach_is_the_same_under_each_rule(study: Study, pooled: Pooled, rule: Rule) {
+  require pooled.improvements.size == study.actions.size
+  claim can_be_secured(study, pooled, rule) == securing.is_in_reach(pooled, study.secure_at)
+
+  level = study.secure_at
+  prove every package: Package {
+    if is_secured(pooled, level, package, rule) { securing.is_in_reach(pooled, level) }
+  } by {
+    securing.no_package_goes_further(pooled, level, package, rule)
+  }
+
+  prove every action in 0..max_actions { not includes(0, action) }
+  prove search.is_possible(study.actions, 0)
+  prove is_secured(pooled, level, 0, rule) == pooling.is_at_least(pooled.baseline, level)
+  prove every action in 0..max_actions {
+    if securing.is_enough(pooled, action, level) { can_be_secured(study, pooled, rule) }
+  } by {
+    securing.one_action_can_do(pooled, level, action, rule)
+    prove search.is_possible(study.actions, u16(1) << action)
+  }
+}
+
 // Whether there's one item, in order, for each estimated species that no package secures.
 spec fn are_out_of_reach(listed: [OutOfReach], study: Study, results: Results, end: Int) -> Bool {
   species = range_list(0, end).filter(at => {
@@ -61,13 +83,6 @@ spec fn OutOfReach.describes(self, study: Study, pooled: Pooled) -> Bool {
   skipped = range_list(0, study.actions.size).filter(at => not securing.is_estimated(pooled, at))
   is_best_chance(@best_chance, pooled)
     and @actions_not_estimated == skipped.map(at => study.actions[at].name)
-}
-
-// Whether this is the species' chance with no help, or under one of the actions.
-spec fn is_attainable(chance: Mean, pooled: Pooled) -> Bool {
-  chance == pooled.baseline or any action in 0..max_actions {
-    pooled.improvements.get(action) is some(some(gain)) and is_sum(chance, pooled.baseline, gain)
-  }
 }
 
 spec fn is_best_chance(best: Points, pooled: Pooled) -> Bool {

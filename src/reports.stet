@@ -5,7 +5,7 @@ import json { Json }
 import ./pooling { Mean, Points, Pooled, is_rounded_down, is_sum, shows_chance }
 import ./results { Results }
 import ./search { Choice }
-import ./securing { Credit, Package, Rule, includes, is_credit, is_secured }
+import ./securing { Credit, Package, Rule, includes, is_attainable, is_credit, is_secured }
 import ./study { Budget, Study, max_actions }
 
 pub data Summary is Json {
@@ -67,13 +67,20 @@ fn out_of_reach(study: Study, species: Str, pooled: Pooled) -> OutOfReach? {
 
   claim if result is some(lost) { lost.species == species and lost.describes(study, pooled) }
 
+  prove every rule: Rule {
+    if pooled.improvements.size == study.actions.size {
+      can_be_secured(study, pooled, rule) == securing.is_in_reach(pooled, study.secure_at)
+    }
+  } by {
+    reach_is_the_same_under_each_rule(study, pooled, rule)
+  }
+
   highest = securing.highest_chance(pooled)
   if highest.reaches(study.secure_at) { return none }
-  OutOfReach {
-    species,
-    best_chance: highest.as_chance(),
-    actions_not_estimated: action_names(study, ~securing.estimated_actions(pooled)),
-  }
+  best_chance = highest.as_chance()
+  prove is_best_chance(best_chance, pooled)
+  skipped = securing.skipped_actions(pooled)
+  OutOfReach { species, best_chance, actions_not_estimated: action_names(study, skipped) }
 }
 
 // The best package at one budget, and what it does for each species.

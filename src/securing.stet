@@ -1,4 +1,6 @@
 // Works out a species' chance in a package of actions, and whether that secures it.
+part securing_lemmas
+
 import ./old_rule
 import ./pooling {
   Effect, Mean, Pooled, effect_of, is_at_least, is_less, is_net, is_stronger, is_sum, net_reaches,
@@ -22,6 +24,20 @@ fn adding(package: Package, action: ActionPosition) -> Package {
   }
 
   package | (u16(1) << action)
+}
+
+fn union(a: Package, b: Package) -> Package {
+  claim every action in 0..max_actions {
+    includes(result, action) == (includes(a, action) or includes(b, action))
+  }
+
+  a | b
+}
+
+fn is_within(a: Package, b: Package) -> Bool {
+  claim result == every action in 0..max_actions { includes(b, action) or not includes(a, action) }
+
+  (a & ~b) == 0
 }
 
 // How a species' chance is worked out. A study keeps the rule that it was closed under, which for
@@ -91,6 +107,12 @@ pub fn credit(pooled: Pooled, package: Package, rule: Rule) -> Credit {
     :gain_less_loss => {
       (action, gain) = largest(:gain, pooled, package)
       (harmed_by, loss) = largest(:loss, pooled, package)
+      prove every level: Level {
+        net_reaches(pooled.baseline, gain, loss, level) == is_secured(pooled, level, package, rule)
+      } by {
+        the_largest_decide(pooled, package, action, gain, harmed_by, loss, level)
+      }
+
       Credit { action, harmed_by, chance: pooled.baseline.net(gain, loss) }
     }
   }
@@ -123,33 +145,80 @@ pub proof fn only_help_raises_a_chance(pooled: Pooled, package: Package, action:
   claim not is_less(credit(pooled, package, rule).chance, credit(pooled, larger, rule).chance)
   claim every level: Level {
     if is_secured(pooled, level, larger, rule) { is_secured(pooled, level, package, rule) }
+  } by {
+    (base, zero) = (pooled.baseline, pooling.no_change)
+    prove effect_of(pooled, action, :gain) == zero and includes(larger, action) and larger != 0
+    if package == 0 {
+      prove every other in 0..max_actions { not includes(package, other) }
+      pooling.more_still_reaches(base, zero, effect_of(pooled, action, :loss), zero, zero, level)
+    } else {
+      prove every other in 0..max_actions {
+        if withstands(pooled, action, other, level) { withstands(pooled, other, other, level) }
+      } by {
+        (gain, loss) = (effect_of(pooled, other, :gain), effect_of(pooled, other, :loss))
+        pooling.more_still_reaches(base, zero, loss, gain, loss, level)
+      }
+    }
   }
 }
+
+// ## The most that can be done
 
 // The most that any package can give a species, under either rule. Its best action alone gives
 // that, or else doing nothing does.
 pub fn highest_chance(pooled: Pooled) -> Mean {
+  claim every level: Level { is_at_least(result, level) == is_in_reach(pooled, level) }
+  claim is_attainable(result, pooled)
+  claim every chance: Mean {
+    if is_attainable(chance, pooled) { not is_less(result, chance) }
+  }
+
   (action, gain) = largest(:gain, pooled, Package.max_value())
+  prove every other in 0..max_actions { includes(Package.max_value(), other) }
+  prove every other in 0..max_actions {
+    if pooled.improvements.get(other) is some(some(change)) { not is_less(gain, change) }
+  }
+
   if action is none { pooled.baseline } else { pooled.baseline.plus(gain) }
+}
+
+// Whether this is the species' chance with no help, or under one of the actions.
+pub spec fn is_attainable(chance: Mean, pooled: Pooled) -> Bool {
+  chance == pooled.baseline or any action in 0..max_actions {
+    pooled.improvements.get(action) is some(some(gain)) and is_sum(chance, pooled.baseline, gain)
+  }
+}
+
+// Whether baseline + improvement >= level, multiplied through by both counts.
+pub spec fn is_enough(pooled: Pooled, action: Int, level: Level) -> Bool {
+  Mean { total, count } = pooled.baseline
+  pooled.improvements.get(action) is some(some(gain))
+    and total * gain.count + gain.total * count >= level * (count * gain.count)
+}
+
+// Whether doing nothing, or one of the actions by itself, takes the species to the level.
+pub spec fn is_in_reach(pooled: Pooled, level: Level) -> Bool {
+  is_at_least(pooled.baseline, level)
+    or any action in 0..max_actions { is_enough(pooled, action, level) }
 }
 
 pub spec fn is_estimated(pooled: Pooled, action: Int) -> Bool {
   pooled.improvements.get(action) is some(some(_))
 }
 
-pub fn estimated_actions(pooled: Pooled) -> Package {
-  claim every action in 0..max_actions { includes(result, action) == is_estimated(pooled, action) }
+pub fn skipped_actions(pooled: Pooled) -> Package {
+  claim every action in 0..max_actions { includes(result, action) != is_estimated(pooled, action) }
 
-  var estimated: Package = 0
+  var skipped: Package = 0
   for action in 0..max_actions {
     invariant every other in 0..max_actions {
-      includes(estimated, other) == (other < action and is_estimated(pooled, other))
+      includes(skipped, other) == (other < action and not is_estimated(pooled, other))
     }
 
-    if pooled.improvements.get(action) is some(some(_)) { estimated = adding(estimated, action) }
+    if pooled.improvements.get(action) is not some(some(_)) { skipped = adding(skipped, action) }
   }
 
-  estimated
+  skipped
 }
 
 // ## Whether it's secure
@@ -184,13 +253,32 @@ pub data Outlook {
 
 // This takes the same time however the gains and losses fall.
 pub fn Outlook.is_secured_by(self, package: Package) -> Bool {
+  claim result
+    == if package == 0 {
+      @is_secure_unaided
+    } else {
+      every harmer in 0..max_actions {
+        if includes(package, harmer) {
+          any helper in 0..max_actions {
+            includes(package, helper) and includes(@withstood[helper], harmer)
+          }
+        }
+      }
+    }
+
   if package == 0 { return @is_secure_unaided }
   var withstood: Package = 0
   for helper in 0..max_actions {
-    withstood |= if includes(package, helper) { @withstood[helper] } else { 0 }
+    invariant every harmer in 0..max_actions {
+      includes(withstood, harmer) == any other in 0..helper {
+        includes(package, other) and includes(@withstood[other], harmer)
+      }
+    }
+
+    withstood = union(withstood, if includes(package, helper) { @withstood[helper] } else { 0 })
   }
 
-  (package & ~withstood) == 0
+  is_within(package, withstood)
 }
 
 pub fn outlook(species: Pooled?, level: Level) -> Outlook {
@@ -200,7 +288,16 @@ pub fn outlook(species: Pooled?, level: Level) -> Outlook {
 
   var withstood: [Package; max_actions] = [0; max_actions]
   pooled = species else return Outlook { is_secure_unaided: false, withstood }
-  for helper in 0..max_actions { withstood[helper] = withstood_with(pooled, helper, level) }
+  for helper in 0..max_actions {
+    invariant every other in 0..helper {
+      every harmer in 0..max_actions {
+        includes(withstood[other], harmer) == withstands(pooled, other, harmer, level)
+      }
+    }
+
+    withstood[helper] = withstood_with(pooled, helper, level)
+  }
+
   Outlook { is_secure_unaided: pooled.baseline.reaches(level), withstood }
 }
 
