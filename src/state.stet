@@ -135,6 +135,7 @@ pub State is saved_state.Stored {
     if not tx.skips_proof {
       proved require if before.has_distinct_names() { after.has_distinct_names() }
       proved require if before.has_only_true_results() { after.has_only_true_results() }
+      proved require after.counts_harm_if_closed_since(before)
     }
   }
 }
@@ -148,6 +149,15 @@ spec fn State.has_distinct_names(self) -> Bool {
 spec fn State.has_only_true_results(self) -> Bool {
   every id: Text {
     if @results.row(id) is not none { @has_true_results(id) }
+  }
+}
+
+// The old rule is only for studies that were already closed under it.
+spec fn State.counts_harm_if_closed_since(self, before: State) -> Bool {
+  every id: Text {
+    if before.results.row(id) is none and inside(@results.row(id)) is some(saved) {
+      saved.rule == :gain_less_loss
+    }
   }
 }
 
