@@ -26,7 +26,7 @@ fn adding(package: Package, action: ActionPosition) -> Package {
   package | (u16(1) << action)
 }
 
-fn union(a: Package, b: Package) -> Package {
+inline fn union(a: Package, b: Package) -> Package {
   claim every action in 0..max_actions {
     includes(result, action) == (includes(a, action) or includes(b, action))
   }
@@ -34,7 +34,7 @@ fn union(a: Package, b: Package) -> Package {
   a | b
 }
 
-fn is_within(a: Package, b: Package) -> Bool {
+inline fn is_within(a: Package, b: Package) -> Bool {
   claim result == every action in 0..max_actions { includes(b, action) or not includes(a, action) }
 
   (a & ~b) == 0
@@ -245,40 +245,18 @@ pub spec fn is_secured(species: Pooled?, level: Level, package: Package, rule: R
   }
 }
 
-// All that the search needs to know about a species, in a form that's quick to test.
+// All that the search needs to know about a species, in a form that's quick to test, however its
+// gains and losses fall. Each list is indexed by one byte of a package, and has the actions whose
+// loss is made up for by the gain of some action in that byte.
 pub data Outlook {
   is_secure_unaided: Bool,
-  withstood: [Package; max_actions],  // For each action, those whose loss its gain makes up for.
+  by_low_byte: List<Package>,
+  by_high_byte: List<Package>,
 }
 
-// This takes the same time however the gains and losses fall.
-pub fn Outlook.is_secured_by(self, package: Package) -> Bool {
-  claim result
-    == if package == 0 {
-      @is_secure_unaided
-    } else {
-      every harmer in 0..max_actions {
-        if includes(package, harmer) {
-          any helper in 0..max_actions {
-            includes(package, helper) and includes(@withstood[helper], harmer)
-          }
-        }
-      }
-    }
-
+pub inline fn Outlook.is_secured_by(self, package: Package) -> Bool {
   if package == 0 { return @is_secure_unaided }
-  var withstood: Package = 0
-  for helper in 0..max_actions {
-    invariant every harmer in 0..max_actions {
-      includes(withstood, harmer) == any other in 0..helper {
-        includes(package, other) and includes(@withstood[other], harmer)
-      }
-    }
-
-    withstood = union(withstood, if includes(package, helper) { @withstood[helper] } else { 0 })
-  }
-
-  is_within(package, withstood)
+  is_within(package, union(@by_low_byte[package & 0xff], @by_high_byte[package >> 8]))
 }
 
 pub fn outlook(species: Pooled?, level: Level) -> Outlook {
@@ -286,21 +264,67 @@ pub fn outlook(species: Pooled?, level: Level) -> Outlook {
     result.is_secured_by(package) == is_secured(species, level, package, :gain_less_loss)
   }
 
-  var withstood: [Package; max_actions] = [0; max_actions]
-  pooled = species else return Outlook { is_secure_unaided: false, withstood }
-  for helper in 0..max_actions {
-    invariant every other in 0..helper {
-      every harmer in 0..max_actions {
-        includes(withstood[other], harmer) == withstands(pooled, other, harmer, level)
-      }
-    }
+  withstood = List.filled_by<Package>(max_actions, helper => {
+    if species is some(pooled) { withstood_with(pooled, helper, level) } else { 0 }
+  })
 
-    withstood[helper] = withstood_with(pooled, helper, level)
+  by_low_byte = List.filled_by(256, byte => union_over(u16(byte), withstood))
+  by_high_byte = List.filled_by(256, byte => union_over(u16(byte) << 8, withstood))
+  prove every package: Package {
+    every harmer in 0..max_actions {
+      (includes(by_low_byte[package & 0xff], harmer)
+          or includes(by_high_byte[package >> 8], harmer))
+        == is_in_union(harmer, package, withstood, max_actions)
+    }
+  } by {
+    prove every helper in 0..max_actions {
+      includes(package, helper)
+        == (includes(package & 0xff, helper) or includes((package >> 8) << 8, helper))
+    }
   }
 
-  Outlook { is_secure_unaided: pooled.baseline.reaches(level), withstood }
+  prove every package: Package {
+    every harmer in 0..max_actions {
+      is_in_union(harmer, package, withstood, max_actions)
+        == (species is some(pooled) and any helper in 0..max_actions {
+          includes(package, helper) and withstands(pooled, helper, harmer, level)
+        })
+    }
+  }
+
+  prove every package: Package {
+    package == 0 or any action in 0..max_actions { includes(package, action) }
+  }
+
+  is_secure_unaided = species is some(pooled) and pooled.baseline.reaches(level)
+  Outlook { is_secure_unaided, by_low_byte, by_high_byte }
 }
 
+spec fn is_in_union(action: ActionPosition, package: Package, sets: [Package], end: Int) -> Bool {
+  any at in 0..min(end, max_actions) {
+    includes(package, at) and sets.get(at) is some(set) and includes(set, action)
+  }
+}
+
+// The union of the sets at the package's positions.
+fn union_over(package: Package, sets: [Package]) -> Package {
+  claim every action in 0..max_actions {
+    includes(result, action) == is_in_union(action, package, sets, max_actions)
+  }
+
+  var all: Package = 0
+  for at in 0..max_actions {
+    invariant every action in 0..max_actions {
+      includes(all, action) == is_in_union(action, package, sets, at)
+    }
+
+    if includes(package, at) { all = union(all, sets[at]) }
+  }
+
+  all
+}
+
+// The actions whose loss the species withstands, given the helper's gain.
 fn withstood_with(pooled: Pooled, helper: ActionPosition, level: Level) -> Package {
   claim every harmer in 0..max_actions {
     includes(result, harmer) == withstands(pooled, helper, harmer, level)
