@@ -9,7 +9,11 @@ A manager creates a *study*, which lists the actions, their costs, the species, 
     stet build
     tmp/main
 
-It listens on http://127.0.0.1:8080 and saves its data in data/. Set `HOST`, `PORT` or `DATA` to change those, and `HOSTS` to the names that it's reached by. Anyone who can reach it can join. In another shell:
+It listens on http://127.0.0.1:8080 and saves its data in data/. Set `HOST`, `PORT` or `DATA` to change those, and `HOSTS` to the names that it's reached by.
+
+**Set `JOIN_CODE` on any server that strangers can reach.** Without it anyone can join, take a name like a manager's, or fill the server's memory so that estimates are refused. With it, `POST /join` needs that exact `code`, and otherwise gets 403 `wrong_code`. The server won't start with one of under 16 bytes. Wrong guesses aren't slowed down, so make it random, as with `openssl rand -hex 16`. To change it, restart the server. Members never need it again, and accounts that were made before it was set still work.
+
+In another shell, with no code set:
 
 ```sh
 api=http://127.0.0.1:8080
@@ -47,7 +51,7 @@ The results are below. Each package is the best for any budget from its own cost
 
 | Route | Who | What it does |
 |-|-|-|
-| `POST /join`, `POST /login` | Anyone | Takes `name` and `password`, and returns a bearer `token` |
+| `POST /join`, `POST /login` | Anyone | Takes `name` and `password`, and returns a bearer `token`. Joining also takes the `code`, if one is set |
 | `POST /logout` | A member | Ends that session |
 | `POST /studies` | A member | Creates a study, of which they're the owner and first manager |
 | `GET /studies?from=&limit=` | A member | Lists their studies. Pass a page's `next` as `from` |
@@ -66,7 +70,7 @@ The results are below. Each package is the best for any budget from its own cost
 
 Chances are whole percentages, and costs are whole units of any one currency. To skip a species or an action, leave it out. A species that's estimated needs its `baseline`, the chance with no help. A refusal looks like `{"error": "closed", "message": "This study is closed."}`, with a `field` if one is at fault. A write to a study, or one that creates it, can be retried safely under an `idempotency-key` header. If the reply to `/join` is lost, log in.
 
-A study can have 16 actions, 500 species and 100 people, and the largest closes in about 0.3 s. A name can have 120 bytes, a cost can be up to 10¹⁴, and a member can own 100 studies.
+A study can have 16 actions, 500 species and 100 people, and the largest closes in about 0.2 s. A name can have 120 bytes, a cost can be up to 10¹⁴, and a member can own 100 studies.
 
 ## How it pools
 

@@ -1,9 +1,11 @@
 // Signing up, and logging in and out.
 import error
+import settings
 import server/account
 import server/http { Anyone, NoLimit, Request, Response, SignedIn }
 import server/members { Members }
 import server/verbs { Verbs }
+import ./door { Door }
 import ./state { database }
 
 pub fn add_routes(edit router: http.Router<Text>) {
@@ -16,8 +18,11 @@ pub fn add_routes(edit router: http.Router<Text>) {
   })
 }
 
-// server/members limits the rate of these two itself.
+// server/members limits the rate of these two itself, once a join has got past the door.
 fn join(_: Anyone<NoLimit>, request: Request) -> Response {
+  // This comes first, so that a stranger can't learn which names are taken.
+  settings.Given<Door>.get().admit(request)
+
   // Managers add people by name, and would trust an address that anyone could have typed.
   is_address = account.text_in(request, "name").contains("@")
   error.check(not is_address, "A name can't contain @.", code: "bad_name")

@@ -4,6 +4,7 @@
 import cores
 import settings
 import system
+import server/account
 import server/auth
 import server/config
 import server/http
@@ -13,6 +14,7 @@ import server/saved_state
 import ./access
 import ./accounts
 import ./closing
+import ./door
 import ./estimates
 import ./people
 import ./privacy
@@ -22,6 +24,10 @@ import ./studies
 // Two functions can open stored rows. The first gives someone who has a seat their study and their
 // own estimates. The second reads everyone's estimates, returns nothing, and closes the study.
 claim never uses private_rows.read_as except [access.seated, access.unseal_into_results]
+
+// Nobody signs up unless the door has admitted that same request.
+claim never uses account.sign_up_with_rules except [members.sign_up_by_name]
+claim before members.sign_up_by_name(joining, _) { door.Door.admit(request: joining) returned _ }
 
 fn add_routes(edit router: http.Router<Text>) {
   accounts.add_routes(edit router)
@@ -36,7 +42,8 @@ fn sign_in(request: http.SignInRequest) -> auth.SignIn<Text> {
   members.identify_caller(request, database.members())
 }
 
-// HOSTS lists the names that the server answers to, and DATA is the folder for its data.
+// HOSTS lists the names that the server answers to, DATA is the folder for its data, and JOIN_CODE
+// is what people need to join.
 fn main() {
   system.private_file_modes()  // so that this machine's other users can't read what it saves
   host = settings.host("HOST") else "127.0.0.1"
@@ -49,7 +56,8 @@ fn main() {
 
   // Check the settings first, since opening the data may upgrade it, and that can't be undone.
   http_config.validate(host)
-  with saved_state.Store = database.open() {
+  entrance = door.from_settings()
+  with settings.Given = settings.give(entrance), saved_state.Store = database.open() {
     cores.each(config.core_count(port), _ => {
       http.serve(
         host,
