@@ -240,6 +240,23 @@ test "a name that's pasted twice is a repeat, even if the copies differ in ways 
   })
 }
 
+test "a name that shows nothing is refused as a blank one is" {
+  with_server(() => {
+    ann = sign_up("ann")
+    for (good, unseen, field) in [
+      (`"Bilby"`, "\u{200b}", "species[0]"),
+      (`"Fencing"`, "\u{feff} \u{ad}", "actions[0].name"),
+      (`"Desert"`, "\u{7}", "title"),
+    ] {
+      reply = ann.post("/studies", desert.replace(good, json.quote(unseen)))
+      expect reply.status() == 400 and refusal(reply) == "400 bad_request {field}"
+      expect reply.body == ann.post("/studies", desert.replace(good, `" "`)).body
+    }
+
+    expect ann.post("/studies", desert.replace("Bilby", "Bil\u{ad}by")).status() == 201
+  })
+}
+
 test "a study is shown only to its people, and survives a power loss" {
   with_server(() => {
     (ann, bo) = (sign_up("ann"), sign_up("bo"))

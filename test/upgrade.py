@@ -78,6 +78,16 @@ try:
     call("POST", f"{paths['Open']}/close", ann)
     check_harm_is_counted(paths["Open"], ann)
 
+    # Names that show nothing were once accepted, and a study that has them still works.
+    unseen, eve = paths["\a"], log_in("eve")
+    assert get(unseen, eve)["species"] == ["\u200b"]
+    sent = {"estimates": [{"species": "\u200b", "baseline": 10, "actions": {"\ufeff \u00ad": 90}}]}
+    call("PUT", f"{unseen}/estimates", eve, sent)
+    assert get(f"{unseen}/estimates", eve) == sent
+    call("POST", f"{unseen}/close", ann)
+    plan = get(f"{unseen}/results/best?budget=1", ann)
+    assert plan["secured"] == [{"species": "\u200b", "best_action": "\ufeff \u00ad", "chance": 90}]
+
     server.terminate()
     assert server.wait(10) == 0, "the server didn't stop cleanly"
     server = start()
