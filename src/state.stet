@@ -135,6 +135,7 @@ pub State is saved_state.Stored {
     if not tx.skips_proof {
       proved require if before.has_distinct_names() { after.has_distinct_names() }
       proved require if before.has_only_true_results() { after.has_only_true_results() }
+      proved require after.has_visible_names_if_created_since(before)
       proved require after.counts_harm_if_closed_since(before)
     }
   }
@@ -149,6 +150,15 @@ spec fn State.has_distinct_names(self) -> Bool {
 spec fn State.has_only_true_results(self) -> Bool {
   every id: Text {
     if @results.row(id) is not none { @has_true_results(id) }
+  }
+}
+
+// An older study may have a name that shows nothing.
+spec fn State.has_visible_names_if_created_since(self, before: State) -> Bool {
+  every id: Text {
+    if before.studies.row(id) is none and inside(@studies.row(id)) is some(study) {
+      study.has_visible_names()
+    }
   }
 }
 

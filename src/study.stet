@@ -37,6 +37,30 @@ pub fn key_of(name: Str) -> Text {
   unicode.name_key(unicode.words(visible).join(" "))
 }
 
+// Whether the name has anything but spaces, control characters and invisible ones.
+pub fn is_visible(name: Str) -> Bool {
+  for char in name.chars {
+    if not is_blank(char) { return true }
+  }
+
+  false
+}
+
+fn is_blank(char: Char) -> Bool {
+  char.is_space()
+    or unicode.category(char) == :control
+    or unicode.is_default_ignorable(char)
+    // Unicode doesn't call these ignorable, but they show nothing either. They're the blank braille
+    // cell, and the controls that lay out annotations and hieroglyphs.
+    or char is '\u{2800}' | '\u{fff9}'..='\u{fffb}' | '\u{13430}'..='\u{1343f}'
+}
+
+pub spec fn Study.has_visible_names(self) -> Bool {
+  is_visible(@title)
+    and (every action in @actions { is_visible(action.name) })
+    and every name in @species { is_visible(name) }
+}
+
 pub spec fn are_distinct(names: [Name]) -> Bool {
   every later in 0..names.size {
     every earlier in 0..later { names[earlier] != names[later] }
