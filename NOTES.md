@@ -27,6 +27,7 @@ None.
 - Figures are shown rounded down to two places, so a chance is shown as reaching the level only if it does. A chance below 0 or over 100 is shown as 0 or 100.
 - A null for an action is a skip.
 - Names of species and actions can't repeat in a study or in an expert's estimates. They match whatever their case, the kind or number of spaces around and between their words, and any invisible characters. Other differences count, such as an accent or a curly apostrophe.
+- A new study's title, actions and species are refused as blank if they have only spaces, control characters and invisible characters, such as a zero-width space or a blank braille cell. A saved study that has such a name still works.
 - A study can't be edited. To correct one, delete it and create another.
 - A study can't be closed until an expert has sent estimates. It needn't wait for all of them.
 - A person has one role in a study, so its managers can't estimate, and its experts don't see the results. The owner can't be removed.

@@ -1,5 +1,5 @@
 // Names that read the same are the same name, however they were typed or pasted, and no others are.
-import ./study { Action, first_repeat }
+import ./study { Action, NewName, first_repeat }
 
 // One character as it reads, with three ways to write it.
 table Letter | plain: Str | capital: Str | other: Str {
@@ -79,5 +79,32 @@ test "two names repeat, and match in estimates, just if they read the same" (
     expect (first_repeat([listed, typed]) == 1) == is_same
     expect is_accepted(listed, species: typed, action: listed) == is_same
     expect is_accepted(listed, species: listed, action: typed) == is_same
+  }
+}
+
+// Characters that show nothing, besides those above.
+const blanks: List<Text> = [
+  "\u{0}",
+  "\u{7}",
+  "\u{1b}",
+  "\u{7f}",
+  "\u{9f}",
+  "\u{2028}",
+  "\u{202e}",
+  "\u{2800}",
+  "\u{3164}",
+  "\u{fffa}",
+  "\u{13430}",
+  "\u{e0041}",
+]
+
+test "a new name is accepted just if something in it shows" (writing: Writing, letter: Letter) {
+  before = writing.unseen[0].written + writing.between[0].written
+  after = writing.unseen[1].written + writing.between[1].written
+  for blank in blanks {
+    expect NewName.of(blank) is none and NewName.of("{before}{blank}{after}") is none
+    for shown in [letter.other, "鳥", "🦜", "⠁"] {
+      expect NewName.of("{before}{blank}{shown}{after}") is not none
+    }
   }
 }

@@ -9,7 +9,7 @@ import ./access
 import ./accounts
 import ./state { Role, State, database }
 import ./study {
-  Actions, Level, Name, SpeciesNames, Study, are_distinct, are_told_apart, first_repeat,
+  Actions, Level, Name, NewStudy, SpeciesNames, Study, are_distinct, are_told_apart, first_repeat,
 }
 
 pub fn add_routes(edit router: http.Router<Text>) {
@@ -19,18 +19,18 @@ pub fn add_routes(edit router: http.Router<Text>) {
   router.write("DELETE /studies/:id", delete)
 }
 
-data NewStudy is Json { title: Name, secure_at: Level, actions: Actions, species: SpeciesNames }
 data CreatedStudy is Json { id: Text }
 
 fn create(caller: SignedIn<Text>, request: Request, new: NewStudy) -> Response {
-  NewStudy { title, secure_at, actions, species } = new
   database.write(request, caller, (state, tx) => {
+    study = new.to_study()
+
     // These are inside the change so that the proof of `State.rules` can see them.
-    refuse_repeats("actions", actions.map(action => action.name))
-    refuse_repeats("species", species)
+    refuse_repeats("actions", study.actions.map(action => action.name))
+    refuse_repeats("species", study.species)
 
     id = tx.new_id()
-    state.studies.insert(id, Private(id, Study { title, secure_at, actions, species }))
+    state.studies.insert(id, Private(id, study))
     state.seats.insert((id, tx.user_id), :owner)
     Created(CreatedStudy { id }).respond()
   })

@@ -26,6 +26,35 @@ pub type SpeciesNames = List<Name> where 1 <= it.size <= max_species, "must have
 // A study is never edited, so other data refers to its actions and species by their positions.
 pub data Study { title: Name, secure_at: Level, actions: Actions, species: SpeciesNames }
 
+// A new study's names have to show something. Saved ones needn't, so Name can't require it.
+pub type NewName = Text
+  where it.size <= 120 and is_visible(it), "must be 1 to 120 bytes, and not blank"
+
+pub data NewAction is Json { name: NewName, cost: Cost }
+
+pub type NewActions = List<NewAction> where 1 <= it.size <= max_actions, "must have 1 to 16 actions"
+
+pub type NewSpecies = List<NewName> where 1 <= it.size <= max_species, "must have 1 to 500 species"
+
+// A Study as a client writes it.
+pub data NewStudy is Json {
+  title: NewName,
+  secure_at: Level,
+  actions: NewActions,
+  species: NewSpecies,
+}
+
+pub fn NewStudy.to_study(self) -> Study {
+  claim result.has_visible_names()
+
+  Study {
+    title: @title,
+    secure_at: @secure_at,
+    actions: @actions.map(action => Action { name: action.name, cost: action.cost }),
+    species: @species.map(name => Name(name)),
+  }
+}
+
 // Two names are the same if their keys are. A key ignores case and the spaces around a name, and
 // what pasting brings along unseen, such as a no-break space, a soft hyphen or a byte order mark.
 pub fn key_of(name: Str) -> Text {
