@@ -202,9 +202,6 @@ pub proof fn more_still_reaches(
 
   more_of_one_reaches(base, gain, larger_gain, loss, level)
   more_of_one_reaches(base, loss, smaller_loss, larger_gain, level)
-  prove net_reaches(base, larger_gain, loss, level) == net_reaches(base, loss, larger_gain, level)
-  prove net_reaches(base, larger_gain, smaller_loss, level)
-    == net_reaches(base, smaller_loss, larger_gain, level)
 }
 
 proof fn more_of_one_reaches(base: Mean, term: Mean, larger: Mean, other: Mean, level: Level) {
@@ -214,18 +211,11 @@ proof fn more_of_one_reaches(base: Mean, term: Mean, larger: Mean, other: Mean, 
   count = base.count * other.count
   spare = base.total * other.count + other.total * base.count - level * count
   prove net_reaches(base, term, other, level) == covers(term, spare, count)
-  prove net_reaches(base, larger, other, level) == covers(larger, spare, count)
-  more_still_covers(term, larger, spare, count)
 }
 
 // Whether term + spare / count >= 0.
 spec fn covers(term: Mean, spare: Int, count: Int) -> Bool {
   spare * term.count + term.total * count >= 0
-}
-
-proof fn more_still_covers(term: Mean, larger: Mean, spare: Int, count: Int) {
-  require count >= 1, not is_less(larger, term)
-  claim if covers(term, spare, count) { covers(larger, spare, count) }
 }
 
 pub type Points = Decimal(2)

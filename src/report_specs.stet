@@ -55,14 +55,10 @@ proof fn reach_is_the_same_under_each_rule(study: Study, pooled: Pooled, rule: R
     securing.no_package_goes_further(pooled, level, package, rule)
   }
 
-  prove every action in 0..max_actions { not includes(0, action) }
-  prove search.is_possible(study.actions, 0)
-  prove is_secured(pooled, level, 0, rule) == pooling.is_at_least(pooled.baseline, level)
   prove every action in 0..max_actions {
     if securing.is_enough(pooled, action, level) { can_be_secured(study, pooled, rule) }
   } by {
     securing.one_action_can_do(pooled, level, action, rule)
-    prove search.is_possible(study.actions, u16(1) << action)
   }
 }
 

@@ -149,14 +149,10 @@ pub proof fn only_help_raises_a_chance(pooled: Pooled, package: Package, action:
     (base, zero) = (pooled.baseline, pooling.no_change)
     prove effect_of(pooled, action, :gain) == zero and includes(larger, action) and larger != 0
     if package == 0 {
-      prove every other in 0..max_actions { not includes(package, other) }
       pooling.more_still_reaches(base, zero, effect_of(pooled, action, :loss), zero, zero, level)
     } else {
       prove every other in 0..max_actions {
         if withstands(pooled, action, other, level) { withstands(pooled, other, other, level) }
-      } by {
-        (gain, loss) = (effect_of(pooled, other, :gain), effect_of(pooled, other, :loss))
-        pooling.more_still_reaches(base, zero, loss, gain, loss, level)
       }
     }
   }
@@ -174,7 +170,6 @@ pub fn highest_chance(pooled: Pooled) -> Mean {
   }
 
   (action, gain) = largest(:gain, pooled, Package.max_value())
-  prove every other in 0..max_actions { includes(Package.max_value(), other) }
   prove every other in 0..max_actions {
     if pooled.improvements.get(other) is some(some(change)) { not is_less(gain, change) }
   }

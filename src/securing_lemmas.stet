@@ -17,21 +17,10 @@ proof fn the_largest_decide(
     == is_secured(pooled, level, package, :gain_less_loss)
 
   base = pooled.baseline
-  if package == 0 {
-    prove every other in 0..max_actions { not includes(package, other) }
-    prove gain == pooling.no_change and loss == pooling.no_change
-    return
-  }
+  if package == 0 { return }
 
   // If none has a gain, or none has a loss, any of the package's actions stands for that.
   prove any other in 0..max_actions { includes(package, other) }
-  prove any helper in 0..max_actions {
-    includes(package, helper) and effect_of(pooled, helper, :gain) == gain
-  }
-
-  prove any harmer in 0..max_actions {
-    includes(package, harmer) and effect_of(pooled, harmer, :loss) == loss
-  }
 
   prove every other in 0..max_actions {
     if includes(package, other) {
@@ -53,7 +42,6 @@ pub proof fn no_package_goes_further(pooled: Pooled, level: Level, package: Pack
   claim if is_secured(pooled, level, package, rule) { is_in_reach(pooled, level) }
 
   if rule == :gain_less_loss and package != 0 {
-    prove any action in 0..max_actions { includes(package, action) }
     prove every helper in 0..max_actions {
       every harmer in 0..max_actions {
         if withstands(pooled, helper, harmer, level) { is_in_reach(pooled, level) }
@@ -70,6 +58,5 @@ pub proof fn one_action_can_do(pooled: Pooled, level: Level, action: ActionPosit
   require is_enough(pooled, action, level)
   claim is_secured(pooled, level, u16(1) << action, rule)
 
-  prove every other in 0..max_actions { includes(u16(1) << action, other) == (other == action) }
   prove withstands(pooled, action, action, level)
 }
