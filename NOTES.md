@@ -1,7 +1,7 @@
 # Notes
 
 ## Open questions about the spec
-None.
+1. **What about accounts that strangers made before `JOIN_CODE` was set?** They still log in, since members don't need the code, and there's no route to remove one. So a server that was already open to strangers is only safe again on new data. The alternative is an operator's way to disable an account.
 
 ## Rules that must always hold
 1. My improvement is measured against my own estimate for doing nothing, and never against someone else's.

@@ -70,7 +70,7 @@ The results are below. Each package is the best for any budget from its own cost
 
 Chances are whole percentages, and costs are whole units of any one currency. To skip a species or an action, leave it out. A species that's estimated needs its `baseline`, the chance with no help. A refusal looks like `{"error": "closed", "message": "This study is closed."}`, with a `field` if one is at fault. A write to a study, or one that creates it, can be retried safely under an `idempotency-key` header. If the reply to `/join` is lost, log in.
 
-A study can have 16 actions, 500 species and 100 people, and the largest closes in about 0.2 s. A name can have 120 bytes, a cost can be up to 10¹⁴, and a member can own 100 studies.
+A study can have 16 actions, 500 species and 100 people, and the largest closes in about 0.2 s. A name can have 120 bytes and has to show something, a cost can be up to 10¹⁴, and a member can own 100 studies.
 
 ## How it pools
 
@@ -92,23 +92,29 @@ NOTES.md has the smaller rules.
 Proved, for calls that return:
 - **Estimates.** When an expert's estimates are accepted, the sheet that's made of them has each figure under the species and action that it named, and nothing for what they skipped.
 - **Pooling.** No route leaves a closed study with any pooled figures but the means above, over each of its stored sheets once. An expert who skips an action doesn't move its improvement, and an action that no expert thinks would help gets no gain.
-- **Packages.** Each saved package's cost and count of species are right. A species counts once, and only if the best of the package's actions, or else its baseline, is enough. Every budget has a package, which fits it. No other that fits secures more species, or as many for less.
+- **Packages.** Each saved package's cost and count of species are right. A species counts once, and just if its chance in that package reaches the level. Every budget has a package, which fits it. No other that fits secures more species, or as many for less.
+- **Harm.** No route closes a study under the old rule. Under the new one, a chance is the baseline plus the largest gain less the largest loss, and adding an action that doesn't help a species never raises its chance or makes it secure.
 - **The results** show those packages, each costing more and securing more than the last. They list just the estimated species that no package secures, with each one's best chance and the actions that nobody estimated for it. Species that nobody estimated are listed apart.
-- **A budget's plan** names its best package, and its cost is the sum for the actions that it names. Each species is in just one of its lists, and the right one. An estimated species is shown with its best action and its chance, rounded down.
+- **A budget's plan** names its best package, and its cost is the sum for the actions that it names. Each species is in just one of its lists, and the right one. An estimated species is shown with its chance, rounded down, its `best_action` and any `harmed_by`, all by the rule that its study was closed under.
 - **The pooled reply** has each pooled figure, rounded down, and the number of experts behind it.
 - **Who sees results.** Those three reports go to just a study's managers, only once it's closed, and are made from that study's saved results.
 - **Sealed estimates.** No GET's reply or refusal depends on what's in someone else's sheet, except through a closed study's results, and only its managers' replies depend on what's in those. Two panels of one size that pool to the same figures leave the same results. **But a manager can still learn an expert's exact figures,** from the pooled ones, as by closing when only that expert has sent any.
 - **Changes.** No route lets someone write another's estimates, though a manager deletes them by removing the expert before closing. Only managers change a study's people or close it, and its owner is never removed or replaced. No route edits a study, or changes a closed one's estimates or results, except that its owner can delete it whole. The rules in this item are also checked at every write.
+- **Joining.** A sign-up with a password is only reached once that request has passed the check of the code, and a server that has a code accepts no text but that one.
+- **Names.** No route stores a new study with a title, action or species that `study.is_visible` finds blank.
 
 Where the proofs stop:
 - They begin after a request's JSON is read, and end at the record that's sent as JSON. They trust the store, sign-in and `study.key_of`, which decides whether two names are the same, and that each handler passes on the real caller and inputs.
 - That saved results match their sheets, and that no study has the very same name twice, are proved from an empty store onward. The reports' proofs rely on both, and nothing checks them of data that's already on disk.
-- They show that the pooling is the one described above, and not that it's the right one. It can call a species secure though no expert's figure reaches the level, and one action can hide another's harm.
+- They show that the pooling is the one described above, and not that it's the right one. It can call a species secure though no expert's figure reaches the level.
+- The proof about joining doesn't cover the library's other ways to make an account, such as invitations and guests, which no route uses today.
 - The proof of sealing covers the GETs that src/privacy.stet lists, which today are all that read stored data. It says nothing of writes' replies, timing, panics or the log.
 
 Only tested:
 - That valid studies and estimates are accepted, that a sheet is stored and read back as it was sent, and which package is shown when two tie.
-- That names which differ only in case, spacing or invisible characters count as the same.
+- That names which differ only in case, spacing or invisible characters count as the same, and which characters count as blank.
+- That studies which were saved before harm was counted still work, and that the closed ones' replies are the same byte for byte. test/upgrade.py checks that on data that the old server wrote.
+- That the code which is checked is the request's `code`, against `JOIN_CODE`. Also that a short one stops the server, and that the code isn't stored, logged or sent back.
 - The reports as they're sent. Every figure is compared with exact fractions on the largest study and on a patchy one, in the built server. The reports are also compared with a slow model on generated studies.
 - That writes' replies, like GETs', give away nothing of an expert's figures, before closing or after it, beyond the pooled ones that managers get. Also that one study's people are kept out of another's. The compiler checks that only two functions can grant access to stored estimates.
 - That a wrong password is refused, and that a session is refused once it's logged out, even after a crash.
