@@ -1,7 +1,7 @@
 # Notes
 
 ## Open questions about the spec
-1. **What about accounts that strangers made before `JOIN_CODE` was set?** They still log in, since members don't need the code, and there's no route to remove one. So a server that was already open to strangers is only safe again on new data. The alternative is an operator's way to disable an account.
+None.
 
 ## Rules that must always hold
 1. My improvement is measured against my own estimate for doing nothing, and never against someone else's.
@@ -13,6 +13,9 @@
 7. Once a study is closed, its estimates and results never change, even when the rules for working them out do. Its owner can only delete it whole.
 8. Adding an action that doesn't help a species never raises its chance, except in a study that was closed before harm was counted.
 9. While a join code is set, nobody gets an account without it. The code is never stored, logged or sent back.
+10. Every package that a scenario shows meets all of its terms.
+11. A scenario's plan fits the budget at the scenario's costs, and no allowed package that fits secures more species, or as many for less.
+12. A scenario never changes its study's results or another scenario, and reveals nothing of the estimates but what's pooled.
 
 ## Other rules
 - Each study sets its own level, `secure_at`, before anyone estimates. A species is secure when its chance is at least that.
@@ -21,8 +24,8 @@
 - A plan's `best_action` is the action with that gain, or null if none helps. Its `harmed_by` is the action with that loss, and is left out if none harms. Among equals, each is the first-listed.
 - A study that was closed before harm was counted keeps the rule that it was closed under. A species' chance there is its baseline plus the largest improvement among the package's actions, even if that's zero or less. That action is its `best_action`, and it has no `harmed_by`.
 - There's no minimum panel, since managers are trusted, and some species are known to only one ecologist.
-- Of packages that secure equally many species, the cheapest is shown. If they cost the same too, it's the one that does without the last-listed action in which they differ. So a free action is only included if it helps.
-- A package's cost is the sum of its actions' costs, and any actions can be combined.
+- Of packages that secure equally many species, the cheapest is shown. If they cost the same too, it's the one that does without the last-listed action in which they differ. So a free action is only included if it helps, or a scenario's terms need it.
+- A package's cost is the sum of its actions' costs, and any actions can be combined, unless a scenario's terms say otherwise.
 - A species that's secure with no help counts in a package like any other. One that nobody estimated is never counted, and is never listed as one that can't be secured.
 - Figures are shown rounded down to two places, so a chance is shown as reaching the level only if it does. A chance below 0 or over 100 is shown as 0 or 100.
 - A null for an action is a skip.
@@ -34,7 +37,14 @@
 - Experts can't be added or removed after closing, but managers can.
 - A manager can add any member without their consent, and only a manager can remove them. The study shows its owner's name.
 - To anyone who isn't in a study, it's a 404.
+- A scenario always counts harm, even if its study was closed before harm was counted. Its `gained` and `given_up` compare it with the study's own plan as that's shown, at the study's level and costs and under the study's rule.
+- A committed action's cost and harm count in every package of its scenario. A species that nobody estimated is never secured, so a scenario that must secure one is `impossible`.
+- A scenario's `terms` are shown in the order that their names were sent. An empty list or object is shown as it was sent, and a null term counts as not sent.
+- A pair can be in `not_together` more than once, in either order, and each counts toward the 120. An action that's both committed and ruled out is `impossible`, and isn't a repeat.
+- A scenario belongs to its study, so any of its managers can read or delete it, and it outlasts its author's seat. It can't be edited, and two can have the same title.
+- A study holds 20 scenarios at a time. Bad or impossible terms are refused as such even when it's full.
 - If `JOIN_CODE` is set, joining needs a `code` that's exactly equal to it. Any other attempt gets 403 `wrong_code`, whether or not the name is taken. Logging in never needs it. If it's set to fewer than 16 bytes, even none, the server doesn't start.
+- An account that was made before a join code was set goes on working.
 - A member's name can't contain @, since nothing would confirm an email address. Accounts can't be deleted, and a password can't be changed or reset.
 - A session lasts 30 days, and a member has at most 20. Another login ends the one that was least recently used.
 - Estimates that are withdrawn or deleted can stay in the server's files for a day.
