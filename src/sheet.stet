@@ -1,6 +1,6 @@
 // One expert's estimates for one study, as they're sent and as they're stored.
-import error
 import json { Json }
+import ./lookup { are_positions, is_at, positions, repeated, unknown }
 import ./study { Name, Study, key_of }
 
 // A chance of survival.
@@ -18,10 +18,6 @@ pub data Sheet { estimates: List<Estimate?> }
 
 // An Estimate as a client writes it. An action that's null or left out is skipped.
 pub data Entry is Json { species: Name, baseline: Percent, actions: Map<Name, Percent?> = Map() }
-
-spec fn is_at(name: Text, names: [Name], at: Int) -> Bool {
-  0 <= at < names.size and key_of(names[at]) == key_of(name)
-}
 
 // Whether this has each of the entry's figures under the action that it names, and no others.
 spec fn Estimate.is_as_sent(self, entry: Entry, actions: [Name]) -> Bool {
@@ -120,24 +116,4 @@ pub fn Sheet.to_entries(self, study: Study) -> List<Entry> {
   }
 
   entries
-}
-
-spec fn are_positions(found: Map<Text, Int>, names: [Name]) -> Bool {
-  every key, at in found { 0 <= at < names.size and key_of(names[at]) == key }
-}
-
-fn positions(names: [Name]) -> Map<Text, Int> {
-  claim are_positions(result, names)
-
-  var found = Map<Text, Int>()
-  for at, name in names { found[key_of(name)] = at }
-  found
-}
-
-fn unknown(field: Str) -> error.Error {
-  error.with_field(error.bad_request("isn't in this study", code: "unknown_name"), field)
-}
-
-fn repeated(field: Str) -> error.Error {
-  error.with_field(error.bad_request("is listed twice", code: "repeated"), field)
 }

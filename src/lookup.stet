@@ -1,0 +1,27 @@
+// Finds the species and actions that a client names, and words the refusal if it can't.
+import error
+import ./study { Name, key_of }
+
+pub spec fn is_at(name: Text, names: [Name], at: Int) -> Bool {
+  0 <= at < names.size and key_of(names[at]) == key_of(name)
+}
+
+pub spec fn are_positions(found: Map<Text, Int>, names: [Name]) -> Bool {
+  every key, at in found { 0 <= at < names.size and key_of(names[at]) == key }
+}
+
+pub fn positions(names: [Name]) -> Map<Text, Int> {
+  claim are_positions(result, names)
+
+  var found = Map<Text, Int>()
+  for at, name in names { found[key_of(name)] = at }
+  found
+}
+
+pub fn unknown(field: Str) -> error.Error {
+  error.with_field(error.bad_request("isn't in this study", code: "unknown_name"), field)
+}
+
+pub fn repeated(field: Str) -> error.Error {
+  error.with_field(error.bad_request("is listed twice", code: "repeated"), field)
+}
