@@ -25,3 +25,16 @@ pub fn unknown(field: Str) -> error.Error {
 pub fn repeated(field: Str) -> error.Error {
   error.with_field(error.bad_request("is listed twice", code: "repeated"), field)
 }
+
+// Returns a list of names as the study spells them. `known` is its actions' names, or its species'.
+pub fn spell_all(sent: [Name], known: [Name], field: Str) -> List<Name> {
+  known_positions = positions(known)
+  var spelled = List<Name>(), seen = Set<Int>()
+  for index, name in sent {
+    at = known_positions.get(key_of(name)) else fail unknown("{field}[{index}]")
+    if not seen.add(at) { fail repeated("{field}[{index}]") }
+    spelled.push(known[at])
+  }
+
+  spelled
+}

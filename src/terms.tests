@@ -1,0 +1,52 @@
+import ./study { Action }
+
+const desert = Study {
+  title: "Desert",
+  secure_at: 70,
+  actions: [
+    Action { name: "Fence", cost: 50 },
+    Action { name: "Bait", cost: 20 },
+    Action { name: "Burn", cost: 10 },
+  ],
+  species: ["Bilby", "Night parrot", "Moth"],
+}
+
+// Returns the terms as they'd be shown, or else the refusal's code and field.
+fn spelled(sent: Str) -> Text {
+  terms = json.decode<Terms>(sent)
+  json.encode(terms.spelled_as(desert) catch e {
+    return "{e.client_code()} {e.problems()[0].field}"
+  })
+}
+
+test "terms are kept as they were sent, in the study's spelling" {
+  expect spelled(`{"secure_at":65,"costs":{"burn":0,"FENCE":5},"committed":["bait ","fence"]}`)
+    == `{"secure_at":65,"costs":{"Burn":0,"Fence":5},"committed":["Bait","Fence"]}`
+  expect spelled(`{"ruled_out":[" burn"],"must_secure":["moth","night\u00a0par\u00adrot"]}`)
+    == `{"ruled_out":["Burn"],"must_secure":["Moth","Night parrot"]}`
+  expect spelled(`{"not_together":[["burn","bait"],["BAIT","BURN"],["Bait","Burn"]]}`)
+    == `{"not_together":[["Burn","Bait"],["Bait","Burn"],["Bait","Burn"]]}`
+}
+
+test "an empty term is kept, and a null one counts as not sent" {
+  empty = `{"costs":{},"committed":[],"ruled_out":[],"not_together":[],"must_secure":[]}`
+  expect spelled(empty) == empty
+  expect spelled(each(`{}`, `{"secure_at":null,"costs":null,"committed":null}`)) == `{}`
+}
+
+test "a name that's unknown or repeated is refused, with its field" {
+  for (sent, expected) in [
+    (`{"costs":{"Dam":1}}`, "unknown_name costs.Dam"),
+    (`{"costs":{"Burn":1,"BURN":1}}`, "repeated costs.BURN"),
+    (`{"committed":["Bilby"]}`, "unknown_name committed[0]"),
+    (`{"committed":["Bait","Burn","bait"]}`, "repeated committed[2]"),
+    (`{"ruled_out":["Burn","Dam"]}`, "unknown_name ruled_out[1]"),
+    (`{"ruled_out":["Burn","BURN"]}`, "repeated ruled_out[1]"),
+    (`{"not_together":[["Burn","Bait"],["Dam","Bait"]]}`, "unknown_name not_together[1][0]"),
+    (`{"not_together":[["Fence","fence"]]}`, "repeated not_together[0][1]"),
+    (`{"must_secure":["Fence"]}`, "unknown_name must_secure[0]"),
+    (`{"must_secure":["Moth","moth"]}`, "repeated must_secure[1]"),
+  ] {
+    expect spelled(sent) == expected
+  }
+}
