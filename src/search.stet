@@ -1,4 +1,4 @@
-// Tries every package of actions, and keeps those that are the best at some budget.
+// Tries packages of actions, and keeps those that are the best at some budget.
 import ./pooling { Pooled }
 import ./securing { Outlook, Package, Rule, includes, is_secured }
 import ./study { Actions, Level }
@@ -18,7 +18,7 @@ pub spec fn exact_count(species: [Pooled?], level: Level, package: Package, rule
   species.count(each => is_secured(each, level, package, rule))
 }
 
-spec fn is_accurate(
+pub spec fn is_accurate(
   choice: Choice,
   actions: Actions,
   species: [Pooled?],
@@ -31,7 +31,7 @@ spec fn is_accurate(
 }
 
 // Whether one of the choices does as well as this package, for no more.
-spec fn is_matched(
+pub spec fn is_matched(
   package: Package,
   choices: [Choice],
   actions: Actions,
@@ -51,6 +51,16 @@ spec fn are_all_needed(choices: [Choice]) -> Bool {
   }
 }
 
+// Whether each one costs more and secures more than the one before it.
+pub spec fn are_rising(choices: [Choice]) -> Bool {
+  every later in 0..choices.size {
+    every earlier in 0..later {
+      choices[earlier].cost < choices[later].cost
+        and choices[earlier].secured < choices[later].secured
+    }
+  }
+}
+
 // Whether each choice has its true cost and count, no package beats them all, and each one costs
 // more and secures more than the one before it.
 pub spec fn is_frontier(
@@ -66,12 +76,7 @@ pub spec fn is_frontier(
         is_matched(package, choices, actions, species, level, rule)
       }
     })
-    and every later in 0..choices.size {
-      every earlier in 0..later {
-        choices[earlier].cost < choices[later].cost
-          and choices[earlier].secured < choices[later].secured
-      }
-    }
+    and are_rising(choices)
 }
 
 // Whether the package fits the budget, and no rival that fits secures more species, or as many for
@@ -105,16 +110,42 @@ pub fn frontier(actions: Actions, species: [Pooled?], level: Level) -> List<Choi
   claim is_frontier(result, actions, species, level, :gain_less_loss)
   claim are_all_needed(result)
 
+  frontier_among(all_packages(actions), actions, species, level)
+}
+
+// In the order that breaks ties.
+pub fn all_packages(actions: Actions) -> List<Package> {
+  claim every package: Package { result.has(package) == is_possible(actions, package) }
+
+  List.filled_by(1 << actions.size, bits => u16(bits))
+}
+
+// Returns those of the packages that none of the others beats, cheapest first. Of two with the same
+// cost and count, it keeps the earlier.
+pub fn frontier_among(
+  packages: [Package],
+  actions: Actions,
+  species: [Pooled?],
+  level: Level,
+) -> List<Choice> {
+  proved require every package in packages { is_possible(actions, package) }
+  claim every choice in result {
+    packages.has(choice.package) and is_accurate(choice, actions, species, level, :gain_less_loss)
+  }
+
+  claim every package in packages {
+    is_matched(package, result, actions, species, level, :gain_less_loss)
+  }
+
+  claim are_rising(result) and are_all_needed(result)
+
   outlooks = species.map(each => securing.outlook(each, level))
   var kept = List<Choice>()
-  for bits in 0..1 << actions.size {
-    invariant every tried: Package {
-      if tried < bits {
-        is_matched(tried, kept, actions, species, level, :gain_less_loss)
-      }
+  for at, package in packages {
+    invariant every tried in packages[..at] {
+      is_matched(tried, kept, actions, species, level, :gain_less_loss)
     }
 
-    package = u16(bits)
     secured = outlooks.count(outlook => outlook.is_secured_by(package))
     prove secured == exact_count(species, level, package, :gain_less_loss)
     offer(edit kept, Choice { package, cost: cost_of(actions, package), secured })

@@ -32,3 +32,10 @@ test "a package may cost exactly the budget, and not one more" {
   choices = frontier(costing([10]), [saved_by([0])], 70)
   expect best_within(choices, 9)?.package == 0 and best_within(choices, 10)?.package == 1
 }
+
+test "a search of some packages finds those that the rest would have beaten" {
+  species = [saved_by([0, 1]), saved_by([0, 2])]
+  expect steps([1, 5, 5], species) == [(0b000, 0, 0), (0b001, 1, 2)]
+  choices = frontier_among([0b010, 0b100, 0b110], costing([1, 5, 5]), species, 70)
+  expect choices.map(choice => (choice.package, choice.cost)) == [(0b010, 5), (0b110, 10)]
+}

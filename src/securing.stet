@@ -18,7 +18,7 @@ pub fn includes(package: Package, action: ActionPosition) -> Bool {
   ((package >> action) & 1) == 1
 }
 
-fn adding(package: Package, action: ActionPosition) -> Package {
+pub fn adding(package: Package, action: ActionPosition) -> Package {
   claim every other in 0..max_actions {
     includes(result, other) == (other == action or includes(package, other))
   }
@@ -34,7 +34,7 @@ inline fn union(a: Package, b: Package) -> Package {
   a | b
 }
 
-inline fn is_within(a: Package, b: Package) -> Bool {
+pub inline fn is_within(a: Package, b: Package) -> Bool {
   claim result == every action in 0..max_actions { includes(b, action) or not includes(a, action) }
 
   (a & ~b) == 0

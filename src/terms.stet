@@ -1,7 +1,10 @@
 // A scenario's terms, which change a study's level and costs, and say which packages are allowed.
 import json { Json }
 import ./lookup { positions, repeated, spell_all, unknown }
-import ./study { Cost, Level, Name, Study, key_of }
+import ./pooling { Pooled }
+import ./search
+import ./securing { Package, adding, is_within }
+import ./study { Action, Cost, Level, Name, Study, key_of }
 
 pub type Pair = List<Name> where it.size == 2, "must be a pair of actions"
 pub type Pairs = List<Pair> where it.size <= 120, "must have at most 120 pairs"
@@ -15,6 +18,8 @@ pub data Terms is Json {
   not_together: Pairs? = none,
   must_secure: List<Name>? = none,
 }
+
+// ## Reading them
 
 // Returns the same terms in the study's spelling, which is how the rest of the code expects them.
 // Fails if a name is unknown, or is repeated within one list, one pair or the costs.
@@ -49,4 +54,50 @@ fn spell_pairs(sent: Pairs, actions: [Name]) -> Pairs {
   }
 
   spelled
+}
+
+// ## Applying them
+
+// The study as it would be with this level and these costs.
+pub fn Terms.applied_to(self, study: Study) -> Study {
+  actions = study.actions.map(action => {
+    Action { name: action.name, cost: @costs?.get(action.name) else action.cost }
+  })
+
+  Study { ..study, secure_at: @secure_at else study.secure_at, actions }
+}
+
+// Returns the packages that meet all the terms, in the order that breaks ties. The terms have
+// already been applied to `study`, and `species` has its pooled figures.
+pub fn Terms.allowed_packages(self, study: Study, species: [Pooled?]) -> List<Package> {
+  committed = package_of(@committed else [], study)
+  ruled_out = package_of(@ruled_out else [], study)
+  pairs = (@not_together else []).map(pair => package_of(pair, study))
+  required = outlooks_of(@must_secure else [], study, species)
+  search.all_packages(study.actions).filter(package => {
+    is_within(committed, package)
+      and is_within(package, ~ruled_out)
+      and not pairs.any(pair => is_within(pair, package))
+      and required.all(outlook => outlook.is_secured_by(package))
+  })
+}
+
+fn package_of(names: [Name], study: Study) -> Package {
+  var package: Package = 0
+  for at, action in study.actions {
+    if names.has(action.name) { package = adding(package, at) }
+  }
+
+  package
+}
+
+fn outlooks_of(names: [Name], study: Study, species: [Pooled?]) -> List<securing.Outlook> {
+  var outlooks = List<securing.Outlook>()
+  for at, name in study.species {
+    if names.has(name) {
+      outlooks.push(securing.outlook(species[at], study.secure_at))
+    }
+  }
+
+  outlooks
 }

@@ -1,4 +1,4 @@
-import ./study { Action }
+import ./sheet { Estimate, Percent }
 
 const desert = Study {
   title: "Desert",
@@ -49,4 +49,37 @@ test "a name that's unknown or repeated is refused, with its field" {
   ] {
     expect spelled(sent) == expected
   }
+}
+
+test "a new level and new costs replace the study's, and the other actions keep theirs" {
+  revised = json.decode<Terms>(`{"secure_at":65,"costs":{"Bait":0}}`).applied_to(desert)
+  expect revised.secure_at == 65 and revised.actions.map(action => action.cost) == [50, 0, 10]
+  expect Terms {}.applied_to(desert) == desert
+}
+
+fn one_expert(baseline: Percent, with_action: [Percent?]) -> Pooled? {
+  pooling.pool([Estimate { baseline, with_action: copy with_action }], 3)
+}
+
+// Fence saves the Bilby unless there's Burn, only Bait harms the parrot, and nobody knows the Moth.
+fn allowed(sent: Str) -> List<Package> {
+  terms = json.decode<Terms>(sent)
+  species = [one_expert(60, [85, none, 40]), one_expert(80, [none, 50, none]), none]
+  terms.allowed_packages(terms.applied_to(desert), species)
+}
+
+test "a package is allowed just if it meets every term" {
+  expect allowed(`{}`) == [0, 1, 2, 3, 4, 5, 6, 7]
+  expect allowed(`{"committed":["Burn","Fence"]}`) == [0b101, 0b111]
+  expect allowed(`{"ruled_out":["Burn","Fence"]}`) == [0b000, 0b010]
+  expect allowed(`{"not_together":[["Fence","Bait"],["Burn","Bait"]]}`) == [0, 1, 2, 0b100, 0b101]
+  expect allowed(`{"must_secure":["Bilby"]}`) == [0b001, 0b011]
+  expect allowed(`{"must_secure":["Bilby","Night parrot"]}`) == [0b001]
+  expect allowed(`{"must_secure":["Bilby"],"secure_at":65,"committed":["Burn"]}`) == [0b101, 0b111]
+}
+
+test "terms can allow no package" {
+  expect allowed(`{"committed":["Bait"],"ruled_out":["Bait"]}`).is_empty()
+  expect allowed(`{"committed":["Bait","Burn"],"not_together":[["Burn","Bait"]]}`).is_empty()
+  expect allowed(`{"must_secure":["Moth"],"secure_at":1}`).is_empty()
 }
