@@ -26,7 +26,7 @@ pub fn adding(package: Package, action: ActionPosition) -> Package {
   package | (u16(1) << action)
 }
 
-inline fn union(a: Package, b: Package) -> Package {
+pub inline fn union(a: Package, b: Package) -> Package {
   claim every action in 0..max_actions {
     includes(result, action) == (includes(a, action) or includes(b, action))
   }
@@ -119,7 +119,7 @@ pub fn credit(pooled: Pooled, package: Package, rule: Rule) -> Credit {
 }
 
 // Returns the first action that has the largest gain, or the largest loss, and its improvement.
-fn largest(effect: Effect, pooled: Pooled, package: Package) -> (ActionPosition?, Mean) {
+pub fn largest(effect: Effect, pooled: Pooled, package: Package) -> (ActionPosition?, Mean) {
   claim is_largest(result.0, result.1, effect, pooled, package, max_actions)
 
   var found: ActionPosition? = none, size = pooling.no_change
