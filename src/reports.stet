@@ -1,12 +1,16 @@
 // Puts names to a closed study's results, in the shapes that managers are sent.
-part report_specs
+part report_specs, scenario_reports
 
+import error
+import format { Flat }
 import json { Json }
 import ./pooling { Mean, Points, Pooled, is_rounded_down, is_sum, shows_chance }
 import ./results { Results }
+import ./scenario { Scenario }
 import ./search { Choice }
 import ./securing { Credit, Package, Rule, includes, is_attainable, is_credit, is_secured }
 import ./study { Budget, Study, max_actions }
+import ./terms { Terms }
 
 pub data Summary is Json {
   closed_at: Moment,
@@ -43,20 +47,24 @@ pub fn summary(study: Study, results: Results) -> Summary {
     if out_of_reach(study, species, pooled) is some(lost) { cannot_be_secured.push(lost) }
   }
 
-  packages = results.choices.map(choice => Step {
-    cost: choice.cost,
-    actions: action_names(study, choice.package),
-    species_secured: choice.secured,
-  })
-
   Summary {
     closed_at: results.closed_at,
     experts: results.experts,
     secure_at: study.secure_at,
-    packages,
+    packages: steps_of(study, results.choices),
     cannot_be_secured,
     not_estimated: not_estimated(study, results),
   }
+}
+
+fn steps_of(study: Study, choices: [Choice]) -> List<Step> {
+  claim are_steps(result, study, choices)
+
+  choices.map(choice => Step {
+    cost: choice.cost,
+    actions: action_names(study, choice.package),
+    species_secured: choice.secured,
+  })
 }
 
 // Returns none if some package secures the species.
@@ -123,7 +131,8 @@ pub fn plan(study: Study, results: Results, budget: Budget) -> Plan {
   claim every outcome in result.secured { outcome.chance.units >= study.secure_at * 100 }
   claim every outcome in result.not_secured { outcome.chance.units < study.secure_at * 100 }
 
-  best = search.best_within(results.choices, budget) else panic("one package is always free")
+  // A study always has a free package, and `scenario_plan` tests its budget first.
+  best = search.best_within(results.choices, budget) else panic("a package fits the budget")
   var secured = List<Outcome>(), not_secured = List<Outcome>()
   for at, species in study.species {
     invariant are_outcomes(secured, study, results, best.package, are_secured: true, end: at)

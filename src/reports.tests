@@ -189,3 +189,126 @@ test "the pooled figures are the model's, and leave out just what nobody estimat
 
   expect evidence(world.study(), world.results()).species == expected
 }
+
+// ## Scenarios
+
+type ActionAt = Int where 0 <= it < action_count
+type SpeciesAt = Int where 0 <= it < species_count
+type Offset = Int where 1 <= it < action_count
+
+// One wish adds to one term. A scenario has few, since many would seldom allow any package.
+type Wish =
+  | level(Tenths)
+  | price(ActionAt, Price)
+  | commit(ActionAt)
+  | rule_out(ActionAt)
+  | keep_apart(ActionAt, Offset)
+  | secure(SpeciesAt)
+
+fn partner(action: ActionAt, offset: Offset) -> Int { (action + offset) % action_count }
+
+fn World.revised(self, wishes: [Wish]) -> World {
+  var prices = @prices, level = @level
+  for wish in wishes {
+    if wish is :level(tenths) and tenths >= 1 { level = tenths }
+    if wish is :price(action, price) { prices[action] = price }
+  }
+
+  World { prices, experts: @experts, level }
+}
+
+fn World.allowed(self, wishes: [Wish]) -> List<List<Int>> {
+  all_packages().filter(package => wishes.all(wish => match wish {
+    :level(_) | :price(_, _) => true
+    :commit(action) => package.has(action)
+    :rule_out(action) => not package.has(action)
+    :keep_apart(action, offset) =>
+      not (package.has(action) and package.has(partner(action, offset)))
+    :secure(species) => @secured(package).has("s{species}")
+  }))
+}
+
+fn with_name(names: List<study.Name>?, name: study.Name) -> List<study.Name> {
+  var longer = copy names else []
+  longer.push_unique(name)
+  longer
+}
+
+fn terms_of(wishes: [Wish]) -> Terms {
+  var sent = Terms {}, costs = Map<study.Name, study.Cost>(), pairs = List<terms.Pair>()
+  for wish in wishes {
+    match wish {
+      :level(tenths) => if tenths >= 1 { sent.secure_at = tenths * 10 }
+      :price(action, price) => costs["A{action}"] = price
+      :commit(action) => sent.committed = with_name(sent.committed, "A{action}")
+      :rule_out(action) => sent.ruled_out = with_name(sent.ruled_out, "A{action}")
+      :keep_apart(action, offset) => pairs.push(["A{action}", "A{partner(action, offset)}"])
+      :secure(species) => sent.must_secure = with_name(sent.must_secure, "S{species}")
+    }
+  }
+
+  Terms { ..sent, costs, not_together: pairs }
+}
+
+fn World.scenario(self, wishes: [Wish]) -> Scenario {
+  scenario.work_out("What if", terms_of(wishes), @study(), @results().species)
+}
+
+test "a scenario gets the model's package at every budget, or is refused as the model is" (
+  original: World,
+  drawn: [Wish?; 5],
+) {
+  wishes = drawn.filter_map(wish => wish)
+  world = original.revised(wishes)
+  allowed = world.allowed(wishes)
+  if allowed.is_empty() {
+    expect original.scenario(wishes) fails error.Error { status: 409, .. }
+    return
+  }
+
+  (asked, closed, saved) = (original.study(), original.results(), original.scenario(wishes))
+  ranked = allowed.sorted_by(package => (-world.secured(package).size, world.cost(package)))
+  var steps = List<Step>()
+  for budget in 0..=12 {
+    best = ranked.first_where(package => world.cost(package) <= budget) else {
+      expect scenario_plan(asked, closed, saved, budget) fails error.Error { status: 409, .. }
+      continue
+    }
+
+    reply = scenario_plan(asked, closed, saved, budget)
+    shown = reply.plan.value
+    (secured, own) = (world.secured(best), original.secured(original.best(budget)))
+    expect shown.actions == best.map(action => "a{action}") and shown.cost == world.cost(best)
+    expect shown.secured.map(outcome => outcome.species) == secured
+    expect reply.gained == secured.filter(name => not own.has(name))
+    expect reply.given_up == own.filter(name => not secured.has(name))
+    steps.push_unique(Step {
+      cost: shown.cost,
+      actions: shown.actions,
+      species_secured: secured.size,
+    })
+  }
+
+  shown = scenario_summary(asked, closed, saved).results.value
+  expect shown.packages == steps and shown.secure_at == world.level * 10
+  expect shown.cannot_be_secured == List.filled_by(species_count, at => at).filter_map(species => {
+    highest = try allowed.filter_map(package => world.chance(species, package)).max()
+    if highest >= world.level * 60 { return none }
+    skipped = all_actions.filter(action => world.gains(species, action).is_empty())
+    OutOfReach {
+      species: "s{species}",
+      best_chance: points(max(highest, 0)),
+      actions_not_estimated: skipped.map(action => "a{action}"),
+    }
+  })
+}
+
+test "a scenario with no terms has the study's own reports" (world: World) {
+  (asked, closed, saved) = (world.study(), world.results(), world.scenario([]))
+  expect scenario_summary(asked, closed, saved).results.value == summary(asked, closed)
+  for budget in 0..=12 {
+    reply = scenario_plan(asked, closed, saved, budget)
+    expect reply.plan.value == plan(asked, closed, budget)
+    expect reply.gained.is_empty() and reply.given_up.is_empty()
+  }
+}
