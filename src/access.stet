@@ -5,6 +5,7 @@ import server/http
 import server/private_rows { Private, Reader }
 import server/saved_state { Tx }
 import ./results { Results }
+import ./scenario { Scenario }
 import ./sheet { Sheet }
 import ./state { Role, State }
 import ./study { Study }
@@ -91,11 +92,26 @@ pub fn unseal_into_results(edit state: State, viewer: Viewer, now: Moment) {
   prove state.are_all_sheets(id, keys, sheets)
 }
 
-pub fn read_results(state: State, viewer: Viewer) -> Results {
+// A study's results and its scenarios are for its managers, once it's closed.
+pub fn permit_results(state: State, viewer: Viewer) {
   claim succeeds == (viewer.role != :expert and state.results.has(viewer.study_id))
 
   viewer.permit(:manage)
-  stored = state.results.get(viewer.study_id)
-    else fail error.conflict("There are no results until the study is closed.", code: "still_open")
+  if not state.is_closed(viewer.study_id) {
+    fail error.conflict("There are no results until the study is closed.", code: "still_open")
+  }
+}
+
+pub fn read_results(state: State, viewer: Viewer) -> Results {
+  claim succeeds == (viewer.role != :expert and state.results.has(viewer.study_id))
+
+  permit_results(state, viewer)
+  stored = state.results.get(viewer.study_id) else panic("a closed study has results")
   stored.read(viewer.study_reader) else panic("results are owned by their study")
+}
+
+pub fn read_scenario(state: State, viewer: Viewer, scenario_id: Str) -> Scenario {
+  permit_results(state, viewer)
+  stored = error.found(state.scenarios.get((viewer.study_id, scenario_id)))
+  stored.read(viewer.study_reader) else panic("a scenario is owned by its study")
 }

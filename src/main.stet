@@ -17,6 +17,7 @@ import ./closing
 import ./door
 import ./estimates
 import ./people
+import ./planning
 import ./privacy
 import ./state { database }
 import ./studies
@@ -35,6 +36,7 @@ fn add_routes(edit router: http.Router<Text>) {
   people.add_routes(edit router)
   estimates.add_routes(edit router)
   closing.add_routes(edit router)
+  planning.add_routes(edit router)
   router.health("/healthz", () => true)
 }
 

@@ -473,6 +473,11 @@ test "until closing, nobody else can tell what an expert estimated" {
       () => estimate(eve, path, bilby),
       () => estimate(eve, path, `{"species":"Quoll","baseline":5,"actions":{"Baiting":90}}`),
     )
+
+    for (outsider, status) in [(ann, 409), (fay, 403), (anonymous(), 401)] {
+      expect propose(outsider, path, `"must_secure":["Quoll"]`).status() == status
+      expect outsider.delete("{path}/scenarios/1").status() == status
+    }
   })
 }
 
@@ -712,6 +717,124 @@ test "a baseline, a gain and a loss are added exactly" {
   })
 }
 
+// ## Scenarios
+
+// Its own packages are none, Burn, and Fence and Burn. Returns its path and its one expert.
+fn workshop(ann: TestClient) -> (Text, TestClient) {
+  body = `{"title":"Workshop","secure_at":70,`
+    + `"species":["Bilby","Quoll","Parrot","Skink","Wren","Moth"],"actions":[`
+    + `{"name":"Fence","cost":50},{"name":"Bait","cost":20},`
+    + `{"name":"Burn","cost":10},{"name":"Weed","cost":15}]}`
+  entries = [
+    `{"species":"Bilby","baseline":20,"actions":{"Fence":90,"Bait":75}}`,
+    `{"species":"Quoll","baseline":80,"actions":{"Fence":95,"Bait":50}}`,
+    `{"species":"Parrot","baseline":30,"actions":{"Burn":80,"Weed":70}}`,
+    `{"species":"Skink","baseline":60,"actions":{"Fence":85,"Burn":40}}`,
+    `{"species":"Wren","baseline":40,"actions":{"Burn":72,"Weed":65}}`,
+  ]
+  path = create_study(ann, body)
+  ida = seat(ann, path, "ida", "expert")
+  expect estimate(ida, path, entries.join(",")).status() == 204
+  expect close(ann, path).status() == 204
+  (path, ida)
+}
+
+// `terms` is the inside of a JSON object.
+fn propose(manager: TestClient, path: Str, terms: Str, title: Str = "What if") -> Reply {
+  comma = if terms.is_empty() { "" } else { "," }
+  manager.post("{path}/scenarios", `{"title":` + json.quote(title) + comma + terms + "}")
+}
+
+// Returns the new scenario's path.
+fn save_scenario(manager: TestClient, path: Str, terms: Str = "", title: Str = "What if") -> Text {
+  reply = propose(manager, path, terms, title)
+  expect reply.status() == 201
+  "{path}/scenarios/{reply.text_at("id")}"
+}
+
+fn scenario_titles(manager: TestClient, path: Str) -> List<Text> {
+  listing = manager.get("{path}/scenarios")
+  List.filled_by(listing.int_at("scenarios.size"), at => listing.text_at("scenarios.{at}.title"))
+}
+
+test "scenarios are listed oldest first, and deleting one leaves the others" {
+  with_server(() => {
+    ann = sign_up("ann")
+    (path, _) = workshop(ann)
+    expect ann.get("{path}/scenarios").body == `{"scenarios":[]}`
+    saved = ["C", "A", "B", "A"].map(title => save_scenario(ann, path, title: title))
+    expect "{path}/scenarios/{ann.get("{path}/scenarios").text_at("scenarios.1.id")}" == saved[1]
+    expect ann.delete(saved[1]).status() == 204 and ann.delete(saved[1]).status() == 404
+    power_loss()
+    start([])
+
+    expect scenario_titles(ann, path) == ["C", "B", "A"]
+    expect ann.delete(path).status() == 204 and ann.get("{path}/scenarios").status() == 404
+  })
+}
+
+fn pairs_of_fence_and_burn(count: Size) -> Text {
+  `"not_together":[` + List.filled<Text>(count, `["Fence","Burn"]`).join(",") + "]"
+}
+
+test "bad or impossible terms are refused, and nothing is saved" {
+  with_server(() => {
+    ann = sign_up("ann")
+    (path, _) = workshop(ann)
+    _ = save_scenario(ann, path, pairs_of_fence_and_burn(120))
+    listed = ann.get("{path}/scenarios").body
+    for (terms, expected) in [
+      (`"must_secure":["Skink","Wren"]`, "409 impossible"),
+      (`"must_secure":["Moth"]`, "409 impossible"),
+      (`"committed":["Bait"],"ruled_out":["Bait"]`, "409 impossible"),
+      (`"committed":["Bait"],"must_secure":["Quoll"]`, "409 impossible"),
+      (`"committed":["Dam"]`, "400 unknown_name committed[0]"),
+      (`"committed":"Bait"`, "400 bad_request committed"),
+      (`"ruled_out":["Burn","BURN"]`, "400 repeated ruled_out[1]"),
+      (`"costs":{"Fence":-1}`, "400 bad_request costs.Fence"),
+      (`"costs":{"Fence":100000000000001}`, "400 bad_request costs.Fence"),
+      (`"costs":{"Fence":null}`, "400 bad_request costs.Fence"),
+      (`"costs":{"Fence":1,"Fence":1}`, "400 bad_request costs.Fence"),
+      (`"secure_at":0`, "400 bad_request secure_at"),
+      (`"secure_at":101`, "400 bad_request secure_at"),
+      (`"not_together":[["Fence","Fence"]]`, "400 repeated not_together[0][1]"),
+      (`"not_together":[["Fence","Bait","Burn"]]`, "400 bad_request not_together[0]"),
+      (`"not_together":[["Fence"]]`, "400 bad_request not_together[0]"),
+      (`"must_secure":["Moth","Dodo"]`, "400 unknown_name must_secure[1]"),
+      (`"vetoed":["Burn"]`, "400 unknown_name vetoed"),
+    ] {
+      expect refusal(propose(ann, path, terms)) == expected
+    }
+
+    expect refusal(propose(ann, path, pairs_of_fence_and_burn(121)))
+      == "400 bad_request not_together"
+    for title in ["", "\u{200b}", "x".repeat(121)] {
+      expect refusal(propose(ann, path, "", title)) == "400 bad_request title"
+    }
+
+    expect refusal(ann.post("{path}/scenarios", `{}`)) == "400 bad_request title"
+    expect ann.get("{path}/scenarios").body == listed
+  })
+}
+
+test "a study holds 20 scenarios at a time, even if managers race for the last place" {
+  with_server(() => {
+    ann = sign_up("ann")
+    (path, _) = workshop(ann)
+    managers = [ann, seat(ann, path, "max", "manager")]
+    saved = List.filled_by(19, _ => save_scenario(ann, path))
+    statuses = simulate(
+      only: [],
+      () => tasks.map_index(2, turn => propose(managers[turn], path, "").status()),
+    )
+    expect statuses.sorted() == [201, 409] and scenario_titles(ann, path).size == 20
+
+    expect propose(ann, path, "").text_at("message").contains("20 scenarios")
+    expect refusal(propose(ann, path, `"must_secure":["Moth"]`)) == "409 impossible"
+    expect ann.delete(saved[0]).status() == 204 and propose(ann, path, "").status() == 201
+  })
+}
+
 // ## Estimates stay sealed after closing
 
 test "closing tells an expert nothing of another's estimates, or that they sent any" {
@@ -731,6 +854,8 @@ test "closing tells an expert nothing of another's estimates, or that they sent 
 
     expect close(ann, path).status() == 204
     expect refusal(fay.delete("{path}/people/eve")) == "403 wrong_role"
+    expect refusal(propose(fay, path, `"must_secure":["Quoll"]`)) == "403 wrong_role"
+    expect refusal(fay.delete(save_scenario(ann, path))) == "403 wrong_role"
     worlds.also_get(["{path}/results/best?budget=800"])
   })
 }
@@ -770,6 +895,8 @@ test "closing tells a manager nothing beyond the pooled figures" {
     expect close(ann, path).status() == 204
     expect ann.get("{path}/results/pooled").int_at("species.0.experts") == 2
     expect refusal(ann.delete("{path}/people/eve")) == "409 closed"
+    expect refusal(propose(ann, path, `"must_secure":["Quoll"]`)) == "409 impossible"
+    _ = save_scenario(ann, path, every_term)
     worlds.also_get([0, 200, 800].map(budget => "{path}/results/best?budget={budget}"))
   })
 }
@@ -823,15 +950,27 @@ test "whatever fails, accepted estimates are counted and a closed study stays cl
 
 // ## Every route
 
+const every_term = `"secure_at":20,"costs":{"Fencing":5,"Baiting":0},"committed":["Baiting"],`
+  + `"ruled_out":["Weeding"],"not_together":[["Fencing","Weeding"]],"must_secure":["Bilby"]`
+
 fn set_up_customer(name: Str) -> Customer {
   owner = sign_up(name)
   path = create_study(owner, desert.replace("Desert", "{name} desert"))
   expert = seat(owner, path, "{name}-expert", "expert")
   _ = estimate(expert, path, bilby.replace("80", `80,"Baiting":60`))
-  closed = create_study(owner, desert.replace("Desert", "{name} closed"))
+  quoll = json.quote("{name} quoll")
+  closed = create_study(owner, desert.replace("Desert", "{name} closed").replace(`"Quoll"`, quoll))
   _ = owner.put("{closed}/people/{name}-expert", `{"role":"expert"}`)
-  _ = estimate(expert, closed, bilby)
+  _ = estimate(expert, closed, bilby + `,{"baseline":80,"species":` + quoll + "}")
   _ = close(owner, closed)
+  two_of_each = `"committed":["Fencing","Baiting"],"must_secure":["Bilby",`
+    + quoll
+    + "],"
+    + `"not_together":[["Fencing","Weeding"],["Baiting","Weeding"]]`
+  for terms in [every_term, two_of_each, `"ruled_out":["Fencing","Baiting"]`] {
+    _ = save_scenario(owner, closed, terms, title: "{name} scenario")
+  }
+
   spare = seat(owner, path, "{name}-spare", "manager")
   Customer {
     people: [owner, expert],
@@ -849,5 +988,6 @@ test "each route keeps one study's people out of another's" {
 }
 
 test "no sequence of requests breaks a rule" (seed: request_search.Seed) {
+  set_time_limit(120s)
   request_search.run(with_server, seed, set_up_customer)
 }

@@ -4,6 +4,7 @@ import server/private_rows { Private }
 import server/saved_state { Tx }
 import server/store
 import ./results { Results }
+import ./scenario { Scenario }
 import ./sheet { Sheet }
 import ./study { Study }
 
@@ -31,6 +32,9 @@ pub type State {
 
   // By study, which also owns the row. A study is closed once it has one.
   pub results: store.Table<Text, Private<Results>> = store.Table(),
+
+  // By study, which also owns the row, and the scenario's id.
+  pub scenarios: store.Table<(Text, Text), Private<Scenario>> = store.Table(),
 }
 
 pub State is store.Tables
@@ -42,7 +46,7 @@ pub State is saved_state.Stored {
 
   fn rules(before: State, after: State, edit tx: Tx) {
     // A new table won't compile until it's listed here.
-    State { studies, seats, sheets, results } = after
+    State { studies, seats, sheets, results, scenarios } = after
 
     is_unedited = studies.all_changes(before.studies, (_, was, now) => was is none or now is none)
     kept_is_unedited = tx.keeps_rule("a study is never edited", is_unedited)
@@ -52,7 +56,8 @@ pub State is saved_state.Stored {
       now is not none
         or (before.seats.get((study_id, tx.user_id)) == :owner
           and seats.count_under(study_id) == 0
-          and not results.has(study_id))
+          and not results.has(study_id)
+          and scenarios.count_under(study_id) == 0)
     })
 
     kept_deleted_whole =
@@ -113,7 +118,22 @@ pub State is saved_state.Stored {
       tx.keeps_rule("a closed study's estimates and results never change", stays_closed)
     proved require kept_stays_closed
 
-    // A request may run into these two quotas, so they're checked and not proved.
+    planned_by_manager = scenarios.all_changes(before.scenarios, ((study_id, _), _, now) => {
+      before.is_managed_by(study_id, tx.user_id) and (now is none or results.has(study_id))
+    })
+
+    kept_planned_by_manager = tx.keeps_rule(
+      "only a study's managers save or delete its scenarios, and only once it's closed",
+      planned_by_manager,
+    )
+    proved require kept_planned_by_manager
+
+    scenarios_are_fixed =
+      scenarios.all_changes(before.scenarios, (_, was, now) => was is none or now is none)
+    kept_scenarios_are_fixed = tx.keeps_rule("a scenario is never edited", scenarios_are_fixed)
+    proved require kept_scenarios_are_fixed
+
+    // A request may run into these three quotas, so they're checked and not proved.
     has_room = seats.all_changes(before.seats, ((study_id, _), _, role) => {
       role is none or seats.count_under(study_id) <= 100
     })
@@ -129,6 +149,16 @@ pub State is saved_state.Stored {
       "a member owns at most 100 studies",
       owned <= 100 or owned <= before.seats.count_by(it => it.owner, tx.user_id),
       message: "You already own 100 studies. Delete one first.",
+    )
+
+    has_room_to_plan = scenarios.all_changes(before.scenarios, ((study_id, _), _, now) => {
+      now is none or scenarios.count_under(study_id) <= 20
+    })
+
+    tx.guard_rule(
+      "a study has at most 20 scenarios",
+      has_room_to_plan,
+      message: "This study already has 20 scenarios. Delete one first.",
     )
 
     // These are proved for every route, and aren't checked as the server runs.
@@ -224,12 +254,13 @@ pub fn State.owner_of(self, study_id: Str) -> Text {
 
 pub fn State.remove_study(edit self, study_id: Str) {
   // A new table won't compile until it's listed here.
-  State { studies: _, seats: _, sheets: _, results: _ } = self
+  State { studies: _, seats: _, sheets: _, results: _, scenarios: _ } = self
 
   @studies.remove(study_id)
   _ = @seats.remove_range(:under(study_id))
   _ = @sheets.remove_range(:under(study_id))
   @results.remove(study_id)
+  _ = @scenarios.remove_range(:under(study_id))
 }
 
 fn State.is_managed_by(self, study_id: Str, member_id: Str) -> Bool {

@@ -2,6 +2,7 @@
 // would notice if a rule were weakened or removed.
 import ./sheet { Estimate }
 import ./study { Action }
+import ./terms { Terms }
 
 fn study_row(id: Str, title: study.Name) -> Private<Study> {
   actions: List<Action> = [Action { name: "Fencing", cost: 1 }]
@@ -136,4 +137,42 @@ test "only its owner deletes a study, and all of it goes" {
   user = each("ann", "max", "eve", "stranger")
   expect is_allowed(before, user, state => state.remove_study("s")) == (user == "ann")
   expect not is_allowed(before, user, state => state.studies.remove("s"))
+}
+
+fn put_scenario(edit state: State, id: Str, title: study.Name = "What if") {
+  saved = Scenario { title, terms: Terms {}, choices: [], best_chances: [] }
+  state.scenarios.put(("s", id), Private("s", saved))
+}
+
+fn closed_with_scenario() -> State {
+  var state = open_study()
+  close(edit state)
+  put_scenario(edit state, "first")
+  state
+}
+
+test "only a study's managers save or delete its scenarios, and only once it's closed" {
+  user = each("ann", "max", "eve", "stranger")
+  is_manager = user == "ann" or user == "max"
+  before = closed_with_scenario()
+  expect is_allowed(before, user, state => put_scenario(edit state, "second")) == is_manager
+  expect is_allowed(before, user, state => state.scenarios.remove(("s", "first"))) == is_manager
+  expect not is_allowed(open_study(), user, state => put_scenario(edit state, "first"))
+}
+
+test "a scenario is never edited, and goes with its study" {
+  before = closed_with_scenario()
+  expect not is_allowed(before, "ann", state => put_scenario(edit state, "first", title: "Edited"))
+  expect is_allowed(before, "ann", state => state.remove_study("s"))
+  expect not is_allowed(before, "ann", state => {
+    state.remove_study("s")
+    state.scenarios = copy before.scenarios
+  })
+}
+
+test "a study has at most 20 scenarios" {
+  more = each(19, 20)
+  expect is_allowed(closed_with_scenario(), "ann", state => {
+    for number in 0..more { put_scenario(edit state, "{number}") }
+  }) == (more == 19)
 }

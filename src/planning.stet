@@ -1,0 +1,63 @@
+// The routes by which managers save scenarios on a closed study, and read them.
+import format { Flat }
+import json { Json }
+import server/http { Created, Reply, Request, Response, SignedIn }
+import server/private_rows { Private }
+import server/verbs { Verbs }
+import ./access
+import ./scenario { work_out }
+import ./state { State, database }
+import ./study { Name, NewName }
+import ./terms { Terms }
+
+pub fn add_routes(edit router: http.Router<Text>) {
+  // The longest terms are 100 KB, or six times that if their names are sent as JSON escapes.
+  // Working them out on the largest study is like closing it.
+  router.with(http.Options { max_body: 1 << 20, cpu: 1s }, group => {
+    group.write("POST /studies/:id/scenarios", create)
+  })
+
+  router.read("GET /studies/:id/scenarios", list)
+  router.write("DELETE /studies/:id/scenarios/:scenario", delete)
+}
+
+data NewScenario is Json { title: NewName, terms: Flat<Terms> }
+data CreatedScenario is Json { id: Text }
+
+fn create(caller: SignedIn<Text>, request: Request, id: Str, new: NewScenario) -> Response {
+  database.write(request, caller, (state, tx) => {
+    viewer = access.writer_for(state, tx, id)
+    species = access.read_results(state, viewer).species
+    study = access.read_study(state, viewer)
+    worked_out = work_out(Name(new.title), new.terms.value, study, species)
+    scenario_id = tx.new_id()
+    state.scenarios.insert((id, scenario_id), Private(id, worked_out))
+    Created(CreatedScenario { id: scenario_id }).respond()
+  })
+}
+
+pub data Listed is Json { id: Text, title: Text }
+pub data Listing is Json { scenarios: List<Listed> }
+
+fn list(caller: SignedIn<Text>, request: Request, id: Str) -> Listing {
+  database.read(request, state => list_reply(state, caller, id))
+}
+
+// Later ids sort after earlier ones, so the oldest comes first.
+pub fn list_reply(state: State, caller: SignedIn<Text>, id: Str) -> Listing {
+  viewer = access.viewer_for(state, caller, id)
+  access.permit_results(state, viewer)
+  scenarios = state.scenarios.keys_in(:under(id)).map(key => {
+    Listed { id: key.1, title: access.read_scenario(state, viewer, key.1).title }
+  })
+
+  Listing { scenarios }
+}
+
+fn delete(caller: SignedIn<Text>, request: Request, id: Str, scenario: Str) -> Response {
+  database.write(request, caller, (state, tx) => {
+    _ = access.read_scenario(state, access.writer_for(state, tx, id), scenario)
+    state.scenarios.remove((id, scenario))
+    http.empty(204)
+  })
+}
