@@ -53,7 +53,7 @@ pub fn summary_reply(state: State, caller: SignedIn<Text>, id: Str) -> Summary {
   reports.summary(access.read_study(state, viewer), access.read_results(state, viewer))
 }
 
-data Spending is http.Query { budget: Budget }
+pub data Spending is http.Query { budget: Budget }
 
 fn show_plan(caller: SignedIn<Text>, request: Request, id: Str, spending: Spending) -> Plan {
   database.read(request, state => plan_reply(state, caller, id, spending.budget))

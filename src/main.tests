@@ -835,6 +835,165 @@ test "a study holds 20 scenarios at a time, even if managers race for the last p
   })
 }
 
+// Its packages as the ticket writes them, as in "none 0/1, Fence and Burn 60/4".
+fn packages_of(summary: Reply) -> Text {
+  List
+    .filled_by(summary.int_at("packages.size"), at => {
+      step = "packages.{at}"
+      actions = List.filled_by(summary.int_at("{step}.actions.size"), action => {
+        summary.text_at("{step}.actions.{action}")
+      })
+
+      named = if actions.is_empty() { "none" } else { actions.join(" and ") }
+      "{named} {summary.int_at("{step}.cost")}/{summary.int_at("{step}.species_secured")}"
+    })
+    .join(", ")
+}
+
+// Runs a scene with the workshop's owner, and the path of a scenario that has these terms.
+fn with_scenario(terms: Str, scene: fn(TestClient, Str)) {
+  with_server(() => {
+    ann = sign_up("ann")
+    saved = save_scenario(ann, workshop(ann).0, terms)
+    expect ann.get(saved).json_at("not_estimated") == `["Moth"]`
+    scene(ann, saved)
+  })
+}
+
+test "a scenario with just a title has the study's own packages and plans" {
+  with_server(() => {
+    ann = sign_up("ann")
+    (path, _) = workshop(ann)
+    saved = save_scenario(ann, path)
+    results = ann.get("{path}/results")
+    expect packages_of(results) == "none 0/1, Burn 10/3, Fence and Burn 60/4"
+    expect ann.get(saved).body == `{"title":"What if","terms":{},` + results.body[1..]
+    expect ann.get("{saved}/best?budget=60").body
+      == ann.get("{path}/results/best?budget=60").body.trim_suffix("}")
+        + `,"gained":[],"given_up":[]}`
+    expect ann.get("{saved}/best{each("", "?budget=-1", "?budget=1.5")}").status() == 400
+  })
+}
+
+test "ruling an action out finds packages that the study didn't list" {
+  with_scenario(`"ruled_out":[" burn"]`, (ann, saved) => {
+    shown = ann.get(saved)
+    expect shown.json_at("terms") == `{"ruled_out":["Burn"]}`
+    expect packages_of(shown) == "none 0/1, Weed 15/2, Fence 50/3, Fence and Weed 65/4"
+    expect shown.json_at("cannot_be_secured")
+      == `[{"species":"Wren","best_chance":65.00,"actions_not_estimated":["Fence","Bait"]}]`
+    plan = ann.get("{saved}/best?budget=65")
+    expect plan.json_at("gained") == `["Skink"]` and plan.json_at("given_up") == `["Wren"]`
+  })
+}
+
+test "a committed action's cost and harm always count" {
+  with_scenario(`"committed":["Bait"]`, (ann, saved) => {
+    shown = ann.get(saved)
+    expect packages_of(shown) == "Bait 20/1, Bait and Burn 30/3"
+    expect shown.json_at("cannot_be_secured")
+      == `[{"species":"Quoll","best_chance":65.00,"actions_not_estimated":["Burn","Weed"]}]`
+    too_little = ann.get("{saved}/best?budget=19")
+    expect refusal(too_little) == "409 over_budget"
+    expect too_little.text_at("message") == "The cheapest allowed package costs 20."
+    plan = ann.get("{saved}/best?budget=20")
+    expect plan.json_at("not_secured.0")
+      == `{"species":"Quoll","best_action":null,"harmed_by":"Bait","chance":50.00}`
+    expect plan.json_at("gained") == `["Bilby"]`
+    expect plan.json_at("given_up") == `["Quoll","Parrot","Wren"]`
+  })
+}
+
+const new_quote = `"secure_at":65,"costs":{"Fence":5}`
+
+test "a scenario has its own level and costs, and keeps a pair apart" {
+  terms = new_quote + `,"not_together":[["Fence","Burn"]]`
+  with_scenario(terms, (ann, saved) => {
+    shown = ann.get(saved)
+    expect shown.json_at("terms") == "\{" + terms + "}" and shown.int_at("secure_at") == 65
+    expect packages_of(shown) == "none 0/1, Fence 5/3, Fence and Weed 20/5"
+    plan = ann.get("{saved}/best?budget=19")
+    expect plan.json_at("actions") == `["Fence"]` and plan.int_at("cost") == 5
+    expect plan.json_at("gained") == `["Bilby","Skink"]`
+    expect plan.json_at("given_up") == `["Parrot","Wren"]`
+  })
+}
+
+test "without the pair, its two actions are bought together" {
+  with_scenario(new_quote, (ann, saved) => {
+    expect packages_of(ann.get(saved)) == "none 0/1, Fence 5/3, Fence and Burn 15/5"
+  })
+}
+
+test "a species that must be secured outranks securing more" {
+  with_scenario(`"must_secure":["Skink"]`, (ann, saved) => {
+    shown = ann.get(saved)
+    expect packages_of(shown) == "Fence 50/3, Fence and Weed 65/4"
+    expect shown.json_at("cannot_be_secured")
+      == `[{"species":"Wren","best_chance":65.00,"actions_not_estimated":["Fence","Bait"]}]`
+    expect ann.get("{saved}/best?budget=60").json_at("actions") == `["Fence"]`
+    expect refusal(ann.get("{saved}/best?budget=49")) == "409 over_budget"
+  })
+}
+
+// Returns the refusals of the five routes.
+fn scenario_refusals(caller: TestClient, path: Str, id: Str) -> List<Text> {
+  [
+    propose(caller, path, ""),
+    caller.get("{path}/scenarios"),
+    caller.get("{path}/scenarios/{id}"),
+    caller.get("{path}/scenarios/{id}/best?budget=1"),
+    caller.delete("{path}/scenarios/{id}"),
+  ].map(reply => refusal(reply))
+}
+
+test "scenarios are only for a closed study's managers, and only under that study" {
+  with_server(() => {
+    (ann, bo) = (sign_up("ann"), sign_up("bo"))
+    (path, ida) = workshop(ann)
+    id = propose(ann, path, "").text_at("id")
+    for (caller, asked, expected) in [
+      (ida, path, "403 wrong_role"),
+      (bo, path, "404 not_found"),
+      (ann, create_study(ann), "409 still_open"),
+    ] {
+      expect refusal(caller.get("{asked}/results")) == expected
+      expect scenario_refusals(caller, asked, id) == List.filled<Text>(5, expected)
+    }
+
+    other = closed_study(ann, desert, [bilby])
+    for missing in ["{other}/scenarios/{id}", "{path}/scenarios/{id}0"] {
+      expect ann.get(missing).status() == 404 and ann.delete(missing).status() == 404
+      expect ann.get("{missing}/best?budget=1").status() == 404
+    }
+
+    expect scenario_titles(ann, path) == ["What if"] and scenario_titles(ann, other).is_empty()
+  })
+}
+
+test "a scenario outlasts its author, and changes neither the results nor another scenario" {
+  with_server(() => {
+    ann = sign_up("ann")
+    (path, _) = workshop(ann)
+    first = save_scenario(ann, path, `"ruled_out":["Burn"]`)
+    others = ["/results", "/results/best?budget=60", "/results/pooled", ""].map(end => path + end)
+      + [first, "{first}/best?budget=60"]
+    before = others.map(other => ann.get(other).body)
+
+    max = seat(ann, path, "max", "manager")
+    saved = save_scenario(max, path, new_quote)
+    shown = max.get(saved).body
+    expect ann.delete("{path}/people/max").status() == 204
+    power_loss()
+    start([])
+
+    expect ann.get(saved).body == shown and max.get(saved).status() == 404
+    expect others.map(other => ann.get(other).body) == before
+    expect ann.delete(saved).status() == 204 and ann.get(saved).status() == 404
+    expect others.map(other => ann.get(other).body) == before
+  })
+}
+
 // ## Estimates stay sealed after closing
 
 test "closing tells an expert nothing of another's estimates, or that they sent any" {
@@ -896,8 +1055,9 @@ test "closing tells a manager nothing beyond the pooled figures" {
     expect ann.get("{path}/results/pooled").int_at("species.0.experts") == 2
     expect refusal(ann.delete("{path}/people/eve")) == "409 closed"
     expect refusal(propose(ann, path, `"must_secure":["Quoll"]`)) == "409 impossible"
-    _ = save_scenario(ann, path, every_term)
+    saved = save_scenario(ann, path, every_term)
     worlds.also_get([0, 200, 800].map(budget => "{path}/results/best?budget={budget}"))
+    worlds.also_get([saved, "{saved}/best?budget=800"])
   })
 }
 
@@ -945,6 +1105,36 @@ test "whatever fails, accepted estimates are counted and a closed study stays cl
     kept = gus.get("{path}/estimates").int_at("estimates.size")
     if sent.end is :status(204) { expect kept == 1 }
     expect ann.get("{path}/results").int_at("experts") == 2 + kept
+  })
+}
+
+test "whatever fails, a scenario that's retried is saved once and deleted once" {
+  with_server(() => {
+    ann = sign_up("ann")
+    (path, _) = workshop(ann)
+    doomed = save_scenario(ann, path, title: "Doomed")
+    (saver, deleter) =
+      (ann.with_header("idempotency-key", "saving"), ann.with_header("idempotency-key", "deleting"))
+    (sent, _) = simulate(() => (propose(saver, path, new_quote), deleter.delete(doomed)))
+
+    again = propose(saver, path, new_quote)
+    expect again.status() == 201 and deleter.delete(doomed).status() == 204
+    if sent.end is :status(201) { expect again.body == sent.body }
+    expect scenario_titles(ann, path) == ["What if"]
+  })
+}
+
+test "a scenario that races with its study's deletion is refused, or goes with it" {
+  with_server(() => {
+    ann = sign_up("ann")
+    (path, _) = workshop(ann)
+    max = seat(ann, path, "max", "manager")
+    statuses = simulate(only: [], () => tasks.map_index(2, turn => {
+      if turn == 0 { propose(max, path, "").status() } else { ann.delete(path).status() }
+    }))
+
+    // The store's rules would refuse a deletion that left a scenario behind.
+    expect statuses[0] is 201 | 404 and statuses[1] == 204
   })
 }
 

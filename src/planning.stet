@@ -5,9 +5,11 @@ import server/http { Created, Reply, Request, Response, SignedIn }
 import server/private_rows { Private }
 import server/verbs { Verbs }
 import ./access
+import ./closing { Spending }
+import ./reports { ScenarioPlan, ScenarioSummary }
 import ./scenario { work_out }
 import ./state { State, database }
-import ./study { Name, NewName }
+import ./study { Budget, Name, NewName }
 import ./terms { Terms }
 
 pub fn add_routes(edit router: http.Router<Text>) {
@@ -18,6 +20,8 @@ pub fn add_routes(edit router: http.Router<Text>) {
   })
 
   router.read("GET /studies/:id/scenarios", list)
+  router.read("GET /studies/:id/scenarios/:scenario", show_summary)
+  router.read("GET /studies/:id/scenarios/:scenario/best", show_plan)
   router.write("DELETE /studies/:id/scenarios/:scenario", delete)
 }
 
@@ -52,6 +56,55 @@ pub fn list_reply(state: State, caller: SignedIn<Text>, id: Str) -> Listing {
   })
 
   Listing { scenarios }
+}
+
+fn show_summary(
+  caller: SignedIn<Text>,
+  request: Request,
+  id: Str,
+  scenario: Str,
+) -> ScenarioSummary {
+  database.read(request, state => summary_reply(state, caller, id, scenario))
+}
+
+pub fn summary_reply(
+  state: State,
+  caller: SignedIn<Text>,
+  id: Str,
+  scenario_id: Str,
+) -> ScenarioSummary {
+  viewer = access.viewer_for(state, caller, id)
+  reports.scenario_summary(
+    access.read_study(state, viewer),
+    access.read_results(state, viewer),
+    access.read_scenario(state, viewer, scenario_id),
+  )
+}
+
+fn show_plan(
+  caller: SignedIn<Text>,
+  request: Request,
+  id: Str,
+  scenario: Str,
+  spending: Spending,
+) -> ScenarioPlan {
+  database.read(request, state => plan_reply(state, caller, id, scenario, spending.budget))
+}
+
+pub fn plan_reply(
+  state: State,
+  caller: SignedIn<Text>,
+  id: Str,
+  scenario_id: Str,
+  budget: Budget,
+) -> ScenarioPlan {
+  viewer = access.viewer_for(state, caller, id)
+  reports.scenario_plan(
+    access.read_study(state, viewer),
+    access.read_results(state, viewer),
+    access.read_scenario(state, viewer, scenario_id),
+    budget,
+  )
 }
 
 fn delete(caller: SignedIn<Text>, request: Request, id: Str, scenario: Str) -> Response {

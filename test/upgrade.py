@@ -57,6 +57,19 @@ def check_harm_is_counted(path, ann):
     }
 
 
+def check_scenario_counts_harm(path, ann):
+    shown = get(path, ann)
+    assert shown["packages"] == [{"cost": 0, "actions": [], "species_secured": 1}]
+    assert shown["cannot_be_secured"] == []
+    plan = get(f"{path}/best?budget=200", ann)
+    assert (plan["gained"], plan["given_up"]) == ([], ["Bilby"])
+
+
+def save_scenario(path, ann, **terms):
+    saved = json.loads(call("POST", f"{path}/scenarios", ann, {"title": "What if", **terms}))
+    return f"{path}/scenarios/{saved['id']}"
+
+
 os.mkdir("data", 0o700)
 with tarfile.open(OLD_STORE / "data.tar.xz") as archive:
     for file in archive:
@@ -74,6 +87,13 @@ try:
     plan = get(f"{paths['Closed']}/results/best?budget=200", ann)
     assert plan["secured"][1] == {"species": "Quoll", "best_action": "Signs", "chance": 80}
 
+    # Its scenarios count that harm all the same.
+    untermed = save_scenario(paths["Closed"], ann)
+    check_scenario_counts_harm(untermed, ann)
+    promised = save_scenario(paths["Closed"], ann, committed=["Bait", "Signs"])
+    plan = get(f"{promised}/best?budget=200", ann)
+    assert plan["not_secured"] == [{"species": "Quoll", "best_action": None, "harmed_by": "Bait", "chance": 10}]
+
     # The same study was left open, so it gets the new rule.
     call("POST", f"{paths['Open']}/close", ann)
     check_harm_is_counted(paths["Open"], ann)
@@ -87,11 +107,14 @@ try:
     call("POST", f"{unseen}/close", ann)
     plan = get(f"{unseen}/results/best?budget=1", ann)
     assert plan["secured"] == [{"species": "\u200b", "best_action": "\ufeff \u00ad", "chance": 90}]
+    terms = {"committed": ["\ufeff \u00ad"], "must_secure": ["\u200b"]}
+    assert get(save_scenario(unseen, ann, **terms), ann)["terms"] == terms
 
     server.terminate()
     assert server.wait(10) == 0, "the server didn't stop cleanly"
     server = start()
     check_old_replies(ann)
     check_harm_is_counted(paths["Open"], ann)
+    check_scenario_counts_harm(untermed, ann)
 finally:
     server.kill()
