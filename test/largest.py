@@ -1,13 +1,15 @@
 #!/usr/bin/env python3
 """Runs the largest allowed study through the built server, kills it, and checks what it then
 reports against exact fractions worked out here. With so many experts nothing goes unestimated, so a
-second study of the same size has only three, who skip half of it."""
+second study of the same size has only three, who skip half of it. Each study's scenarios are checked
+in the same way."""
 import json
 import math
 import os
 import random
 import subprocess
 import time
+import urllib.error
 import urllib.request
 from fractions import Fraction
 
@@ -130,7 +132,7 @@ def expected_out_of_reach(chances):
     ]
 
 
-def expected_outcomes(chances, package):
+def expected_outcomes(chances, package, level=LEVEL):
     """Returns what's shown of the species that the package secures, and of those that it doesn't."""
     secured, not_secured = [], []
     for at, (baseline, helped) in chances.items():
@@ -141,36 +143,49 @@ def expected_outcomes(chances, package):
         outcome = {"species": species[at], "best_action": name, "chance": shown_chance(chance)}
         if worst is not None:
             outcome["harmed_by"] = actions[worst]["name"]
-        (secured if chance >= LEVEL else not_secured).append(outcome)
+        (secured if chance >= level else not_secured).append(outcome)
     return secured, not_secured
 
 
-def securing_packages(baseline, helped):
+def securing_packages(baseline, helped, level):
     """Returns the set of packages that secure a species, as a number with a bit for each package. It
     sorts them by their largest loss, and keeps those that have enough of a gain for it."""
     changes = sorted((chance - baseline, action) for action, chance in helped.items())
     losses = [(change, HAVING[action]) for change, action in changes if change < 0]
     secured, unsorted = 0, ALL_PACKAGES
     for loss, harmed in losses + [(0, ALL_PACKAGES)]:
-        enough = ALL_PACKAGES if baseline + loss >= LEVEL else 0
+        enough = ALL_PACKAGES if baseline + loss >= level else 0
         for change, action in changes:
-            if change > 0 and baseline + change + loss >= LEVEL:
+            if change > 0 and baseline + change + loss >= level:
                 enough |= HAVING[action]
         secured |= unsorted & harmed & enough
         unsorted &= ~harmed
     return secured
 
 
-def expected_steps(chances):
-    """Returns the (cost, species secured) of each package that no other beats."""
+def flags(packages):
+    """Spells out a set of packages, with a "1" or a "0" at each one's number."""
+    return f"{packages:0{2**ACTIONS}b}"[::-1]
+
+
+def times_in_sets(sets):
+    """Counts the sets that each package is in. It adds them in binary, with a set for each digit."""
+    digits = [0] * SPECIES.bit_length()
+    for carry in sets:
+        for place, digit in enumerate(digits):
+            digits[place], carry = digit ^ carry, digit & carry
+    return [int("".join(column), 2) for column in zip(*map(flags, reversed(digits)))]
+
+
+def expected_steps(chances, level=LEVEL, new_costs={}, allowed=ALL_PACKAGES):
+    """Returns the (cost, species secured) of each allowed package that no other beats."""
     costs = [0]
     for action in actions:
-        costs += [cost + action["cost"] for cost in costs]
-    rows = [f"{securing_packages(*each):0{len(costs)}b}"[::-1] for each in chances.values()]
-    counts = [column.count("1") for column in zip(*rows)]
+        costs += [cost + new_costs.get(action["name"], action["cost"]) for cost in costs]
+    counts = times_in_sets(securing_packages(*each, level) for each in chances.values())
 
     steps = []
-    for cost, count in sorted((cost, -count) for cost, count in zip(costs, counts)):
+    for cost, count in sorted((cost, -count) for cost, count, flag in zip(costs, counts, flags(allowed)) if flag == "1"):
         if not steps or -count > steps[-1][1]:
             steps.append((cost, -count))
     return steps
@@ -215,6 +230,104 @@ def check_reports(path, owner, sheets):
     return len(steps)
 
 
+def allowed_packages(terms, chances):
+    having = {action["name"]: HAVING[at] for at, action in enumerate(actions)}
+    allowed = ALL_PACKAGES
+    for name in terms.get("committed", []):
+        allowed &= having[name]
+    for name in terms.get("ruled_out", []):
+        allowed &= ~having[name]
+    for one, other in terms.get("not_together", []):
+        allowed &= ~(having[one] & having[other])
+    for name in terms.get("must_secure", []):
+        at = species.index(name)
+        allowed &= securing_packages(*chances[at], terms.get("secure_at", LEVEL)) if at in chances else 0
+    return allowed
+
+
+def split_by_first(changes, packages):
+    """Yields each change with the packages in which it's the first to appear, and 0 with the rest."""
+    for change, action in changes:
+        yield change, packages & HAVING[action]
+        packages &= ~HAVING[action]
+    yield 0, packages
+
+
+def highest_chance(baseline, helped, allowed):
+    changes = sorted((chance - baseline, action) for action, chance in helped.items())
+    return max(
+        baseline + gain + loss
+        for loss, harmed in split_by_first([each for each in changes if each[0] < 0], allowed)
+        for gain, packages in split_by_first([each for each in changes[::-1] if each[0] > 0], harmed)
+        if packages
+    )
+
+
+def save_scenario(path, owner, terms):
+    """Returns its path, or none if it's impossible."""
+    try:
+        saved = call("save a scenario", "POST", f"{path}/scenarios", owner, {"title": longest_name(0), **terms})
+    except urllib.error.HTTPError as refusal:
+        assert (refusal.code, json.load(refusal)["error"]) == (409, "impossible")
+        return None
+    return f"{path}/scenarios/{saved['id']}"
+
+
+def check_scenario(path, owner, chances, terms):
+    """Returns whether the terms allow any package."""
+    level, allowed = terms.get("secure_at", LEVEL), allowed_packages(terms, chances)
+    saved = save_scenario(path, owner, terms)
+    assert (saved is None) == (allowed == 0)
+    if saved is None:
+        return False
+
+    shown = call("scenario", "GET", saved, owner)
+    steps = expected_steps(chances, level, terms.get("costs", {}), allowed)
+    assert (shown["terms"], shown["secure_at"]) == (terms, level)
+    assert [(step["cost"], step["species_secured"]) for step in shown["packages"]] == steps
+    assert [(lost["species"], lost["best_chance"]) for lost in shown["cannot_be_secured"]] == [
+        (species[at], shown_chance(best))
+        for at, each in chances.items()
+        if (best := highest_chance(*each, allowed)) < level
+    ]
+
+    for step in shown["packages"]:
+        package = [at for at, action in enumerate(actions) if action["name"] in step["actions"]]
+        assert allowed >> sum(1 << at for at in package) & 1
+        if step in (shown["packages"][0], shown["packages"][-1]):
+            plan = call("a scenario's best", "GET", f"{saved}/best?budget={step['cost']}", owner)
+            own = call("best", "GET", f"{path}/results/best?budget={step['cost']}", owner)
+            assert (plan["actions"], plan["cost"]) == (step["actions"], step["cost"])
+            assert (plan["secured"], plan["not_secured"]) == expected_outcomes(chances, package, level)
+            now, before = ({outcome["species"] for outcome in each["secured"]} for each in (plan, own))
+            assert (plan["gained"], plan["given_up"]) == (sorted(now - before), sorted(before - now))
+    return True
+
+
+def check_scenarios(path, owner, sheets):
+    """Returns whether each of its scenarios was possible."""
+    chances = exact_chances(pool(sheets))
+    names = [action["name"] for action in actions]
+    costs = {name: rng.randrange(10**14 + 1) for name in names}
+    needy = next(at for at, (baseline, helped) in chances.items() if baseline < 60 <= max(helped.values()))
+    scenarios = [
+        {
+            "secure_at": 60,
+            "costs": costs,
+            "committed": names[15:],
+            "ruled_out": names[3:5],
+            "not_together": [rng.sample(names, 2) for _ in range(6)],
+            "must_secure": [species[needy]],
+        },
+        # Every best chance is shown, and every pair of actions is kept apart.
+        {"secure_at": 100, "not_together": [[one, other] for one in names for other in names if one < other]},
+        # The most work: nearly every package passes each of the most terms that there can be.
+        {"secure_at": 1, "costs": costs, "not_together": [names[:2]] * 120, "must_secure": species},
+        {"secure_at": 1, "must_secure": species},
+    ]
+    return [check_scenario(path, owner, chances, terms) for terms in scenarios]
+
+
 def run_study(owner, experts, sheets):
     """Has one expert send each sheet, and closes the study. Returns its path."""
     study = {"title": longest_name(0), "secure_at": LEVEL, "actions": actions, "species": species}
@@ -242,6 +355,8 @@ try:
     assert call("show", "GET", path, owner)["species"] == species
     assert len(call("list people", "GET", f"{path}/people", owner)["people"]) == EXPERTS + 1
     package_count = check_reports(path, owner, sheets) + check_reports(patchy_path, owner, patchy_sheets)
+    assert check_scenarios(path, owner, sheets) == [True, True, True, True]
+    assert check_scenarios(patchy_path, owner, patchy_sheets) == [True, True, False, False]
     call("delete", "DELETE", path, owner)
 
     server.terminate()
