@@ -1124,17 +1124,34 @@ test "whatever fails, a scenario that's retried is saved once and deleted once" 
   })
 }
 
-test "a scenario that races with its study's deletion is refused, or goes with it" {
+test "a retry gets its first reply, though its author or its study has gone" {
+  with_server(() => {
+    ann = sign_up("ann")
+    (path, _) = workshop(ann)
+    max = seat(ann, path, "max", "manager").with_header("idempotency-key", "saving")
+    first = propose(max, path, "")
+    expect refusal(propose(max, path, `"must_secure":["Moth"]`)) == "409 key_reused"
+    expect ann.delete(path + each("", "/people/max")).status() == 204
+    again = propose(max, path, "")
+    expect again.status() == 201 and again.body == first.body
+  })
+}
+
+test "a scenario that races with its study's deletion or its author's removal is saved or refused" {
   with_server(() => {
     ann = sign_up("ann")
     (path, _) = workshop(ann)
     max = seat(ann, path, "max", "manager")
+    doomed = path + each("", "/people/max")
     statuses = simulate(only: [], () => tasks.map_index(2, turn => {
-      if turn == 0 { propose(max, path, "").status() } else { ann.delete(path).status() }
+      if turn == 0 { propose(max, path, "").status() } else { ann.delete(doomed).status() }
     }))
 
     // The store's rules would refuse a deletion that left a scenario behind.
     expect statuses[0] is 201 | 404 and statuses[1] == 204
+    if doomed != path {
+      expect scenario_titles(ann, path).is_empty() == (statuses[0] == 404)
+    }
   })
 }
 

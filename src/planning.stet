@@ -1,21 +1,23 @@
 // The routes by which managers save scenarios on a closed study, and read them.
+import error
 import format { Flat }
 import json { Json }
 import server/http { Created, Reply, Request, Response, SignedIn }
 import server/private_rows { Private }
+import server/saved_state { Tx }
 import server/verbs { Verbs }
 import ./access
 import ./closing { Spending }
 import ./reports { ScenarioPlan, ScenarioSummary }
-import ./scenario { work_out }
+import ./scenario { Draft, work_out }
 import ./state { State, database }
 import ./study { Budget, Name, NewName }
 import ./terms { Terms }
 
 pub fn add_routes(edit router: http.Router<Text>) {
-  // The longest terms are 100 KB, or six times that if their names are sent as JSON escapes.
-  // Working them out on the largest study is like closing it.
-  router.with(http.Options { max_body: 1 << 20, cpu: 1s }, group => {
+  // The longest terms are 100 KB, or six times that if their names are sent as JSON escapes. On the
+  // largest study, they take up to twice as long as closing it.
+  router.with(http.Options { max_body: 1 << 20, cpu: 2s }, group => {
     group.write("POST /studies/:id/scenarios", create)
   })
 
@@ -28,16 +30,42 @@ pub fn add_routes(edit router: http.Router<Text>) {
 data NewScenario is Json { title: NewName, terms: Flat<Terms> }
 data CreatedScenario is Json { id: Text }
 
+type Attempt = drafted(Draft) | refused(error.Error)
+
+// The search comes before the change, so that other writers don't wait for it. Its refusal is held
+// back until then, so that a retry gets its first reply whatever has happened since.
 fn create(caller: SignedIn<Text>, request: Request, id: Str, new: NewScenario) -> Response {
-  database.write(request, caller, (state, tx) => {
-    viewer = access.writer_for(state, tx, id)
-    species = access.read_results(state, viewer).species
-    study = access.read_study(state, viewer)
-    worked_out = work_out(Name(new.title), new.terms.value, study, species)
-    scenario_id = tx.new_id()
-    state.scenarios.insert((id, scenario_id), Private(id, worked_out))
-    Created(CreatedScenario { id: scenario_id }).respond()
+  attempt = database.read(
+    request,
+    state => Attempt.drafted(draft_for(state, caller, id, new)),
+  ) catch refusal {
+    Attempt.refused(refusal)
+  }
+
+  database.write(request, caller, (state, tx) => match attempt {
+    :drafted(draft) =>
+      Created(CreatedScenario { id: save(edit state, edit tx, id, draft) }).respond()
+    :refused(refusal) => fail refusal
   })
+}
+
+fn draft_for(state: State, caller: SignedIn<Text>, id: Str, new: NewScenario) -> Draft {
+  viewer = access.viewer_for(state, caller, id)
+  species = access.read_results(state, viewer).species
+  work_out(Name(new.title), new.terms.value, access.read_study(state, viewer), species)
+}
+
+// Returns the new scenario's id. Its study, or its author's seat, may have gone during the search.
+fn save(edit state: State, edit tx: Tx, id: Str, draft: Draft) -> Text {
+  viewer = access.writer_for(state, tx, id)
+  species = access.read_results(state, viewer).species
+  if draft.species != species or draft.study != access.read_study(state, viewer) {
+    panic("a closed study never changes")
+  }
+
+  scenario_id = tx.new_id()
+  state.scenarios.insert((id, scenario_id), Private(id, draft.scenario))
+  scenario_id
 }
 
 pub data Listed is Json { id: Text, title: Text }

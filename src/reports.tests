@@ -251,7 +251,7 @@ fn terms_of(wishes: [Wish]) -> Terms {
 }
 
 fn World.scenario(self, wishes: [Wish]) -> Scenario {
-  scenario.work_out("What if", terms_of(wishes), @study(), @results().species)
+  scenario.work_out("What if", terms_of(wishes), @study(), @results().species).scenario
 }
 
 test "a scenario gets the model's package at every budget, or is refused as the model is" (

@@ -14,8 +14,15 @@ pub data Scenario {
   best_chances: List<Points?>,  // By the species' position. It's none if everyone skipped it.
 }
 
+// A scenario that's ready to save, with what it was worked out from. Only `work_out` makes one.
+pub type Draft {
+  pub readonly scenario: Scenario,
+  pub readonly study: Study,
+  pub readonly species: List<Pooled?>,
+}
+
 // Fails if the terms aren't valid, or allow no package.
-pub fn work_out(title: Name, sent: Terms, study: Study, species: [Pooled?]) -> Scenario {
+pub fn work_out(title: Name, sent: Terms, study: Study, species: [Pooled?]) -> Draft {
   terms = sent.spelled_as(study)
   revised = terms.applied_to(study)
   allowed = terms.allowed_packages(revised, species)
@@ -23,10 +30,12 @@ pub fn work_out(title: Name, sent: Terms, study: Study, species: [Pooled?]) -> S
     fail error.conflict("No package meets all of these terms.", code: "impossible")
   }
 
-  Scenario {
+  scenario = Scenario {
     title,
     terms,
     choices: search.frontier_among(allowed, revised.actions, species, revised.secure_at),
     best_chances: ceiling.best_chances(allowed, revised.actions, species),
   }
+
+  Draft { scenario, study, species }
 }

@@ -73,13 +73,20 @@ pub fn Terms.allowed_packages(self, study: Study, species: [Pooled?]) -> List<Pa
   committed = package_of(@committed else [], study)
   ruled_out = package_of(@ruled_out else [], study)
   pairs = (@not_together else []).map(pair => package_of(pair, study))
-  required = outlooks_of(@must_secure else [], study, species)
-  search.all_packages(study.actions).filter(package => {
+  var allowed = search.all_packages(study.actions).filter(package => {
     is_within(committed, package)
       and is_within(package, ~ruled_out)
       and not pairs.any(pair => is_within(pair, package))
-      and required.all(outlook => outlook.is_secured_by(package))
   })
+
+  for at, name in study.species {
+    if (@must_secure else []).has(name) {
+      outlook = securing.outlook(species[at], study.secure_at)
+      allowed.retain(package => outlook.is_secured_by(package))
+    }
+  }
+
+  allowed
 }
 
 fn package_of(names: [Name], study: Study) -> Package {
@@ -89,15 +96,4 @@ fn package_of(names: [Name], study: Study) -> Package {
   }
 
   package
-}
-
-fn outlooks_of(names: [Name], study: Study, species: [Pooled?]) -> List<securing.Outlook> {
-  var outlooks = List<securing.Outlook>()
-  for at, name in study.species {
-    if names.has(name) {
-      outlooks.push(securing.outlook(species[at], study.secure_at))
-    }
-  }
-
-  outlooks
 }
