@@ -154,9 +154,10 @@ def securing_packages(baseline, helped, level):
     losses = [(change, HAVING[action]) for change, action in changes if change < 0]
     secured, unsorted = 0, ALL_PACKAGES
     for loss, harmed in losses + [(0, ALL_PACKAGES)]:
-        enough = ALL_PACKAGES if baseline + loss >= level else 0
+        needed = level - baseline - loss
+        enough = ALL_PACKAGES if needed <= 0 else 0
         for change, action in changes:
-            if change > 0 and baseline + change + loss >= level:
+            if change >= needed and change > 0:
                 enough |= HAVING[action]
         secured |= unsorted & harmed & enough
         unsorted &= ~harmed
@@ -255,11 +256,11 @@ def split_by_first(changes, packages):
 
 def highest_chance(baseline, helped, allowed):
     changes = sorted((chance - baseline, action) for action, chance in helped.items())
-    return max(
-        baseline + gain + loss
-        for loss, harmed in split_by_first([each for each in changes if each[0] < 0], allowed)
-        for gain, packages in split_by_first([each for each in changes[::-1] if each[0] > 0], harmed)
-        if packages
+    losses, gains = [each for each in changes if each[0] < 0], [each for each in changes[::-1] if each[0] > 0]
+    return baseline + max(
+        loss + next(gain for gain, packages in split_by_first(gains, harmed) if packages)
+        for loss, harmed in split_by_first(losses, allowed)
+        if harmed
     )
 
 
