@@ -26,8 +26,19 @@ pub fn repeated(field: Str) -> error.Error {
   error.with_field(error.bad_request("is listed twice", code: "repeated"), field)
 }
 
+// Whether `spelled` is one of the known names, and the same name as `sent`.
+pub spec fn is_spelling(spelled: Name, sent: Name, known: [Name]) -> Bool {
+  known.has(spelled) and key_of(spelled) == key_of(sent)
+}
+
+pub spec fn are_spellings(spelled: [Name], sent: [Name], known: [Name]) -> Bool {
+  spelled.size == sent.size and every at, name in spelled { is_spelling(name, sent[at], known) }
+}
+
 // Returns a list of names as the study spells them. `known` is its actions' names, or its species'.
 pub fn spell_all(sent: [Name], known: [Name], field: Str) -> List<Name> {
+  claim if succeeds { are_spellings(result, sent, known) }
+
   known_positions = positions(known)
   var spelled = List<Name>(), seen = Set<Int>()
   for index, name in sent {

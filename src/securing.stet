@@ -40,6 +40,13 @@ pub inline fn is_within(a: Package, b: Package) -> Bool {
   (a & ~b) == 0
 }
 
+pub inline fn are_apart(a: Package, b: Package) -> Bool {
+  claim result
+    == every action in 0..max_actions { not (includes(a, action) and includes(b, action)) }
+
+  (a & b) == 0
+}
+
 // How a species' chance is worked out. A study keeps the rule that it was closed under, which for
 // an old one may be `best_action_only`, in old_rule.stet.
 pub type Rule = best_action_only | gain_less_loss
@@ -96,6 +103,9 @@ pub spec fn is_credit(credit: Credit, pooled: Pooled, package: Package, rule: Ru
 
 pub fn credit(pooled: Pooled, package: Package, rule: Rule) -> Credit {
   claim is_credit(result, pooled, package, rule)
+  claim if rule == :gain_less_loss {
+    is_net(result.chance, pooled.baseline, gain_in(pooled, package), loss_in(pooled, package))
+  }
 
   // A species is never counted as secure while it's credited with too low a chance, or the reverse.
   claim every level: Level {
@@ -118,13 +128,47 @@ pub fn credit(pooled: Pooled, package: Package, rule: Rule) -> Credit {
   }
 }
 
+// The one action and size that `is_largest` describes.
+pub spec fn largest_of(
+  effect: Effect,
+  pooled: Pooled,
+  package: Package,
+  end: Int,
+) -> (ActionPosition?, Mean) {
+  require 0 <= end <= max_actions
+  claim is_largest(result.0, result.1, effect, pooled, package, end)
+
+  if end == 0 { return (none, pooling.no_change) }
+  earlier = largest_of(effect, pooled, package, end - 1)
+  own = effect_of(pooled, end - 1, effect)
+  if includes(package, end - 1) and is_stronger(own, earlier.1, effect) {
+    (end - 1, own)
+  } else {
+    earlier
+  }
+}
+
+pub spec fn gain_in(pooled: Pooled, package: Package) -> Mean {
+  largest_of(:gain, pooled, package, max_actions).1
+}
+
+pub spec fn loss_in(pooled: Pooled, package: Package) -> Mean {
+  largest_of(:loss, pooled, package, max_actions).1
+}
+
+// The species' chance in the package with harm counted, as it's shown, in hundredths of a point.
+pub spec fn shown_chance(pooled: Pooled, package: Package) -> Int {
+  pooling.shown_net(pooled.baseline, gain_in(pooled, package), loss_in(pooled, package))
+}
+
 // Returns the first action that has the largest gain, or the largest loss, and its improvement.
 pub fn largest(effect: Effect, pooled: Pooled, package: Package) -> (ActionPosition?, Mean) {
   claim is_largest(result.0, result.1, effect, pooled, package, max_actions)
+  claim result == largest_of(effect, pooled, package, max_actions)
 
   var found: ActionPosition? = none, size = pooling.no_change
   for action in 0..max_actions {
-    invariant is_largest(found, size, effect, pooled, package, action)
+    invariant (found, size) == largest_of(effect, pooled, package, action)
 
     own = pooled.effect(action, effect)
     if includes(package, action) and own.outdoes(size, effect) {

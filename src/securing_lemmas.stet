@@ -60,3 +60,23 @@ pub proof fn one_action_can_do(pooled: Pooled, level: Level, action: ActionPosit
 
   prove withstands(pooled, action, action, level)
 }
+
+// The chance that's shown reaches a level just if the package secures the species.
+pub proof fn shown_chance_decides(pooled: Pooled, package: Package, level: Level) {
+  claim (shown_chance(pooled, package) >= level * 100)
+    == is_secured(pooled, level, package, :gain_less_loss)
+
+  (action, gain) = largest_of(:gain, pooled, package, max_actions)
+  (harmed_by, loss) = largest_of(:loss, pooled, package, max_actions)
+  the_largest_decide(pooled, package, action, gain, harmed_by, loss, level)
+  pooling.shown_net_reaches(pooled.baseline, gain, loss, level)
+}
+
+pub proof fn a_plan_shows_the_same_chance(pooled: Pooled, package: Package) {
+  claim credit(pooled, package, :gain_less_loss).chance.as_chance().units
+    == shown_chance(pooled, package)
+
+  chance = credit(pooled, package, :gain_less_loss).chance
+  (gain, loss) = (gain_in(pooled, package), loss_in(pooled, package))
+  pooling.net_is_shown(pooled.baseline, gain, loss, chance, chance.as_chance())
+}

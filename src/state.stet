@@ -253,14 +253,26 @@ pub fn State.owner_of(self, study_id: Str) -> Text {
 }
 
 pub fn State.remove_study(edit self, study_id: Str) {
+  claim if (old self).has_only_true_results() { @has_only_true_results() }
+
   // A new table won't compile until it's listed here.
   State { studies: _, seats: _, sheets: _, results: _, scenarios: _ } = self
 
+  spec before = self
   @studies.remove(study_id)
   _ = @seats.remove_range(:under(study_id))
   _ = @sheets.remove_range(:under(study_id))
   @results.remove(study_id)
   _ = @scenarios.remove_range(:under(study_id))
+  prove every id: Text {
+    if id != study_id and before.has_true_results(id) { @has_true_results(id) }
+  } by {
+    prove every keys: List<(Text, Text)> {
+      every sheets: List<Sheet> {
+        if before.are_all_sheets(id, keys, sheets) { @are_all_sheets(id, keys, sheets) }
+      }
+    }
+  }
 }
 
 fn State.is_managed_by(self, study_id: Str, member_id: Str) -> Bool {
