@@ -76,9 +76,13 @@ spec fn are_out_of_reach(listed: [OutOfReach], study: Study, results: Results, e
 }
 
 spec fn OutOfReach.describes(self, study: Study, pooled: Pooled) -> Bool {
-  skipped = range_list(0, study.actions.size).filter(at => not securing.is_estimated(pooled, at))
-  is_best_chance(@best_chance, pooled)
-    and @actions_not_estimated == skipped.map(at => study.actions[at].name)
+  is_best_chance(@best_chance, pooled) and @actions_not_estimated == skipped_names(study, pooled)
+}
+
+spec fn skipped_names(study: Study, pooled: Pooled) -> [Text] {
+  range_list(0, study.actions.size)
+    .filter(at => not securing.is_estimated(pooled, at))
+    .map(at => study.actions[at].name)
 }
 
 spec fn is_best_chance(best: Points, pooled: Pooled) -> Bool {

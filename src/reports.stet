@@ -1,5 +1,5 @@
 // Puts names to a closed study's results, in the shapes that managers are sent.
-part report_specs, scenario_reports
+part report_specs, scenario_reports, scenario_specs
 
 import error
 import format { Flat }
@@ -115,6 +115,13 @@ pub fn plan(study: Study, results: Results, budget: Budget) -> Plan {
         and result.cost == choice.cost
         and result.secured.size == choice.secured
     }
+  }
+
+  // This is for a scenario, whose packages are the best of just those that it allows.
+  claim if results.species.size == study.species.size {
+    search.best_within(results.choices, budget) is some(best)
+      and result.describes(study, results, best.package)
+      and result.cost == best.cost
   }
 
   // A manager who pays for the actions that are named spends just what's reported.

@@ -3,7 +3,9 @@
 import error
 import ./ceiling
 import ./pooling { Points, Pooled }
-import ./search { Choice }
+import ./results { Results }
+import ./search { Choice, exact_cost, exact_count }
+import ./securing { Package, shown_chance }
 import ./study { Name, Study }
 import ./terms { Terms }
 
@@ -14,15 +16,96 @@ pub data Scenario {
   best_chances: List<Points?>,  // By the species' position. It's none if everyone skipped it.
 }
 
+// Whether it has the best of the packages that its terms allow, with their true costs and counts,
+// and the highest chances that any of those gives. `revised` is its study, with the terms applied.
+pub spec fn Scenario.fits(self, revised: Study, species: [Pooled?]) -> Bool {
+  (actions, level) = (revised.actions, revised.secure_at)
+  @terms.require_only_known_names(revised)
+    and @choices.size > 0
+    and (every choice in @choices {
+      @terms.allow(choice.package, revised, species)
+        and search.is_accurate(choice, actions, species, level, :gain_less_loss)
+    })
+    and (every package: Package {
+      if @terms.allow(package, revised, species) {
+        search.is_matched(package, @choices, actions, species, level, :gain_less_loss)
+      }
+    })
+    and search.are_rising(@choices)
+    and every at, each in species {
+      if each is some(pooled) {
+        @best_chances.get(at) is some(some(best))
+          and @is_best_chance(best, pooled, revised, species)
+      }
+    }
+}
+
+// Whether an allowed package gives the species this chance, and none gives it more.
+pub spec fn Scenario.is_best_chance(
+  self,
+  best: Points,
+  pooled: Pooled,
+  revised: Study,
+  species: [Pooled?],
+) -> Bool {
+  (any package: Package {
+    @terms.allow(package, revised, species) and shown_chance(pooled, package) == best.units
+  })
+    and every package: Package {
+      if @terms.allow(package, revised, species) { shown_chance(pooled, package) <= best.units }
+    }
+}
+
+// Whether the package is allowed and fits the budget, and no allowed rival that fits secures more
+// species, or as many for less.
+pub spec fn Scenario.is_best_within(
+  self,
+  package: Package,
+  budget: Int,
+  revised: Study,
+  species: [Pooled?],
+) -> Bool {
+  (actions, level) = (revised.actions, revised.secure_at)
+  (cost, count) =
+    (exact_cost(actions, package), exact_count(species, level, package, :gain_less_loss))
+  @terms.allow(package, revised, species) and cost <= budget and every rival: Package {
+    if @terms.allow(rival, revised, species) and exact_cost(actions, rival) <= budget {
+      rivals_count = exact_count(species, level, rival, :gain_less_loss)
+      rivals_count < count or (rivals_count == count and exact_cost(actions, rival) >= cost)
+    }
+  }
+}
+
+// The study's results with this scenario's packages. It counts harm, whichever rule they were
+// under.
+pub fn Scenario.applied_to(self, results: Results) -> Results {
+  claim result.species == results.species and result.rule == :gain_less_loss
+
+  Results { ..results, choices: @choices, rule: :gain_less_loss }
+}
+
 // A scenario that's ready to save, with what it was worked out from. Only `work_out` makes one.
 pub type Draft {
   pub readonly scenario: Scenario,
   pub readonly study: Study,
   pub readonly species: List<Pooled?>,
 }
+  claim @scenario.fits(@scenario.terms.applied_to(@study), @species)
 
 // Fails if the terms aren't valid, or allow no package.
 pub fn work_out(title: Name, sent: Terms, study: Study, species: [Pooled?]) -> Draft {
+  claim if succeeds {
+    result.scenario.title == title
+      and result.scenario.terms.are_as_sent(sent, study)
+      and result.study == study
+      and result.species == species
+  }
+
+  // Valid terms are only called impossible if they are.
+  claim if sent.spelled_as(study) returns terms {
+    succeeds == any package: Package { terms.allow(package, terms.applied_to(study), species) }
+  }
+
   terms = sent.spelled_as(study)
   revised = terms.applied_to(study)
   allowed = terms.allowed_packages(revised, species)

@@ -4,13 +4,36 @@ part of reports
 pub data ScenarioSummary is Json { title: Text, terms: Terms, results: Flat<Summary> }
 
 pub fn scenario_summary(study: Study, results: Results, scenario: Scenario) -> ScenarioSummary {
+  spec in_scenario = scenario.terms.applied_to(study)
+  spec listed = result.results.value
+  claim result.title == scenario.title and identical(result.terms, scenario.terms)
+  claim listed.closed_at == results.closed_at and listed.experts == results.experts
+  claim listed.secure_at == in_scenario.secure_at
+  claim are_steps(listed.packages, in_scenario, scenario.choices)
+  claim if scenario.fits(in_scenario, results.species) {
+    are_beyond(listed.cannot_be_secured, scenario, in_scenario, results, end: study.species.size)
+  }
+
+  claim listed.not_estimated == unknown_species(study, results)
+
+  // Nobody is shown a package that breaks a promise, or has a vetoed action or both of a pair.
+  claim if scenario.fits(in_scenario, results.species) and study.has_distinct_names() {
+    every step in listed.packages { meets_terms(step.actions, scenario.terms) }
+  } by {
+    prove every choice in scenario.choices {
+      meets_terms(names_in(in_scenario, choice.package), scenario.terms)
+    } by {
+      allowed_names_meet_the_terms(scenario.terms, in_scenario, results.species, choice.package)
+    }
+  }
+
   revised = scenario.terms.applied_to(study)
   shown = Summary {
     closed_at: results.closed_at,
     experts: results.experts,
     secure_at: revised.secure_at,
     packages: steps_of(revised, scenario.choices),
-    cannot_be_secured: out_of_scenarios_reach(revised, results, scenario.best_chances),
+    cannot_be_secured: out_of_scenarios_reach(scenario, revised, results),
     not_estimated: not_estimated(revised, results),
   }
 
@@ -18,16 +41,25 @@ pub fn scenario_summary(study: Study, results: Results, scenario: Scenario) -> S
 }
 
 fn out_of_scenarios_reach(
-  study: Study,
+  scenario: Scenario,
+  revised: Study,
   results: Results,
-  best_chances: [Points?],
 ) -> List<OutOfReach> {
+  claim if scenario.fits(revised, results.species) {
+    are_beyond(result, scenario, revised, results, end: revised.species.size)
+  }
+
   var listed = List<OutOfReach>()
-  for at, species in study.species {
+  for at, species in revised.species {
+    invariant if scenario.fits(revised, results.species) {
+      are_beyond(listed, scenario, revised, results, end: at)
+    }
+
     pooled = results.species[at] else continue
-    best_chance = best_chances[at] else panic("an estimated species has a best chance")
-    if best_chance.units < study.secure_at * 100 {
-      actions_not_estimated = action_names(study, securing.skipped_actions(pooled))
+    best_chance = scenario.best_chances[at] else panic("an estimated species has a best chance")
+    proof the_best_chance_decides(scenario, best_chance, pooled, revised, results.species)
+    if best_chance.units < revised.secure_at * 100 {
+      actions_not_estimated = action_names(revised, securing.skipped_actions(pooled))
       listed.push(OutOfReach { species, best_chance, actions_not_estimated })
     }
   }
@@ -45,14 +77,54 @@ pub fn scenario_plan(
   scenario: Scenario,
   budget: Budget,
 ) -> ScenarioPlan {
+  spec in_scenario = scenario.terms.applied_to(study)
+  spec is_sound =
+    scenario.fits(in_scenario, results.species) and results.species.size == study.species.size
+  claim if is_sound {
+    succeeds == any package: Package {
+      scenario.terms.allow(package, in_scenario, results.species)
+        and search.exact_cost(in_scenario.actions, package) <= budget
+    }
+  }
+
+  claim if is_sound and succeeds {
+    any choice in scenario.choices {
+      scenario.is_best_within(choice.package, budget, in_scenario, results.species)
+        and result.plan.value.describes(in_scenario, scenario.applied_to(results), choice.package)
+        and result.plan.value.cost == search.exact_cost(in_scenario.actions, choice.package)
+    }
+  }
+
+  claim if succeeds {
+    own_plan = plan(study, results, budget)
+    result.gained == names_only_in(result.plan.value, own_plan)
+      and result.given_up == names_only_in(own_plan, result.plan.value)
+  }
+
+  // Whoever pays for the actions that are named stays within the budget and keeps every term.
+  claim if is_sound and succeeds and study.has_distinct_names() {
+    price_of(in_scenario, result.plan.value.actions) <= budget
+      and result.plan.value.keeps(scenario.terms)
+  }
+
   cheapest = scenario.choices[0].cost
   if budget < cheapest {
     fail error.conflict("The cheapest allowed package costs {cheapest}.", code: "over_budget")
   }
 
-  // A scenario counts harm, whichever rule its study was closed under.
-  revised = Results { ..results, choices: scenario.choices, rule: :gain_less_loss }
-  shown = plan(scenario.terms.applied_to(study), revised, budget)
+  (revised, counted) = (scenario.terms.applied_to(study), scenario.applied_to(results))
+  shown = plan(revised, counted, budget)
+  spec best = search.best_within(counted.choices, budget)?.package else 0
+  prove if is_sound {
+    scenario.is_best_within(best, budget, revised, results.species)
+  }
+
+  prove if is_sound and study.has_distinct_names() {
+    shown.keeps(scenario.terms) and price_of(revised, shown.actions) <= budget
+  } by {
+    an_allowed_plan_keeps_the_terms(shown, scenario.terms, revised, counted, best)
+  }
+
   own = plan(study, results, budget)
   gained = secured_only_by(shown, own)
   given_up = secured_only_by(own, shown)
@@ -61,6 +133,8 @@ pub fn scenario_plan(
 
 // The species that one plan secures and the other doesn't, in the study's order.
 fn secured_only_by(one: Plan, other: Plan) -> List<Text> {
+  claim result == names_only_in(one, other)
+
   one.secured
     .filter(outcome => not other.secured.any(rival => rival.species == outcome.species))
     .map(outcome => copy outcome.species)

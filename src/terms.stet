@@ -53,10 +53,20 @@ pub spec fn Terms.are_as_sent(self, sent: Terms, study: Study) -> Bool {
     and is_spelled_list(@must_secure, sent.must_secure, study.species)
 }
 
+// Whether each action that has to be bought, and each species that has to be secured, is the
+// study's.
+pub spec fn Terms.require_only_known_names(self, study: Study) -> Bool {
+  (every name in @committed else [] {
+    any action in study.actions { action.name == name }
+  }) and every name in @must_secure else [] { study.species.has(name) }
+}
+
 // Returns the same terms in the study's spelling, which is how the rest of the code expects them.
 // Fails if a name is unknown, or is repeated within one list, one pair or the costs.
 pub fn Terms.spelled_as(self, study: Study) -> Terms {
-  claim if succeeds { result.are_as_sent(self, study) }
+  claim if succeeds {
+    result.are_as_sent(self, study) and result.require_only_known_names(study)
+  }
 
   actions = study.actions.map(action => action.name)
   Terms {
