@@ -93,7 +93,7 @@ pub fn unseal_into_results(edit state: State, viewer: Viewer, now: Moment) {
 }
 
 // A study's results and its scenarios are for its managers, once it's closed.
-pub fn permit_results(state: State, viewer: Viewer) {
+fn permit_results(state: State, viewer: Viewer) {
   claim succeeds == (viewer.role != :expert and state.results.has(viewer.study_id))
 
   viewer.permit(:manage)
@@ -111,7 +111,24 @@ pub fn read_results(state: State, viewer: Viewer) -> Results {
 }
 
 pub fn read_scenario(state: State, viewer: Viewer, scenario_id: Str) -> Scenario {
+  claim succeeds
+    == (viewer.role != :expert
+      and state.results.has(viewer.study_id)
+      and state.scenarios.has((viewer.study_id, scenario_id)))
+
   permit_results(state, viewer)
   stored = error.found(state.scenarios.get((viewer.study_id, scenario_id)))
   stored.read(viewer.study_reader) else panic("a scenario is owned by its study")
+}
+
+// Returns each one with its id. Later ids sort after earlier ones, so the oldest comes first.
+pub fn read_scenarios(state: State, viewer: Viewer) -> List<(Text, Scenario)> {
+  permit_results(state, viewer)
+  state.scenarios.keys_in(:under(viewer.study_id)).map(key => {
+    stored = state.scenarios.get(key) else panic("the key was just listed")
+    (
+      copy key.1,
+      copy (stored.read(viewer.study_reader) else panic("a scenario is owned by its study")),
+    )
+  })
 }

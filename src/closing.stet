@@ -31,11 +31,11 @@ fn close(caller: SignedIn<Text>, request: Request, id: Str) -> Response {
   })
 }
 
-spec fn may_see_results(state: State, member_id: Str, id: Str) -> Bool {
+pub spec fn may_see_results(state: State, member_id: Str, id: Str) -> Bool {
   state.seats.row((id, member_id)) is some(:owner | :manager) and state.results.row(id) is not none
 }
 
-spec fn closed_study(state: State, id: Str) -> (Study, Results)? {
+pub spec fn closed_study(state: State, id: Str) -> (Study, Results)? {
   (try inside(state.studies.row(id)), try inside(state.results.row(id)))
 }
 

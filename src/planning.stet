@@ -7,10 +7,10 @@ import server/private_rows { Private }
 import server/saved_state { Tx }
 import server/verbs { Verbs }
 import ./access
-import ./closing { Spending }
+import ./closing { Spending, closed_study, may_see_results }
 import ./reports { ScenarioPlan, ScenarioSummary }
 import ./scenario { Draft, work_out }
-import ./state { State, database }
+import ./state { State, database, inside }
 import ./study { Budget, Name, NewName }
 import ./terms { Terms }
 
@@ -50,13 +50,33 @@ fn create(caller: SignedIn<Text>, request: Request, id: Str, new: NewScenario) -
 }
 
 fn draft_for(state: State, caller: SignedIn<Text>, id: Str, new: NewScenario) -> Draft {
+  claim if succeeds {
+    may_see_results(state, caller.id, id)
+      and closed_study(state, id) is some((study, saved))
+      and identical(result, work_out(Name(new.title), new.terms.value, study, saved.species))
+  }
+
   viewer = access.viewer_for(state, caller, id)
   species = access.read_results(state, viewer).species
   work_out(Name(new.title), new.terms.value, access.read_study(state, viewer), species)
 }
 
+// Whether nothing has changed but one scenario.
+spec fn has_the_same_except(after: State, before: State, key: (Text, Text)) -> Bool {
+  identical(after, State { ..before, scenarios: after.scenarios })
+    and after.scenarios.differs_only_at(before.scenarios, key)
+}
+
 // Returns the new scenario's id. Its study, or its author's seat, may have gone during the search.
 fn save(edit state: State, edit tx: Tx, id: Str, draft: Draft) -> Text {
+  claim succeeds == may_see_results(old state, old tx.user_id, id)
+  claim if succeeds {
+    (old state).scenarios.row((id, result)) is none
+      and inside(state.scenarios.row((id, result))) is some(kept)
+      and identical(kept, draft.scenario)
+      and has_the_same_except(state, old state, (id, result))
+  }
+
   viewer = access.writer_for(state, tx, id)
   species = access.read_results(state, viewer).species
   if draft.species != species or draft.study != access.read_study(state, viewer) {
@@ -75,15 +95,21 @@ fn list(caller: SignedIn<Text>, request: Request, id: Str) -> Listing {
   database.read(request, state => list_reply(state, caller, id))
 }
 
-// Later ids sort after earlier ones, so the oldest comes first.
 pub fn list_reply(state: State, caller: SignedIn<Text>, id: Str) -> Listing {
-  viewer = access.viewer_for(state, caller, id)
-  access.permit_results(state, viewer)
-  scenarios = state.scenarios.keys_in(:under(id)).map(key => {
-    Listed { id: key.1, title: access.read_scenario(state, viewer, key.1).title }
-  })
+  spec keys = state.scenarios.keys_in(:under(id))
+  claim succeeds == may_see_results(state, caller.id, id)
+  claim if succeeds {
+    result.scenarios.size == keys.size and every at, listed in result.scenarios {
+      listed.id == keys[at].1 and inside(state.scenarios.row(keys[at]))?.title == listed.title
+    }
+  }
 
-  Listing { scenarios }
+  saved = access.read_scenarios(state, access.viewer_for(state, caller, id))
+  Listing { scenarios: saved.map(((key, scenario)) => Listed { id: key, title: scenario.title }) }
+}
+
+spec fn may_see_scenario(state: State, member_id: Str, id: Str, scenario_id: Str) -> Bool {
+  may_see_results(state, member_id, id) and state.scenarios.row((id, scenario_id)) is not none
 }
 
 fn show_summary(
@@ -101,6 +127,13 @@ pub fn summary_reply(
   id: Str,
   scenario_id: Str,
 ) -> ScenarioSummary {
+  claim succeeds == may_see_scenario(state, caller.id, id, scenario_id)
+  claim if succeeds {
+    closed_study(state, id) is some((study, saved))
+      and inside(state.scenarios.row((id, scenario_id))) is some(scenario)
+      and identical(result, reports.scenario_summary(study, saved, scenario))
+  }
+
   viewer = access.viewer_for(state, caller, id)
   reports.scenario_summary(
     access.read_study(state, viewer),
@@ -126,6 +159,13 @@ pub fn plan_reply(
   scenario_id: Str,
   budget: Budget,
 ) -> ScenarioPlan {
+  claim if succeeds {
+    may_see_scenario(state, caller.id, id, scenario_id)
+      and closed_study(state, id) is some((study, saved))
+      and inside(state.scenarios.row((id, scenario_id))) is some(scenario)
+      and result == reports.scenario_plan(study, saved, scenario, budget)
+  }
+
   viewer = access.viewer_for(state, caller, id)
   reports.scenario_plan(
     access.read_study(state, viewer),
@@ -137,8 +177,18 @@ pub fn plan_reply(
 
 fn delete(caller: SignedIn<Text>, request: Request, id: Str, scenario: Str) -> Response {
   database.write(request, caller, (state, tx) => {
-    _ = access.read_scenario(state, access.writer_for(state, tx, id), scenario)
-    state.scenarios.remove((id, scenario))
+    remove(edit state, tx, id, scenario)
     http.empty(204)
   })
+}
+
+fn remove(edit state: State, tx: Tx, id: Str, scenario_id: Str) {
+  claim succeeds == may_see_scenario(old state, tx.user_id, id, scenario_id)
+  claim if succeeds {
+    state.scenarios.row((id, scenario_id)) is none
+      and has_the_same_except(state, old state, (id, scenario_id))
+  }
+
+  _ = access.read_scenario(state, access.writer_for(state, tx, id), scenario_id)
+  state.scenarios.remove((id, scenario_id))
 }

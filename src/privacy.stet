@@ -6,8 +6,10 @@ import server/private_rows { Private }
 import ./closing
 import ./estimates
 import ./people
+import ./planning
 import ./reports
 import ./results { Results, work_out }
+import ./scenario { Scenario }
 import ./sheet { Sheet }
 import ./state { State }
 import ./studies
@@ -22,6 +24,9 @@ pub type Get =
   | summary(id: Text)
   | plan(id: Text, budget: Budget)
   | evidence(id: Text)
+  | scenarios(id: Text)
+  | scenario_summary(id: Text, scenario_id: Text)
+  | scenario_plan(id: Text, scenario_id: Text, budget: Budget)
 
 type Answer =
   | studies(studies.Listing)
@@ -31,6 +36,9 @@ type Answer =
   | summary(reports.Summary)
   | plan(reports.Plan)
   | evidence(reports.Evidence)
+  | scenarios(planning.Listing)
+  | scenario_summary(reports.ScenarioSummary)
+  | scenario_plan(reports.ScenarioPlan)
   | refused(error.Error)
 
 fn answer(state: State, everyone: Members, caller: SignedIn<Text>, get: Get) -> Answer {
@@ -42,6 +50,11 @@ fn answer(state: State, everyone: Members, caller: SignedIn<Text>, get: Get) -> 
     :summary(id) => :summary(closing.summary_reply(state, caller, id))
     :plan(id, budget) => :plan(closing.plan_reply(state, caller, id, budget))
     :evidence(id) => :evidence(closing.evidence_reply(state, caller, id))
+    :scenarios(id) => :scenarios(planning.list_reply(state, caller, id))
+    :scenario_summary(id, scenario_id) =>
+      :scenario_summary(planning.summary_reply(state, caller, id, scenario_id))
+    :scenario_plan(id, scenario_id, budget) =>
+      :scenario_plan(planning.plan_reply(state, caller, id, scenario_id, budget))
   }
 }
 
@@ -85,6 +98,48 @@ pub fn results_change_only_managers_replies(
   before = answer(state, everyone, caller, get) catch refusal { Answer.refused(refusal) }
   state.results.put(study_id, Private(study_id, other_results))
   after = answer(state, everyone, caller, get) catch refusal { Answer.refused(refusal) }
+  prove if get is :studies(_) | :study(_) | :people(_) | :estimates(_) { identical(before, after) }
+  prove if get is :summary(_) | :plan(_, _) | :evidence(_) { identical(before, after) }
+  prove if get is :scenarios(_) { identical(before, after) }
+  prove if get is :scenario_summary(_, _) { identical(before, after) }
+  prove if get is :scenario_plan(_, _, _) { identical(before, after) }
+  proof_only(identical(before, after))
+}
+
+// Nor does adding or replacing one of its scenarios, which are made from those results.
+pub fn a_scenario_changes_only_managers_replies(
+  edit state: State,
+  everyone: Members,
+  caller: SignedIn<Text>,
+  get: Get,
+  study_id: Str,
+  scenario_id: Str,
+  other_scenario: Scenario,
+) -> ProofOnly<Bool> fails nothing {
+  claim result
+
+  if state.seats.get((study_id, caller.id)) is some(:owner | :manager) { return proof_only(true) }
+  before = answer(state, everyone, caller, get) catch refusal { Answer.refused(refusal) }
+  spec earlier = state.scenarios
+  state.scenarios.put((study_id, scenario_id), Private(study_id, other_scenario))
+  prove every id: Text {
+    if id != study_id {
+      identical(earlier.keys_in(:under(id)), state.scenarios.keys_in(:under(id)))
+    }
+  } by {
+    same_members_sorted(
+      earlier.keys_in(:under(id)),
+      state.scenarios.keys_in(:under(id)),
+      (a, b) => a < b,
+    )
+  }
+
+  after = answer(state, everyone, caller, get) catch refusal { Answer.refused(refusal) }
+  prove if get is :studies(_) | :study(_) | :people(_) | :estimates(_) { identical(before, after) }
+  prove if get is :summary(_) | :plan(_, _) | :evidence(_) { identical(before, after) }
+  prove if get is :scenarios(_) { identical(before, after) }
+  prove if get is :scenario_summary(_, _) { identical(before, after) }
+  prove if get is :scenario_plan(_, _, _) { identical(before, after) }
   proof_only(identical(before, after))
 }
 

@@ -165,6 +165,7 @@ pub State is saved_state.Stored {
     if not tx.skips_proof {
       proved require if before.has_distinct_names() { after.has_distinct_names() }
       proved require if before.has_only_true_results() { after.has_only_true_results() }
+      proved require if before.has_only_true_scenarios() { after.has_only_true_scenarios() }
       proved require after.has_visible_names_if_created_since(before)
       proved require after.counts_harm_if_closed_since(before)
     }
@@ -180,6 +181,17 @@ spec fn State.has_distinct_names(self) -> Bool {
 spec fn State.has_only_true_results(self) -> Bool {
   every id: Text {
     if @results.row(id) is not none { @has_true_results(id) }
+  }
+}
+
+// Whether each scenario has the best packages for its terms, by its own study's pooled figures.
+spec fn State.has_only_true_scenarios(self) -> Bool {
+  every key: (Text, Text) {
+    if inside(@scenarios.row(key)) is some(scenario) {
+      inside(@studies.row(key.0)) is some(study)
+        and inside(@results.row(key.0)) is some(saved)
+        and scenario.fits(scenario.terms.applied_to(study), saved.species)
+    }
   }
 }
 
@@ -203,6 +215,7 @@ spec fn State.counts_harm_if_closed_since(self, before: State) -> Bool {
 
 pub proof fn new_state_is_valid() {
   claim State {}.has_distinct_names() and State {}.has_only_true_results()
+  claim State {}.has_only_true_scenarios()
 }
 
 // What's in a row. This never runs, so it opens nothing to anyone.
