@@ -46,9 +46,7 @@ fn best_chance(
   var losses = List.filled_by(actions.size, action => pooled.effect(action, :loss))
   losses.push(no_change)
 
-  prove every package in packages { losses.has(loss_in(pooled, package)) } by {
-    a_loss_is_an_actions_or_none(pooled, package, actions)
-  }
+  prove every package in packages { losses.has(loss_in(pooled, package)) }
 
   var best = Points.units(0)
   for at, loss in losses {
@@ -82,8 +80,6 @@ fn no_worse_than(loss: Mean, pooled: Pooled, actions: Actions) -> Package {
 
   var mild: Package = 0
   for action in 0..actions.size {
-    invariant are_no_worse(mild, loss, pooled, end: action)
-
     if not pooled.effect(action, :loss).outdoes(loss, :loss) { mild = adding(mild, action) }
   }
 
@@ -118,7 +114,6 @@ fn unions_within(packages: [Package], actions: Actions) -> List<Package?> {
 
   var is_listed = List.filled(1 << actions.size, false)
   for at, package in packages {
-    invariant is_listed.size == 1 << actions.size
     invariant every set: Package {
       if set < is_listed.size { is_listed[set] == packages[..at].has(set) }
     }
@@ -128,6 +123,7 @@ fn unions_within(packages: [Package], actions: Actions) -> List<Package?> {
 
   var unions = List<Package?>()
   for bits, is_whole in is_listed {
+    // Every smaller set already has its entry.
     invariant unions.size == bits and are_unions(unions, packages)
 
     set = u16(bits)

@@ -51,15 +51,6 @@ proof fn the_parts_make_the_union(
   }
 }
 
-proof fn a_loss_is_an_actions_or_none(pooled: Pooled, package: Package, actions: Actions) {
-  require is_possible(actions, package)
-  claim loss_in(pooled, package) == no_change or any action in 0..actions.size {
-    loss_in(pooled, package) == effect_of(pooled, action, :loss)
-  }
-
-  possible_means_no_later_action(package, actions)
-}
-
 // A package is made of mild actions just if its own loss is no worse.
 proof fn mild_actions_make_a_mild_package(
   pooled: Pooled,
@@ -125,8 +116,6 @@ proof fn the_union_has_the_best_gain(
         shown_chance(pooled, package) >= tried
       }
     } by {
-      mild_actions_make_a_mild_package(pooled, loss, mild, package, actions)
-      no_action_outgains_its_package(pooled, package)
       (own_gain, own_loss) = (gain_in(pooled, package), loss_in(pooled, package))
       pooling.more_shows_no_less(pooled.baseline, gain, loss, own_gain, own_loss)
     }

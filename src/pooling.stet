@@ -271,16 +271,10 @@ spec fn net_gives(base: Mean, gain: Mean, loss: Mean, hundredths: Int) -> Bool {
 pub proof fn net_is_shown(base: Mean, gain: Mean, loss: Mean, net: Mean, shown: Points) {
   require is_net(net, base, gain, loss), shows_chance(shown, net)
   claim shown.units == shown_net(base, gain, loss)
-
-  prove 0 <= shown.units <= 10_000
-  prove shown.units == 0 or net_gives(base, gain, loss, shown.units)
-  prove shown.units == 10_000 or not net_gives(base, gain, loss, shown.units + 1)
 }
 
 pub proof fn shown_net_reaches(base: Mean, gain: Mean, loss: Mean, level: Level) {
   claim (shown_net(base, gain, loss) >= level * 100) == net_reaches(base, gain, loss, level)
-
-  prove net_gives(base, gain, loss, level * 100) == net_reaches(base, gain, loss, level)
 }
 
 // A larger gain or a smaller loss never lowers the chance that's shown.
@@ -297,7 +291,6 @@ pub proof fn more_shows_no_less(
   shown = shown_net(base, gain, loss)
   more_of_one_gives(base, gain, larger_gain, loss, shown)
   more_of_one_gives(base, loss, smaller_loss, larger_gain, shown)
-  prove net_total(base, larger_gain, loss) == net_total(base, loss, larger_gain)
   prove shown == 0 or net_gives(base, larger_gain, smaller_loss, shown)
 }
 
@@ -308,7 +301,6 @@ proof fn more_of_one_gives(base: Mean, term: Mean, larger: Mean, other: Mean, hu
   count = base.count * other.count
   spare = (base.total * other.count + other.total * base.count) * 100 - hundredths * count
   prove net_gives(base, term, other, hundredths) == covers(term, spare, count * 100)
-  prove net_gives(base, larger, other, hundredths) == covers(larger, spare, count * 100)
 }
 
 pub proof fn rounding_keeps_order(a: Mean, b: Mean, shown_a: Points, shown_b: Points) {

@@ -98,6 +98,8 @@ pub fn results_change_only_managers_replies(
   before = answer(state, everyone, caller, get) catch refusal { Answer.refused(refusal) }
   state.results.put(study_id, Private(study_id, other_results))
   after = answer(state, everyone, caller, get) catch refusal { Answer.refused(refusal) }
+
+  // There are too many routes to prove all at once.
   prove if get is :studies(_) | :study(_) | :people(_) | :estimates(_) { identical(before, after) }
   prove if get is :summary(_) | :plan(_, _) | :evidence(_) { identical(before, after) }
   prove if get is :scenarios(_) { identical(before, after) }
@@ -135,6 +137,8 @@ pub fn a_scenario_changes_only_managers_replies(
   }
 
   after = answer(state, everyone, caller, get) catch refusal { Answer.refused(refusal) }
+
+  // There are too many routes to prove all at once.
   prove if get is :studies(_) | :study(_) | :people(_) | :estimates(_) { identical(before, after) }
   prove if get is :summary(_) | :plan(_, _) | :evidence(_) { identical(before, after) }
   prove if get is :scenarios(_) { identical(before, after) }

@@ -56,7 +56,6 @@ proof fn an_allowed_plan_keeps_the_terms(
   claim shown.keeps(terms)
   claim price_of(revised, shown.actions) == search.exact_cost(revised.actions, package)
 
-  allowed_names_meet_the_terms(terms, revised, results.species, package)
   names_tell_the_package(revised, package)
   prove every at, name in revised.species {
     if (terms.must_secure else []).has(name) {

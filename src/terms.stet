@@ -218,10 +218,6 @@ fn package_of(names: [Name], study: Study) -> Package {
 
   var package: Package = 0
   for at, action in study.actions {
-    invariant every other in 0..max_actions {
-      includes(package, other) == (other < at and names.has(study.actions[other].name))
-    }
-
     if names.has(action.name) { package = adding(package, at) }
   }
 
