@@ -2,7 +2,7 @@
 
 An HTTP service that pools ecologists' sealed survival estimates, and finds which set of conservation actions secures the most species at each budget.
 
-A manager creates a *study*, which lists the actions, their costs, the species, and the chance of survival that counts as secure. Each expert privately estimates each species that they know, with no help and under each action. Closing the study pools the estimates and tries every package of actions.
+A manager creates a *study*, which lists the actions, their costs, the species, and the chance of survival that counts as secure. Each expert privately estimates each species that they know, with no help and under each action. Closing the study pools the estimates and tries every package of actions. Managers can then save *scenarios*, to plan around vetoes, promises and new costs without asking the experts again.
 
 ## Running it
 
@@ -56,7 +56,7 @@ The results are below. Each package is the best for any budget from its own cost
 | `POST /studies` | A member | Creates a study, of which they're the owner and first manager |
 | `GET /studies?from=&limit=` | A member | Lists their studies. Pass a page's `next` as `from` |
 | `GET /studies/:id` | Its people | Shows its actions, its species and whether it's closed |
-| `DELETE /studies/:id` | Its owner | Deletes it, with its estimates and results |
+| `DELETE /studies/:id` | Its owner | Deletes it, with its estimates, results and scenarios |
 | `GET /studies/:id/people` | Its managers | Lists its people, and who has estimated |
 | `PUT /studies/:id/people/:name` | Its managers | Adds a member, with `role` `"expert"` or `"manager"` |
 | `DELETE /studies/:id/people/:name` | Its managers | Removes them, and any estimates of theirs |
@@ -66,6 +66,11 @@ The results are below. Each package is the best for any budget from its own cost
 | `GET /studies/:id/results` | Its managers | Shows the best packages, and the species that none secures |
 | `GET /studies/:id/results/best?budget=` | Its managers | Shows one budget's package, with each species' chance and the actions that most help and harm it |
 | `GET /studies/:id/results/pooled` | Its managers | Shows the pooled figures, and how many experts are behind each |
+| `POST /studies/:id/scenarios` | Its managers | Saves a scenario on a closed study, and returns its `id` |
+| `GET /studies/:id/scenarios` | Its managers | Lists them, oldest first |
+| `GET /studies/:id/scenarios/:scenario` | Its managers | Shows its `title`, its `terms` and the fields of `/results` |
+| `GET /studies/:id/scenarios/:scenario/best?budget=` | Its managers | Shows one budget's package as `/results/best` does, and the species `gained` and `given_up` |
+| `DELETE /studies/:id/scenarios/:scenario` | Its managers | Deletes it |
 | `GET /healthz` | Anyone | Says that the server is up |
 
 Chances are whole percentages, and costs are whole units of any one currency. To skip a species or an action, leave it out. A species that's estimated needs its `baseline`, the chance with no help. A refusal looks like `{"error": "closed", "message": "This study is closed."}`, with a `field` if one is at fault. A write to a study, or one that creates it, can be retried safely under an `idempotency-key` header. If the reply to `/join` is lost, log in.
@@ -85,6 +90,32 @@ The pooling has two limits:
 - **If some experts skip an action,** its improvement is still added to everyone's mean baseline, so the sum can be higher or lower than any expert's figure. With baselines of 60 and 0, and only the second expert saying 50 for an action, it's 30 + 50 = 80, which is secure at 70 though nobody gave more than 60. With 10 and 60, and only the second saying 90, it's 35 + 30 = 65, and the species is listed as one that can't be secured. The pooled reply shows how many experts are behind each figure.
 - **There's no minimum panel,** and the mean of one estimate is that estimate. Managers see who has sent any, so on a very small panel they can work out who said what. A manager could also make any panel that small, by closing early or removing the others, or fill it with accounts of their own.
 
+## Scenarios
+
+A scenario has a `title` and any of these terms. A package that meets them all is *allowed*.
+
+| Term | What it says |
+|-|-|
+| `secure_at` | Another level |
+| `costs` | New costs, by action. The others keep theirs |
+| `committed` | Actions that every package has |
+| `ruled_out` | Actions that no package has |
+| `not_together` | Up to 120 pairs of actions. No package has both of a pair |
+| `must_secure` | Species that every package secures |
+
+```sh
+scenario=$study/scenarios/$(curl -s $study/scenarios -H "$ann" --json '{
+  "title": "No poison", "ruled_out": ["Baiting"], "costs": {"Fencing": 300}}' | field id)
+curl $scenario -H "$ann"
+curl "$scenario/best?budget=300" -H "$ann"
+```
+
+Its replies use its own level and costs, and only allowed packages, so the first package needn't be free. `cannot_be_secured` has the estimated species that no allowed package secures, each with the highest chance that any gives it. A plan's `gained` and `given_up` compare it with the study's own plan for that budget. Here 300 buys Fencing in place of Baiting, so `gained` is `["Quoll"]`.
+
+Terms that allow no package get 409 `impossible`. A budget that no allowed package fits gets 409 `over_budget`, with the cheapest one's cost in the message. A study holds 20 scenarios, which can't be edited. On the largest study, saving one takes 0.1 to 0.3 s, and reading one takes a few milliseconds.
+
+A scenario always counts harm. So on a study that was closed before harm was counted, even one with no terms can differ from the study's own results.
+
 NOTES.md has the smaller rules.
 
 ## What's proved, and what's tested
@@ -98,24 +129,29 @@ Proved, for calls that return:
 - **A budget's plan** names its best package, and its cost is the sum for the actions that it names. Each species is in just one of its lists, and the right one. An estimated species is shown with its chance, rounded down, its `best_action` and any `harmed_by`, all by the rule that its study was closed under.
 - **The pooled reply** has each pooled figure, rounded down, and the number of experts behind it.
 - **Who sees results.** Those three reports go to just a study's managers, only once it's closed, and are made from that study's saved results.
-- **Sealed estimates.** No GET's reply or refusal depends on what's in someone else's sheet, except through a closed study's results, and only its managers' replies depend on what's in those. Two panels of one size that pool to the same figures leave the same results. **But a manager can still learn an expert's exact figures,** from the pooled ones, as by closing when only that expert has sent any.
-- **Changes.** No route lets someone write another's estimates, though a manager deletes them by removing the expert before closing. Only managers change a study's people or close it, and its owner is never removed or replaced. No route edits a study, or changes a closed one's estimates or results, except that its owner can delete it whole. The rules in this item are also checked at every write.
+- **A scenario's terms** are kept as they were sent, in the study's spelling. Once their names are accepted, they're refused just if they allow no package.
+- **A scenario's packages** meet all of its terms, and have the right cost and count at its costs and level, with harm counted. Its summary lists just the estimated species that no allowed package secures, each with the highest chance that any gives it.
+- **A scenario's plan** is refused just if no allowed package fits the budget. Otherwise it fits, and no allowed package that fits secures more species, or as many for less. It lists each species that must be secured as secured. `gained` and `given_up` are just the species in which it differs from the study's own plan.
+- **Who sees scenarios.** Only a closed study's managers save, list, read or delete them. No route leaves one that doesn't match its own study's pooled figures. Saving or deleting one changes no other scenario, and nothing of any study.
+- **Sealed estimates.** No GET's reply or refusal depends on what's in someone else's sheet, except through a closed study's results and its scenarios, and only its managers' replies depend on what's in those. A scenario is worked out from its terms, its study and the pooled figures alone. Two panels of one size that pool to the same figures leave the same results. **But a manager can still learn an expert's exact figures,** from the pooled ones, as by closing when only that expert has sent any.
+- **Changes.** No route lets someone write another's estimates, though a manager deletes them by removing the expert before closing. Only managers change a study's people or close it, and its owner is never removed or replaced. No route edits a study or a scenario, or changes a closed study's estimates or results, except that its owner can delete it whole, with its scenarios. The rules in this item are also checked at every write.
 - **Joining.** A sign-up with a password is only reached once that request has passed the check of the code, and a server that has a code accepts no text but that one.
 - **Names.** No route stores a new study with a title, action or species that `study.is_visible` finds blank.
 
 Where the proofs stop:
 - They begin after a request's JSON is read, and end at the record that's sent as JSON. They trust the store, sign-in and `study.key_of`, which decides whether two names are the same, and that each handler passes on the real caller and inputs.
-- That saved results match their sheets, and that no study has the very same name twice, are proved from an empty store onward. The reports' proofs rely on both, and nothing checks them of data that's already on disk.
+- That saved results match their sheets, that saved scenarios match those results, and that no study has the very same name twice, are proved from an empty store onward. The reports' proofs rely on both, and nothing checks them of data that's already on disk.
 - They show that the pooling is the one described above, and not that it's the right one. It can call a species secure though no expert's figure reaches the level.
 - The proof about joining doesn't cover the library's other ways to make an account, such as invitations and guests, which no route uses today.
 - The proof of sealing covers the GETs that src/privacy.stet lists, which today are all that read stored data. It says nothing of writes' replies, timing, panics or the log.
 
 Only tested:
-- That valid studies and estimates are accepted, that a sheet is stored and read back as it was sent, and which package is shown when two tie.
+- That valid studies, estimates and terms are accepted, that terms with a repeated name aren't, that a sheet is stored and read back as it was sent, and which package is shown when two tie.
+- That the scenario which is saved is the one that the request worked out, that a retry saves it once, that the list is oldest first, and the cost in an `over_budget` message.
 - That names which differ only in case, spacing or invisible characters count as the same, and which characters count as blank.
-- That studies which were saved before harm was counted still work, and that the closed ones' replies are the same byte for byte. test/upgrade.py checks that on data that the old server wrote.
+- That studies which were saved before harm was counted still work, that the closed ones' replies are the same byte for byte, and that they take scenarios. test/upgrade.py checks that on data that the old server wrote.
 - That the code which is checked is the request's `code`, against `JOIN_CODE`. Also that a short one stops the server, and that the code isn't stored, logged or sent back.
-- The reports as they're sent. Every figure is compared with exact fractions on the largest study and on a patchy one, in the built server. The reports are also compared with a slow model on generated studies.
+- The reports as they're sent. Every figure is compared with exact fractions on the largest study and on a patchy one, in the built server. The reports are also compared with a slow model on generated studies. Scenarios' packages, plans and best chances are checked in both ways too.
 - That writes' replies, like GETs', give away nothing of an expert's figures, before closing or after it, beyond the pooled ones that managers get. Also that one study's people are kept out of another's. The compiler checks that only two functions can grant access to stored estimates.
 - That a wrong password is refused, and that a session is refused once it's logged out, even after a crash.
 - That estimates which race with closing are either counted or refused, and that what was acknowledged survives a crash or a failing disk.
