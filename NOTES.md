@@ -1,7 +1,7 @@
 # Notes
 
 ## Open questions about the spec
-None.
+- Should `others_no_effect` also fill in an action that the entry sends as null? Today it doesn't. The ticket fills in each action that "the entry has no figure for", but a null is a skip, and filling it in would count that skip as an improvement of zero, against rule 2. It's also an expert's only way to use the field and still skip an action.
 
 ## Rules that must always hold
 1. My improvement is measured against my own estimate for doing nothing, and never against someone else's.
@@ -16,6 +16,8 @@ None.
 10. Every package that a scenario shows meets all of its terms.
 11. A scenario's plan fits the budget at the scenario's costs, and no allowed package that fits secures more species, or as many for less.
 12. A scenario never changes its study's results or another scenario, and reveals nothing of the estimates but what's pooled.
+13. Using `others_no_effect` gives the same results as typing out the figures that it fills in.
+14. A figure that I typed is never replaced by one that's filled in.
 
 ## Other rules
 - Each study sets its own level, `secure_at`, before anyone estimates. A species is secure when its chance is at least that.
@@ -28,7 +30,8 @@ None.
 - A package's cost is the sum of its actions' costs, and any actions can be combined, unless a scenario's terms say otherwise.
 - A species that's secure with no help counts in a package like any other. One that nobody estimated is never counted, and is never listed as one that can't be secured.
 - Figures are shown rounded down to two places, so a chance is shown as reaching the level only if it does. A chance below 0 or over 100 is shown as 0 or 100.
-- A null for an action is a skip.
+- A null for an action is a skip, even in an entry with `"others_no_effect": true`. An action that's left out is a skip too, except in such an entry, where it gets the entry's baseline as the expert's own figure.
+- `others_no_effect` is true, false or left out. Anything else is refused, even null.
 - Names of species and actions can't repeat in a study or in an expert's estimates. They match whatever their case, the kind or number of spaces around and between their words, and any invisible characters. Other differences count, such as an accent or a curly apostrophe.
 - A new study's title, actions and species are refused as blank if they have only spaces, control characters and invisible characters, such as a zero-width space or a blank braille cell. A saved study that has such a name still works.
 - A study can't be edited. To correct one, delete it and create another.
