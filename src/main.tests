@@ -1155,6 +1155,137 @@ test "a scenario that races with its study's deletion or its author's removal is
   })
 }
 
+// ## Saying that the other actions make no difference
+
+const three_actions = `{"title":"Plains","secure_at":70,"species":["Bilby","Quoll"],"actions":[`
+  + `{"name":"Fence","cost":50},{"name":"Bait","cost":20},{"name":"Burn","cost":10}]}`
+
+const fenced_bilby = `{"species":"Bilby","baseline":20,"actions":{"Fence":90}}`
+
+// Adds the field to an entry. `value` is written as JSON.
+fn with_no_effect(entry: Str, value: Str = "true") -> Text {
+  entry.trim_suffix("}") + `,"others_no_effect":` + value + "}"
+}
+
+// Runs a scene with an expert in a new study of three actions, and that study's path.
+fn with_expert(scene: fn(TestClient, Str)) {
+  with_server(() => {
+    ann = sign_up("ann")
+    path = create_study(ann, three_actions)
+    scene(seat(ann, path, "eve", "expert"), path)
+  })
+}
+
+// Sends the entries, and returns those that are then read back.
+fn read_back(expert: TestClient, path: Str, entries: Str) -> Text {
+  expect estimate(expert, path, entries).status() == 204
+  expert.get("{path}/estimates").json_at("estimates")
+}
+
+test "filled-in figures are read back written out, and sending that reply changes nothing" {
+  with_expert((eve, path) => {
+    expect estimate(eve, path, with_no_effect(fenced_bilby)).status() == 204
+    shown = eve.get("{path}/estimates").body
+    expect shown
+      == `{"estimates":[{"species":"Bilby","baseline":20,"actions":{"Fence":90,"Bait":20,"Burn":20}}]}`
+    expect eve.put("{path}/estimates", shown).status() == 204
+    expect eve.get("{path}/estimates").body == shown
+  })
+}
+
+test "others_no_effect needs no actions, and applies to its own entry alone" {
+  with_expert((eve, path) => {
+    quoll = with_no_effect(`{"species":"Quoll","baseline":80}`)
+    for other in [with_no_effect(fenced_bilby, "false"), fenced_bilby] {
+      expect read_back(eve, path, "{quoll},{other}")
+        == "[{fenced_bilby},"
+          + `{"species":"Quoll","baseline":80,"actions":{"Fence":80,"Bait":80,"Burn":80}}]`
+    }
+  })
+}
+
+test "a typed figure isn't filled in over, even if it's zero or its name is spelled another way" {
+  with_expert((eve, path) => {
+    sent = with_no_effect(`{"species":"Bilby","baseline":20,"actions":{" fence":90,"BAIT":0}}`)
+    expect read_back(eve, path, sent)
+      == `[{"species":"Bilby","baseline":20,"actions":{"Fence":90,"Bait":0,"Burn":20}}]`
+  })
+}
+
+test "an action that's sent as null is still a skip, and isn't filled in" {
+  with_expert((eve, path) => {
+    sent = with_no_effect(`{"species":"Bilby","baseline":20,"actions":{"Fence":90,"bait":null}}`)
+    expect read_back(eve, path, sent)
+      == `[{"species":"Bilby","baseline":20,"actions":{"Fence":90,"Burn":20}}]`
+  })
+}
+
+test "a bad entry with others_no_effect is refused, and the earlier estimates stay" {
+  with_expert((eve, path) => {
+    _ = estimate(eve, path, fenced_bilby)
+    for value in [`"yes"`, `"true"`, "null", "1", "0", "[]", `{}`] {
+      expect refusal(estimate(eve, path, with_no_effect(fenced_bilby, value)))
+        == "400 bad_request estimates[0].others_no_effect"
+    }
+
+    for (bad, code, field) in [
+      (`{"species":"Bilby"}`, "bad_request", "baseline"),
+      (fenced_bilby.replace("Fence", "Dam"), "unknown_name", "actions.Dam"),
+      (fenced_bilby.replace("90", `90,"fence":20`), "repeated", "actions.fence"),
+    ] {
+      expect refusal(estimate(eve, path, with_no_effect(bad))) == "400 {code} estimates[0].{field}"
+    }
+
+    expect eve.get("{path}/estimates").json_at("estimates") == "[{fenced_bilby}]"
+  })
+}
+
+const optimist = `{"species":"Bilby","baseline":40,"actions":{"Fence":80}}`
+const doubter = `{"species":"Bilby","baseline":50}`
+
+test "filled-in figures are pooled, so one optimist doesn't carry a species" {
+  with_server(() => {
+    ann = sign_up("ann")
+    path = closed_study(ann, three_actions, [optimist, with_no_effect(doubter)])
+    expect ann.get("{path}/results/pooled").json_at("species")
+      == `[{"name":"Bilby","experts":2,"baseline":45.00,"actions":[`
+        + `{"name":"Fence","experts":2,"improvement":20.00,"chance":65.00},`
+        + `{"name":"Bait","experts":1,"improvement":0.00,"chance":45.00},`
+        + `{"name":"Burn","experts":1,"improvement":0.00,"chance":45.00}]}]`
+    results = ann.get("{path}/results")
+    expect packages_of(results) == "none 0/0"
+    expect results.json_at("cannot_be_secured")
+      == `[{"species":"Bilby","best_chance":65.00,"actions_not_estimated":[]}]`
+  })
+}
+
+test "without others_no_effect, an expert has no say in the actions that they leave out" {
+  with_server(() => {
+    ann = sign_up("ann")
+    path = closed_study(ann, three_actions, [optimist, doubter])
+    expect ann.get("{path}/results/pooled").json_at("species.0.actions")
+      == `[{"name":"Fence","experts":1,"improvement":40.00,"chance":85.00}]`
+    expect ann.get("{path}/results/best?budget=50").json_at("secured")
+      == `[{"species":"Bilby","best_action":"Fence","chance":85.00}]`
+  })
+}
+
+test "filled-in figures count in a scenario's harm" {
+  with_server(() => {
+    ann = sign_up("ann")
+    path = closed_study(ann, three_actions, [
+      `{"species":"Quoll","baseline":80,"actions":{"Bait":50}}`,
+      with_no_effect(`{"species":"Quoll","baseline":70}`),
+    ])
+
+    expect ann.get("{path}/results/pooled").json_at("species.0.actions.1")
+      == `{"name":"Bait","experts":2,"improvement":-15.00,"chance":60.00}`
+    saved = save_scenario(ann, path, `"committed":["Bait"]`)
+    expect ann.get("{saved}/best?budget=20").json_at("not_secured")
+      == `[{"species":"Quoll","best_action":null,"harmed_by":"Bait","chance":60.00}]`
+  })
+}
+
 // ## Every route
 
 const every_term = `"secure_at":20,"costs":{"Fencing":5,"Baiting":0},"committed":["Baiting"],`

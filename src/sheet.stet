@@ -16,8 +16,16 @@ pub data Estimate {
 // By the species' position. A skipped species is none.
 pub data Sheet { estimates: List<Estimate?> }
 
-// An Estimate as a client writes it. An action that's null or left out is skipped.
-pub data Entry is Json { species: Name, baseline: Percent, actions: Map<Name, Percent?> = Map() }
+// An Estimate as a client writes it. An action that's null is skipped. So is one that's left out,
+// unless `others_no_effect` is true, which gives it the baseline as its figure.
+pub data Entry {
+  species: Name,
+  baseline: Percent,
+  actions: Map<Name, Percent?> = Map(),
+  others_no_effect: Bool? = none,  // It's optional so that a reply can leave it out.
+}
+
+pub Entry is Json { null_is_none = false }
 
 // Whether this has each of the entry's figures under the action that it names, and no others.
 spec fn Estimate.is_as_sent(self, entry: Entry, actions: [Name]) -> Bool {
@@ -70,18 +78,25 @@ pub fn from_entries(study: Study, entries: [Entry]) -> Sheet {
     field = "estimates[{index}].species"
     at = species_positions.get(key_of(entry.species)) else fail unknown(field)
     if estimates[at] is not none { fail repeated(field) }
-    estimates[at] = entry.to_estimate(action_positions, "estimates[{index}].actions")
+    estimates[at] =
+      entry.to_estimate(action_positions, study.actions.size, "estimates[{index}].actions")
   }
 
   Sheet { estimates }
 }
 
-fn Entry.to_estimate(self, action_positions: Map<Text, Int>, field: Str) -> Estimate {
+fn Entry.to_estimate(
+  self,
+  action_positions: Map<Text, Int>,
+  action_count: Size,
+  field: Str,
+) -> Estimate {
   claim every actions: List<Name> {
     if succeeds and are_positions(action_positions, actions) { result.is_as_sent(self, actions) }
   }
 
-  var with_action = List.filled<Percent?>(action_positions.size, none), seen = Set<Int>()
+  if_left_out: Percent? = if @others_no_effect == true { @baseline } else { none }
+  var with_action = List.filled(action_count, if_left_out), seen = Set<Int>()
   for name, chance in @actions {
     invariant every done, sent in @actions {
       _rest.has(done)
