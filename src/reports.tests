@@ -11,7 +11,8 @@ const all_actions = List.filled_by<Int>(action_count, action => action)
 type Tenths = Int where 0 <= it <= 10
 type Price = Int where 0 <= it <= 3
 
-data View { baseline: Tenths, with_action: [Tenths?; action_count] }
+// An action is left out, sent as null, or given a figure.
+data View { baseline: Tenths, with_action: [Tenths??; action_count], others_no_effect: Bool? }
 type Expert = [View?; species_count]
 data World { prices: [Price; action_count], experts: [Expert; 3], level: Tenths } where level >= 1
 
@@ -26,8 +27,16 @@ fn points(sixths: Int) -> Points { Points.units((sixths * 100).floor_div(6)) }
 
 fn World.views(self, species: Int) -> List<View> { @experts.filter_map(expert => expert[species]) }
 
+fn View.gain(self, action: Int) -> Int? {
+  match @with_action[action] {
+    some(some(figure)) => figure - @baseline
+    none if @others_no_effect == true => 0
+    else => none
+  }
+}
+
 fn World.gains(self, species: Int, action: Int) -> List<Int> {
-  @views(species).filter_map(view => (try view.with_action[action]) - view.baseline)
+  @views(species).filter_map(view => view.gain(action))
 }
 
 fn World.improvements(self, species: Int, package: [Int]) -> List<Int> {
@@ -95,9 +104,16 @@ fn entries(expert: Expert) -> List<Entry> {
   var sent = List<Entry>()
   for species, given in reverse expert {
     view = given else continue
-    var entry = Entry { species: "s{species}", baseline: view.baseline * 10 }
-    for action, chance in reverse view.with_action {
-      if chance is some(tenths) { entry.actions["a{action}"] = tenths * 10 }
+    var entry = Entry {
+      species: "s{species}",
+      baseline: view.baseline * 10,
+      others_no_effect: view.others_no_effect,
+    }
+
+    for action, named in reverse view.with_action {
+      if named is some(chance) {
+        entry.actions["a{action}"] = chance.map(tenths => sheet.Percent(tenths * 10))
+      }
     }
 
     sent.push(entry)
@@ -188,6 +204,17 @@ test "the pooled figures are the model's, and leave out just what nobody estimat
   }
 
   expect evidence(world.study(), world.results()).species == expected
+}
+
+test "the entries that an expert reads back make the same sheet, without others_no_effect" (
+  world: World,
+) {
+  for expert in world.experts {
+    own = sheet.from_entries(world.study(), entries(expert))
+    shown = own.to_entries(world.study())
+    expect shown.all(entry => entry.others_no_effect is none)
+    expect sheet.from_entries(world.study(), shown) == own
+  }
 }
 
 // ## Scenarios

@@ -192,7 +192,14 @@ def expected_steps(chances, level=LEVEL, new_costs={}, allowed=ALL_PACKAGES):
     return steps
 
 
-def send_sheet(path, token, sheet):
+def shortened(entry):
+    """Leaves out the figures that equal the baseline, and has the server fill them in."""
+    typed = {name: chance for name, chance in entry["actions"].items() if chance != entry["baseline"]}
+    skipped = {action["name"]: None for action in actions if action["name"] not in entry["actions"]}
+    return {**entry, "actions": typed | skipped, "others_no_effect": True}
+
+
+def send_sheet(path, token, sheet, shorten=False):
     entries = [
         {
             "species": species[at],
@@ -201,7 +208,8 @@ def send_sheet(path, token, sheet):
         }
         for at, (own, chances) in sheet.items()
     ]
-    call("send estimates", "PUT", f"{path}/estimates", token, {"estimates": entries})
+    sent = [shortened(entry) for entry in entries] if shorten else entries
+    call("send estimates", "PUT", f"{path}/estimates", token, {"estimates": sent})
     assert call("reread estimates", "GET", f"{path}/estimates", token)["estimates"] == entries
 
 
@@ -330,12 +338,12 @@ def check_scenarios(path, owner, sheets):
 
 
 def run_study(owner, experts, sheets):
-    """Has one expert send each sheet, and closes the study. Returns its path."""
+    """Has one expert send each sheet, every third with others_no_effect, and closes the study. Returns its path."""
     study = {"title": longest_name(0), "secure_at": LEVEL, "actions": actions, "species": species}
     path = "/studies/" + call("create", "POST", "/studies", owner, study)["id"]
-    for (name, token), sheet in zip(experts.items(), sheets):
+    for number, ((name, token), sheet) in enumerate(zip(experts.items(), sheets)):
         call("add a person", "PUT", f"{path}/people/{name}", owner, {"role": "expert"})
-        send_sheet(path, token, sheet)
+        send_sheet(path, token, sheet, shorten=number % 3 == 0)
     call("close", "POST", f"{path}/close", owner)
     return path
 
