@@ -1,7 +1,7 @@
 // One expert's estimates for one study, as they're sent and as they're stored.
 import json { Json }
 import ./lookup { are_positions, is_at, positions, repeated, unknown }
-import ./study { Name, Study, key_of }
+import ./study { Name, Study, are_told_apart, key_of }
 
 // A chance of survival.
 pub type Percent = Int where 0 <= it <= 100
@@ -27,14 +27,21 @@ pub data Entry {
 
 pub Entry is Json { null_is_none = false }
 
-// Whether this has each of the entry's figures under the action that it names, and no others.
+// What the entry says of an action that it doesn't name.
+spec fn Entry.for_others(self) -> Percent? {
+  if @others_no_effect is some(true) { @baseline } else { none }
+}
+
+// Whether this has each of the entry's figures and nulls under the action that it names, and what
+// it says of the others under the rest.
 spec fn Estimate.is_as_sent(self, entry: Entry, actions: [Name]) -> Bool {
   @baseline == entry.baseline
+    and @with_action.size == actions.size
     and (every name, chance in entry.actions {
       any at, kept in @with_action { is_at(name, actions, at) and kept == chance }
     })
     and every at, kept in @with_action {
-      kept is none
+      kept == entry.for_others()
         or any name, chance in entry.actions { is_at(name, actions, at) and kept == chance }
     }
 }
@@ -60,6 +67,21 @@ pub fn from_entries(study: Study, entries: [Entry]) -> Sheet {
   claim if succeeds {
     every entry in entries {
       any at in 0..study.species.size { holds(result.estimates, at, entry, study.species, actions) }
+    }
+  }
+
+  // A figure that was typed is never replaced, and a null never becomes a figure.
+  claim if succeeds and are_told_apart(study.species) and are_told_apart(actions) {
+    every entry in entries {
+      every name, chance in entry.actions {
+        every species_at, kept in result.estimates {
+          every at in 0..actions.size {
+            if is_at(entry.species, study.species, species_at) and is_at(name, actions, at) {
+              kept is some(estimate) and estimate.with_action.get(at) == some(chance)
+            }
+          }
+        }
+      }
     }
   }
 
@@ -92,7 +114,9 @@ fn Entry.to_estimate(
   field: Str,
 ) -> Estimate {
   claim every actions: List<Name> {
-    if succeeds and are_positions(action_positions, actions) { result.is_as_sent(self, actions) }
+    if succeeds and are_positions(action_positions, actions) and actions.size == action_count {
+      result.is_as_sent(self, actions)
+    }
   }
 
   if_left_out: Percent? = if @others_no_effect == true { @baseline } else { none }
@@ -106,7 +130,7 @@ fn Entry.to_estimate(
     }
 
     invariant every at, kept in with_action {
-      kept is none
+      kept == if_left_out
         or any done, sent in @actions { action_positions.get(key_of(done)) == at and kept == sent }
     }
 
@@ -119,6 +143,8 @@ fn Entry.to_estimate(
 }
 
 pub fn Sheet.to_entries(self, study: Study) -> List<Entry> {
+  claim every entry in result { entry.others_no_effect is none }
+
   var entries = List<Entry>()
   for species_at, given in @estimates {
     estimate = given else continue
@@ -131,4 +157,72 @@ pub fn Sheet.to_entries(self, study: Study) -> List<Entry> {
   }
 
   entries
+}
+
+// Whether this has all that `short` has, and types out the figures that `short` leaves to be filled
+// in.
+spec fn Entry.types_out(self, short: Entry, actions: [Name]) -> Bool {
+  fills = short.others_no_effect == true
+  @species == short.species
+    and @baseline == short.baseline
+    and @others_no_effect is none
+    and (every name, chance in short.actions { @actions.get(name) == some(chance) })
+    and (every name, chance in @actions {
+      short.actions.has(name) or (fills and chance == @baseline)
+    })
+    and if fills {
+      every at in 0..actions.size {
+        any name, _ in @actions { is_at(name, actions, at) }
+      }
+    }
+}
+
+// Using others_no_effect makes the same sheet as typing out the figures that it fills in. Only the
+// sheet is stored, so all that's worked out from it is the same too.
+pub fn filling_in_is_typing_out(study: Study, short: [Entry], typed: [Entry]) -> Bool {
+  spec actions = study.actions.map(action => action.name)
+  proved require are_told_apart(study.species), are_told_apart(actions)
+  proved require typed.size == short.size,
+    every at, entry in typed { entry.types_out(short[at], actions) }
+  claim if succeeds { result }
+
+  filled = from_entries(study, short).estimates
+  written = from_entries(study, typed).estimates
+  prove every index in 0..short.size {
+    every at in 0..study.species.size {
+      if is_at(short[index].species, study.species, at) {
+        holds(filled, at, short[index], study.species, actions)
+          and holds(written, at, typed[index], study.species, actions)
+      }
+    }
+  }
+
+  prove every index in 0..short.size {
+    every at in 0..study.species.size {
+      if is_at(short[index].species, study.species, at) { filled[at] == written[at] }
+    }
+  } by {
+    if is_at(short[index].species, study.species, at)
+        and filled[at] is some(one)
+        and written[at] is some(other) {
+      same_figures(one, other, short[index], typed[index], actions)
+    }
+  }
+
+  prove every at in 0..study.species.size { filled[at] == written[at] }
+  filled == written
+}
+
+proof fn same_figures(
+  filled: Estimate,
+  written: Estimate,
+  short: Entry,
+  typed: Entry,
+  actions: [Name],
+) {
+  require are_told_apart(actions), typed.types_out(short, actions)
+  require filled.is_as_sent(short, actions), written.is_as_sent(typed, actions)
+  claim filled == written
+
+  prove every at in 0..actions.size { filled.with_action[at] == written.with_action[at] }
 }
