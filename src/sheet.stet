@@ -209,7 +209,6 @@ pub fn filling_in_is_typing_out(study: Study, short: [Entry], typed: [Entry]) ->
     }
   }
 
-  prove every at in 0..study.species.size { filled[at] == written[at] }
   filled == written
 }
 
