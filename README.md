@@ -28,13 +28,15 @@ curl -X PUT $study/people/eve -H "$ann" --json '{"role": "expert"}'
 
 curl -X PUT $study/estimates -H "$eve" --json '{"estimates": [
   {"species": "Bilby", "baseline": 20, "actions": {"Fencing": 80, "Baiting": 70}},
-  {"species": "Quoll", "baseline": 50, "actions": {"Fencing": 90, "Baiting": 60}},
+  {"species": "Quoll", "baseline": 50, "actions": {"Fencing": 90}, "others_no_effect": true},
   {"species": "Skink", "baseline": 10, "actions": {"Fencing": 40}}]}'
 
 curl -X POST $study/close -H "$ann"
 curl $study/results -H "$ann"
 curl "$study/results/best?budget=300" -H "$ann"
 ```
+
+Eve says that Baiting makes no difference to the Quoll, and skips it for the Skink.
 
 The results are below. Each package is the best for any budget from its own cost until the next one is affordable.
 
@@ -73,7 +75,11 @@ The results are below. Each package is the best for any budget from its own cost
 | `DELETE /studies/:id/scenarios/:scenario` | Its managers | Deletes it |
 | `GET /healthz` | Anyone | Says that the server is up |
 
-Chances are whole percentages, and costs are whole units of any one currency. To skip a species or an action, leave it out. A species that's estimated needs its `baseline`, the chance with no help. A refusal looks like `{"error": "closed", "message": "This study is closed."}`, with a `field` if one is at fault. A write to a study, or one that creates it, can be retried safely under an `idempotency-key` header. If the reply to `/join` is lost, log in.
+Chances are whole percentages, and costs are whole units of any one currency. To skip a species or an action, leave it out. A species that's estimated needs its `baseline`, the chance with no help.
+
+To say that the actions which an entry leaves out make no difference, give it `"others_no_effect": true`. Each of them then gets that entry's `baseline` as its figure, just as if the expert had typed it, and the entry needn't have `actions` at all. To still skip an action there, send it as null. `GET /studies/:id/estimates` shows the figures written out, and never the field.
+
+A refusal looks like `{"error": "closed", "message": "This study is closed."}`, with a `field` if one is at fault. A write to a study, or one that creates it, can be retried safely under an `idempotency-key` header. If the reply to `/join` is lost, log in.
 
 A study can have 16 actions, 500 species and 100 people, and the largest closes in about 0.2 s. A name can have 120 bytes and has to show something, a cost can be up to 10¹⁴, and a member can own 100 studies.
 
@@ -121,7 +127,7 @@ NOTES.md has the smaller rules.
 ## What's proved, and what's tested
 
 Proved, for calls that return:
-- **Estimates.** When an expert's estimates are accepted, the sheet that's made of them has each figure under the species and action that it named, and nothing for what they skipped.
+- **Estimates.** When an expert's estimates are accepted, the sheet that's made of them has each figure under the species and action that it named, and nothing for what they skipped. An entry with `others_no_effect` has its own baseline for each action that it leaves out, and no other entry has anything filled in. A figure that was typed is never replaced, and a null stays a skip. If the same estimates are also accepted with those figures typed out, they make the very same sheet. Estimates are never read back with the field.
 - **Pooling.** No route leaves a closed study with any pooled figures but the means above, over each of its stored sheets once. An expert who skips an action doesn't move its improvement, and an action that no expert thinks would help gets no gain.
 - **Packages.** Each saved package's cost and count of species are right. A species counts once, and just if its chance in that package reaches the level. Every budget has a package, which fits it. No other that fits secures more species, or as many for less.
 - **Harm.** No route closes a study under the old rule. Under the new one, a chance is the baseline plus the largest gain less the largest loss, and adding an action that doesn't help a species never raises its chance or makes it secure.
@@ -141,12 +147,14 @@ Proved, for calls that return:
 Where the proofs stop:
 - They begin after a request's JSON is read, and end at the record that's sent as JSON. They trust the store, sign-in and `study.key_of`, which decides whether two names are the same, and that each handler passes on the real caller and inputs.
 - That saved results match their sheets, that saved scenarios match those results, and that no study has the very same name twice, are proved from an empty store onward. The reports' proofs rely on both, and nothing checks them of data that's already on disk.
+- That a typed figure is never replaced, and that filling in is the same as typing out, are proved for a study in which no two names match. A new study is refused if any do.
 - They show that the pooling is the one described above, and not that it's the right one. It can call a species secure though no expert's figure reaches the level.
 - The proof about joining doesn't cover the library's other ways to make an account, such as invitations and guests, which no route uses today.
 - The proof of sealing covers the GETs that src/privacy.stet lists, which today are all that read stored data. It says nothing of writes' replies, timing, panics or the log.
 
 Only tested:
 - That valid studies, estimates and terms are accepted, that terms with a repeated name aren't, that a sheet is stored and read back as it was sent, and which package is shown when two tie.
+- That `others_no_effect` is refused unless it's true or false, and that sending back the estimates which were read changes nothing.
 - That the scenario which is saved is the one that the request worked out, that a retry saves it once, that the list is oldest first, and the cost in an `over_budget` message.
 - That names which differ only in case, spacing or invisible characters count as the same, and which characters count as blank.
 - That studies which were saved before harm was counted still work, that the closed ones' replies are the same byte for byte, and that they take scenarios. test/upgrade.py checks that on data that the old server wrote.
