@@ -126,37 +126,42 @@ NOTES.md has the smaller rules.
 
 ## What's proved, and what's tested
 
-Proved, for calls that return:
-- **Estimates.** When an expert's estimates are accepted, the sheet that's made of them has each figure under the species and action that it named, and nothing for what they skipped. An entry with `others_no_effect` has its own baseline for each action that it leaves out, and no other entry has anything filled in. A figure that was typed is never replaced, and a null stays a skip. If the same estimates are also accepted with those figures typed out, they make the very same sheet. Estimates are never read back with the field.
-- **Pooling.** No route leaves a closed study with any pooled figures but the means above, over each of its stored sheets once. An expert who skips an action doesn't move its improvement, and an action that no expert thinks would help gets no gain.
-- **Packages.** Each saved package's cost and count of species are right. A species counts once, and just if its chance in that package reaches the level. Every budget has a package, which fits it. No other that fits secures more species, or as many for less.
-- **Harm.** No route closes a study under the old rule. Under the new one, a chance is the baseline plus the largest gain less the largest loss, and adding an action that doesn't help a species never raises its chance or makes it secure.
-- **The results** show those packages, each costing more and securing more than the last. They list just the estimated species that no package secures, with each one's best chance and the actions that nobody estimated for it. Species that nobody estimated are listed apart.
-- **A budget's plan** names its best package, and its cost is the sum for the actions that it names. Each species is in just one of its lists, and the right one. An estimated species is shown with its chance, rounded down, its `best_action` and any `harmed_by`, all by the rule that its study was closed under.
+A *sheet* is one expert's estimates for one study, as they're stored. The *old rule* is the one from before harm was counted.
+
+Proved, for every request that doesn't crash or run out of time:
+- **Estimates.** An accepted sheet has each figure under the species and action that the expert named, and nothing for what they skipped. Estimates are never read back with `others_no_effect`.
+- **Filling in.** An entry with `"others_no_effect": true` gets its own baseline for each action that it leaves out, and no other entry has anything filled in. A typed figure is never replaced, and a null stays a skip. Typing the figures out, if that's accepted too, makes the very same sheet.
+- **Pooling.** A closed study's pooled figures are the means described above, with each sheet counted once. An expert who skips an action doesn't move its improvement, and an action that no expert thinks would help gets no gain.
+- **Packages.** Each saved package's cost and count of species are right. Each species in the study's list counts once, and only when its chance in that package reaches the level. Every budget has a package, which fits it. No other that fits secures more species, or as many for less.
+- **Harm.** No study is closed under the old rule any more. Under the new one, a chance is the baseline plus the largest gain less the largest loss, and adding an action that doesn't help a species never raises its chance or makes it secure.
+- **The results** show those packages, each costing more and securing more than the last. They list exactly the estimated species that no package secures, with each one's best chance and the actions that nobody estimated for it. Species that nobody estimated are listed apart.
+- **A budget's plan** names its best package, and its cost is the sum for the actions that it names. Each species is in exactly one of its lists, and the right one. An estimated species is shown with its chance, rounded down, its `best_action` and any `harmed_by`, all by the rule that its study was closed under.
 - **The pooled reply** has each pooled figure, rounded down, and the number of experts behind it.
-- **Who sees results.** Those three reports go to just a study's managers, only once it's closed, and are made from that study's saved results.
-- **A scenario's terms** are kept as they were sent, in the study's spelling. Once their names are accepted, they're refused just if they allow no package.
-- **A scenario's packages** meet all of its terms, and have the right cost and count at its costs and level, with harm counted. Its summary lists just the estimated species that no allowed package secures, each with the highest chance that any gives it.
-- **A scenario's plan** is refused just if no allowed package fits the budget. Otherwise it fits, and no allowed package that fits secures more species, or as many for less. It lists each species that must be secured as secured. `gained` and `given_up` are just the species in which it differs from the study's own plan.
-- **Who sees scenarios.** Only a closed study's managers save, list, read or delete them. No route leaves one that doesn't match its own study's pooled figures. Saving or deleting one changes no other scenario, and nothing of any study.
-- **Sealed estimates.** No GET's reply or refusal depends on what's in someone else's sheet, except through a closed study's results and its scenarios, and only its managers' replies depend on what's in those. A scenario is worked out from its terms, its study and the pooled figures alone. Two panels of one size that pool to the same figures leave the same results. **But a manager can still learn an expert's exact figures,** from the pooled ones, as by closing when only that expert has sent any.
-- **Changes.** No route lets someone write another's estimates, though a manager deletes them by removing the expert before closing. Only managers change a study's people or close it, and its owner is never removed or replaced. No route edits a study or a scenario, or changes a closed study's estimates or results, except that its owner can delete it whole, with its scenarios. The rules in this item are also checked at every write.
-- **Joining.** A sign-up with a password is only reached once that request has passed the check of the code, and a server that has a code accepts no text but that one.
-- **Names.** No route stores a new study with a title, action or species that `study.is_visible` finds blank.
+- **Who sees results.** The results, the plans and the pooled reply go only to a study's managers, only once it's closed, and are made from what was saved at its closing.
+- **A scenario's terms** are kept as they were sent, in the study's spelling. Valid terms are called `impossible` exactly when they allow no package.
+- **A scenario's packages** meet all of its terms, and have the right cost and count at its costs and level, with harm counted. Its summary lists exactly the estimated species that no allowed package secures, each with the highest chance that any gives it.
+- **A scenario's plan** is `over_budget` exactly when no allowed package fits. Otherwise it fits, and no allowed package that fits secures more species, or as many for less. It lists each species that must be secured as secured. `gained` has the species that it secures and the study's own plan doesn't, and `given_up` has the reverse.
+- **Who sees scenarios.** Only a closed study's managers save, list, read or delete them. Each one matches its own study's pooled figures. Saving or deleting one changes no other scenario, and nothing of any study.
+- **Sealed estimates.** What's in a sheet affects nobody else's reply to a GET, except through a closed study's results and scenarios, which affect only its managers' replies. Those hold nothing of the figures but what's pooled: two panels of one size that pool to the same figures leave the same results, and scenarios are worked out from those. **But a manager can still learn an expert's exact figures** from the pooled ones, as when only that expert has estimated a species.
+- **Changes.** Nobody can write another's estimates, though a manager deletes them by removing the expert before closing. Only managers change a study's people or close it, and its owner is never removed or replaced. Studies and scenarios are never edited. A closed study's estimates and results never change, except that its owner can delete it whole, with its scenarios. The rules in this item are also checked at every write.
+- **Joining.** Nobody signs up with a password until their request has passed the check of the code. If the server has a code, that check accepts no other text.
+- **Blank names.** No new study is stored with a title, action or species that has only blank characters.
 
 Where the proofs stop:
-- They begin after a request's JSON is read, and end at the record that's sent as JSON. They trust the store, sign-in and `study.key_of`, which decides whether two names are the same, and that each handler passes on the real caller and inputs.
-- That saved results match their sheets, that saved scenarios match those results, and that no study has the very same name twice, are proved from an empty store onward. The reports' proofs rely on both, and nothing checks them of data that's already on disk.
-- That a typed figure is never replaced, and that filling in is the same as typing out, are proved for a study in which no two names match. A new study is refused if any do.
-- They show that the pooling is the one described above, and not that it's the right one. It can call a species secure though no expert's figure reaches the level.
-- The proof about joining doesn't cover the library's other ways to make an account, such as invitations and guests, which no route uses today.
-- The proof of sealing covers the GETs that src/privacy.stet lists, which today are all that read stored data. It says nothing of writes' replies, timing, panics or the log.
+- **Names that look alike.** The proofs take it on trust which names match, and assume that no two in a study do. REVIEWS.md has a bug in each:
+  - Names that differ only by a control character or a blank braille cell don't match, so a species can be listed twice, and count twice.
+  - A study that was saved before commit 650d63d can have two names that now match, such as "Fox bait" with one space and with two. An estimate or a term for either goes to the later one, without warning. So a typed figure can move, and a scenario can buy an action that was ruled out. Create such a study again.
+- **The method.** They show that the pooling is the one described above, and not that it's the right one. It can call a species secure though no expert's figure reaches the level.
+- **Older data.** The reports are right only if the saved results match the sheets, the saved scenarios match the results, and no study has the very same name twice. It's proved that this code keeps those true, starting from no data. Nothing checks them of data that's already on disk.
+- **Sealing** is proved of the GETs in src/privacy.stet, which today are all that read stored data. The proof doesn't cover who has sent estimates, writes' replies, timing, crashes or the log. The data files aren't encrypted, so whoever can read them can read every estimate.
+- **Joining.** The proof doesn't cover the library's other ways to make an account, such as invitations and guests, which no route uses today.
+- **The edges.** The proofs begin after a request's JSON is read, and end before the reply's is written. They trust the store, sign-in, and that each route passes on the real caller and inputs.
 
 Only tested:
-- That valid studies, estimates and terms are accepted, that terms with a repeated name aren't, that a sheet is stored and read back as it was sent, and which package is shown when two tie.
+- That valid studies, estimates and terms are accepted, that a study or terms with two matching names aren't, that a sheet is stored and read back as it was sent, and which package is shown when two tie.
 - That `others_no_effect` is refused unless it's true or false, and that sending back the estimates which were read changes nothing.
-- That the scenario which is saved is the one that the request worked out, that a retry saves it once, that the list is oldest first, and the cost in an `over_budget` message.
-- That names which differ only in case, spacing or invisible characters count as the same, and which characters count as blank.
+- That the scenario which is saved is the one that the request worked out, that a retry saves it once, that the list is oldest first, that a manager who asks for its plan gets it, and the cost in an `over_budget` message.
+- That names match whatever their case, their spacing, or hidden marks such as a zero-width space or a soft hyphen. Also which characters count as blank.
 - That studies which were saved before harm was counted still work, that the closed ones' replies are the same byte for byte, and that they take scenarios. test/upgrade.py checks that on data that the old server wrote.
 - That the code which is checked is the request's `code`, against `JOIN_CODE`. Also that a short one stops the server, and that the code isn't stored, logged or sent back.
 - The reports as they're sent. Every figure is compared with exact fractions on the largest study and on a patchy one, in the built server. The reports are also compared with a slow model on generated studies. Scenarios' packages, plans and best chances are checked in both ways too.
