@@ -51,3 +51,40 @@ These follow README.md or NOTES.md, but could hurt a user. I saw each one.
 - 20 experts racing with two closes, 30 scenarios racing for 16 places, and 8 kills under load. Nothing acknowledged was lost.
 - A data file that was cut short, emptied, removed or had a bit flipped, and a second server on the same folder. It refused to start each time.
 - The largest study, with 99 experts and 501 best packages. Closing it or saving a scenario took under 0.25 s. 99 sheets of 3 MB sent at once were all accepted, in 8 s.
+
+## 2027-01-08, a second review, of commit 3cab354
+
+One small bug, again in how names are matched. The code hasn't changed since the review above, so its two bugs are still open.
+
+### The bug
+
+**A Turkish name doesn't match itself in another case, so a species can count twice.**
+
+- **Input:** a new study at level 70, with Fence (cost 50), Bait (40) and `"species": ["Kızıl geyik", "KIZIL GEYİK", "Quoll"]`. The second is the first, the red deer, in capitals. An expert gives each a baseline of 20, both deer 90 under Fence, and the Quoll 90 under Bait.
+- **Right:** 400 `repeated` for `species[1]`. NOTES.md and README.md say that names match "whatever their case", with no exception, and SPEC.md says that a species counts once. `"Weiß"` beside `"WEISS"` is refused, and so is `"Λύκος"` beside `"ΛΎΚΟΣ"`.
+- **Did:** 201. Fence secures 2 species, so a budget of 50 buys it over the cheaper Bait. Also, in a study with the species `"İbibik"` and the action `"İzleme"`, an estimate for `"ibibik"` or `"izleme"` gets 400 `unknown_name`, and so does ruling out `"izleme"`.
+
+### For the owner to decide
+
+These follow NOTES.md or the server library's ways, but could hurt a user. I saw each one.
+
+- **A tie can go to the package that wipes a species out.** At level 70, Bait and Fence each cost 20. The Bilby is 20, with 70 under Bait and 95 under Fence. The Quoll is 65, with 0 under Bait and 65 under Fence. Even with a budget of 1,000 the plan buys Bait, since it's listed first, and the results never mention Fence, which is better for both. Should chances break a tie?
+- **Two harms count as one.** With Quoll 95, and 70 under each of Bait and Burn, a plan that buys both shows it as secured at 70.00, and names only Bait as harming it. If the losses added up it would be at 45. Should the plan name every action that harms?
+- **A gain can hide certain loss.** With Quoll 20, 90 under Fence and 0 under Bait, a plan that buys both shows it as secured at 70.00, since its loss can't be more than its baseline of 20.
+- **A retry is only safe for a day,** which README.md doesn't say. An expert sent a baseline of 20 under an `idempotency-key`, and then corrected it to 55. A retry of the first, 25 hours later on a simulated clock, got 204 and put the 20 back.
+- **A stranger can keep a member from logging in, even with a join code,** if the server sees both at one address. While 12 connections guessed at Ann's password, her right one got 429 seven times out of eight. It worked from another address.
+- **A closed study with an owner and 99 experts can never have another manager.** Adding one gets 409 since it's full, and removing an expert gets 409 since it's closed, even if they sent nothing.
+- **`/healthz` says 200 while nothing can be saved.** With the data files replaced or removed under the running server, writes got 503 and it went on saying `ok`.
+- **Restoring data under a running server can lose what it then acknowledges.** With the folder moved and a copy put in its place, one more write got 204, and was only in the moved folder. With an older copy written over the files, writes went on getting 204, and the next start refused the data as damaged. README.md says nothing of backups, or of stopping the server first.
+
+### What I tried, and found right
+
+- Upgrades from the builds of d6b2748, 781c54b, afceeb9 and 9f4b8a0, which cover all four saved formats, both directly and through each in turn, after a clean stop and after a kill. In 320 random studies, the old replies stayed the same byte for byte, and sessions and retry keys still worked. The packages of new closings and scenarios matched a model of my own. An older build refused data that it would have had to drop.
+- 60 races each of a scenario with its author's removal, a scenario with its study's deletion, estimates with their expert's removal, and two managers removing each other.
+- 30 studies of 16 actions and 500 species closed at once, and then 60 scenarios at once, even on one core. None was refused, and another study's expert waited about 1 s at most. The largest sheet took under 0.1 s with names in Greek, Hangul, emoji or stacked accents.
+- Full memory, a restart while full, and deleting studies to recover. The largest replies got 503 until then. Also a data file that couldn't grow, and a data folder reached through a link.
+- Paging through 100 studies at seven page sizes, deleting studies between pages, and another member's cursor. A damaged cursor starts again from the first page.
+- Members' names with `%`, `?`, `#`, `/` or `..`, and odd paths. None reached another member or deleted a study.
+- Empty, doubled, cut and deeply nested bodies, none of which changed the saved estimates. Join codes with spaces, accents or a line break.
+- On a simulated clock, the 30 days of a session, which session a 21st login ends, and the order of scenarios after the clock is set back.
+- README.md's commands.
