@@ -1,7 +1,7 @@
 # Notes
 
 ## Open questions about the spec
-- Should `others_no_effect` also fill in an action that the entry sends as null? Today it doesn't. The ticket fills in each action that "the entry has no figure for", but a null is a skip, and filling it in would count that skip as an improvement of zero, against rule 2. It's also an expert's only way to use the field and still skip an action.
+None.
 
 ## Rules that must always hold
 1. My improvement is measured against my own estimate for doing nothing, and never against someone else's.
