@@ -1,12 +1,14 @@
 #!/usr/bin/env python3
-"""Starts the built server on data that was saved before harm was counted.
+"""Starts the built server on data that earlier builds saved.
 
-old_store/ was written by the build of commit 781c54b, so never make it again with a later one. It
-has that server's data, and its reply to each GET about its two closed studies. Ann owns every study,
-and Eve is an expert in each."""
+Each folder in old_store/ was written by the build of the commit that it's named for, so never make it
+again with a later one. It has that server's data, and its replies to GETs about its closed studies.
+Ann owns every study, and Eve is an expert in each."""
+import contextlib
 import json
 import os
 import pathlib
+import shutil
 import subprocess
 import tarfile
 import urllib.request
@@ -14,10 +16,24 @@ import urllib.request
 OLD_STORE = pathlib.Path(__file__).parent / "old_store"
 
 
-def start():
+@contextlib.contextmanager
+def running():
     server = subprocess.Popen([os.environ["PROGRAM"]], stdout=subprocess.PIPE)
-    assert server.stdout.readline(), "the server didn't start"
-    return server
+    try:
+        assert server.stdout.readline(), "the server didn't start"
+        yield
+        server.terminate()
+        assert server.wait(10) == 0, "the server didn't stop cleanly"
+    finally:
+        server.kill()
+
+
+def restore(build):
+    shutil.rmtree("data", ignore_errors=True)
+    os.mkdir("data", 0o700)
+    with tarfile.open(OLD_STORE / build / "data.tar.xz") as archive:
+        for file in archive:
+            pathlib.Path(file.name).write_bytes(archive.extractfile(file).read())
 
 
 def call(method, path, token=None, body=None):
@@ -38,8 +54,12 @@ def log_in(name):
     return json.loads(call("POST", "/login", body={"name": name, "password": "a long password"}))["token"]
 
 
-def check_old_replies(ann):
-    for line in (OLD_STORE / "replies.txt").read_text().splitlines():
+def study_paths(ann):
+    return {study["title"]: f"/studies/{study['id']}" for study in get("/studies", ann)["studies"]}
+
+
+def check_old_replies(build, ann):
+    for line in (OLD_STORE / build / "replies.txt").read_text().splitlines():
         path, reply = line.split(" ", 1)
         assert call("GET", path, ann) == reply, path
 
@@ -70,16 +90,12 @@ def save_scenario(path, ann, **terms):
     return f"{path}/scenarios/{saved['id']}"
 
 
-os.mkdir("data", 0o700)
-with tarfile.open(OLD_STORE / "data.tar.xz") as archive:
-    for file in archive:
-        pathlib.Path(file.name).write_bytes(archive.extractfile(file).read())
-
-server = start()
-try:
+# These studies were saved before harm was counted.
+restore("781c54b")
+with running():
     ann = log_in("ann")
-    paths = {study["title"]: f"/studies/{study['id']}" for study in get("/studies", ann)["studies"]}
-    check_old_replies(ann)
+    paths = study_paths(ann)
+    check_old_replies("781c54b", ann)
 
     # Here Signs hid what Bait does to the Quoll, and money may have been spent on that.
     packages = get(f"{paths['Closed']}/results", ann)["packages"]
@@ -110,11 +126,20 @@ try:
     terms = {"committed": ["\ufeff \u00ad"], "must_secure": ["\u200b"]}
     assert get(save_scenario(unseen, ann, **terms), ann)["terms"] == terms
 
-    server.terminate()
-    assert server.wait(10) == 0, "the server didn't stop cleanly"
-    server = start()
-    check_old_replies(ann)
+with running():
+    check_old_replies("781c54b", ann)
     check_harm_is_counted(paths["Open"], ann)
     check_scenario_counts_harm(untermed, ann)
-finally:
-    server.kill()
+
+# These were saved before extra spaces were ignored, and each has both "Fox bait" and "Fox  bait".
+restore("19d08b4")
+with running():
+    ann = log_in("ann")
+    check_old_replies("19d08b4", ann)
+
+# These were saved before chances broke ties, and while a blank braille cell or the dot on an i could
+# tell two names apart. Each closed one has a scenario.
+restore("1e1527d")
+with running():
+    ann = log_in("ann")
+    check_old_replies("1e1527d", ann)
