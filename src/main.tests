@@ -1286,6 +1286,56 @@ test "filled-in figures count in a scenario's harm" {
   })
 }
 
+// ## Ties
+
+const bait_or_fence = `{"title":"Tie","secure_at":70,"species":["Bilby","Quoll"],`
+  + `"actions":[{"name":"Bait","cost":20},{"name":"Fence","cost":20}]}`
+
+// Either action secures the Bilby, and neither secures the Quoll.
+const bait_kills_quolls = `{"species":"Bilby","baseline":20,"actions":{"Bait":70,"Fence":95}},`
+  + `{"species":"Quoll","baseline":65,"actions":{"Bait":0,"Fence":65}}`
+
+test "of two packages with the same cost and count, the one with the higher chances is bought" {
+  with_server(() => {
+    ann = sign_up("ann")
+    path = closed_study(ann, bait_or_fence, [bait_kills_quolls])
+    expect packages_of(ann.get("{path}/results")) == "none 0/0, Fence 20/1"
+    plan = ann.get("{path}/results/best?budget=1000")
+    expect plan.json_at("secured") == `[{"species":"Bilby","best_action":"Fence","chance":95.00}]`
+    expect plan.json_at("not_secured") == `[{"species":"Quoll","best_action":null,"chance":65.00}]`
+  })
+}
+
+test "if their totals are equal too, the first-listed action is bought" {
+  with_server(() => {
+    ann = sign_up("ann")
+    entries = bait_kills_quolls.replace(`"Bait":0,"Fence":65`, `"Bait":65,"Fence":40`)
+    path = closed_study(ann, bait_or_fence, [entries])
+    expect packages_of(ann.get("{path}/results")) == "none 0/0, Bait 20/1"
+  })
+}
+
+test "a lower cost outranks higher chances, and a scenario's costs can make a tie" {
+  with_server(() => {
+    ann = sign_up("ann")
+    body = bait_or_fence.replace(`"Fence","cost":20`, `"Fence","cost":21`)
+    path = closed_study(ann, body, [bait_kills_quolls])
+    expect ann.get("{path}/results/best?budget=1000").json_at("actions") == `["Bait"]`
+    saved = save_scenario(ann, path, `"costs":{"Fence":20}`)
+    expect ann.get("{saved}/best?budget=20").json_at("actions") == `["Fence"]`
+  })
+}
+
+test "a free action is included just if it raises the total" {
+  with_server(() => {
+    ann = sign_up("ann")
+    body = `{"title":"Free","secure_at":70,"species":["Bilby"],`
+      + `"actions":[{"name":"Signs","cost":0},{"name":"Patrol","cost":0}]}`
+    entry = `{"species":"Bilby","baseline":20,"actions":{"Signs":20,"Patrol":30}}`
+    expect packages_of(ann.get("{closed_study(ann, body, [entry])}/results")) == "Patrol 0/0"
+  })
+}
+
 // ## Every route
 
 const every_term = `"secure_at":20,"costs":{"Fencing":5,"Baiting":0},"committed":["Baiting"],`

@@ -143,3 +143,9 @@ restore("1e1527d")
 with running():
     ann = log_in("ann")
     check_old_replies("1e1527d", ann)
+    paths = study_paths(ann)
+
+    # This study and its scenario still buy Bait, but a new scenario breaks the tie by the chances.
+    assert get(f"{paths['Tie']}/results/best?budget=1000", ann)["actions"] == ["Bait"]
+    assert get(f"{save_scenario(paths['Tie'], ann)}/best?budget=1000", ann)["actions"] == ["Fence"]
+    check_old_replies("1e1527d", ann)
