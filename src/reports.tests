@@ -74,7 +74,18 @@ fn World.secured(self, package: [Int]) -> List<Text> {
 
 fn World.cost(self, package: [Int]) -> Int { package.sum(action => Int(@prices[action])) }
 
-// In the order in which ties are broken.
+// In hundredths of a percent, as it's shown.
+fn World.shown(self, species: Int, package: [Int]) -> Int? {
+  (try @chance(species, package)).clamp(0, 600) * 100 / 6
+}
+
+// The better of two packages has the lower rank.
+fn World.rank(self, package: [Int]) -> (Int, Int, Int) {
+  chances = List.filled_by(species_count, species => @shown(species, package))
+  (-@secured(package).size, @cost(package), -chances.filter_map(chance => chance).sum())
+}
+
+// Of two that rank the same, the earlier here is chosen.
 fn all_packages() -> List<List<Int>> {
   var packages: List<List<Int>> = [[]]
   for action in 0..action_count {
@@ -86,7 +97,7 @@ fn all_packages() -> List<List<Int>> {
 
 fn World.best(self, budget: Int) -> List<Int> {
   affordable = all_packages().filter(package => @cost(package) <= budget)
-  affordable.sorted_by(package => (-@secured(package).size, @cost(package)))[0]
+  affordable.sorted_by(package => @rank(package))[0]
 }
 
 // ## The real code
@@ -140,8 +151,7 @@ test "every budget gets the model's package, chances and best actions" (world: W
     expect shown.secured.size + shown.not_secured.size + shown.not_estimated.size == species_count
     for outcome in shown.secured + shown.not_secured {
       species = outcome.species[1..].to_int() else panic("it's s and a number")
-      chance = world.chance(species, best) else panic("only an estimated species has an outcome")
-      expect outcome.chance.units == chance.clamp(0, 600) * 100 / 6
+      expect world.shown(species, best) == outcome.chance.units
       (gain, loss) = (world.largest_gain(species, best), world.largest_loss(species, best))
       expect outcome.best_action == world.first_with(gain, species, best)
       expect outcome.harmed_by == world.first_with(loss, species, best).map(name => some(copy name))
@@ -294,7 +304,7 @@ test "a scenario gets the model's package at every budget, or is refused as the 
   }
 
   (asked, closed, saved) = (original.study(), original.results(), original.scenario(wishes))
-  ranked = allowed.sorted_by(package => (-world.secured(package).size, world.cost(package)))
+  ranked = allowed.sorted_by(package => world.rank(package))
   var steps = List<Step>()
   for budget in 0..=12 {
     best = ranked.first_where(package => world.cost(package) <= budget) else {

@@ -1,7 +1,7 @@
 // What closing works out. It's saved, so a study's results stay as they were first shown.
 import ./pooling { Mean, Pooled, answered, own_gain }
 import ./search { Choice }
-import ./securing { Rule }
+import ./securing { Package, Rule }
 import ./sheet { Estimate, Sheet }
 import ./study { Study }
 
@@ -68,9 +68,21 @@ pub spec fn Results.fit(self, study: Study) -> Bool {
     and search.is_frontier(@choices, study.actions, @species, study.secure_at, @rule)
 }
 
+// This isn't part of `fit`, since results that were saved before chances broke ties needn't meet
+// it.
+pub spec fn Results.break_ties_by_chances(self, study: Study) -> Bool {
+  every choice in @choices {
+    every rival: Package {
+      if search.is_possible(study.actions, rival) {
+        not search.wins_tie(rival, choice, study.actions, @species, study.secure_at)
+      }
+    }
+  }
+}
+
 pub fn work_out(study: Study, sheets: [Sheet], now: Moment) -> Results {
   claim result.are_pooled_from(study, sheets)
-  claim result.fit(study)
+  claim result.fit(study) and result.break_ties_by_chances(study)
   claim result.closed_at == now and result.rule == :gain_less_loss
 
   species = List.filled_by(study.species.size, at => pool_species(sheets, at, study.actions.size))

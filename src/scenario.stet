@@ -40,6 +40,18 @@ pub spec fn Scenario.fits(self, revised: Study, species: [Pooled?]) -> Bool {
     }
 }
 
+// This isn't part of `fits`, since a scenario that was saved before chances broke ties needn't meet
+// it.
+pub spec fn Scenario.breaks_ties_by_chances(self, revised: Study, species: [Pooled?]) -> Bool {
+  every choice in @choices {
+    every rival: Package {
+      if @terms.allow(rival, revised, species) {
+        not search.wins_tie(rival, choice, revised.actions, species, revised.secure_at)
+      }
+    }
+  }
+}
+
 // Whether an allowed package gives the species this chance, and none gives it more.
 pub spec fn Scenario.is_best_chance(
   self,
@@ -91,6 +103,7 @@ pub type Draft {
   pub readonly species: List<Pooled?>,
 }
   claim @scenario.fits(@scenario.terms.applied_to(@study), @species)
+  claim @scenario.breaks_ties_by_chances(@scenario.terms.applied_to(@study), @species)
 
 // Fails if the terms aren't valid, or allow no package.
 pub fn work_out(title: Name, sent: Terms, study: Study, species: [Pooled?]) -> Draft {

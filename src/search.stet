@@ -1,6 +1,6 @@
 // Tries packages of actions, and keeps those that are the best at some budget.
 import ./pooling { Pooled }
-import ./securing { Outlook, Package, Rule, includes, is_secured }
+import ./securing { Outlook, Package, Rule, includes, is_secured, shown_chance }
 import ./study { Actions, Level }
 
 // A package, with its total cost and the number of species that it secures.
@@ -16,6 +16,24 @@ pub spec fn exact_cost(actions: Actions, package: Package) -> Int {
 // This counts species, so one that several actions help still counts once.
 pub spec fn exact_count(species: [Pooled?], level: Level, package: Package, rule: Rule) -> Int {
   species.count(each => is_secured(each, level, package, rule))
+}
+
+// The total of the estimated species' chances, as a plan shows them, in hundredths of a point.
+pub spec fn exact_total(species: [Pooled?], package: Package) -> Int {
+  species.sum(each => if each is some(pooled) { shown_chance(pooled, package) } else { 0 })
+}
+
+// Whether the rival has the same cost and count as the choice, and a higher total of chances.
+pub spec fn wins_tie(
+  rival: Package,
+  choice: Choice,
+  actions: Actions,
+  species: [Pooled?],
+  level: Level,
+) -> Bool {
+  exact_cost(actions, rival) == choice.cost
+    and exact_count(species, level, rival, :gain_less_loss) == choice.secured
+    and exact_total(species, rival) > exact_total(species, choice.package)
 }
 
 pub spec fn is_accurate(
@@ -109,6 +127,11 @@ fn Choice.is_as_good_as(self, other: Choice) -> Bool {
 pub fn frontier(actions: Actions, species: [Pooled?], level: Level) -> List<Choice> {
   claim is_frontier(result, actions, species, level, :gain_less_loss)
   claim are_all_needed(result)
+  claim every choice in result {
+    every rival: Package {
+      if is_possible(actions, rival) { not wins_tie(rival, choice, actions, species, level) }
+    }
+  }
 
   frontier_among(all_packages(actions), actions, species, level)
 }
@@ -138,6 +161,9 @@ pub fn frontier_among(
   }
 
   claim are_rising(result) and are_all_needed(result)
+  claim every choice in result {
+    every rival in packages { not wins_tie(rival, choice, actions, species, level) }
+  }
 
   outlooks = species.map(each => securing.outlook(each, level))
   var kept = List<Choice>()
@@ -214,4 +240,28 @@ pub proof fn no_affordable_package_is_better(
 
   // Doing nothing is always affordable.
   prove is_possible(actions, 0) and exact_cost(actions, 0) == 0
+}
+
+// Nobody is shown a package when another with the same cost and count is better for one species,
+// and no worse for any.
+pub proof fn a_needless_loss_loses_the_tie(
+  rival: Package,
+  choice: Choice,
+  actions: Actions,
+  species: [Pooled?],
+  level: Level,
+) {
+  require exact_cost(actions, rival) == choice.cost
+  require exact_count(species, level, rival, :gain_less_loss) == choice.secured
+  require every each in species {
+    if each is some(pooled) {
+      shown_chance(pooled, rival) >= shown_chance(pooled, choice.package)
+    }
+  }
+
+  require any each in species {
+    each is some(pooled) and shown_chance(pooled, rival) > shown_chance(pooled, choice.package)
+  }
+
+  claim wins_tie(rival, choice, actions, species, level)
 }

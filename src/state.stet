@@ -168,6 +168,7 @@ pub State is saved_state.Stored {
       proved require if before.has_only_true_scenarios() { after.has_only_true_scenarios() }
       proved require after.has_visible_names_if_created_since(before)
       proved require after.counts_harm_if_closed_since(before)
+      proved require after.breaks_ties_by_chances_since(before)
     }
   }
 }
@@ -211,6 +212,22 @@ spec fn State.counts_harm_if_closed_since(self, before: State) -> Bool {
       saved.rule == :gain_less_loss
     }
   }
+}
+
+// Earlier results and scenarios keep their packages, in which a tie went by the order of the list.
+spec fn State.breaks_ties_by_chances_since(self, before: State) -> Bool {
+  (every id: Text {
+    if before.results.row(id) is none and inside(@results.row(id)) is some(saved) {
+      inside(@studies.row(id)) is some(study) and saved.break_ties_by_chances(study)
+    }
+  })
+    and every key: (Text, Text) {
+      if before.scenarios.row(key) is none and inside(@scenarios.row(key)) is some(scenario) {
+        inside(@studies.row(key.0)) is some(study)
+          and inside(@results.row(key.0)) is some(saved)
+          and scenario.breaks_ties_by_chances(scenario.terms.applied_to(study), saved.species)
+      }
+    }
 }
 
 pub proof fn new_state_is_valid() {
