@@ -10,7 +10,7 @@ None.
 4. No package costs more than its budget.
 5. No package within the budget secures more species than the one that we're shown.
 6. Nobody else can read or rewrite my estimates. Managers see only pooled figures, and only after closing, though on a small panel those can give mine away.
-7. Once a study is closed, its estimates and results never change, even when the rules for working them out do. Its owner can only delete it whole.
+7. Once a study is closed, its estimates and results never change, even when the rules for working them out do. Nor do a saved scenario's packages or figures. A study's owner can only delete it whole.
 8. Adding an action that doesn't help a species never raises its chance, except in a study that was closed before harm was counted.
 9. While a join code is set, nobody gets an account without it. The code is never stored, logged or sent back.
 10. Every package that a scenario shows meets all of its terms.
@@ -18,6 +18,7 @@ None.
 12. A scenario never changes its study's results or another scenario, and reveals nothing of the estimates but what's pooled.
 13. Using `others_no_effect` gives the same results as typing out the figures that it fills in.
 14. A figure that I typed is never replaced by one that's filled in.
+15. No allowed package with the same cost and count has a higher total of chances than the one that's chosen, except in results and scenarios that were saved before chances broke ties.
 
 ## Other rules
 - Each study sets its own level, `secure_at`, before anyone estimates. A species is secure when its chance is at least that.
@@ -26,7 +27,8 @@ None.
 - A plan's `best_action` is the action with that gain, or null if none helps. Its `harmed_by` is the action with that loss, and is left out if none harms. Among equals, each is the first-listed.
 - A study that was closed before harm was counted keeps the rule that it was closed under. A species' chance there is its baseline plus the largest improvement among the package's actions, even if that's zero or less. That action is its `best_action`, and it has no `harmed_by`.
 - There's no minimum panel, since managers are trusted, and some species are known to only one ecologist.
-- Of packages that secure equally many species, the cheapest is shown. If they cost the same too, it's the one that does without the last-listed action in which they differ. So a free action is only included if it helps, or a scenario's terms need it.
+- Of packages that secure equally many species, the cheapest is shown. If they cost the same too, it's the one with the highest total of its estimated species' chances, as a plan shows them. If that's equal too, it's the one that does without the last-listed action in which they differ. So a free action is only included if it raises the count or the total, or a scenario's terms need it.
+- A study that was closed, or a scenario that was saved, before chances broke ties keeps its packages. A new scenario on such a study breaks ties by chances.
 - A package's cost is the sum of its actions' costs, and any actions can be combined, unless a scenario's terms say otherwise.
 - A species that's secure with no help counts in a package like any other. One that nobody estimated is never counted, and is never listed as one that can't be secured.
 - Figures are shown rounded down to two places, so a chance is shown as reaching the level only if it does. A chance below 0 or over 100 is shown as 0 or 100.

@@ -1,4 +1,5 @@
 // Tries packages of actions, and keeps those that are the best at some budget.
+import ./chances { ChanceTable }
 import ./pooling { Pooled }
 import ./securing { Outlook, Package, Rule, includes, is_secured, shown_chance }
 import ./study { Actions, Level }
@@ -122,8 +123,8 @@ fn Choice.is_as_good_as(self, other: Choice) -> Bool {
 }
 
 // Returns the packages that no other beats, cheapest first. Of two with the same cost and count, it
-// keeps the one that does without the last action that they differ in. So no package has an action
-// that it could do without, even a free one.
+// keeps the one with the higher total of chances, or else the one that does without the last action
+// that they differ in. So a package only has a free action if it raises the count or the total.
 pub fn frontier(actions: Actions, species: [Pooled?], level: Level) -> List<Choice> {
   claim is_frontier(result, actions, species, level, :gain_less_loss)
   claim are_all_needed(result)
@@ -136,7 +137,7 @@ pub fn frontier(actions: Actions, species: [Pooled?], level: Level) -> List<Choi
   frontier_among(all_packages(actions), actions, species, level)
 }
 
-// In the order that breaks ties.
+// In the order that breaks ties between equal totals.
 pub fn all_packages(actions: Actions) -> List<Package> {
   claim every package: Package { result.has(package) == is_possible(actions, package) }
 
@@ -144,7 +145,7 @@ pub fn all_packages(actions: Actions) -> List<Package> {
 }
 
 // Returns those of the packages that none of the others beats, cheapest first. Of two with the same
-// cost and count, it keeps the earlier.
+// cost and count, it keeps the one with the higher total of chances, or else the earlier.
 pub fn frontier_among(
   packages: [Package],
   actions: Actions,
@@ -166,18 +167,24 @@ pub fn frontier_among(
   }
 
   outlooks = species.map(each => securing.outlook(each, level))
-  var kept = List<Choice>()
-  for at, package in packages {
-    invariant every tried in packages[..at] {
-      is_matched(tried, kept, actions, species, level, :gain_less_loss)
-    }
-
+  tried = packages.map(package => {
     secured = outlooks.count(outlook => outlook.is_secured_by(package))
     prove secured == exact_count(species, level, package, :gain_less_loss)
-    offer(edit kept, Choice { package, cost: cost_of(actions, package), secured })
-  }
+    Choice { package, cost: cost_of(actions, package), secured }
+  })
 
-  kept.sorted_by(choice => choice.cost)
+  var kept = List<Choice>()
+  for choice in tried { offer(edit kept, choice) }
+
+  tables = species.filter_map(each => each.map(pooled => chances.table_for(pooled)))
+  kept.sorted_by(choice => choice.cost).map(choice => break_tie(choice, tried, tables))
+}
+
+// Of those that have this choice's cost and count, returns the first with the highest total.
+fn break_tie(choice: Choice, tried: [Choice], tables: [ChanceTable]) -> Choice {
+  tied = tried.filter(rival => rival.cost == choice.cost and rival.secured == choice.secured)
+  tied.max_by(rival => tables.sum(table => table.chance_in(rival.package)))
+    else panic("the choice ties with itself")
 }
 
 fn cost_of(actions: Actions, package: Package) -> Int {

@@ -1,3 +1,4 @@
+import ./pooling { Mean }
 import ./sheet { Estimate }
 import ./study { Action, Cost }
 
@@ -23,9 +24,28 @@ test "a larger budget may drop the action that was the best value" {
   expect steps([1, 10], species) == [(0b00, 0, 0), (0b01, 1, 1), (0b10, 10, 2), (0b11, 11, 3)]
 }
 
-test "a tie goes to the earlier action, and a free one is only taken if it helps" {
+test "equal totals go to the earlier action, and a free one is only taken if it helps" {
   expect steps([5, 5, 0], [saved_by([0, 1])]) == [(0b000, 0, 0), (0b001, 5, 1)]
   expect steps([5, 5, 0], [saved_by([2])]) == [(0b100, 0, 1)]
+}
+
+// A species with this baseline, which each of two actions changes by `total / count` points.
+fn changed_by(baseline: Int, totals: [Int; 2], count: Int) -> Pooled? {
+  improvements = totals.map(total => some(Mean { total, count }))
+  Pooled { baseline: Mean { total: baseline, count: 1 }, improvements }
+}
+
+test "a total is of the chances as they're shown, rounded down and kept within 0 to 100" {
+  for (species, winner) in [
+    (changed_by(50, [1, 2], count: 201), 0b01),
+    (changed_by(50, [1, 2], count: 200), 0b10),
+    (changed_by(90, [10, 30], count: 1), 0b01),
+    (changed_by(90, [9, 30], count: 1), 0b10),
+    (changed_by(10, [-30, -10], count: 1), 0b01),
+    (changed_by(10, [-30, -9], count: 1), 0b10),
+  ] {
+    expect steps([5, 5], [saved_by([0, 1]), none, species])[1].0 == winner
+  }
 }
 
 test "a package may cost exactly the budget, and not one more" {

@@ -168,7 +168,7 @@ pub spec fn Terms.allow(self, package: Package, study: Study, species: [Pooled?]
   @allow_actions(package, study) and @allow_outcome(package, study, species, study.species.size)
 }
 
-// Returns the packages that meet all the terms, in the order that breaks ties. The terms have
+// Returns the packages that meet all the terms, in the order of `all_packages`. The terms have
 // already been applied to `study`, and `species` has its pooled figures.
 pub fn Terms.allowed_packages(self, study: Study, species: [Pooled?]) -> List<Package> {
   claim every package: Package { result.has(package) == @allow(package, study, species) }

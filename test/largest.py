@@ -2,7 +2,7 @@
 """Runs the largest allowed study through the built server, kills it, and checks what it then
 reports against exact fractions worked out here. With so many experts nothing goes unestimated, so a
 second study of the same size has only three, who skip half of it. Each study's scenarios are checked
-in the same way."""
+in the same way. In a third study, every package ties on its cost and count."""
 import json
 import math
 import os
@@ -169,12 +169,13 @@ def flags(packages):
     return f"{packages:0{2**ACTIONS}b}"[::-1]
 
 
-def times_in_sets(sets):
-    """Counts the sets that each package is in. It adds them in binary, with a set for each digit."""
-    digits = [0] * SPECIES.bit_length()
-    for carry in sets:
-        for place, digit in enumerate(digits):
-            digits[place], carry = digit ^ carry, digit & carry
+def added_up(numbers):
+    """Adds up numbers that differ by package. Each is in binary, with a set of packages for each digit."""
+    digits = [0] * (SPECIES * 10_000).bit_length()
+    for number in numbers:
+        for first, carry in enumerate(number):
+            for place in range(first, len(digits)):
+                digits[place], carry = digits[place] ^ carry, digits[place] & carry
     return [int("".join(column), 2) for column in zip(*map(flags, reversed(digits)))]
 
 
@@ -183,7 +184,7 @@ def expected_steps(chances, level=LEVEL, new_costs={}, allowed=ALL_PACKAGES):
     costs = [0]
     for action in actions:
         costs += [cost + new_costs.get(action["name"], action["cost"]) for cost in costs]
-    counts = times_in_sets(securing_packages(*each, level) for each in chances.values())
+    counts = added_up([securing_packages(*each, level)] for each in chances.values())
 
     steps = []
     for cost, count in sorted((cost, -count) for cost, count, flag in zip(costs, counts, flags(allowed)) if flag == "1"):
@@ -262,14 +263,30 @@ def split_by_first(changes, packages):
     yield 0, packages
 
 
-def highest_chance(baseline, helped, allowed):
+def losses_and_gains(baseline, helped):
+    """Each list has changes with their actions, largest first."""
     changes = sorted((chance - baseline, action) for action, chance in helped.items())
-    losses, gains = [each for each in changes if each[0] < 0], [each for each in changes[::-1] if each[0] > 0]
+    return [each for each in changes if each[0] < 0], [each for each in changes[::-1] if each[0] > 0]
+
+
+def highest_chance(baseline, helped, allowed):
+    losses, gains = losses_and_gains(baseline, helped)
     return baseline + max(
         loss + next(gain for gain, packages in split_by_first(gains, harmed) if packages)
         for loss, harmed in split_by_first(losses, allowed)
         if harmed
     )
+
+
+def shown_hundredths(baseline, helped):
+    """Returns a species' chance in every package, in the form that added_up takes."""
+    losses, gains = losses_and_gains(baseline, helped)
+    digits = [0] * (10_000).bit_length()
+    for loss, harmed in split_by_first(losses, ALL_PACKAGES):
+        for gain, packages in split_by_first(gains, harmed):
+            shown = int(shown_chance(baseline + gain + loss) * 100)
+            digits = [digit | packages if shown >> place & 1 else digit for place, digit in enumerate(digits)]
+    return digits
 
 
 def save_scenario(path, owner, terms):
@@ -337,7 +354,25 @@ def check_scenarios(path, owner, sheets):
     return [check_scenario(path, owner, chances, terms) for terms in scenarios]
 
 
-def run_study(owner, experts, sheets):
+def make_gloomy_sheet():
+    """No package secures anything, but the actions differ in how much they help and harm."""
+    return {
+        at: (rng.randint(25, 35), {action: rng.randint(0, 56) + action % 5 for action in range(ACTIONS)})
+        for at in range(SPECIES)
+    }
+
+
+def check_ties(path, owner, sheets):
+    """Every action is free, so the one package that's shown is the first with the highest total."""
+    totals = added_up(shown_hundredths(*each) for each in exact_chances(pool(sheets)).values())
+    best = totals.index(max(totals))
+    assert 0 < best < len(totals) - 1
+    names = [action["name"] for at, action in enumerate(actions) if best >> at & 1]
+    for report in (f"{path}/results", save_scenario(path, owner, {})):
+        assert call("results", "GET", report, owner)["packages"] == [{"cost": 0, "actions": names, "species_secured": 0}]
+
+
+def run_study(owner, experts, sheets, actions=actions):
     """Has one expert send each sheet, every third with others_no_effect, and closes the study. Returns its path."""
     study = {"title": longest_name(0), "secure_at": LEVEL, "actions": actions, "species": species}
     path = "/studies/" + call("create", "POST", "/studies", owner, study)["id"]
@@ -356,6 +391,8 @@ try:
     path = run_study(owner, experts, sheets)
     patchy_sheets = [make_sheet(0.5) for _ in range(3)]
     patchy_path = run_study(owner, experts, patchy_sheets)
+    gloomy_sheets = [make_gloomy_sheet() for _ in range(EXPERTS)]
+    free_path = run_study(owner, experts, gloomy_sheets, [{**action, "cost": 0} for action in actions])
 
     server.kill()
     server.wait()
@@ -366,6 +403,7 @@ try:
     package_count = check_reports(path, owner, sheets) + check_reports(patchy_path, owner, patchy_sheets)
     assert check_scenarios(path, owner, sheets) == [True, True, True, True]
     assert check_scenarios(patchy_path, owner, patchy_sheets) == [True, True, False, False]
+    check_ties(free_path, owner, gloomy_sheets)
     call("delete", "DELETE", path, owner)
 
     server.terminate()

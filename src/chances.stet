@@ -1,0 +1,56 @@
+// Adds up the species' chances in a package, by looking each one up. Working them out would be too
+// slow, since all 65,536 packages can tie, and there can be 500 species.
+import ./pooling { Effect, Mean, Pooled, effect_of, is_stronger, no_change, shown_net }
+import ./securing { Package, gain_in, largest_of, loss_in, shown_chance }
+import ./study { max_actions }
+
+// An action's position plus one, or 0 for no action.
+type Slot = u8 where it <= max_actions
+
+// The actions that have a package's largest gain and its largest loss.
+data Largest { helper: Slot, harmer: Slot }
+
+// A chance as it's shown, in hundredths of a point.
+type Hundredths = u16
+
+// One species' chance in every package.
+pub type ChanceTable {
+  by_low_byte: List<Largest>,
+  by_high_byte: List<Largest>,
+  by_helper_and_harmer: List<List<Hundredths>>,
+}
+
+// The largest gain is in one byte of the package or the other, and so is the largest loss.
+pub inline fn ChanceTable.chance_in(self, package: Package) -> Int {
+  (low, high) = (@by_low_byte[package & 0xff], @by_high_byte[package >> 8])
+  (one, other) = (@by_helper_and_harmer[low.helper], @by_helper_and_harmer[high.helper])
+  max(min(one[low.harmer], one[high.harmer]), min(other[low.harmer], other[high.harmer]))
+}
+
+pub fn table_for(pooled: Pooled) -> ChanceTable {
+  claim every package: Package { result.chance_in(package) == shown_chance(pooled, package) }
+
+  ChanceTable {
+    by_low_byte: List.filled_by(256, byte => largest_in(pooled, u16(byte))),
+    by_high_byte: List.filled_by(256, byte => largest_in(pooled, u16(byte) << 8)),
+    by_helper_and_harmer: List.filled_by(max_actions + 1, helper => {
+      List.filled_by(max_actions + 1, harmer => chance_with(pooled, helper, harmer))
+    }),
+  }
+}
+
+fn largest_in(pooled: Pooled, package: Package) -> Largest {
+  claim effect_of(pooled, result.helper - 1, :gain) == gain_in(pooled, package)
+  claim effect_of(pooled, result.harmer - 1, :loss) == loss_in(pooled, package)
+
+  Largest { helper: slot_of(:gain, pooled, package), harmer: slot_of(:loss, pooled, package) }
+}
+
+fn slot_of(effect: Effect, pooled: Pooled, package: Package) -> Slot {
+  if securing.largest(effect, pooled, package).0 is some(action) { u8(action + 1) } else { 0 }
+}
+
+fn chance_with(pooled: Pooled, helper: Int, harmer: Int) -> Hundredths {
+  (gain, loss) = (pooled.effect(helper - 1, :gain), pooled.effect(harmer - 1, :loss))
+  u16(pooled.baseline.net(gain, loss).as_chance().units)
+}

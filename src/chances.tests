@@ -1,0 +1,14 @@
+import ./sheet { Estimate, Percent }
+
+test "a chance that's looked up is the one that the package is credited with" (
+  experts: [(Percent, [Percent?; max_actions]); 3],
+  packages: [Package],
+) {
+  estimates = experts.map(((baseline, sent)) => Estimate { baseline, with_action: copy sent[..] })
+  pooled = pooling.pool(estimates, max_actions) else panic("there are estimates")
+  table = table_for(pooled)
+  for package in packages + [0, 0x00ff, 0xff00, 0xffff] {
+    expect table.chance_in(package)
+      == securing.credit(pooled, package, :gain_less_loss).chance.as_chance().units
+  }
+}
