@@ -1,7 +1,7 @@
 // Adds up the species' chances in a package, by looking each one up. Working them out would be too
 // slow, since all 65,536 packages can tie, and there can be 500 species.
 import ./pooling { Effect, Mean, Pooled, effect_of, is_stronger, no_change, shown_net }
-import ./securing { Package, gain_in, largest_of, loss_in, shown_chance }
+import ./securing { Package, includes, gain_in, largest_of, loss_in, shown_chance }
 import ./study { max_actions }
 
 // An action's position plus one, or 0 for no action.
@@ -28,7 +28,9 @@ pub inline fn ChanceTable.chance_in(self, package: Package) -> Int {
 }
 
 pub fn table_for(pooled: Pooled) -> ChanceTable {
-  claim every package: Package { result.chance_in(package) == shown_chance(pooled, package) }
+  claim every package: Package { result.chance_in(package) == shown_chance(pooled, package) } by {
+    the_bytes_decide(pooled, package)
+  }
 
   ChanceTable {
     by_low_byte: List.filled_by(256, byte => largest_in(pooled, u16(byte))),
@@ -51,6 +53,57 @@ fn slot_of(effect: Effect, pooled: Pooled, package: Package) -> Slot {
 }
 
 fn chance_with(pooled: Pooled, helper: Int, harmer: Int) -> Hundredths {
+  claim result == shown_net(
+    pooled.baseline,
+    effect_of(pooled, helper - 1, :gain),
+    effect_of(pooled, harmer - 1, :loss),
+  )
+
   (gain, loss) = (pooled.effect(helper - 1, :gain), pooled.effect(harmer - 1, :loss))
-  u16(pooled.baseline.net(gain, loss).as_chance().units)
+  chance = pooled.baseline.net(gain, loss)
+  proof pooling.net_is_shown(pooled.baseline, gain, loss, chance, chance.as_chance())
+  u16(chance.as_chance().units)
+}
+
+proof fn the_bytes_decide(pooled: Pooled, package: Package) {
+  spec (low, high) = (package & 0xff, (package >> 8) << 8)
+  claim shown_chance(pooled, package) == max(
+    min(mixed(pooled, low, low), mixed(pooled, low, high)),
+    min(mixed(pooled, high, low), mixed(pooled, high, high)),
+  )
+
+  prove every action in 0..max_actions {
+    includes(package, action) == (includes(low, action) or includes(high, action))
+  }
+
+  one_part_has_the_largest(:gain, pooled, package, low, high)
+  one_part_has_the_largest(:loss, pooled, package, low, high)
+  (base, gain, loss) = (pooled.baseline, gain_in(pooled, package), loss_in(pooled, package))
+  pooling.more_shows_no_less(base, gain, loss, gain, loss_in(pooled, low))
+  pooling.more_shows_no_less(base, gain, loss, gain, loss_in(pooled, high))
+  pooling.more_shows_no_less(base, gain_in(pooled, low), loss, gain, loss)
+  pooling.more_shows_no_less(base, gain_in(pooled, high), loss, gain, loss)
+}
+
+// The chance with one package's largest gain and another's largest loss.
+spec fn mixed(pooled: Pooled, helping: Package, harming: Package) -> Int {
+  shown_net(pooled.baseline, gain_in(pooled, helping), loss_in(pooled, harming))
+}
+
+proof fn one_part_has_the_largest(
+  effect: Effect,
+  pooled: Pooled,
+  package: Package,
+  one: Package,
+  other: Package,
+) {
+  require every action in 0..max_actions {
+    includes(package, action) == (includes(one, action) or includes(other, action))
+  }
+
+  spec whole = largest_of(effect, pooled, package, max_actions).1
+  spec first = largest_of(effect, pooled, one, max_actions).1
+  spec second = largest_of(effect, pooled, other, max_actions).1
+  claim whole == first or whole == second
+  claim not is_stronger(first, whole, effect) and not is_stronger(second, whole, effect)
 }

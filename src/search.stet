@@ -166,22 +166,68 @@ pub fn frontier_among(
     every rival in packages { not wins_tie(rival, choice, actions, species, level) }
   }
 
+  tried = try_each(packages, actions, species, level)
+  kept = unbeaten(tried)
+  tables = species.filter_map(each => each.map(pooled => chances.table_for(pooled)))
+  prove every package: Package {
+    tables.sum(table => table.chance_in(package)) == exact_total(species, package)
+  }
+
+  kept.map(choice => break_tie(choice, tried, tables))
+}
+
+fn try_each(
+  packages: [Package],
+  actions: Actions,
+  species: [Pooled?],
+  level: Level,
+) -> List<Choice> {
+  claim result.size == packages.size and every at, package in packages {
+    result[at].package == package
+      and result[at].cost == exact_cost(actions, package)
+      and result[at].secured == exact_count(species, level, package, :gain_less_loss)
+  }
+
   outlooks = species.map(each => securing.outlook(each, level))
-  tried = packages.map(package => {
+  packages.map(package => {
     secured = outlooks.count(outlook => outlook.is_secured_by(package))
     prove secured == exact_count(species, level, package, :gain_less_loss)
     Choice { package, cost: cost_of(actions, package), secured }
   })
+}
+
+// Returns one choice for each cost and count that no other beats, cheapest first.
+fn unbeaten(tried: [Choice]) -> List<Choice> {
+  claim every choice in tried {
+    any best in result { best.is_as_good_as(choice) }
+  }
+
+  claim every best in result { tried.has(best) }
+  claim are_rising(result)
 
   var kept = List<Choice>()
-  for choice in tried { offer(edit kept, choice) }
+  for at, choice in tried {
+    invariant are_all_needed(kept)
+    invariant every earlier in tried[..at] {
+      any best in kept { best.is_as_good_as(earlier) }
+    }
 
-  tables = species.filter_map(each => each.map(pooled => chances.table_for(pooled)))
-  kept.sorted_by(choice => choice.cost).map(choice => break_tie(choice, tried, tables))
+    offer(edit kept, choice)
+  }
+
+  kept.sorted_by(choice => choice.cost)
 }
 
 // Of those that have this choice's cost and count, returns the first with the highest total.
 fn break_tie(choice: Choice, tried: [Choice], tables: [ChanceTable]) -> Choice {
+  claim tried.has(result) and result.cost == choice.cost and result.secured == choice.secured
+  claim every rival in tried {
+    if rival.cost == choice.cost and rival.secured == choice.secured {
+      tables.sum(table => table.chance_in(rival.package))
+        <= tables.sum(table => table.chance_in(result.package))
+    }
+  }
+
   tied = tried.filter(rival => rival.cost == choice.cost and rival.secured == choice.secured)
   tied.max_by(rival => tables.sum(table => table.chance_in(rival.package)))
     else panic("the choice ties with itself")
@@ -236,14 +282,16 @@ pub proof fn no_affordable_package_is_better(
   rival: Package,
 ) {
   require budget >= 0, is_possible(actions, rival)
-  claim best_within(frontier(actions, species, level), budget) is some(best)
-    and exact_cost(actions, best.package) <= budget
-    and if exact_cost(actions, rival) <= budget {
-      most = exact_count(species, level, best.package, :gain_less_loss)
-      exact_count(species, level, rival, :gain_less_loss) < most
-        or (exact_count(species, level, rival, :gain_less_loss) == most
-          and exact_cost(actions, rival) >= exact_cost(actions, best.package))
-    }
+  claim if frontier(actions, species, level) returns choices {
+    best_within(choices, budget) is some(best)
+      and exact_cost(actions, best.package) <= budget
+      and if exact_cost(actions, rival) <= budget {
+        most = exact_count(species, level, best.package, :gain_less_loss)
+        exact_count(species, level, rival, :gain_less_loss) < most
+          or (exact_count(species, level, rival, :gain_less_loss) == most
+            and exact_cost(actions, rival) >= exact_cost(actions, best.package))
+      }
+  }
 
   // Doing nothing is always affordable.
   prove is_possible(actions, 0) and exact_cost(actions, 0) == 0
