@@ -1336,6 +1336,37 @@ test "a free action is included just if it raises the total" {
   })
 }
 
+// ## Skips in a plan
+
+test "a plan names the actions in its package that nobody estimated for each species" {
+  with_server(() => {
+    ann = sign_up("ann")
+    body = `{"title":"Skips","secure_at":70,"species":["Bilby","Wren","Quoll","Skink","Moth"],`
+      + `"actions":[{"name":"Bait","cost":10},{"name":"Burn","cost":10},{"name":"Fence","cost":99}]}`
+    entries = `{"species":"Bilby","baseline":20,"actions":{"Bait":90,"Burn":20}},`
+      + `{"species":"Wren","baseline":20,"actions":{"Burn":90}},`
+      + `{"species":"Quoll","baseline":80},`
+      + `{"species":"Skink","baseline":30,"actions":{"Bait":10}}`
+    path = closed_study(ann, body, [entries])
+    expect ann.get("{path}/results/best?budget=20").body
+      == `{"cost":20,"actions":["Bait","Burn"],"secured":[`
+        + `{"species":"Bilby","best_action":"Bait","chance":90.00},`
+        + `{"species":"Wren","best_action":"Burn","chance":90.00,"actions_not_estimated":["Bait"]},`
+        + `{"species":"Quoll","best_action":null,"chance":80.00,"actions_not_estimated":["Bait","Burn"]}`
+        + `],"not_secured":[{"species":"Skink","best_action":null,"harmed_by":"Bait","chance":10.00,`
+        + `"actions_not_estimated":["Burn"]}],"not_estimated":["Moth"]}`
+
+    plan = ann.get("{save_scenario(ann, path, `"ruled_out":["Burn"]`)}/best?budget=20")
+    expect plan.json_at("actions") == `["Bait"]`
+    expect plan.json_at("secured")
+      == `[{"species":"Bilby","best_action":"Bait","chance":90.00},`
+        + `{"species":"Quoll","best_action":null,"chance":80.00,"actions_not_estimated":["Bait"]}]`
+    expect plan.json_at("not_secured")
+      == `[{"species":"Wren","best_action":null,"chance":20.00,"actions_not_estimated":["Bait"]},`
+        + `{"species":"Skink","best_action":null,"harmed_by":"Bait","chance":10.00}]`
+  })
+}
+
 // ## Every route
 
 const every_term = `"secure_at":20,"costs":{"Fencing":5,"Baiting":0},"committed":["Baiting"],`

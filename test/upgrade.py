@@ -85,6 +85,12 @@ def check_scenario_counts_harm(path, ann):
     assert (plan["gained"], plan["given_up"]) == ([], ["Bilby"])
 
 
+def warnings(path, ann):
+    plan = get(path, ann)
+    warned = [each for each in plan["secured"] + plan["not_secured"] if "actions_not_estimated" in each]
+    return {each["species"]: each["actions_not_estimated"] for each in warned}
+
+
 def save_scenario(path, ann, **terms):
     saved = json.loads(call("POST", f"{path}/scenarios", ann, {"title": "What if", **terms}))
     return f"{path}/scenarios/{saved['id']}"
@@ -149,3 +155,13 @@ with running():
     assert get(f"{paths['Tie']}/results/best?budget=1000", ann)["actions"] == ["Bait"]
     assert get(f"{save_scenario(paths['Tie'], ann)}/best?budget=1000", ann)["actions"] == ["Fence"]
     check_old_replies("1e1527d", ann)
+
+    # A study that was already closed warns of skips, and so does a scenario that was already saved.
+    skips = paths["Skips"]
+    assert warnings(f"{skips}/results/best?budget=20", ann) == {
+        "Wren": ["Bait"],
+        "Quoll": ["Bait", "Burn"],
+        "Skink": ["Burn"],
+    }
+    [saved] = get(f"{skips}/scenarios", ann)["scenarios"]
+    assert warnings(f"{skips}/scenarios/{saved['id']}/best?budget=20", ann) == {"Wren": ["Bait"], "Quoll": ["Bait"]}
