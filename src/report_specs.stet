@@ -133,6 +133,7 @@ spec fn Outcome.describes(
   opaque
   study.species.get(species) == @species
     and pooled_at(results, species) is some(pooled)
+    and is_warning(@actions_not_estimated, study, pooled, package, results.rule)
     and any credit: Credit {
       is_credit(credit, pooled, package, results.rule)
         and shows_chance(@chance, credit.chance)
@@ -147,6 +148,25 @@ spec fn Outcome.describes(
           @harmed_by is none
         }
     }
+}
+
+// Whether this names just those of the package's actions that nobody estimated for the species, and
+// is left out if there are none. A plan under the old rule never has it.
+spec fn is_warning(
+  warning: List<Text>??,
+  study: Study,
+  pooled: Pooled,
+  package: Package,
+  rule: Rule,
+) -> Bool {
+  skipped = range_list(0, study.actions.size)
+    .filter(at => includes(package, at) and not securing.is_estimated(pooled, at))
+    .map(at => study.actions[at].name)
+  if skipped.is_empty() or rule == :best_action_only {
+    warning is none
+  } else {
+    warning is some(some(names)) and names == skipped
+  }
 }
 
 spec fn times_named(outcomes: [Outcome], name: Text) -> Int {

@@ -101,7 +101,14 @@ pub data Plan is Json {
 }
 
 // `best_action` is null if no action helps, and `harmed_by` is left out if none harms.
-pub data Outcome { species: Text, best_action: Text?, harmed_by: Text??, chance: Points }
+pub data Outcome {
+  species: Text,
+  best_action: Text?,
+  harmed_by: Text??,
+  chance: Points,
+  actions_not_estimated: List<Text>?? = none,  // Of the package's. It's left out if there are none.
+}
+
 pub Outcome is Json { writes_null = true }
 
 pub fn plan(study: Study, results: Results, budget: Budget) -> Plan {

@@ -72,6 +72,11 @@ fn World.secured(self, package: [Int]) -> List<Text> {
   names
 }
 
+fn World.warning(self, species: Int, package: [Int]) -> List<Text>?? {
+  skipped = package.filter(action => @gains(species, action).is_empty())
+  if skipped.is_empty() { none } else { some(some(skipped.map(action => "a{action}"))) }
+}
+
 fn World.cost(self, package: [Int]) -> Int { package.sum(action => Int(@prices[action])) }
 
 // In hundredths of a percent, as it's shown.
@@ -138,6 +143,10 @@ fn World.results(self) -> Results {
   results.work_out(@study(), sheets, Moment.epoch())
 }
 
+fn position_of(outcome: Outcome) -> Int {
+  outcome.species[1..].to_int() else panic("it's s and a number")
+}
+
 // ## The comparisons
 
 test "every budget gets the model's package, chances and best actions" (world: World) {
@@ -150,11 +159,12 @@ test "every budget gets the model's package, chances and best actions" (world: W
     expect shown.secured.map(outcome => outcome.species) == world.secured(best)
     expect shown.secured.size + shown.not_secured.size + shown.not_estimated.size == species_count
     for outcome in shown.secured + shown.not_secured {
-      species = outcome.species[1..].to_int() else panic("it's s and a number")
+      species = position_of(outcome)
       expect world.shown(species, best) == outcome.chance.units
       (gain, loss) = (world.largest_gain(species, best), world.largest_loss(species, best))
       expect outcome.best_action == world.first_with(gain, species, best)
       expect outcome.harmed_by == world.first_with(loss, species, best).map(name => some(copy name))
+      expect outcome.actions_not_estimated == world.warning(species, best)
     }
 
     listed = (shown.secured + shown.not_secured).map(outcome => outcome.species)
@@ -317,6 +327,10 @@ test "a scenario gets the model's package at every budget, or is refused as the 
     (secured, own) = (world.secured(best), original.secured(original.best(budget)))
     expect shown.actions == best.map(action => "a{action}") and shown.cost == world.cost(best)
     expect shown.secured.map(outcome => outcome.species) == secured
+    for outcome in shown.secured + shown.not_secured {
+      expect outcome.actions_not_estimated == world.warning(position_of(outcome), best)
+    }
+
     expect reply.gained == secured.filter(name => not own.has(name))
     expect reply.given_up == own.filter(name => not secured.has(name))
     steps.push_unique(Step {
