@@ -25,6 +25,7 @@ None.
 - Improvements are added to the mean baseline of everyone who estimated the species, including those who skipped the action.
 - A species' chance in a package is its baseline, plus the largest gain among the package's actions, less the largest loss. A gain is a pooled improvement above zero, and a loss is one below zero. An action that nobody estimated for the species is neither. The sum is exact until it's shown.
 - A plan's `best_action` is the action with that gain, or null if none helps. Its `harmed_by` is the action with that loss, and is left out if none harms. Among equals, each is the first-listed.
+- In a plan, an estimated species' `actions_not_estimated` has the package's actions that nobody estimated for it, in the study's order, and is left out if there are none. It changes no result. Every scenario's plans have it, and every study's, unless the study was closed before harm was counted.
 - A study that was closed before harm was counted keeps the rule that it was closed under. A species' chance there is its baseline plus the largest improvement among the package's actions, even if that's zero or less. That action is its `best_action`, and it has no `harmed_by`.
 - There's no minimum panel, since managers are trusted, and some species are known to only one ecologist.
 - Of packages that secure equally many species, the cheapest is shown. If they cost the same too, it's the one with the highest total of its estimated species' chances, as a plan shows them. If that's equal too, it's the one that does without the last-listed action in which they differ. So a free action is only included if it raises the count or the total, or a scenario's terms need it.

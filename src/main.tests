@@ -549,11 +549,11 @@ test "a budget gets its best package, with the one action that each species is c
     plan = ann.get("{path}/results/best?budget=599")
     expect plan.json_at("actions") == `["Baiting","Weeding"]`
     expect plan.json_at("secured")
-      == `[{"species":"Bilby","best_action":"Baiting","chance":70.00},`
-        + `{"species":"Parrot","best_action":"Weeding","chance":75.00}]`
+      == `[{"species":"Bilby","best_action":"Baiting","chance":70.00,"actions_not_estimated":["Weeding"]},`
+        + `{"species":"Parrot","best_action":"Weeding","chance":75.00,"actions_not_estimated":["Baiting"]}]`
     expect plan.json_at("not_secured")
-      == `[{"species":"Quoll","best_action":"Baiting","chance":60.00},`
-        + `{"species":"Skink","best_action":"Weeding","chance":15.00}]`
+      == `[{"species":"Quoll","best_action":"Baiting","chance":60.00,"actions_not_estimated":["Weeding"]},`
+        + `{"species":"Skink","best_action":"Weeding","chance":15.00,"actions_not_estimated":["Baiting"]}]`
     expect plan.json_at("not_estimated") == `["Moth"]`
     expect ann.get("{path}/results/best?budget=0").json_at("not_secured.0")
       == `{"species":"Bilby","best_action":null,"chance":30.00}`
@@ -672,7 +672,7 @@ test "one action's loss is taken from another's gain" {
     plan = ann.get("{path}/results/best?budget=30")
     expect plan.json_at("secured")
       == `[{"species":"Parrot","best_action":"Burn","chance":80.00},`
-        + `{"species":"Wren","best_action":"Burn","chance":75.00},`
+        + `{"species":"Wren","best_action":"Burn","chance":75.00,"actions_not_estimated":["Fence"]},`
         + `{"species":"Skink","best_action":"Fence","harmed_by":"Burn","chance":75.00}]`
     expect plan.json_at("not_secured")
       == `[{"species":"Quoll","best_action":"Fence","harmed_by":"Burn","chance":65.00}]`

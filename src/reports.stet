@@ -106,7 +106,7 @@ pub data Outcome {
   best_action: Text?,
   harmed_by: Text??,
   chance: Points,
-  actions_not_estimated: List<Text>?? = none,  // Of the package's. It's left out if there are none.
+  actions_not_estimated: List<Text>??,  // Of the package's. It's left out if there are none.
 }
 
 pub Outcome is Json { writes_null = true }
@@ -165,7 +165,14 @@ pub fn plan(study: Study, results: Results, budget: Budget) -> Plan {
     credit = securing.credit(pooled, best.package, results.rule)
     best_action = credit.action.map(action => copy study.actions[action].name)
     harmed_by = credit.harmed_by.map(action => some(copy study.actions[action].name))
-    outcome = Outcome { species, best_action, harmed_by, chance: credit.chance.as_chance() }
+    outcome = Outcome {
+      species,
+      best_action,
+      harmed_by,
+      chance: credit.chance.as_chance(),
+      actions_not_estimated: warning_of_skips(study, pooled, best.package, results.rule),
+    }
+
     prove outcome.describes(study, results, at, best.package)
     if credit.chance.reaches(study.secure_at) {
       secured.push(outcome)
@@ -181,6 +188,15 @@ pub fn plan(study: Study, results: Results, budget: Budget) -> Plan {
     not_secured,
     not_estimated: not_estimated(study, results),
   }
+}
+
+// A study that was closed under the old rule keeps its own plans exactly as they were.
+fn warning_of_skips(study: Study, pooled: Pooled, package: Package, rule: Rule) -> List<Text>?? {
+  claim is_warning(result, study, pooled, package, rule)
+
+  if rule == :best_action_only { return none }
+  names = action_names(study, securing.intersection(package, securing.skipped_actions(pooled)))
+  if names.is_empty() { none } else { some(some(names)) }
 }
 
 // The pooled figures that the packages rest on. What nobody estimated is left out.

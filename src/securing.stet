@@ -34,6 +34,14 @@ pub inline fn union(a: Package, b: Package) -> Package {
   a | b
 }
 
+pub inline fn intersection(a: Package, b: Package) -> Package {
+  claim every action in 0..max_actions {
+    includes(result, action) == (includes(a, action) and includes(b, action))
+  }
+
+  a & b
+}
+
 pub inline fn is_within(a: Package, b: Package) -> Bool {
   claim result == every action in 0..max_actions { includes(b, action) or not includes(a, action) }
 

@@ -143,6 +143,8 @@ def expected_outcomes(chances, package, level=LEVEL):
         outcome = {"species": species[at], "best_action": name, "chance": shown_chance(chance)}
         if worst is not None:
             outcome["harmed_by"] = actions[worst]["name"]
+        if skipped := [actions[one]["name"] for one in package if one not in helped]:
+            outcome["actions_not_estimated"] = skipped
         (secured if chance >= level else not_secured).append(outcome)
     return secured, not_secured
 

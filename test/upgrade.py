@@ -8,6 +8,7 @@ import contextlib
 import json
 import os
 import pathlib
+import re
 import shutil
 import subprocess
 import tarfile
@@ -58,10 +59,14 @@ def study_paths(ann):
     return {study["title"]: f"/studies/{study['id']}" for study in get("/studies", ann)["studies"]}
 
 
-def check_old_replies(build, ann):
+def check_old_replies(build, ann, warned=None):
+    """The plans under the path `warned` have gained warnings of skips, which are checked apart."""
     for line in (OLD_STORE / build / "replies.txt").read_text().splitlines():
         path, reply = line.split(" ", 1)
-        assert call("GET", path, ann) == reply, path
+        shown = call("GET", path, ann)
+        if warned and path.startswith(warned) and "/best" in path:
+            shown = re.sub(r',"actions_not_estimated":\[.*?\]', "", shown)
+        assert shown == reply, path
 
 
 def check_harm_is_counted(path, ann):
@@ -116,6 +121,11 @@ with running():
     plan = get(f"{promised}/best?budget=200", ann)
     assert plan["not_secured"] == [{"species": "Quoll", "best_action": None, "harmed_by": "Bait", "chance": 10}]
 
+    # Such a study's own plans don't warn of skips, but its scenarios' do.
+    assert warnings(f"{paths['Patchy']}/results/best?budget=5", ann) == {}
+    weeded = f"{save_scenario(paths['Patchy'], ann)}/best?budget=5"
+    assert warnings(weeded, ann) == {"Parrot": ["Weed"], "Wren": ["Weed"], "Skink": ["Weed"]}
+
     # The same study was left open, so it gets the new rule.
     call("POST", f"{paths['Open']}/close", ann)
     check_harm_is_counted(paths["Open"], ann)
@@ -148,13 +158,13 @@ with running():
 restore("1e1527d")
 with running():
     ann = log_in("ann")
-    check_old_replies("1e1527d", ann)
     paths = study_paths(ann)
+    check_old_replies("1e1527d", ann, warned=paths["Skips"])
 
     # This study and its scenario still buy Bait, but a new scenario breaks the tie by the chances.
     assert get(f"{paths['Tie']}/results/best?budget=1000", ann)["actions"] == ["Bait"]
     assert get(f"{save_scenario(paths['Tie'], ann)}/best?budget=1000", ann)["actions"] == ["Fence"]
-    check_old_replies("1e1527d", ann)
+    check_old_replies("1e1527d", ann, warned=paths["Skips"])
 
     # A study that was already closed warns of skips, and so does a scenario that was already saved.
     skips = paths["Skips"]
