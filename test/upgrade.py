@@ -12,6 +12,7 @@ import re
 import shutil
 import subprocess
 import tarfile
+import urllib.error
 import urllib.request
 
 OLD_STORE = pathlib.Path(__file__).parent / "old_store"
@@ -49,6 +50,15 @@ def call(method, path, token=None, body=None):
 
 def get(path, token):
     return json.loads(call("GET", path, token))
+
+
+def refusal(method, path, token, body):
+    try:
+        call(method, path, token, body)
+    except urllib.error.HTTPError as refused:
+        reply = json.load(refused)
+        return f"{refused.code} {reply['error']} {reply['field']}"
+    return "accepted"
 
 
 def log_in(name):
@@ -94,6 +104,11 @@ def warnings(path, ann):
     plan = get(path, ann)
     warned = [each for each in plan["secured"] + plan["not_secured"] if "actions_not_estimated" in each]
     return {each["species"]: each["actions_not_estimated"] for each in warned}
+
+
+def read_back(path, eve, entries):
+    call("PUT", f"{path}/estimates", eve, {"estimates": entries})
+    return get(f"{path}/estimates", eve)["estimates"]
 
 
 def save_scenario(path, ann, **terms):
@@ -150,8 +165,25 @@ with running():
 # These were saved before extra spaces were ignored, and each has both "Fox bait" and "Fox  bait".
 restore("19d08b4")
 with running():
-    ann = log_in("ann")
+    ann, eve = log_in("ann"), log_in("eve")
+    paths = study_paths(ann)
     check_old_replies("19d08b4", ann)
+
+    # A veto goes to the action that's spelled that way, and is refused if it could mean either.
+    for vetoed in (["Fox bait"], ["Fox bait", "Fox  bait"]):
+        saved = save_scenario(paths["Closed"], ann, ruled_out=vetoed)
+        assert get(saved, ann)["terms"] == {"ruled_out": vetoed}
+        assert get(f"{saved}/best?budget=20", ann)["actions"] == []
+    vague = {"title": "What if", "ruled_out": ["fox bait"]}
+    assert refusal("POST", f"{paths['Closed']}/scenarios", ann, vague) == "400 ambiguous_name ruled_out[0]"
+
+    # So does a figure.
+    typed = {"species": "Bilby", "baseline": 20, "actions": {"Fox bait": 90}}
+    filled = {**typed, "actions": {"Fox bait": 90, "Fox  bait": 20}}
+    assert get(f"{paths['Open']}/estimates", eve)["estimates"] == [typed]
+    assert read_back(paths["Open"], eve, [typed]) == [typed]
+    assert read_back(paths["Open"], eve, [{**typed, "others_no_effect": True}]) == [filled]
+    assert read_back(paths["Open"], eve, [filled]) == [filled]
 
 # These were saved before chances broke ties, and while a blank braille cell or the dot on an i could
 # tell two names apart. Each closed one has a scenario.
