@@ -2,8 +2,17 @@
 import error
 import ./study { Name, key_of }
 
-pub spec fn is_at(name: Text, names: [Name], at: Int) -> Bool {
-  0 <= at < names.size and key_of(names[at]) == key_of(name)
+// Whether `spelled` is the known name that `sent` means. It's spelled just that way, or else it's
+// the only one that matches. A study that was saved under earlier rules can have several that
+// match.
+pub spec fn is_spelling(spelled: Name, sent: Name, known: [Name]) -> Bool {
+  known.has(spelled)
+    and (spelled == sent
+      or every other in known { (key_of(other) == key_of(sent)) == (other == spelled) })
+}
+
+pub spec fn is_at(name: Name, names: [Name], at: Int) -> Bool {
+  0 <= at < names.size and is_spelling(names[at], name, names)
 }
 
 pub spec fn are_positions(found: Map<Text, Int>, names: [Name]) -> Bool {
@@ -24,11 +33,6 @@ pub fn unknown(field: Str) -> error.Error {
 
 pub fn repeated(field: Str) -> error.Error {
   error.with_field(error.bad_request("is listed twice", code: "repeated"), field)
-}
-
-// Whether `spelled` is one of the known names, and the same name as `sent`.
-pub spec fn is_spelling(spelled: Name, sent: Name, known: [Name]) -> Bool {
-  known.has(spelled) and key_of(spelled) == key_of(sent)
 }
 
 pub spec fn are_spellings(spelled: [Name], sent: [Name], known: [Name]) -> Bool {

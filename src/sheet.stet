@@ -1,7 +1,7 @@
 // One expert's estimates for one study, as they're sent and as they're stored.
 import json { Json }
 import ./lookup { are_positions, is_at, positions, repeated, unknown }
-import ./study { Name, Study, are_told_apart, key_of }
+import ./study { Name, Study, are_distinct, key_of }
 
 // A chance of survival.
 pub type Percent = Int where 0 <= it <= 100
@@ -71,7 +71,7 @@ pub fn from_entries(study: Study, entries: [Entry]) -> Sheet {
   }
 
   // A figure that was typed is never replaced, and a null never becomes a figure.
-  claim if succeeds and are_told_apart(study.species) and are_told_apart(actions) {
+  claim if succeeds and are_distinct(study.species) and are_distinct(actions) {
     every entry in entries {
       every name, chance in entry.actions {
         every species_at, kept in result.estimates {
@@ -181,7 +181,7 @@ spec fn Entry.types_out(self, short: Entry, actions: [Name]) -> Bool {
 // sheet is stored, so all that's worked out from it is the same too.
 pub fn filling_in_is_typing_out(study: Study, short: [Entry], typed: [Entry]) -> Bool {
   spec actions = study.actions.map(action => action.name)
-  proved require are_told_apart(study.species), are_told_apart(actions)
+  proved require are_distinct(study.species), are_distinct(actions)
   proved require typed.size == short.size,
     every at, entry in typed { entry.types_out(short[at], actions) }
   claim if succeeds { result }
@@ -219,7 +219,7 @@ proof fn same_figures(
   typed: Entry,
   actions: [Name],
 ) {
-  require are_told_apart(actions), typed.types_out(short, actions)
+  require are_distinct(actions), typed.types_out(short, actions)
   require filled.is_as_sent(short, actions), written.is_as_sent(typed, actions)
   claim filled == written
 

@@ -108,3 +108,74 @@ test "a new name is accepted just if something in it shows" (writing: Writing, l
     }
   }
 }
+
+// ## Saved studies whose names match
+
+// The first four match each other, and so do the last two.
+table Alike   | name: Str        | is_fox_bait: Bool {
+  one_space   | "Fox bait"       | true
+  two_spaces  | "Fox  bait"      | true
+  lower_case  | "fox bait"       | true
+  soft_hyphen | "Fox ba\u{ad}it" | true
+  fence       | "Fence"          | false
+  capitals    | "FENCE"          | false
+}
+
+fn study_of(names: [Alike]) -> Study {
+  actions = names.map(each => Action { name: each.name, cost: 1 })
+  Study { title: "Alike", secure_at: 70, actions, species: names.map(each => Name(each.name)) }
+}
+
+fn distinct(first: Alike, others: [Alike]) -> List<Alike> {
+  var names: List<Alike> = [first]
+  for other in others { names.push_unique(other) }
+  names
+}
+
+// Returns the species and action that the figure is read back under, or the refusal's code and
+// field.
+fn landing(study: Study, species: Alike, action: Alike) -> Text {
+  var entry = Entry { species: species.name, baseline: 10 }
+  entry.actions[action.name] = 90
+  sheet = from_entries(study, [entry]) catch e {
+    return "{e.client_code()} {e.problems()[0].field}"
+  }
+
+  kept = sheet.to_entries(study)[0]
+  "{kept.species}, {kept.actions.keys()[0]}"
+}
+
+test "a figure goes to the exact name, or else to the only one that matches, or is refused" (
+  first: Alike,
+  others: [Alike],
+) {
+  listed = distinct(first, others)
+  study = study_of(listed)
+  for typed in Alike.all {
+    matches = listed.filter(each => each.is_fox_bait == typed.is_fox_bait)
+    (as_species, as_action) = (landing(study, typed, first), landing(study, first, typed))
+    if listed.has(typed) or matches.size == 1 {
+      meant = if listed.has(typed) { typed } else { matches[0] }
+      expect as_species == "{meant.name}, {first.name}"
+        and as_action == "{first.name}, {meant.name}"
+    } else {
+      code = if matches.is_empty() { "unknown_name" } else { "ambiguous_name" }
+      expect as_species == "{code} estimates[0].species"
+      expect as_action == "{code} estimates[0].actions.{typed.name}"
+    }
+  }
+}
+
+test "sending back what was read changes nothing, however alike the study's names are" (
+  first: Alike,
+  others: [Alike],
+  figures: [[Percent?; 6]?; 6],
+) {
+  study = study_of(distinct(first, others))
+  size = study.species.size
+  estimates = figures[..size].map(row => {
+    row.map(chances => Estimate { baseline: 10, with_action: copy chances[..size] })
+  })
+
+  expect from_entries(study, Sheet { estimates }.to_entries(study)) == Sheet { estimates }
+}

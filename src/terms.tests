@@ -12,9 +12,9 @@ const desert = Study {
 }
 
 // Returns the terms as they'd be shown, or else the refusal's code and field.
-fn spelled(sent: Str) -> Text {
+fn spelled(sent: Str, asked: Study = desert) -> Text {
   terms = json.decode<Terms>(sent)
-  json.encode(terms.spelled_as(desert) catch e {
+  json.encode(terms.spelled_as(asked) catch e {
     return "{e.client_code()} {e.problems()[0].field}"
   })
 }
@@ -48,6 +48,36 @@ test "a name that's unknown or repeated is refused, with its field" {
     (`{"must_secure":["Moth","moth"]}`, "repeated must_secure[1]"),
   ] {
     expect spelled(sent) == expected
+  }
+}
+
+// Such a study can only have been saved under earlier rules.
+const alike = Study {
+  ..desert,
+  actions: [Action { name: "Fox bait", cost: 20 }, Action { name: "Fox  bait", cost: 90 }],
+  species: ["Red fox", "Red  fox"],
+}
+
+test "of two names that match, a term means the one that it spells, and can have both" {
+  for sent in [
+    `{"costs":{"Fox bait":1},"committed":["Fox bait"],"ruled_out":["Fox bait"],"must_secure":["Red fox"]}`,
+    `{"costs":{"Fox  bait":1,"Fox bait":2},"not_together":[["Fox bait","Fox  bait"]]}`,
+    `{"committed":["Fox  bait","Fox bait"],"must_secure":["Red fox","Red  fox"]}`,
+  ] {
+    expect spelled(sent, alike) == sent
+  }
+}
+
+test "a name that could mean either is refused in every term, with its field" {
+  for (sent, expected) in [
+    (`{"costs":{"fox bait":1}}`, "ambiguous_name costs.fox bait"),
+    (`{"committed":["Fox bait","Fox bait "]}`, "ambiguous_name committed[1]"),
+    (`{"ruled_out":["FOX BAIT"]}`, "ambiguous_name ruled_out[0]"),
+    (`{"not_together":[["Fox bait","Fox   bait"]]}`, "ambiguous_name not_together[0][1]"),
+    (`{"must_secure":["red fox"]}`, "ambiguous_name must_secure[0]"),
+    (`{"ruled_out":["Fox bait","Fox bait"]}`, "repeated ruled_out[1]"),
+  ] {
+    expect spelled(sent, alike) == expected
   }
 }
 
