@@ -19,6 +19,7 @@ None.
 13. Using `others_no_effect` gives the same results as typing out the figures that it fills in.
 14. A figure that I typed is never replaced by one that's filled in.
 15. No allowed package with the same cost and count has a higher total of chances than the one that's chosen, except in results and scenarios that were saved before chances broke ties.
+16. A figure or a term only ever goes to the species or action that I named.
 
 ## Other rules
 - Each study sets its own level, `secure_at`, before anyone estimates. A species is secure when its chance is at least that.
@@ -36,6 +37,7 @@ None.
 - A null for an action is a skip, even in an entry with `"others_no_effect": true`. An action that's left out is a skip too, except in such an entry, where it gets the entry's baseline as the expert's own figure.
 - `others_no_effect` is true, false or left out. Anything else is refused, even null.
 - Names of species and actions can't repeat in a study or in an expert's estimates. They match whatever their case, the kind or number of spaces around and between their words, and any invisible characters. Other differences count, such as an accent or a curly apostrophe.
+- A saved study can have several names that match, if the rules told them apart when it was created. In estimates and in every term, a name that's spelled exactly as the study has it means that one, and naming two of them isn't a repeat. Any other name that matches several gets 400 `ambiguous_name`.
 - A new study's title, actions and species are refused as blank if they have only spaces, control characters and invisible characters, such as a zero-width space or a blank braille cell. A saved study that has such a name still works.
 - A study can't be edited. To correct one, delete it and create another.
 - A study can't be closed until an expert has sent estimates. It needn't wait for all of them.

@@ -1,6 +1,6 @@
 // Finds the species and actions that a client names, and words the refusal if it can't.
 import error
-import ./study { Name, key_of }
+import ./study { Name, are_distinct, key_of }
 
 // Whether `spelled` is the known name that `sent` means. It's spelled just that way, or else it's
 // the only one that matches. A study that was saved under earlier rules can have several that
@@ -15,19 +15,36 @@ pub spec fn is_at(name: Name, names: [Name], at: Int) -> Bool {
   0 <= at < names.size and is_spelling(names[at], name, names)
 }
 
-pub spec fn are_positions(found: Map<Text, Int>, names: [Name]) -> Bool {
-  every key, at in found { 0 <= at < names.size and key_of(names[at]) == key }
+// A study's species' names, or its actions'.
+pub type Roster { pub readonly names: List<Name>, keys: List<Text> }
+  claim @keys.size == @names.size and every at, name in @names { @keys[at] == key_of(name) }
+
+pub fn Roster.new(names: [Name]) -> Roster {
+  claim result.names == names
+
+  Roster { names: copy names, keys: names.map(name => key_of(name)) }
 }
 
-pub fn positions(names: [Name]) -> Map<Text, Int> {
-  claim are_positions(result, names)
+// Returns the position of the one that the name means. Fails if there's none, or there are several.
+pub fn Roster.find(self, name: Name, field: Str) -> Int {
+  claim if succeeds { is_at(name, @names, result) }
+  claim if are_distinct(@names) and any at in 0..@names.size { is_at(name, @names, at) } {
+    succeeds
+  }
 
-  var found = Map<Text, Int>()
-  for at, name in names { found[key_of(name)] = at }
-  found
+  if @names.find(name) is some(exact) { return exact }
+  key = key_of(name)
+  at = @keys.find(key) else fail unknown(field)
+  if @keys[at + 1..].has(key) { fail ambiguous(field) }
+  at
 }
 
-pub fn unknown(field: Str) -> error.Error {
+fn ambiguous(field: Str) -> error.Error {
+  refusal = error.bad_request("matches several names, so spell it exactly", code: "ambiguous_name")
+  error.with_field(refusal, field)
+}
+
+fn unknown(field: Str) -> error.Error {
   error.with_field(error.bad_request("isn't in this study", code: "unknown_name"), field)
 }
 
@@ -39,16 +56,15 @@ pub spec fn are_spellings(spelled: [Name], sent: [Name], known: [Name]) -> Bool 
   spelled.size == sent.size and every at, name in spelled { is_spelling(name, sent[at], known) }
 }
 
-// Returns a list of names as the study spells them. `known` is its actions' names, or its species'.
-pub fn spell_all(sent: [Name], known: [Name], field: Str) -> List<Name> {
-  claim if succeeds { are_spellings(result, sent, known) }
+// Returns a list of names as the study spells them.
+pub fn spell_all(sent: [Name], known: Roster, field: Str) -> List<Name> {
+  claim if succeeds { are_spellings(result, sent, known.names) }
 
-  known_positions = positions(known)
   var spelled = List<Name>(), seen = Set<Int>()
   for index, name in sent {
-    at = known_positions.get(key_of(name)) else fail unknown("{field}[{index}]")
+    at = known.find(name, "{field}[{index}]")
     if not seen.add(at) { fail repeated("{field}[{index}]") }
-    spelled.push(known[at])
+    spelled.push(known.names[at])
   }
 
   spelled

@@ -1,7 +1,7 @@
 // One expert's estimates for one study, as they're sent and as they're stored.
 import json { Json }
-import ./lookup { are_positions, is_at, positions, repeated, unknown }
-import ./study { Name, Study, are_distinct, key_of }
+import ./lookup { Roster, is_at, repeated }
+import ./study { Name, Study, are_distinct }
 
 // A chance of survival.
 pub type Percent = Int where 0 <= it <= 100
@@ -93,48 +93,37 @@ pub fn from_entries(study: Study, entries: [Entry]) -> Sheet {
     }
   }
 
-  species_positions = positions(study.species)
-  action_positions = positions(study.actions.map(action => action.name))
+  known_species = Roster(study.species)
+  known_actions = Roster(study.actions.map(action => action.name))
   var estimates = List.filled<Estimate?>(study.species.size, none)
   for index, entry in entries {
     field = "estimates[{index}].species"
-    at = species_positions.get(key_of(entry.species)) else fail unknown(field)
+    at = known_species.find(entry.species, field)
     if estimates[at] is not none { fail repeated(field) }
-    estimates[at] =
-      entry.to_estimate(action_positions, study.actions.size, "estimates[{index}].actions")
+    estimates[at] = entry.to_estimate(known_actions, "estimates[{index}].actions")
   }
 
   Sheet { estimates }
 }
 
-fn Entry.to_estimate(
-  self,
-  action_positions: Map<Text, Int>,
-  action_count: Size,
-  field: Str,
-) -> Estimate {
-  claim every actions: List<Name> {
-    if succeeds and are_positions(action_positions, actions) and actions.size == action_count {
-      result.is_as_sent(self, actions)
-    }
-  }
+fn Entry.to_estimate(self, known: Roster, field: Str) -> Estimate {
+  claim if succeeds { result.is_as_sent(self, known.names) }
 
   if_left_out: Percent? = if @others_no_effect == true { @baseline } else { none }
-  var with_action = List.filled(action_count, if_left_out), seen = Set<Int>()
+  var with_action = List.filled(known.names.size, if_left_out), seen = Set<Int>()
   for name, chance in @actions {
     invariant every done, sent in @actions {
-      _rest.has(done)
-        or (action_positions.get(key_of(done)) is some(at)
-          and seen.has(at)
-          and with_action.get(at) == some(sent))
+      _rest.has(done) or any at, kept in with_action {
+        is_at(done, known.names, at) and seen.has(at) and kept == sent
+      }
     }
 
     invariant every at, kept in with_action {
       kept == if_left_out
-        or any done, sent in @actions { action_positions.get(key_of(done)) == at and kept == sent }
+        or any done, sent in @actions { is_at(done, known.names, at) and kept == sent }
     }
 
-    at = action_positions.get(key_of(name)) else fail unknown("{field}.{name}")
+    at = known.find(name, "{field}.{name}")
     if not seen.add(at) { fail repeated("{field}.{name}") }
     with_action[at] = chance
   }
@@ -222,6 +211,20 @@ proof fn same_figures(
   require are_distinct(actions), typed.types_out(short, actions)
   require filled.is_as_sent(short, actions), written.is_as_sent(typed, actions)
   claim filled == written
+
+  prove every name, chance in typed.actions {
+    every at in 0..actions.size {
+      if is_at(name, actions, at) { written.with_action[at] == chance }
+    }
+  }
+
+  prove every name, chance in short.actions {
+    every at in 0..actions.size {
+      if is_at(name, actions, at) {
+        filled.with_action[at] == chance and written.with_action[at] == chance
+      }
+    }
+  }
 
   prove every at in 0..actions.size { filled.with_action[at] == written.with_action[at] }
 }

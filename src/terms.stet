@@ -1,10 +1,10 @@
 // A scenario's terms, which change a study's level and costs, and say which packages are allowed.
 import json { Json }
-import ./lookup { are_spellings, is_spelling, positions, repeated, spell_all, unknown }
+import ./lookup { Roster, are_spellings, is_spelling, repeated, spell_all }
 import ./pooling { Pooled }
 import ./search
 import ./securing { Package, adding, are_apart, includes, is_secured, is_within }
-import ./study { Action, Cost, Level, Name, Study, key_of, max_actions }
+import ./study { Action, Cost, Level, Name, Study, max_actions }
 
 pub type Pair = List<Name> where it.size == 2, "must be a pair of actions"
 pub type Pairs = List<Pair> where it.size <= 120, "must have at most 120 pairs"
@@ -62,48 +62,47 @@ pub spec fn Terms.require_only_known_names(self, study: Study) -> Bool {
 }
 
 // Returns the same terms in the study's spelling, which is how the rest of the code expects them.
-// Fails if a name is unknown, or is repeated within one list, one pair or the costs.
+// Fails if a name is unknown or ambiguous, or is repeated within one list, one pair or the costs.
 pub fn Terms.spelled_as(self, study: Study) -> Terms {
   claim if succeeds {
     result.are_as_sent(self, study) and result.require_only_known_names(study)
   }
 
-  actions = study.actions.map(action => action.name)
+  actions = Roster(study.actions.map(action => action.name))
   Terms {
     secure_at: @secure_at,
     costs: @costs.map(costs => spell_costs(costs, actions)),
     committed: @committed.map(names => spell_all(names, actions, "committed")),
     ruled_out: @ruled_out.map(names => spell_all(names, actions, "ruled_out")),
     not_together: @not_together.map(pairs => spell_pairs(pairs, actions)),
-    must_secure: @must_secure.map(names => spell_all(names, study.species, "must_secure")),
+    must_secure: @must_secure.map(names => spell_all(names, Roster(study.species), "must_secure")),
   }
 }
 
-fn spell_costs(sent: Map<Name, Cost>, actions: [Name]) -> Map<Name, Cost> {
-  claim if succeeds { are_spelled_costs(result, sent, actions) }
+fn spell_costs(sent: Map<Name, Cost>, actions: Roster) -> Map<Name, Cost> {
+  claim if succeeds { are_spelled_costs(result, sent, actions.names) }
 
-  action_positions = positions(actions)
   var spelled = Map<Name, Cost>()
   for name, cost in sent {
     invariant every done, given in sent {
       _rest.has(done)
-        or (action_positions.get(key_of(done)) is some(at) and spelled.get(actions[at]) == given)
+        or any kept, same in spelled { is_spelling(kept, done, actions.names) and same == given }
     }
 
     invariant every kept, same in spelled {
-      any done, given in sent { is_spelling(kept, done, actions) and same == given }
+      any done, given in sent { is_spelling(kept, done, actions.names) and same == given }
     }
 
-    at = action_positions.get(key_of(name)) else fail unknown("costs.{name}")
-    if spelled.has(actions[at]) { fail repeated("costs.{name}") }
-    spelled[actions[at]] = cost
+    action = actions.names[actions.find(name, "costs.{name}")]
+    if spelled.has(action) { fail repeated("costs.{name}") }
+    spelled[action] = cost
   }
 
   spelled
 }
 
-fn spell_pairs(sent: Pairs, actions: [Name]) -> Pairs {
-  claim if succeeds { are_spelled_pairs(result, sent, actions) }
+fn spell_pairs(sent: Pairs, actions: Roster) -> Pairs {
+  claim if succeeds { are_spelled_pairs(result, sent, actions.names) }
 
   var spelled = List<Pair>()
   for index, pair in sent {
