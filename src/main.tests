@@ -1367,6 +1367,38 @@ test "a plan names the actions in its package that nobody estimated for each spe
   })
 }
 
+// ## Names that mislead
+
+fn listing(species: [Str], action: Str = "Fence") -> Text {
+  `{"title":"Names","secure_at":70,"species":[`
+    + species.map(name => json.quote(name)).join(",")
+    + `],"actions":[{"cost":1,"name":`
+    + json.quote(action)
+    + "}]}"
+}
+
+test "a character that can't be seen doesn't make a second species, but a gap does" {
+  with_server(() => {
+    ann = sign_up("ann")
+    unseen = ["\u{2800}", "\u{1}", "\u{7f}", "\u{fff9}", "\u{13430}"]
+    for body in unseen.map(end => listing(["Bilby", "Bilby{end}"]))
+        + [listing(["Red fox", "Red\u{2800}fox"])] {
+      reply = ann.post("/studies", body)
+      expect reply.status() == 400 and refusal(reply) == "400 repeated species[1]"
+    }
+
+    expect ann.post("/studies", listing(["Redfox", "Red fox"])).status() == 201
+  })
+}
+
+test "an expert needn't type a blank braille cell that's in the study's name for a species" {
+  with_server(() => {
+    ann = sign_up("ann")
+    path = create_study(ann, listing(["Bilby\u{2800}"]))
+    expect estimate(seat(ann, path, "eve", "expert"), path, fenced_bilby).status() == 204
+  })
+}
+
 // ## Every route
 
 const every_term = `"secure_at":20,"costs":{"Fencing":5,"Baiting":0},"committed":["Baiting"],`

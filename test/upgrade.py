@@ -189,7 +189,7 @@ with running():
 # tell two names apart. Each closed one has a scenario.
 restore("1e1527d")
 with running():
-    ann = log_in("ann")
+    ann, eve = log_in("ann"), log_in("eve")
     paths = study_paths(ann)
     check_old_replies("1e1527d", ann, warned=paths["Skips"])
 
@@ -207,3 +207,10 @@ with running():
     }
     [saved] = get(f"{skips}/scenarios", ann)["scenarios"]
     assert warnings(f"{skips}/scenarios/{saved['id']}/best?budget=20", ann) == {"Wren": ["Bait"], "Quoll": ["Bait"]}
+
+    # These two species now match, so each has to be spelled exactly.
+    both = [{"species": name, "baseline": own, "actions": {}} for name, own in [("Bilby", 20), ("Bilby\u2800", 30)]]
+    assert read_back(paths["Braille"], eve, both) == both
+    vague = {"estimates": [{"species": "bilby", "baseline": 40}]}
+    assert refusal("PUT", f"{paths['Braille']}/estimates", eve, vague) == "400 ambiguous_name estimates[0].species"
+    assert get(f"{paths['Braille']}/estimates", eve)["estimates"] == both
