@@ -19,11 +19,14 @@ table Space         | written: Str {
   no_break          | "\u{a0}"
   narrow            | "\u{202f}"
   ideographic       | "\u{3000}"
+  braille           | "\u{2800}"
   around_zero_width | " \u{200b} "
 }
 
 table Unseen         | written: Str {
   nothing            | ""
+  control            | "\u{1}"
+  annotation_anchor  | "\u{fff9}"
   soft_hyphen        | "\u{ad}"
   zero_width_space   | "\u{200b}"
   left_to_right_mark | "\u{200e}"
@@ -107,6 +110,25 @@ test "a new name is accepted just if something in it shows" (writing: Writing, l
       expect NewName.of("{before}{blank}{shown}{after}") is not none
     }
   }
+}
+
+test "every character that's refused as blank is either a gap or ignored" {
+  var blank_count = 0
+  for code in u32(0)..=0x10ffff {
+    char = Char.of(code) else continue
+    if NewName.of("{char}") is not none { continue }
+    blank_count += 1
+    is_gap = char.is_space() or char == '\u{2800}'
+    for (plain, odd) in [
+      ("Red fox", "{char}Red {char} fox{char}"),
+      (if is_gap { "Red fox" } else { "Redfox" }, "Red{char}fox"),
+      (if is_gap { "e \u{301}" } else { "é" }, "e{char}\u{301}"),
+    ] {
+      expect first_repeat([Name(plain), Name(odd)]) == 1
+    }
+  }
+
+  expect blank_count > 4000
 }
 
 // ## Saved studies whose names match
