@@ -55,12 +55,12 @@ pub fn NewStudy.to_study(self) -> Study {
   }
 }
 
-// Two names are the same if their keys are. A key ignores case and the spaces around a name, and
-// what pasting brings along unseen, such as a no-break space, a soft hyphen or a byte order mark.
+// Two names match if their keys are the same. A key ignores case, and every blank character except
+// as the gap between two words.
 pub fn key_of(name: Str) -> Text {
   var visible = ""
   for char in name.chars {
-    if not unicode.is_default_ignorable(char) { visible.push_char(char) }
+    if is_gap(char) { visible.push(' ') } else if not is_blank(char) { visible.push_char(char) }
   }
 
   unicode.name_key(unicode.words(visible).join(" "))
@@ -75,13 +75,16 @@ pub fn is_visible(name: Str) -> Bool {
   false
 }
 
+// Unicode doesn't call the blank braille cell a space, but it looks like one.
+fn is_gap(char: Char) -> Bool { char.is_space() or char == '\u{2800}' }
+
 fn is_blank(char: Char) -> Bool {
-  char.is_space()
+  is_gap(char)
     or unicode.category(char) == :control
     or unicode.is_default_ignorable(char)
-    // Unicode doesn't call these ignorable, but they show nothing either. They're the blank braille
-    // cell, and the controls that lay out annotations and hieroglyphs.
-    or char is '\u{2800}' | '\u{fff9}'..='\u{fffb}' | '\u{13430}'..='\u{1343f}'
+    // Unicode doesn't call these ignorable, but they show nothing either. They're the controls that
+    // lay out annotations and hieroglyphs.
+    or char is '\u{fff9}'..='\u{fffb}' | '\u{13430}'..='\u{1343f}'
 }
 
 pub spec fn Study.has_visible_names(self) -> Bool {
