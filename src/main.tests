@@ -1399,6 +1399,37 @@ test "an expert needn't type a blank braille cell that's in the study's name for
   })
 }
 
+test "a Turkish name repeats itself in capitals, and other accents still count" {
+  with_server(() => {
+    ann = sign_up("ann")
+    for body in [listing(["Kızıl geyik", "KIZIL GEYİK"]), listing(["Kır", "Kir"])] {
+      reply = ann.post("/studies", body)
+      expect reply.status() == 400 and refusal(reply) == "400 repeated species[1]"
+    }
+
+    expect ann.post("/studies", listing(["Ibis", "Íbis"])).status() == 201
+  })
+}
+
+test "a Turkish name can be typed with a plain i, in estimates and in terms" {
+  with_server(() => {
+    ann = sign_up("ann")
+    path = create_study(ann, listing(["İbibik"], action: "İzleme"))
+    eve = seat(ann, path, "eve", "expert")
+    for typed in ["ibibik", "I\u{307}bibik"] {
+      expect read_back(
+        eve,
+        path,
+        `{"baseline":20,"actions":{"izleme":90},"species":` + json.quote(typed) + "}",
+      ) == `[{"species":"İbibik","baseline":20,"actions":{"İzleme":90}}]`
+    }
+
+    expect close(ann, path).status() == 204
+    saved = save_scenario(ann, path, `"ruled_out":["izleme"]`)
+    expect ann.get(saved).json_at("terms") == `{"ruled_out":["İzleme"]}`
+  })
+}
+
 // ## Every route
 
 const every_term = `"secure_at":20,"costs":{"Fencing":5,"Baiting":0},"committed":["Baiting"],`

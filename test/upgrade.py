@@ -214,3 +214,11 @@ with running():
     vague = {"estimates": [{"species": "bilby", "baseline": 40}]}
     assert refusal("PUT", f"{paths['Braille']}/estimates", eve, vague) == "400 ambiguous_name estimates[0].species"
     assert get(f"{paths['Braille']}/estimates", eve)["estimates"] == both
+
+    # So do these, and the two actions. The study goes on counting both species.
+    terms = {"ruled_out": ["İzleme"], "must_secure": ["Kızıl geyik", "KIZIL GEYİK"]}
+    shown = get(save_scenario(paths["Deer"], ann, **terms), ann)
+    assert shown["terms"] == terms
+    assert shown["packages"] == [{"cost": 20, "actions": ["izleme"], "species_secured": 2}]
+    vague = {"title": "What if", "must_secure": ["kızıl geyik"]}
+    assert refusal("POST", f"{paths['Deer']}/scenarios", ann, vague) == "400 ambiguous_name must_secure[0]"
