@@ -1,11 +1,14 @@
 // Names that read the same are the same name, however they were typed or pasted, and no others are.
-import ./study { Action, NewName, first_repeat }
+import unicode
+import ./study { Action, NewName, first_repeat, key_of }
 
 // One character as it reads, with three ways to write it.
 table Letter | plain: Str | capital: Str | other: Str {
   a          | "a"        | "A"          | "a"
   e          | "e"        | "E"          | "e"
   accented_e | "é"        | "É"          | "e\u{301}"
+  i          | "i"        | "İ"          | "ı"
+  accented_i | "í"        | "Í"          | "ı\u{301}"
   sigma      | "σ"        | "Σ"          | "ς"
   one        | "1"        | "1"          | "1"
   hyphen     | "-"        | "-"          | "-"
@@ -129,6 +132,45 @@ test "every character that's refused as blank is either a gap or ignored" {
   }
 
   expect blank_count > 4000
+}
+
+fn are_same(one: Str, other: Str) -> Bool { first_repeat([Name(one), Name(other)]) == 1 }
+
+test "every letter matches itself in each of its cases" {
+  for code in u32(0)..=0x10ffff {
+    char = Char.of(code) else continue
+    if not unicode.is_letter(char) { continue }
+    for other in [unicode.lower_char(char), unicode.upper_char(char), unicode.title_char(char)] {
+      if other != char { expect key_of("{char}") == key_of("{other}") }
+    }
+  }
+}
+
+// Accents that go above a letter, below it and through it.
+table Accent | written: Str {
+  acute      | "\u{301}"
+  diaeresis  | "\u{308}"
+  dot_below  | "\u{323}"
+  ogonek     | "\u{328}"
+  stroke     | "\u{335}"
+}
+
+test "the four forms of i are one letter under any accents, and the accents still count" (
+  accents: [Accent?; 3],
+  another: Accent,
+) {
+  marks = accents.filter_map(accent => accent).map(accent => accent.written).join("")
+  plain = "ki{marks}z"
+  for form in ["i", "I", "ı", "İ", "I\u{307}"] {
+    name = "k{form}{marks}z"
+    for written in [name, unicode.nfc(name), unicode.nfd(name), unicode.name_key(name)] {
+      expect are_same(written, plain)
+    }
+
+    expect not are_same("k{form}{marks}{another.written}z", plain)
+    expect not are_same("k{form}{marks}ż", plain)
+    expect not are_same("k{form}{marks}\u{301}\u{307}z", "ki{marks}\u{301}z")
+  }
 }
 
 // ## Saved studies whose names match
