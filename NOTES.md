@@ -36,7 +36,7 @@ None.
 - Figures are shown rounded down to two places, so a chance is shown as reaching the level only if it does. A chance below 0 or over 100 is shown as 0 or 100.
 - A null for an action is a skip, even in an entry with `"others_no_effect": true`. An action that's left out is a skip too, except in such an entry, where it gets the entry's baseline as the expert's own figure.
 - `others_no_effect` is true, false or left out. Anything else is refused, even null.
-- Names of species and actions can't repeat in a study or in an expert's estimates. They match whatever their case, and whatever blank characters they have, except as the gap between two words. Any run of spaces, tabs, line breaks or blank braille cells is one gap, and every other blank character is ignored. Other differences count, such as an accent or a curly apostrophe.
+- Names of species and actions can't repeat in a study or in an expert's estimates. They match whatever their case, and whatever blank characters they have, except as the gap between two words. Any run of spaces, tabs, line breaks or blank braille cells is one gap, and every other blank character is ignored. The letters i, I, ı and İ are one letter. Other differences count, such as another accent or a curly apostrophe. None of this applies to members' names.
 - A saved study can have several names that match, if the rules told them apart when it was created. In estimates and in every term, a name that's spelled exactly as the study has it means that one, and naming two of them isn't a repeat. Any other name that matches several gets 400 `ambiguous_name`.
 - A new study's title, actions and species are refused as blank if they have only spaces, control characters and invisible characters, such as a zero-width space or a blank braille cell. A saved study that has such a name still works.
 - A study can't be edited. To correct one, delete it and create another.

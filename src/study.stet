@@ -63,7 +63,29 @@ pub fn key_of(name: Str) -> Text {
     if is_gap(char) { visible.push(' ') } else if not is_blank(char) { visible.push_char(char) }
   }
 
-  unicode.name_key(unicode.words(visible).join(" "))
+  with_plain_i(unicode.name_key(unicode.words(visible).join(" ")))
+}
+
+const dot_above = '\u{307}'
+
+// Which i is the capital of which depends on the language, so i, I, ı and İ are one letter. In
+// `key`, I has already become i, and İ has become i with a dot above.
+fn with_plain_i(key: Str) -> Text {
+  if not key.chars.any(char => char == 'ı' or char == dot_above) { return key }
+  var plain = "", is_after_i = false
+  for char in unicode.nfd(key).chars {
+    if is_after_i and char == dot_above { continue }
+    plain.push_char(if char == 'ı' { 'i' } else { char })
+    is_after_i = char is 'i' | 'ı' or (is_after_i and is_clear_of_the_dot(char))
+  }
+
+  unicode.name_key(plain)
+}
+
+// Whether this is an accent, such as one below the letter, that can be written on either side of
+// the dot. Normalizing may have put it between an İ's two parts.
+fn is_clear_of_the_dot(char: Char) -> Bool {
+  unicode.nfd("{char}{dot_above}") == unicode.nfd("{dot_above}{char}")
 }
 
 // Whether the name has anything but spaces, control characters and invisible ones.
