@@ -66,7 +66,7 @@ The results are below. Each package is the best for any budget from its own cost
 | `GET /studies/:id/estimates` | Its experts | Shows their own estimates |
 | `POST /studies/:id/close` | Its managers | Closes it for good, and works out the results |
 | `GET /studies/:id/results` | Its managers | Shows the best packages, and the species that none secures |
-| `GET /studies/:id/results/best?budget=` | Its managers | Shows one budget's package, with each species' chance and the actions that most help and harm it |
+| `GET /studies/:id/results/best?budget=` | Its managers | Shows one budget's package, with each species' chance, the actions that most help and harm it, and any that nobody estimated for it |
 | `GET /studies/:id/results/pooled` | Its managers | Shows the pooled figures, and how many experts are behind each |
 | `POST /studies/:id/scenarios` | Its managers | Saves a scenario on a closed study, and returns its `id` |
 | `GET /studies/:id/scenarios` | Its managers | Lists them, oldest first |
@@ -81,7 +81,13 @@ To say that the actions which an entry leaves out make no difference, give it `"
 
 A refusal looks like `{"error": "closed", "message": "This study is closed."}`, with a `field` if one is at fault. A write to a study, or one that creates it, can be retried safely under an `idempotency-key` header. If the reply to `/join` is lost, log in.
 
-A study can have 16 actions, 500 species and 100 people, and the largest closes in about 0.2 s. A name can have 120 bytes and has to show something, a cost can be up to 10¹⁴, and a member can own 100 studies.
+A study can have 16 actions, 500 species and 100 people, and the largest closes in about 0.2 s, even if all its actions are free. A name can have 120 bytes and has to show something, a cost can be up to 10¹⁴, and a member can own 100 studies.
+
+## Names
+
+The names of species and actions match whatever their case, their spacing or any characters that don't show. A new study can't have two that match, and estimates and terms can use any name that matches. That has two limits:
+- **A name's language isn't known,** so i, I, ı and İ are one letter. "Kızıl geyik" matches "KIZIL GEYİK", but "Kır" also matches "Kir", so a new study can't have both. Other accents count.
+- **An older study can have names that now match,** such as "Fox bait" with one space and with two. There, a name that's spelled exactly as the study has it means that one, and any other that matches several gets 400 `ambiguous_name`. Such a study goes on counting both species. Its saved scenarios keep their terms, and its estimates stay where they were saved, even if an earlier server gave one to the wrong name. To count a species once, create the study again.
 
 ## How it pools
 
@@ -89,8 +95,10 @@ A study can have 16 actions, 500 species and 100 people, and the largest closes 
 - An action's **improvement** is the mean of each expert's figure minus their own baseline, over those who gave a figure.
 - A species' **chance** in a package is its baseline plus the largest gain among the package's actions, less the largest loss. A gain is an improvement above zero, and a loss is one below it. A plan names those two actions as `best_action`, which is null if none helps, and `harmed_by`, which is left out if none harms.
 - It's **secure** if that chance is at least `secure_at`, compared in exact fractions.
+- An action that **nobody estimated** for a species leaves its chance alone, though it may not be harmless. A plan warns of those in its package, in that species' `actions_not_estimated`, which is left out if there are none.
+- A **tie** between packages with the same cost and count goes to the highest total of the estimated species' chances, as a plan shows them. So a free action is included if it raises that total. Studies that were closed, and scenarios that were saved, before chances broke ties keep their packages.
 
-A study that was closed before harm was counted keeps its replies as they were. It credits a species with the best of a package's actions alone, so there a useless action can hide a harmful one.
+A study that was closed before harm was counted keeps its replies as they were, so its own plans don't warn of skips. It credits a species with the best of a package's actions alone, so there a useless action can hide a harmful one.
 
 The pooling has two limits:
 - **If some experts skip an action,** its improvement is still added to everyone's mean baseline, so the sum can be higher or lower than any expert's figure. With baselines of 60 and 0, and only the second expert saying 50 for an action, it's 30 + 50 = 80, which is secure at 70 though nobody gave more than 60. With 10 and 60, and only the second saying 90, it's 35 + 30 = 65, and the species is listed as one that can't be secured. The pooled reply shows how many experts are behind each figure.
@@ -120,7 +128,7 @@ Its replies use its own level and costs, and only allowed packages, so the first
 
 Terms that allow no package get 409 `impossible`. A budget that no allowed package fits gets 409 `over_budget`, with the cheapest one's cost in the message. A study holds 20 scenarios, which can't be edited. On the largest study, saving one takes 0.1 to 0.3 s, and reading one takes a few milliseconds.
 
-A scenario always counts harm. So on a study that was closed before harm was counted, even one with no terms can differ from the study's own results.
+A new scenario always counts harm, and breaks ties by chances. So on a study that was closed before either rule, even one with no terms can differ from the study's own results.
 
 NOTES.md has the smaller rules.
 
@@ -129,13 +137,15 @@ NOTES.md has the smaller rules.
 A *sheet* is one expert's estimates for one study, as they're stored. The *old rule* is the one from before harm was counted.
 
 Proved, for every request that doesn't crash or run out of time:
+- **Names.** In accepted estimates and terms, a name goes to the study's name that's spelled exactly so, or else to the only one that matches it. That holds even in an older study whose names match each other.
 - **Estimates.** An accepted sheet has each figure under the species and action that the expert named, and nothing for what they skipped. Estimates are never read back with `others_no_effect`.
 - **Filling in.** An entry with `"others_no_effect": true` gets its own baseline for each action that it leaves out, and no other entry has anything filled in. A typed figure is never replaced, and a null stays a skip. Typing the figures out, if that's accepted too, makes the very same sheet.
 - **Pooling.** A closed study's pooled figures are the means described above, with each sheet counted once. An expert who skips an action doesn't move its improvement, and an action that no expert thinks would help gets no gain.
 - **Packages.** Each saved package's cost and count of species are right. Each species in the study's list counts once, and only when its chance in that package reaches the level. Every budget has a package, which fits it. No other that fits secures more species, or as many for less.
+- **Ties.** In a study that this code closes, or a scenario that it saves, no allowed package with the same cost and count as a chosen one has a higher total of chances. So none of those is better for one species and no worse for any, going by the chances as they're shown.
 - **Harm.** No study is closed under the old rule any more. Under the new one, a chance is the baseline plus the largest gain less the largest loss, and adding an action that doesn't help a species never raises its chance or makes it secure.
 - **The results** show those packages, each costing more and securing more than the last. They list exactly the estimated species that no package secures, with each one's best chance and the actions that nobody estimated for it. Species that nobody estimated are listed apart.
-- **A budget's plan** names its best package, and its cost is the sum for the actions that it names. Each species is in exactly one of its lists, and the right one. An estimated species is shown with its chance, rounded down, its `best_action` and any `harmed_by`, all by the rule that its study was closed under.
+- **A budget's plan** names its best package, and its cost is the sum for the actions that it names. Each species is in exactly one of its lists, and the right one. An estimated species is shown with its chance, rounded down, its `best_action` and any `harmed_by`, all by the rule that its study was closed under. Its `actions_not_estimated` has exactly the package's actions that nobody estimated for it, and is left out if there are none, or under the old rule. A scenario's plan always goes by the new rule.
 - **The pooled reply** has each pooled figure, rounded down, and the number of experts behind it.
 - **Who sees results.** The results, the plans and the pooled reply go only to a study's managers, only once it's closed, and are made from what was saved at its closing.
 - **A scenario's terms** are kept as they were sent, in the study's spelling. Valid terms are called `impossible` exactly when they allow no package.
@@ -148,9 +158,7 @@ Proved, for every request that doesn't crash or run out of time:
 - **Blank names.** No new study is stored with a title, action or species that has only blank characters.
 
 Where the proofs stop:
-- **Names that look alike.** The proofs take it on trust which names match, and assume that no two in a study do. REVIEWS.md has a bug in each:
-  - Names that differ only by a control character or a blank braille cell don't match, so a species can be listed twice, and count twice.
-  - A study that was saved before commit 650d63d can have two names that now match, such as "Fox bait" with one space and with two. An estimate or a term for either goes to the later one, without warning. So a typed figure can move, and a scenario can buy an action that was ruled out. Create such a study again.
+- **Names that look alike.** The proofs take it on trust which names match. Names that only look alike, such as one with a Cyrillic а, are different names.
 - **The method.** They show that the pooling is the one described above, and not that it's the right one. It can call a species secure though no expert's figure reaches the level.
 - **Older data.** The reports are right only if the saved results match the sheets, the saved scenarios match the results, and no study has the very same name twice. It's proved that this code keeps those true, starting from no data. Nothing checks them of data that's already on disk.
 - **Sealing** is proved of the GETs in src/privacy.stet, which today are all that read stored data. The proof doesn't cover who has sent estimates, writes' replies, timing, crashes or the log. The data files aren't encrypted, so whoever can read them can read every estimate.
@@ -158,13 +166,13 @@ Where the proofs stop:
 - **The edges.** The proofs begin after a request's JSON is read, and end before the reply's is written. They trust the store, sign-in, and that each route passes on the real caller and inputs.
 
 Only tested:
-- That valid studies, estimates and terms are accepted, that a study or terms with two matching names aren't, that a sheet is stored and read back as it was sent, and which package is shown when two tie.
+- That valid studies, estimates and terms are accepted, that a study or terms with two matching names aren't, that a sheet is stored and read back as it was sent, and which package is shown when two tie on their totals too.
 - That `others_no_effect` is refused unless it's true or false, and that sending back the estimates which were read changes nothing.
 - That the scenario which is saved is the one that the request worked out, that a retry saves it once, that the list is oldest first, that a manager who asks for its plan gets it, and the cost in an `over_budget` message.
-- That names match whatever their case, their spacing, or hidden marks such as a zero-width space or a soft hyphen. Also which characters count as blank.
-- That studies which were saved before harm was counted still work, that the closed ones' replies are the same byte for byte, and that they take scenarios. test/upgrade.py checks that on data that the old server wrote.
+- That names match whatever their case, their spacing or their blank characters, which is tried for every letter and every blank character. Also which characters count as blank, that the four forms of i are one letter, and that the refusal of a name which matches several is `ambiguous_name`.
+- That studies which were saved before harm was counted still work, that the closed ones' replies are the same byte for byte, and that they take scenarios. Also that studies and scenarios which were saved before chances broke ties keep their packages and figures. test/upgrade.py checks those on data that three earlier builds wrote.
 - That the code which is checked is the request's `code`, against `JOIN_CODE`. Also that a short one stops the server, and that the code isn't stored, logged or sent back.
-- The reports as they're sent. Every figure is compared with exact fractions on the largest study and on a patchy one, in the built server. The reports are also compared with a slow model on generated studies. Scenarios' packages, plans and best chances are checked in both ways too.
+- The reports as they're sent. Every figure is compared with exact fractions on the largest study and on a patchy one, in the built server. The reports are also compared with a slow model on generated studies. Scenarios' packages, plans and best chances are checked in both ways too, and so are ties.
 - That writes' replies, like GETs', give away nothing of an expert's figures, before closing or after it, beyond the pooled ones that managers get. Also that one study's people are kept out of another's. The compiler checks that only two functions can grant access to stored estimates.
 - That a wrong password is refused, and that a session is refused once it's logged out, even after a crash.
 - That estimates which race with closing are either counted or refused, and that what was acknowledged survives a crash or a failing disk.

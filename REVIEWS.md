@@ -1,5 +1,7 @@
 # Reviews
 
+The three bugs below have since been fixed, and so have the tie that wipes out a species and the skip that looks harmless. The owner decided that the other questions need no change to the program.
+
 ## 2027-01-08, of commit 3b91831
 
 Two bugs, both in how names are matched. None in the pooling, the search, who sees what, or saving.
