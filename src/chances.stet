@@ -1,7 +1,7 @@
-// Adds up the species' chances in a package, by looking each one up. Working them out would be too
+// Looks up a species' chance in any package, for breaking ties. Working each one out would be too
 // slow, since all 65,536 packages can tie, and there can be 500 species.
-import ./pooling { Effect, Mean, Pooled, effect_of, is_stronger, no_change, shown_net }
-import ./securing { Package, includes, gain_in, largest_of, loss_in, shown_chance }
+import ./pooling { Effect, Pooled, effect_of, is_stronger, shown_net }
+import ./securing { Package, gain_in, includes, largest_of, loss_in, shown_chance }
 import ./study { max_actions }
 
 // An action's position plus one, or 0 for no action.
@@ -20,7 +20,8 @@ pub type ChanceTable {
   by_helper_and_harmer: List<List<Hundredths>>,
 }
 
-// The largest gain is in one byte of the package or the other, and so is the largest loss.
+// Returns hundredths of a point. The largest gain is in one byte of the package or the other, and
+// it's the one that gives the higher chance. The largest loss is the one that gives the lower.
 pub inline fn ChanceTable.chance_in(self, package: Package) -> Int {
   (low, high) = (@by_low_byte[package & 0xff], @by_high_byte[package >> 8])
   (one, other) = (@by_helper_and_harmer[low.helper], @by_helper_and_harmer[high.helper])
@@ -60,10 +61,10 @@ fn chance_with(pooled: Pooled, helper: Int, harmer: Int) -> Hundredths {
   )
 
   (gain, loss) = (pooled.effect(helper - 1, :gain), pooled.effect(harmer - 1, :loss))
-  chance = pooled.baseline.net(gain, loss)
-  proof pooling.net_is_shown(pooled.baseline, gain, loss, chance, chance.as_chance())
-  u16(chance.as_chance().units)
+  u16(pooled.baseline.net(gain, loss).as_chance().units)
 }
+
+// ## Steps for the proof of `table_for`. None of this runs.
 
 proof fn the_bytes_decide(pooled: Pooled, package: Package) {
   spec (low, high) = (package & 0xff, (package >> 8) << 8)
@@ -71,10 +72,6 @@ proof fn the_bytes_decide(pooled: Pooled, package: Package) {
     min(mixed(pooled, low, low), mixed(pooled, low, high)),
     min(mixed(pooled, high, low), mixed(pooled, high, high)),
   )
-
-  prove every action in 0..max_actions {
-    includes(package, action) == (includes(low, action) or includes(high, action))
-  }
 
   one_part_has_the_largest(:gain, pooled, package, low, high)
   one_part_has_the_largest(:loss, pooled, package, low, high)

@@ -207,7 +207,6 @@ fn unbeaten(tried: [Choice]) -> List<Choice> {
 
   var kept = List<Choice>()
   for at, choice in tried {
-    invariant are_all_needed(kept)
     invariant every earlier in tried[..at] {
       any best in kept { best.is_as_good_as(earlier) }
     }

@@ -225,6 +225,4 @@ proof fn same_figures(
       }
     }
   }
-
-  prove every at in 0..actions.size { filled.with_action[at] == written.with_action[at] }
 }

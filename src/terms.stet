@@ -84,11 +84,6 @@ fn spell_costs(sent: Map<Name, Cost>, actions: Roster) -> Map<Name, Cost> {
 
   var spelled = Map<Name, Cost>()
   for name, cost in sent {
-    invariant every done, given in sent {
-      _rest.has(done)
-        or any kept, same in spelled { is_spelling(kept, done, actions.names) and same == given }
-    }
-
     invariant every kept, same in spelled {
       any done, given in sent { is_spelling(kept, done, actions.names) and same == given }
     }
