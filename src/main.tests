@@ -226,6 +226,31 @@ test "a study with a repeated name or a number out of range is refused" {
   })
 }
 
+fn numbered_study(action_count: Size, species_count: Size) -> Text {
+  actions = List.filled_by(action_count, at => `{"cost":1,"name":` + json.quote("{at}") + "}")
+  species = List.filled_by(species_count, at => json.quote("{at}"))
+  `{"title":"Sizes","secure_at":70,"actions":[`
+    + actions.join(",")
+    + `],"species":[`
+    + species.join(",")
+    + "]}"
+}
+
+test "a study has 1 to 16 actions, and 1 to 500 species" {
+  with_server(() => {
+    ann = sign_up("ann")
+    for count in [0, 17] {
+      expect refusal(ann.post("/studies", numbered_study(count, 1))) == "400 bad_request actions"
+    }
+
+    for count in [0, 501] {
+      expect refusal(ann.post("/studies", numbered_study(1, count))) == "400 bad_request species"
+    }
+
+    expect ann.post("/studies", numbered_study(16, 500)).status() == 201
+  })
+}
+
 test "a name that's pasted twice is a repeat, even if the copies differ in ways that don't show" {
   with_server(() => {
     ann = sign_up("ann")
@@ -328,6 +353,29 @@ test "a person has one role, and the owner keeps theirs" {
   })
 }
 
+test "a manager who isn't the owner can remove themself" {
+  with_server(() => {
+    ann = sign_up("ann")
+    path = create_study(ann)
+    max = seat(ann, path, "max", "manager")
+    expect max.delete("{path}/people/max").status() == 204
+    expect max.get(path).status() == 404
+  })
+}
+
+test "an expert who is removed and added again has no estimates" {
+  with_server(() => {
+    ann = sign_up("ann")
+    path = create_study(ann)
+    eve = seat(ann, path, "eve", "expert")
+    expect estimate(eve, path, `{"species":"Bilby","baseline":20}`).status() == 204
+    expect ann.delete("{path}/people/eve").status() == 204
+    expect ann.put("{path}/people/eve", `{"role":"expert"}`).status() == 204
+    expect eve.get("{path}/estimates").json_at("estimates") == "[]"
+    expect refusal(close(ann, path)) == "409 no_estimates"
+  })
+}
+
 test "a name can't be an email address, since nothing would confirm it" {
   with_server(() => {
     reply = anonymous().post("/join", `{"name":"eve@example.org","password":"eve password"}`)
@@ -375,6 +423,20 @@ test "new estimates replace the old ones, and an empty list withdraws them" {
 
     expect estimate(eve, path, "").status() == 204
     expect ann.get("{path}/people").json_at("people.1.has_estimated") == "false"
+  })
+}
+
+test "retrying earlier estimates under their key doesn't undo a correction" {
+  with_server(() => {
+    ann = sign_up("ann")
+    path = create_study(ann)
+    eve = seat(ann, path, "eve", "expert")
+    for (key, baseline) in [("first", 20), ("second", 55), ("first", 20)] {
+      sent = bilby.replace("20", "{baseline}")
+      expect estimate(eve.with_header("idempotency-key", key), path, sent).status() == 204
+    }
+
+    expect eve.get("{path}/estimates").int_at("estimates.0.baseline") == 55
   })
 }
 
@@ -598,6 +660,25 @@ test "only managers close a study or see its results, and closing is final" {
   })
 }
 
+test "an improvement is added to the baselines of those who skipped the action too" {
+  with_server(() => {
+    ann = sign_up("ann")
+    body = `{"title":"Skips","secure_at":70,"species":["Bilby","Quoll"],`
+      + `"actions":[{"name":"Fence","cost":10}]}`
+    path = closed_study(ann, body, [
+      `{"species":"Bilby","baseline":60},{"species":"Quoll","baseline":10}`,
+      `{"species":"Bilby","baseline":0,"actions":{"Fence":50}},`
+        + `{"species":"Quoll","baseline":60,"actions":{"Fence":90}}`,
+    ])
+
+    plan = ann.get("{path}/results/best?budget=10")
+    expect plan.json_at("actions") == `["Fence"]`
+    expect plan.json_at("secured") == `[{"species":"Bilby","best_action":"Fence","chance":80.00}]`
+    expect ann.get("{path}/results").json_at("cannot_be_secured")
+      == `[{"species":"Quoll","best_chance":65.00,"actions_not_estimated":[]}]`
+  })
+}
+
 test "a removed expert's estimates aren't pooled" {
   with_server(() => {
     ann = sign_up("ann")
@@ -676,6 +757,20 @@ test "one action's loss is taken from another's gain" {
         + `{"species":"Skink","best_action":"Fence","harmed_by":"Burn","chance":75.00}]`
     expect plan.json_at("not_secured")
       == `[{"species":"Quoll","best_action":"Fence","harmed_by":"Burn","chance":65.00}]`
+  })
+}
+
+test "a gain can outweigh an action that alone takes a species to 0" {
+  with_server(() => {
+    ann = sign_up("ann")
+    body = `{"title":"Poison","secure_at":70,"species":["Bilby","Quoll"],`
+      + `"actions":[{"name":"Bait","cost":10},{"name":"Fence","cost":20}]}`
+    entries = `{"species":"Bilby","baseline":20,"actions":{"Bait":90,"Fence":20}},`
+      + `{"species":"Quoll","baseline":20,"actions":{"Bait":0,"Fence":90}}`
+    path = closed_study(ann, body, [entries])
+    expect packages_of(ann.get("{path}/results")) == "none 0/0, Bait 10/1, Bait and Fence 30/2"
+    expect ann.get("{path}/results/best?budget=30").json_at("secured.1")
+      == `{"species":"Quoll","best_action":"Fence","harmed_by":"Bait","chance":70.00}`
   })
 }
 
@@ -1306,6 +1401,20 @@ test "of two packages with the same cost and count, the one with the higher chan
   })
 }
 
+test "a tie can go to a package that takes one species to 0, if another gains more" {
+  with_server(() => {
+    ann = sign_up("ann")
+    body = `{"title":"Tie","secure_at":70,"species":["Bilby","Quoll"],`
+      + `"actions":[{"name":"Fence","cost":20},{"name":"Bait","cost":20}]}`
+    entries = `{"species":"Bilby","baseline":20,"actions":{"Fence":70,"Bait":100}},`
+      + `{"species":"Quoll","baseline":10,"actions":{"Fence":10,"Bait":0}}`
+    plan = ann.get("{closed_study(ann, body, [entries])}/results/best?budget=20")
+    expect plan.json_at("actions") == `["Bait"]`
+    expect plan.json_at("not_secured")
+      == `[{"species":"Quoll","best_action":null,"harmed_by":"Bait","chance":0.00}]`
+  })
+}
+
 test "if their totals are equal too, the first-listed action is bought" {
   with_server(() => {
     ann = sign_up("ann")
@@ -1333,6 +1442,19 @@ test "a free action is included just if it raises the total" {
       + `"actions":[{"name":"Signs","cost":0},{"name":"Patrol","cost":0}]}`
     entry = `{"species":"Bilby","baseline":20,"actions":{"Signs":20,"Patrol":30}}`
     expect packages_of(ann.get("{closed_study(ann, body, [entry])}/results")) == "Patrol 0/0"
+  })
+}
+
+test "a scenario's terms can force a useless free action, and shut out a useful one" {
+  with_server(() => {
+    ann = sign_up("ann")
+    body = `{"title":"Free","secure_at":70,"species":["Bilby"],"actions":[`
+      + `{"name":"Signs","cost":0},{"name":"Patrol","cost":0},{"name":"Fence","cost":10}]}`
+    entry = `{"species":"Bilby","baseline":20,"actions":{"Signs":20,"Patrol":30,"Fence":90}}`
+    path = closed_study(ann, body, [entry])
+    expect packages_of(ann.get("{path}/results")) == "Patrol 0/0, Fence 10/1"
+    saved = save_scenario(ann, path, `"committed":["Signs"],"not_together":[["Signs","Patrol"]]`)
+    expect packages_of(ann.get(saved)) == "Signs 0/0, Signs and Fence 10/1"
   })
 }
 
@@ -1375,6 +1497,24 @@ fn listing(species: [Str], action: Str = "Fence") -> Text {
     + `],"actions":[{"cost":1,"name":`
     + json.quote(action)
     + "}]}"
+}
+
+test "a name's limit of 120 is in bytes" {
+  with_server(() => {
+    ann = sign_up("ann")
+    longest = "é".repeat(60)
+    expect ann.post("/studies", listing([longest])).status() == 201
+    expect refusal(ann.post("/studies", listing(["{longest}x"]))) == "400 bad_request species[0]"
+  })
+}
+
+test "ß matches SS, but a curly apostrophe doesn't match a straight one" {
+  with_server(() => {
+    ann = sign_up("ann")
+    expect refusal(ann.post("/studies", listing(["Weißstorch", "WEISSSTORCH"])))
+      == "400 repeated species[1]"
+    expect ann.post("/studies", listing(["Gould's mouse", "Gould\u{2019}s mouse"])).status() == 201
+  })
 }
 
 test "a character that can't be seen doesn't make a second species, but a gap does" {
