@@ -2,11 +2,11 @@
 // chance in each one would be too slow, since there can be 65,536 packages and 500 species.
 part ceiling_lemmas
 
-import ./pooling { Mean, Points, Pooled, effect_of, is_less, no_change, shown_net }
-import ./search { is_possible }
-import ./securing {
-  ActionPosition, Package, adding, gain_in, includes, is_within, loss_in, shown_chance, union,
+import ./action_sets {
+  ActionPosition, Package, adding, includes, is_possible, is_within, removing, union,
 }
+import ./pooling { Mean, Points, Pooled, effect_of, is_less, no_change, shown_net }
+import ./securing { gain_in, loss_in, shown_chance }
 import ./study { Actions, max_actions }
 
 // Whether one of the packages gives the species this chance, and none gives it more.
@@ -170,14 +170,4 @@ fn union_of_parts(set: Package, unions: [Package?], actions: Actions) -> Package
   }
 
   all
-}
-
-fn removing(package: Package, action: ActionPosition) -> Package {
-  claim every other in 0..max_actions {
-    includes(result, other) == (other != action and includes(package, other))
-  }
-
-  claim if includes(package, action) { result < package }
-
-  package & ~(u16(1) << action)
 }

@@ -1,7 +1,8 @@
 // Looks up a species' chance in any package, for breaking ties. Working each one out would be too
 // slow, since all 65,536 packages can tie, and there can be 500 species.
+import ./action_sets { Package, includes }
 import ./pooling { Effect, Pooled, effect_of, is_stronger, shown_net }
-import ./securing { Package, gain_in, includes, largest_of, loss_in, shown_chance }
+import ./securing { gain_in, largest_of, loss_in, shown_chance }
 import ./study { max_actions }
 
 // An action's position plus one, or 0 for no action.

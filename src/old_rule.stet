@@ -1,7 +1,8 @@
 // The rule that studies were closed under before harm was counted. Their plans are still made by
 // it, and money may have been spent on those, so don't change what it gives.
+import ./action_sets { Package, includes }
 import ./pooling { Pooled, is_at_least, is_less, is_sum }
-import ./securing { Credit, Package, includes, is_enough, is_estimated }
+import ./securing { Credit, is_enough, is_estimated }
 import ./study { Level, max_actions }
 
 // A species is credited with the best of the package's actions that were estimated for it, and with

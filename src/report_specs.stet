@@ -39,8 +39,7 @@ spec fn are_steps(steps: [Step], study: Study, choices: [Choice]) -> Bool {
 
 spec fn can_be_secured(study: Study, pooled: Pooled, rule: Rule) -> Bool {
   any package: Package {
-    search.is_possible(study.actions, package)
-      and is_secured(pooled, study.secure_at, package, rule)
+    is_possible(study.actions, package) and is_secured(pooled, study.secure_at, package, rule)
   }
 }
 

@@ -4,11 +4,12 @@ part report_specs, scenario_reports, scenario_specs
 import error
 import format { Flat }
 import json { Json }
+import ./action_sets { Package, includes, is_possible }
 import ./pooling { Mean, Points, Pooled, is_rounded_down, is_sum, shows_chance }
 import ./results { Results }
 import ./scenario { Scenario }
 import ./search { Choice }
-import ./securing { Credit, Package, Rule, includes, is_attainable, is_credit, is_secured }
+import ./securing { Credit, Rule, is_attainable, is_credit, is_secured }
 import ./study { Budget, Study, max_actions }
 import ./terms { Terms }
 
@@ -195,7 +196,7 @@ fn warning_of_skips(study: Study, pooled: Pooled, package: Package, rule: Rule) 
   claim is_warning(result, study, pooled, package, rule)
 
   if rule == :best_action_only { return none }
-  names = action_names(study, securing.intersection(package, securing.skipped_actions(pooled)))
+  names = action_names(study, action_sets.intersection(package, securing.skipped_actions(pooled)))
   if names.is_empty() { none } else { some(some(names)) }
 }
 

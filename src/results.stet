@@ -1,7 +1,8 @@
 // What closing works out. It's saved, so a study's results stay as they were first shown.
+import ./action_sets { Package, is_possible }
 import ./pooling { Mean, Pooled, answered, own_gain }
 import ./search { Choice }
-import ./securing { Package, Rule }
+import ./securing { Rule }
 import ./sheet { Estimate, Sheet }
 import ./study { Study }
 
@@ -73,7 +74,7 @@ pub spec fn Results.fit(self, study: Study) -> Bool {
 pub spec fn Results.break_ties_by_chances(self, study: Study) -> Bool {
   every choice in @choices {
     every rival: Package {
-      if search.is_possible(study.actions, rival) {
+      if is_possible(study.actions, rival) {
         not search.wins_tie(rival, choice, study.actions, @species, study.secure_at)
       }
     }

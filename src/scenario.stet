@@ -1,11 +1,12 @@
 // What saving a scenario works out. It's made from a closed study's pooled figures, and never sees
 // the estimates.
 import error
+import ./action_sets { Package }
 import ./ceiling
 import ./pooling { Points, Pooled }
 import ./results { Results }
 import ./search { Choice, exact_cost, exact_count }
-import ./securing { Package, shown_chance }
+import ./securing { shown_chance }
 import ./study { Name, Study }
 import ./terms { Terms }
 

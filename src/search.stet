@@ -1,14 +1,12 @@
 // Tries packages of actions, and keeps those that are the best at some budget.
+import ./action_sets { Package, all_packages, includes, is_possible }
 import ./chances { ChanceTable }
 import ./pooling { Pooled }
-import ./securing { Outlook, Package, Rule, includes, is_secured, shown_chance }
+import ./securing { Rule, is_secured, shown_chance }
 import ./study { Actions, Level }
 
 // A package, with its total cost and the number of species that it secures.
 pub data Choice { package: Package, cost: Int, secured: Int }
-
-// Whether the package is made of the study's own actions.
-pub spec fn is_possible(actions: Actions, package: Package) -> Bool { package < 1 << actions.size }
 
 pub spec fn exact_cost(actions: Actions, package: Package) -> Int {
   range_list(0, actions.size).sum(at => if includes(package, at) { actions[at].cost } else { 0 })
@@ -135,13 +133,6 @@ pub fn frontier(actions: Actions, species: [Pooled?], level: Level) -> List<Choi
   }
 
   frontier_among(all_packages(actions), actions, species, level)
-}
-
-// In the order that breaks ties between equal totals.
-pub fn all_packages(actions: Actions) -> List<Package> {
-  claim every package: Package { result.has(package) == is_possible(actions, package) }
-
-  List.filled_by(1 << actions.size, bits => u16(bits))
 }
 
 // Returns those of the packages that none of the others beats, cheapest first. Of two with the same

@@ -1,59 +1,12 @@
 // Works out a species' chance in a package of actions, and whether that secures it.
 part securing_lemmas
 
+import ./action_sets { ActionPosition, Package, adding, includes, is_within, union }
 import ./old_rule
 import ./pooling {
   Effect, Mean, Pooled, effect_of, is_at_least, is_less, is_net, is_stronger, is_sum, net_reaches,
 }
 import ./study { Level, max_actions }
-
-// A set of actions, with a bit for each one's position.
-pub type Package = u16
-pub type ActionPosition = Int where 0 <= it < max_actions
-
-pub fn includes(package: Package, action: ActionPosition) -> Bool {
-  // The code and its claims both call this, so only this claim would notice a mistake in it.
-  claim result == ((Int(package) / (1 << action)) % 2 == 1)
-
-  ((package >> action) & 1) == 1
-}
-
-pub fn adding(package: Package, action: ActionPosition) -> Package {
-  claim every other in 0..max_actions {
-    includes(result, other) == (other == action or includes(package, other))
-  }
-
-  package | (u16(1) << action)
-}
-
-pub inline fn union(a: Package, b: Package) -> Package {
-  claim every action in 0..max_actions {
-    includes(result, action) == (includes(a, action) or includes(b, action))
-  }
-
-  a | b
-}
-
-pub inline fn intersection(a: Package, b: Package) -> Package {
-  claim every action in 0..max_actions {
-    includes(result, action) == (includes(a, action) and includes(b, action))
-  }
-
-  a & b
-}
-
-pub inline fn is_within(a: Package, b: Package) -> Bool {
-  claim result == every action in 0..max_actions { includes(b, action) or not includes(a, action) }
-
-  (a & ~b) == 0
-}
-
-pub inline fn are_apart(a: Package, b: Package) -> Bool {
-  claim result
-    == every action in 0..max_actions { not (includes(a, action) and includes(b, action)) }
-
-  (a & b) == 0
-}
 
 // How a species' chance is worked out. A study keeps the rule that it was closed under, which for
 // an old one may be `best_action_only`, in old_rule.stet.

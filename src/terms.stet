@@ -1,9 +1,9 @@
 // A scenario's terms, which change a study's level and costs, and say which packages are allowed.
 import json { Json }
+import ./action_sets { Package, adding, are_apart, includes, is_possible, is_within }
 import ./lookup { Roster, are_spellings, is_spelling, repeated, spell_all }
 import ./pooling { Pooled }
-import ./search
-import ./securing { Package, adding, are_apart, includes, is_secured, is_within }
+import ./securing { is_secured }
 import ./study { Action, Cost, Level, Name, Study, max_actions }
 
 pub type Pair = List<Name> where it.size == 2, "must be a pair of actions"
@@ -132,7 +132,7 @@ pub fn Terms.applied_to(self, study: Study) -> Study {
 }
 
 spec fn Terms.allow_actions(self, package: Package, study: Study) -> Bool {
-  search.is_possible(study.actions, package)
+  is_possible(study.actions, package)
     and (every at, action in study.actions {
       (if (@committed else []).has(action.name) { includes(package, at) })
         and if (@ruled_out else []).has(action.name) { not includes(package, at) }
@@ -198,7 +198,7 @@ fn Terms.allowed_by_actions(self, study: Study) -> List<Package> {
     }
   }
 
-  search.all_packages(study.actions).filter(package => {
+  action_sets.all_packages(study.actions).filter(package => {
     is_within(committed, package)
       and are_apart(package, ruled_out)
       and not pairs.any(pair => is_within(pair, package))
