@@ -5,8 +5,9 @@ part ceiling_lemmas
 import ./action_sets {
   ActionPosition, Package, adding, includes, is_possible, is_within, removing, union,
 }
-import ./pooling { Mean, Points, Pooled, effect_of, is_less, no_change, shown_net }
-import ./securing { gain_in, loss_in, shown_chance }
+import ./effects { effect_of, effect_size, gain_in, loss_in }
+import ./pooling { Mean, Points, Pooled, is_less, no_change, shown_net }
+import ./securing { shown_chance }
 import ./study { Actions, max_actions }
 
 // Whether one of the packages gives the species this chance, and none gives it more.
@@ -43,7 +44,7 @@ fn best_chance(
   proved require unions.size == 1 << actions.size and are_unions(unions, packages)
   claim is_highest(result, pooled, packages)
 
-  var losses = List.filled_by(actions.size, action => pooled.effect(action, :loss))
+  var losses = List.filled_by(actions.size, action => effect_size(pooled, action, :loss))
   losses.push(no_change)
 
   prove every package in packages { losses.has(loss_in(pooled, package)) }
@@ -58,7 +59,7 @@ fn best_chance(
     mild = no_worse_than(loss, pooled, actions)
     proof the_union_has_the_best_gain(pooled, loss, mild, unions[mild], packages, actions)
     usable = unions[mild] else continue
-    (_, gain) = securing.largest(:gain, pooled, usable)
+    (_, gain) = effects.largest(:gain, pooled, usable)
     chance = pooled.baseline.net(gain, loss)
     shown = chance.as_chance()
     proof pooling.net_is_shown(pooled.baseline, gain, loss, chance, shown)
@@ -80,7 +81,9 @@ fn no_worse_than(loss: Mean, pooled: Pooled, actions: Actions) -> Package {
 
   var mild: Package = 0
   for action in 0..actions.size {
-    if not pooled.effect(action, :loss).outdoes(loss, :loss) { mild = adding(mild, action) }
+    if not effects.outdoes(effect_size(pooled, action, :loss), loss, :loss) {
+      mild = adding(mild, action)
+    }
   }
 
   mild

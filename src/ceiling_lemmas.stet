@@ -110,7 +110,7 @@ proof fn the_union_has_the_best_gain(
   claim if entry is not none {
     any package in packages { shown_chance(pooled, package) >= tried }
   } by {
-    helper = securing.largest_of(:gain, pooled, entry else 0, max_actions).0
+    helper = effects.largest_of(:gain, pooled, entry else 0, max_actions).0
     prove every package in packages {
       if is_within(package, mild) and (if helper is some(action) { includes(package, action) }) {
         shown_chance(pooled, package) >= tried

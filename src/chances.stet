@@ -1,8 +1,9 @@
 // Looks up a species' chance in any package, for breaking ties. Working each one out would be too
 // slow, since all 65,536 packages can tie, and there can be 500 species.
 import ./action_sets { Package, includes }
-import ./pooling { Effect, Pooled, effect_of, is_stronger, shown_net }
-import ./securing { gain_in, largest_of, loss_in, shown_chance }
+import ./effects { Effect, effect_of, effect_size, gain_in, is_stronger, largest_of, loss_in }
+import ./pooling { Pooled, shown_net }
+import ./securing { shown_chance }
 import ./study { max_actions }
 
 // An action's position plus one, or 0 for no action.
@@ -51,7 +52,7 @@ fn largest_in(pooled: Pooled, package: Package) -> Largest {
 }
 
 fn slot_of(effect: Effect, pooled: Pooled, package: Package) -> Slot {
-  if securing.largest(effect, pooled, package).0 is some(action) { u8(action + 1) } else { 0 }
+  if effects.largest(effect, pooled, package).0 is some(action) { u8(action + 1) } else { 0 }
 }
 
 fn chance_with(pooled: Pooled, helper: Int, harmer: Int) -> Hundredths {
@@ -61,7 +62,7 @@ fn chance_with(pooled: Pooled, helper: Int, harmer: Int) -> Hundredths {
     effect_of(pooled, harmer - 1, :loss),
   )
 
-  (gain, loss) = (pooled.effect(helper - 1, :gain), pooled.effect(harmer - 1, :loss))
+  (gain, loss) = (effect_size(pooled, helper - 1, :gain), effect_size(pooled, harmer - 1, :loss))
   u16(pooled.baseline.net(gain, loss).as_chance().units)
 }
 

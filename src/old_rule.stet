@@ -1,8 +1,8 @@
 // The rule that studies were closed under before harm was counted. Their plans are still made by
 // it, and money may have been spent on those, so don't change what it gives.
-import ./action_sets { Package, includes }
-import ./pooling { Pooled, is_at_least, is_less, is_sum }
-import ./securing { Credit, is_enough, is_estimated }
+import ./action_sets { ActionPosition, Package, includes }
+import ./effects { is_enough, is_estimated }
+import ./pooling { Mean, Pooled, is_at_least, is_less, is_sum }
 import ./study { Level, max_actions }
 
 // A species is credited with the best of the package's actions that were estimated for it, and with
@@ -30,20 +30,23 @@ spec fn is_best(pooled: Pooled, package: Package, action: Int, end: Int) -> Bool
     }
 }
 
+// The action that a species is credited with, and the chance that it gives.
+pub data Best { action: ActionPosition?, chance: Mean }
+
 // Whether this is the baseline plus the best action's improvement, or else just the baseline.
-pub spec fn is_credit(credit: Credit, pooled: Pooled, package: Package, end: Int) -> Bool {
-  credit.harmed_by is none and match credit.action {
+pub spec fn is_credit(best: Best, pooled: Pooled, package: Package, end: Int) -> Bool {
+  match best.action {
     some(action) => is_best(pooled, package, action, end)
       and pooled.improvements.get(action) is some(some(gain))
-      and is_sum(credit.chance, pooled.baseline, gain)
-    none => credit.chance == pooled.baseline and every action in 0..min(end, max_actions) {
+      and is_sum(best.chance, pooled.baseline, gain)
+    none => best.chance == pooled.baseline and every action in 0..min(end, max_actions) {
       not (includes(package, action) and is_estimated(pooled, action))
     }
   }
 }
 
 // Of several actions that are equally good, this names the first.
-pub fn credit(pooled: Pooled, package: Package) -> Credit {
+pub fn credit(pooled: Pooled, package: Package) -> Best {
   claim is_credit(result, pooled, package, max_actions)
 
   // A species is never counted as secure while it's credited with too low a chance, or the reverse.
@@ -51,13 +54,13 @@ pub fn credit(pooled: Pooled, package: Package) -> Credit {
     is_at_least(result.chance, level) == is_secured(pooled, level, package)
   }
 
-  var best = Credit { action: none, chance: pooled.baseline }
+  var best = Best { action: none, chance: pooled.baseline }
   for action in 0..max_actions {
     invariant is_credit(best, pooled, package, action)
 
     if not includes(package, action) { continue }
     chance = pooled.chance_with(action) else continue
-    if best.action is none or chance.exceeds(best.chance) { best = Credit { action, chance } }
+    if best.action is none or chance.exceeds(best.chance) { best = Best { action, chance } }
   }
 
   best

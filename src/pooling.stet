@@ -1,5 +1,5 @@
 // Pools the experts' estimates for one species. Nothing is rounded until it's shown.
-import ./sheet { Estimate, Percent }
+import ./sheet { Estimate }
 import ./study { Level }
 
 // The fraction total / count, in percentage points.
@@ -129,37 +129,7 @@ pub fn Pooled.chance_with(self, action: Int) -> Mean? {
   @baseline.plus(improvement)
 }
 
-// A gain is an improvement above zero, and a loss is one below zero.
-pub type Effect = gain | loss
-
 pub const no_change = Mean { total: 0, count: 1 }
-
-// Whether `a` is more of a gain than `b`, or more of a loss.
-pub spec fn is_stronger(a: Mean, b: Mean, effect: Effect) -> Bool {
-  if effect == :gain { is_less(b, a) } else { is_less(a, b) }
-}
-
-pub fn Mean.outdoes(self, other: Mean, effect: Effect) -> Bool {
-  claim result == is_stronger(self, other, effect)
-
-  if effect == :gain { @exceeds(other) } else { other.exceeds(self) }
-}
-
-pub spec fn effect_of(pooled: Pooled, action: Int, effect: Effect) -> Mean {
-  match (effect, pooled.improvements.get(action)) {
-    (:gain, some(some(change))) if change.total > 0 => change
-    (:loss, some(some(change))) if change.total < 0 => change
-    else => no_change
-  }
-}
-
-// The action's improvement if it's of this kind, and otherwise zero.
-pub fn Pooled.effect(self, action: Int, effect: Effect) -> Mean {
-  claim result == effect_of(self, action, effect)
-
-  some(some(change)) = @improvements.get(action) else return no_change
-  if change.outdoes(no_change, effect) { change } else { no_change }
-}
 
 // The numerator of base + gain + loss, over the product of their counts.
 spec fn net_total(base: Mean, gain: Mean, loss: Mean) -> Int {

@@ -1,3 +1,5 @@
+import ./sheet { Percent }
+
 fn says(baseline: Percent, chance: Percent?) -> Estimate {
   Estimate { baseline, with_action: [chance] }
 }

@@ -55,7 +55,7 @@ proof fn reach_is_the_same_under_each_rule(study: Study, pooled: Pooled, rule: R
   }
 
   prove every action in 0..max_actions {
-    if securing.is_enough(pooled, action, level) { can_be_secured(study, pooled, rule) }
+    if effects.is_enough(pooled, action, level) { can_be_secured(study, pooled, rule) }
   } by {
     securing.one_action_can_do(pooled, level, action, rule)
   }
@@ -80,7 +80,7 @@ spec fn OutOfReach.describes(self, study: Study, pooled: Pooled) -> Bool {
 
 spec fn skipped_names(study: Study, pooled: Pooled) -> [Text] {
   range_list(0, study.actions.size)
-    .filter(at => not securing.is_estimated(pooled, at))
+    .filter(at => not effects.is_estimated(pooled, at))
     .map(at => study.actions[at].name)
 }
 
@@ -159,7 +159,7 @@ spec fn is_warning(
   rule: Rule,
 ) -> Bool {
   skipped = range_list(0, study.actions.size)
-    .filter(at => includes(package, at) and not securing.is_estimated(pooled, at))
+    .filter(at => includes(package, at) and not effects.is_estimated(pooled, at))
     .map(at => study.actions[at].name)
   if skipped.is_empty() or rule == :best_action_only {
     warning is none
@@ -202,7 +202,7 @@ spec fn are_action_figures(
   pooled: Pooled,
   end: Int,
 ) -> Bool {
-  actions = range_list(0, end).filter(at => securing.is_estimated(pooled, at))
+  actions = range_list(0, end).filter(at => effects.is_estimated(pooled, at))
   listed.size == actions.size and every at, figures in listed {
     study.actions.get(actions[at])?.name == figures.name
       and pooled.improvements.get(actions[at]) is some(some(gain))

@@ -5,6 +5,7 @@ import error
 import format { Flat }
 import json { Json }
 import ./action_sets { Package, includes, is_possible }
+import ./effects
 import ./pooling { Mean, Points, Pooled, is_rounded_down, is_sum, shows_chance }
 import ./results { Results }
 import ./scenario { Scenario }
@@ -88,7 +89,7 @@ fn out_of_reach(study: Study, species: Str, pooled: Pooled) -> OutOfReach? {
   if highest.reaches(study.secure_at) { return none }
   best_chance = highest.as_chance()
   prove is_best_chance(best_chance, pooled)
-  skipped = securing.skipped_actions(pooled)
+  skipped = effects.skipped_actions(pooled)
   OutOfReach { species, best_chance, actions_not_estimated: action_names(study, skipped) }
 }
 
@@ -196,7 +197,7 @@ fn warning_of_skips(study: Study, pooled: Pooled, package: Package, rule: Rule) 
   claim is_warning(result, study, pooled, package, rule)
 
   if rule == :best_action_only { return none }
-  names = action_names(study, action_sets.intersection(package, securing.skipped_actions(pooled)))
+  names = action_names(study, action_sets.intersection(package, effects.skipped_actions(pooled)))
   if names.is_empty() { none } else { some(some(names)) }
 }
 

@@ -2,10 +2,11 @@
 part securing_lemmas
 
 import ./action_sets { ActionPosition, Package, adding, includes, is_within, union }
-import ./old_rule
-import ./pooling {
-  Effect, Mean, Pooled, effect_of, is_at_least, is_less, is_net, is_stronger, is_sum, net_reaches,
+import ./effects {
+  effect_of, effect_size, gain_in, is_enough, is_largest, largest, largest_of, loss_in,
 }
+import ./old_rule
+import ./pooling { Mean, Pooled, is_at_least, is_less, is_net, is_sum, net_reaches }
 import ./study { Level, max_actions }
 
 // How a species' chance is worked out. A study keeps the rule that it was closed under, which for
@@ -17,41 +18,13 @@ pub type Rule = best_action_only | gain_less_loss
 // What a package does for a species. `action` has the gain, and `harmed_by` has the loss.
 pub data Credit { action: ActionPosition?, harmed_by: ActionPosition? = none, chance: Mean }
 
-// Whether `found` is the first of the package's actions to have the largest gain, or the largest
-// loss, out of those that come before `end`, and `size` is that. If none has any, `size` is zero.
-pub spec fn is_largest(
-  found: ActionPosition?,
-  size: Mean,
-  effect: Effect,
-  pooled: Pooled,
-  package: Package,
-  end: Int,
-) -> Bool {
-  match found {
-    some(action) => action < end
-      and includes(package, action)
-      and size == effect_of(pooled, action, effect)
-      and size.total != 0
-      and every other in 0..min(end, max_actions) {
-        rival = effect_of(pooled, other, effect)
-        if includes(package, other) {
-          if other < action {
-            is_stronger(size, rival, effect)
-          } else {
-            not is_stronger(rival, size, effect)
-          }
-        }
-      }
-    none => size == pooling.no_change and every other in 0..min(end, max_actions) {
-      if includes(package, other) { effect_of(pooled, other, effect) == pooling.no_change }
-    }
-  }
-}
-
 // The rule: the baseline, plus the largest gain among the package's actions, less the largest loss.
 pub spec fn is_credit(credit: Credit, pooled: Pooled, package: Package, rule: Rule) -> Bool {
   match rule {
-    :best_action_only => old_rule.is_credit(credit, pooled, package, max_actions)
+    :best_action_only => {
+      best = old_rule.Best { action: credit.action, chance: credit.chance }
+      credit.harmed_by is none and old_rule.is_credit(best, pooled, package, max_actions)
+    }
     :gain_less_loss => any gain: Mean {
       any loss: Mean {
         is_largest(credit.action, gain, :gain, pooled, package, max_actions)
@@ -74,7 +47,10 @@ pub fn credit(pooled: Pooled, package: Package, rule: Rule) -> Credit {
   }
 
   match rule {
-    :best_action_only => old_rule.credit(pooled, package)
+    :best_action_only => {
+      best = old_rule.credit(pooled, package)
+      Credit { action: best.action, chance: best.chance }
+    }
     :gain_less_loss => {
       (action, gain) = largest(:gain, pooled, package)
       (harmed_by, loss) = largest(:loss, pooled, package)
@@ -89,56 +65,9 @@ pub fn credit(pooled: Pooled, package: Package, rule: Rule) -> Credit {
   }
 }
 
-// The one action and size that `is_largest` describes.
-pub spec fn largest_of(
-  effect: Effect,
-  pooled: Pooled,
-  package: Package,
-  end: Int,
-) -> (ActionPosition?, Mean) {
-  require 0 <= end <= max_actions
-  claim is_largest(result.0, result.1, effect, pooled, package, end)
-
-  if end == 0 { return (none, pooling.no_change) }
-  earlier = largest_of(effect, pooled, package, end - 1)
-  own = effect_of(pooled, end - 1, effect)
-  if includes(package, end - 1) and is_stronger(own, earlier.1, effect) {
-    (end - 1, own)
-  } else {
-    earlier
-  }
-}
-
-pub spec fn gain_in(pooled: Pooled, package: Package) -> Mean {
-  largest_of(:gain, pooled, package, max_actions).1
-}
-
-pub spec fn loss_in(pooled: Pooled, package: Package) -> Mean {
-  largest_of(:loss, pooled, package, max_actions).1
-}
-
 // The species' chance in the package with harm counted, as it's shown, in hundredths of a point.
 pub spec fn shown_chance(pooled: Pooled, package: Package) -> Int {
   pooling.shown_net(pooled.baseline, gain_in(pooled, package), loss_in(pooled, package))
-}
-
-// Returns the first action that has the largest gain, or the largest loss, and its improvement.
-pub fn largest(effect: Effect, pooled: Pooled, package: Package) -> (ActionPosition?, Mean) {
-  claim is_largest(result.0, result.1, effect, pooled, package, max_actions)
-  claim result == largest_of(effect, pooled, package, max_actions)
-
-  var found: ActionPosition? = none, size = pooling.no_change
-  for action in 0..max_actions {
-    invariant (found, size) == largest_of(effect, pooled, package, action)
-
-    own = pooled.effect(action, effect)
-    if includes(package, action) and own.outdoes(size, effect) {
-      found = action
-      size = own
-    }
-  }
-
-  (found, size)
 }
 
 // Nobody is told that an action did a species good, unless the experts said that it would.
@@ -189,36 +118,10 @@ pub spec fn is_attainable(chance: Mean, pooled: Pooled) -> Bool {
   }
 }
 
-// Whether baseline + improvement >= level, multiplied through by both counts.
-pub spec fn is_enough(pooled: Pooled, action: Int, level: Level) -> Bool {
-  Mean { total, count } = pooled.baseline
-  pooled.improvements.get(action) is some(some(gain))
-    and total * gain.count + gain.total * count >= level * (count * gain.count)
-}
-
 // Whether doing nothing, or one of the actions by itself, takes the species to the level.
 pub spec fn is_in_reach(pooled: Pooled, level: Level) -> Bool {
   is_at_least(pooled.baseline, level)
     or any action in 0..max_actions { is_enough(pooled, action, level) }
-}
-
-pub spec fn is_estimated(pooled: Pooled, action: Int) -> Bool {
-  pooled.improvements.get(action) is some(some(_))
-}
-
-pub fn skipped_actions(pooled: Pooled) -> Package {
-  claim every action in 0..max_actions { includes(result, action) != is_estimated(pooled, action) }
-
-  var skipped: Package = 0
-  for action in 0..max_actions {
-    invariant every other in 0..max_actions {
-      includes(skipped, other) == (other < action and not is_estimated(pooled, other))
-    }
-
-    if pooled.improvements.get(action) is not some(some(_)) { skipped = adding(skipped, action) }
-  }
-
-  skipped
 }
 
 // ## Whether it's secure
@@ -330,14 +233,14 @@ fn withstood_with(pooled: Pooled, helper: ActionPosition, level: Level) -> Packa
     includes(result, harmer) == withstands(pooled, helper, harmer, level)
   }
 
-  gain = pooled.effect(helper, :gain)
+  gain = effect_size(pooled, helper, :gain)
   var harmers: Package = 0
   for harmer in 0..max_actions {
     invariant every other in 0..max_actions {
       includes(harmers, other) == (other < harmer and withstands(pooled, helper, other, level))
     }
 
-    chance = pooled.baseline.net(gain, pooled.effect(harmer, :loss))
+    chance = pooled.baseline.net(gain, effect_size(pooled, harmer, :loss))
     if chance.reaches(level) { harmers = adding(harmers, harmer) }
   }
 
