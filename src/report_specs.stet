@@ -45,19 +45,19 @@ spec fn can_be_secured(study: Study, pooled: Pooled, rule: Rule) -> Bool {
 
 proof fn reach_is_the_same_under_each_rule(study: Study, pooled: Pooled, rule: Rule) {
   require pooled.improvements.size == study.actions.size
-  claim can_be_secured(study, pooled, rule) == securing.is_in_reach(pooled, study.secure_at)
+  claim can_be_secured(study, pooled, rule) == reach.is_in_reach(pooled, study.secure_at)
 
   level = study.secure_at
   prove every package: Package {
-    if is_secured(pooled, level, package, rule) { securing.is_in_reach(pooled, level) }
+    if is_secured(pooled, level, package, rule) { reach.is_in_reach(pooled, level) }
   } by {
-    securing.no_package_goes_further(pooled, level, package, rule)
+    reach.no_package_goes_further(pooled, level, package, rule)
   }
 
   prove every action in 0..max_actions {
     if effects.is_enough(pooled, action, level) { can_be_secured(study, pooled, rule) }
   } by {
-    securing.one_action_can_do(pooled, level, action, rule)
+    reach.one_action_can_do(pooled, level, action, rule)
   }
 }
 

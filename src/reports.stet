@@ -7,10 +7,11 @@ import json { Json }
 import ./action_sets { Package, includes, is_possible }
 import ./effects
 import ./pooling { Mean, Points, Pooled, is_rounded_down, is_sum, shows_chance }
+import ./reach { is_attainable }
 import ./results { Results }
 import ./scenario { Scenario }
 import ./search { Choice }
-import ./securing { Credit, Rule, is_attainable, is_credit, is_secured }
+import ./securing { Credit, Rule, is_credit, is_secured }
 import ./study { Budget, Study, max_actions }
 import ./terms { Terms }
 
@@ -79,13 +80,13 @@ fn out_of_reach(study: Study, species: Str, pooled: Pooled) -> OutOfReach? {
 
   prove every rule: Rule {
     if pooled.improvements.size == study.actions.size {
-      can_be_secured(study, pooled, rule) == securing.is_in_reach(pooled, study.secure_at)
+      can_be_secured(study, pooled, rule) == reach.is_in_reach(pooled, study.secure_at)
     }
   } by {
     reach_is_the_same_under_each_rule(study, pooled, rule)
   }
 
-  highest = securing.highest_chance(pooled)
+  highest = reach.highest_chance(pooled)
   if highest.reaches(study.secure_at) { return none }
   best_chance = highest.as_chance()
   prove is_best_chance(best_chance, pooled)

@@ -2,11 +2,9 @@
 part securing_lemmas
 
 import ./action_sets { ActionPosition, Package, adding, includes, is_within, union }
-import ./effects {
-  effect_of, effect_size, gain_in, is_enough, is_largest, largest, largest_of, loss_in,
-}
+import ./effects { effect_of, effect_size, gain_in, is_largest, largest, largest_of, loss_in }
 import ./old_rule
-import ./pooling { Mean, Pooled, is_at_least, is_less, is_net, is_sum, net_reaches }
+import ./pooling { Mean, Pooled, is_at_least, is_less, is_net, net_reaches }
 import ./study { Level, max_actions }
 
 // How a species' chance is worked out. A study keeps the rule that it was closed under, which for
@@ -70,60 +68,6 @@ pub spec fn shown_chance(pooled: Pooled, package: Package) -> Int {
   pooling.shown_net(pooled.baseline, gain_in(pooled, package), loss_in(pooled, package))
 }
 
-// Nobody is told that an action did a species good, unless the experts said that it would.
-pub proof fn only_help_raises_a_chance(pooled: Pooled, package: Package, action: ActionPosition) {
-  require if pooled.improvements.get(action) is some(some(change)) { change.total <= 0 }
-
-  spec larger = adding(package, action)
-  spec rule = Rule.gain_less_loss
-  claim not is_less(credit(pooled, package, rule).chance, credit(pooled, larger, rule).chance)
-  claim every level: Level {
-    if is_secured(pooled, level, larger, rule) { is_secured(pooled, level, package, rule) }
-  } by {
-    (base, zero) = (pooled.baseline, pooling.no_change)
-    prove effect_of(pooled, action, :gain) == zero and includes(larger, action) and larger != 0
-    if package == 0 {
-      pooling.more_still_reaches(base, zero, effect_of(pooled, action, :loss), zero, zero, level)
-    } else {
-      prove every other in 0..max_actions {
-        if withstands(pooled, action, other, level) { withstands(pooled, other, other, level) }
-      }
-    }
-  }
-}
-
-// ## The most that can be done
-
-// The most that any package can give a species, under either rule. Its best action alone gives
-// that, or else doing nothing does.
-pub fn highest_chance(pooled: Pooled) -> Mean {
-  claim every level: Level { is_at_least(result, level) == is_in_reach(pooled, level) }
-  claim is_attainable(result, pooled)
-  claim every chance: Mean {
-    if is_attainable(chance, pooled) { not is_less(result, chance) }
-  }
-
-  (action, gain) = largest(:gain, pooled, Package.max_value())
-  prove every other in 0..max_actions {
-    if pooled.improvements.get(other) is some(some(change)) { not is_less(gain, change) }
-  }
-
-  if action is none { pooled.baseline } else { pooled.baseline.plus(gain) }
-}
-
-// Whether this is the species' chance with no help, or under one of the actions.
-pub spec fn is_attainable(chance: Mean, pooled: Pooled) -> Bool {
-  chance == pooled.baseline or any action in 0..max_actions {
-    pooled.improvements.get(action) is some(some(gain)) and is_sum(chance, pooled.baseline, gain)
-  }
-}
-
-// Whether doing nothing, or one of the actions by itself, takes the species to the level.
-pub spec fn is_in_reach(pooled: Pooled, level: Level) -> Bool {
-  is_at_least(pooled.baseline, level)
-    or any action in 0..max_actions { is_enough(pooled, action, level) }
-}
-
 // ## Whether it's secure
 
 // Whether the species reaches the level with one action's gain and another's loss, if they have
@@ -147,6 +91,44 @@ pub spec fn is_secured(species: Pooled?, level: Level, package: Package, rule: R
     }
   }
 }
+
+// ## What follows from the rule
+// No other proof uses these. They back what README.md calls proved.
+
+// Nobody is told that an action did a species good, unless the experts said that it would.
+pub proof fn only_help_raises_a_chance(pooled: Pooled, package: Package, action: ActionPosition) {
+  require if pooled.improvements.get(action) is some(some(change)) { change.total <= 0 }
+
+  spec larger = adding(package, action)
+  spec rule = Rule.gain_less_loss
+  claim not is_less(credit(pooled, package, rule).chance, credit(pooled, larger, rule).chance)
+  claim every level: Level {
+    if is_secured(pooled, level, larger, rule) { is_secured(pooled, level, package, rule) }
+  } by {
+    (base, zero) = (pooled.baseline, pooling.no_change)
+    prove effect_of(pooled, action, :gain) == zero and includes(larger, action) and larger != 0
+    if package == 0 {
+      pooling.more_still_reaches(base, zero, effect_of(pooled, action, :loss), zero, zero, level)
+    } else {
+      prove every other in 0..max_actions {
+        if withstands(pooled, action, other, level) { withstands(pooled, other, other, level) }
+      }
+    }
+  }
+}
+
+// Ties and scenarios' best chances go by `shown_chance`, which is the very figure that a plan
+// shows.
+pub proof fn a_plan_shows_the_same_chance(pooled: Pooled, package: Package) {
+  claim credit(pooled, package, :gain_less_loss).chance.as_chance().units
+    == shown_chance(pooled, package)
+
+  chance = credit(pooled, package, :gain_less_loss).chance
+  (gain, loss) = (gain_in(pooled, package), loss_in(pooled, package))
+  pooling.net_is_shown(pooled.baseline, gain, loss, chance, chance.as_chance())
+}
+
+// ## Testing many packages
 
 // All that the search needs to know about a species, in a form that's quick to test, however its
 // gains and losses fall. Each list is indexed by one byte of a package, and has the actions whose
