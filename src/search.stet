@@ -1,8 +1,8 @@
 // Tries packages of actions, and keeps those that are the best at some budget.
 import ./action_sets { Package, all_packages, includes, is_possible }
-import ./chances { ChanceTable }
 import ./pooling { Pooled }
 import ./securing { Rule, is_secured, shown_chance }
+import ./species_tables { ChanceTable }
 import ./study { Actions, Level }
 
 // A package, with its total cost and the number of species that it secures.
@@ -159,7 +159,7 @@ pub fn frontier_among(
 
   tried = try_each(packages, actions, species, level)
   kept = unbeaten(tried)
-  tables = species.filter_map(each => each.map(pooled => chances.table_for(pooled)))
+  tables = species.filter_map(each => each.map(pooled => species_tables.chance_table(pooled)))
   prove every package: Package {
     tables.sum(table => table.chance_in(package)) == exact_total(species, package)
   }
@@ -179,7 +179,7 @@ fn try_each(
       and result[at].secured == exact_count(species, level, package, :gain_less_loss)
   }
 
-  outlooks = species.map(each => securing.outlook(each, level))
+  outlooks = species.map(each => species_tables.outlook(each, level))
   packages.map(package => {
     secured = outlooks.count(outlook => outlook.is_secured_by(package))
     prove secured == exact_count(species, level, package, :gain_less_loss)

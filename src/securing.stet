@@ -1,8 +1,8 @@
 // Works out a species' chance in a package of actions, and whether that secures it.
 part securing_lemmas
 
-import ./action_sets { ActionPosition, Package, adding, includes, is_within, union }
-import ./effects { effect_of, effect_size, gain_in, is_largest, largest, largest_of, loss_in }
+import ./action_sets { ActionPosition, Package, adding, includes }
+import ./effects { effect_of, gain_in, is_largest, largest, largest_of, loss_in }
 import ./old_rule
 import ./pooling { Mean, Pooled, is_at_least, is_less, is_net, net_reaches }
 import ./study { Level, max_actions }
@@ -126,105 +126,4 @@ pub proof fn a_plan_shows_the_same_chance(pooled: Pooled, package: Package) {
   chance = credit(pooled, package, :gain_less_loss).chance
   (gain, loss) = (gain_in(pooled, package), loss_in(pooled, package))
   pooling.net_is_shown(pooled.baseline, gain, loss, chance, chance.as_chance())
-}
-
-// ## Testing many packages
-
-// All that the search needs to know about a species, in a form that's quick to test, however its
-// gains and losses fall. Each list is indexed by one byte of a package, and has the actions whose
-// loss is made up for by the gain of some action in that byte.
-pub data Outlook {
-  is_secure_unaided: Bool,
-  by_low_byte: List<Package>,
-  by_high_byte: List<Package>,
-}
-
-pub inline fn Outlook.is_secured_by(self, package: Package) -> Bool {
-  if package == 0 { return @is_secure_unaided }
-  is_within(package, union(@by_low_byte[package & 0xff], @by_high_byte[package >> 8]))
-}
-
-pub fn outlook(species: Pooled?, level: Level) -> Outlook {
-  claim every package: Package {
-    result.is_secured_by(package) == is_secured(species, level, package, :gain_less_loss)
-  }
-
-  withstood = List.filled_by<Package>(max_actions, helper => {
-    if species is some(pooled) { withstood_with(pooled, helper, level) } else { 0 }
-  })
-
-  by_low_byte = List.filled_by(256, byte => union_over(u16(byte), withstood))
-  by_high_byte = List.filled_by(256, byte => union_over(u16(byte) << 8, withstood))
-  prove every package: Package {
-    every harmer in 0..max_actions {
-      (includes(by_low_byte[package & 0xff], harmer)
-          or includes(by_high_byte[package >> 8], harmer))
-        == is_in_union(harmer, package, withstood, max_actions)
-    }
-  } by {
-    prove every helper in 0..max_actions {
-      includes(package, helper)
-        == (includes(package & 0xff, helper) or includes((package >> 8) << 8, helper))
-    }
-  }
-
-  prove every package: Package {
-    every harmer in 0..max_actions {
-      is_in_union(harmer, package, withstood, max_actions)
-        == (species is some(pooled) and any helper in 0..max_actions {
-          includes(package, helper) and withstands(pooled, helper, harmer, level)
-        })
-    }
-  }
-
-  prove every package: Package {
-    package == 0 or any action in 0..max_actions { includes(package, action) }
-  }
-
-  is_secure_unaided = species is some(pooled) and pooled.baseline.reaches(level)
-  Outlook { is_secure_unaided, by_low_byte, by_high_byte }
-}
-
-spec fn is_in_union(action: ActionPosition, package: Package, sets: [Package], end: Int) -> Bool {
-  any at in 0..min(end, max_actions) {
-    includes(package, at) and sets.get(at) is some(set) and includes(set, action)
-  }
-}
-
-// The union of the sets at the package's positions.
-fn union_over(package: Package, sets: [Package]) -> Package {
-  claim every action in 0..max_actions {
-    includes(result, action) == is_in_union(action, package, sets, max_actions)
-  }
-
-  var all: Package = 0
-  for at in 0..max_actions {
-    invariant every action in 0..max_actions {
-      includes(all, action) == is_in_union(action, package, sets, at)
-    }
-
-    if includes(package, at) { all = union(all, sets[at]) }
-  }
-
-  all
-}
-
-// The actions whose loss the species withstands, given the helper's gain.
-fn withstood_with(pooled: Pooled, helper: ActionPosition, level: Level) -> Package {
-  claim every harmer in 0..max_actions {
-    includes(result, harmer) == withstands(pooled, helper, harmer, level)
-  }
-
-  gain = effect_size(pooled, helper, :gain)
-  var harmers: Package = 0
-  for harmer in 0..max_actions {
-    invariant every other in 0..max_actions {
-      includes(harmers, other) == (other < harmer and withstands(pooled, helper, other, level))
-    }
-
-    chance = pooled.baseline.net(gain, effect_size(pooled, harmer, :loss))
-    if chance.reaches(level) { harmers = adding(harmers, harmer) }
-  }
-
-  harmers
 }

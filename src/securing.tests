@@ -1,4 +1,6 @@
+import ./pooling
 import ./sheet { Estimate, Percent }
+import ./species_tables { outlook }
 
 fn one_expert(baseline: Percent, with_action: [Percent?]) -> Pooled {
   estimate = Estimate { baseline, with_action: copy with_action }

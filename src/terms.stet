@@ -4,6 +4,7 @@ import ./action_sets { Package, adding, are_apart, includes, is_possible, is_wit
 import ./lookup { Roster, are_spellings, is_spelling, repeated, spell_all }
 import ./pooling { Pooled }
 import ./securing { is_secured }
+import ./species_tables
 import ./study { Action, Cost, Level, Name, Study, max_actions }
 
 pub type Pair = List<Name> where it.size == 2, "must be a pair of actions"
@@ -175,7 +176,7 @@ pub fn Terms.allowed_packages(self, study: Study, species: [Pooled?]) -> List<Pa
     }
 
     if (@must_secure else []).has(name) {
-      outlook = securing.outlook(species[at], study.secure_at)
+      outlook = species_tables.outlook(species[at], study.secure_at)
       allowed.retain(package => outlook.is_secured_by(package))
     }
   }

@@ -1,3 +1,4 @@
+import ./securing
 import ./sheet { Estimate, Percent }
 
 test "a chance that's looked up is the one that the package is credited with" (
@@ -6,7 +7,7 @@ test "a chance that's looked up is the one that the package is credited with" (
 ) {
   estimates = experts.map(((baseline, sent)) => Estimate { baseline, with_action: copy sent[..] })
   pooled = pooling.pool(estimates, max_actions) else panic("there are estimates")
-  table = table_for(pooled)
+  table = chance_table(pooled)
   for package in packages + [0, 0x00ff, 0xff00, 0xffff] {
     expect table.chance_in(package)
       == securing.credit(pooled, package, :gain_less_loss).chance.as_chance().units
