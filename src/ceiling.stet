@@ -6,7 +6,8 @@ import ./action_sets {
   ActionPosition, Package, adding, includes, is_possible, is_within, removing, union,
 }
 import ./effects { effect_of, effect_size, gain_in, loss_in }
-import ./pooling { Mean, Points, Pooled, is_less, no_change, shown_net }
+import ./means { Mean, Points, is_less, no_change, shown_net }
+import ./pooling { Pooled }
 import ./securing { shown_chance }
 import ./study { Actions, max_actions }
 
@@ -62,7 +63,7 @@ fn best_chance(
     (_, gain) = effects.largest(:gain, pooled, usable)
     chance = pooled.baseline.net(gain, loss)
     shown = chance.as_chance()
-    proof pooling.net_is_shown(pooled.baseline, gain, loss, chance, shown)
+    proof means.net_is_shown(pooled.baseline, gain, loss, chance, shown)
     best = max(best, shown)
   }
 

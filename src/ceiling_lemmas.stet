@@ -104,7 +104,7 @@ proof fn the_union_has_the_best_gain(
     mild_actions_make_a_mild_package(pooled, loss, mild, package, actions)
     no_action_outgains_its_package(pooled, entry else 0)
     prove entry is some(all) and is_within(package, all)
-    pooling.more_shows_no_less(pooled.baseline, gain_in(pooled, package), loss, gain, loss)
+    means.more_shows_no_less(pooled.baseline, gain_in(pooled, package), loss, gain, loss)
   }
 
   claim if entry is not none {
@@ -117,7 +117,7 @@ proof fn the_union_has_the_best_gain(
       }
     } by {
       (own_gain, own_loss) = (gain_in(pooled, package), loss_in(pooled, package))
-      pooling.more_shows_no_less(pooled.baseline, gain, loss, own_gain, own_loss)
+      means.more_shows_no_less(pooled.baseline, gain, loss, own_gain, own_loss)
     }
   }
 }

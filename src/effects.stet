@@ -1,7 +1,8 @@
 // What each action does for a species: it has a gain, or a loss, or neither, or wasn't estimated.
 // This also finds the largest gain and the largest loss in a package.
 import ./action_sets { ActionPosition, Package, adding, includes }
-import ./pooling { Mean, Pooled, is_less, no_change }
+import ./means { Mean, is_less, no_change }
+import ./pooling { Pooled }
 import ./study { Level, max_actions }
 
 // ## One action

@@ -2,7 +2,8 @@
 // it, and money may have been spent on those, so don't change what it gives.
 import ./action_sets { ActionPosition, Package, includes }
 import ./effects { is_enough, is_estimated }
-import ./pooling { Mean, Pooled, is_at_least, is_less, is_sum }
+import ./means { Mean, is_at_least, is_less, is_sum }
+import ./pooling { Pooled }
 import ./study { Level, max_actions }
 
 // A species is credited with the best of the package's actions that were estimated for it, and with
@@ -59,7 +60,8 @@ pub fn credit(pooled: Pooled, package: Package) -> Best {
     invariant is_credit(best, pooled, package, action)
 
     if not includes(package, action) { continue }
-    chance = pooled.chance_with(action) else continue
+    some(some(improvement)) = pooled.improvements.get(action) else continue
+    chance = pooled.baseline.plus(improvement)
     if best.action is none or chance.exceeds(best.chance) { best = Best { action, chance } }
   }
 

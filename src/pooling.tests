@@ -7,7 +7,8 @@ fn says(baseline: Percent, chance: Percent?) -> Estimate {
 fn pooled(estimates: [Estimate]) -> Pooled { pool(estimates, 1) else panic("there are estimates") }
 
 fn chance(estimates: [Estimate]) -> Mean {
-  pooled(estimates).chance_with(0) else panic("the action was estimated")
+  Pooled { baseline, improvements } = pooled(estimates)
+  baseline.plus(improvements[0] else panic("the action was estimated"))
 }
 
 test "an improvement is measured against the same expert's baseline" {
@@ -19,7 +20,7 @@ test "an improvement is measured against the same expert's baseline" {
 test "a skip isn't a zero, and a zero isn't a skip" {
   expect chance([says(40, 80), says(40, none)]).as_chance() == 80
   expect chance([says(40, 80), says(40, 0)]).as_chance() == 40
-  expect pooled([says(40, none)]).chance_with(0) is none
+  expect pooled([says(40, none)]).improvements[0] is none
   expect pool([], 1) is none
 }
 

@@ -2,7 +2,8 @@
 // action alone can do it. A scenario may not allow that action alone, so it uses ceiling.stet.
 import ./action_sets { ActionPosition, Package }
 import ./effects { effect_of, is_enough, largest }
-import ./pooling { Mean, Pooled, is_at_least, is_less, is_sum }
+import ./means { Mean, is_at_least, is_less, is_sum }
+import ./pooling { Pooled }
 import ./securing { Rule, is_secured, withstands }
 import ./study { Level, max_actions }
 
@@ -47,7 +48,7 @@ pub proof fn no_package_goes_further(pooled: Pooled, level: Level, package: Pack
       }
     } by {
       (gain, loss) = (effect_of(pooled, helper, :gain), effect_of(pooled, harmer, :loss))
-      pooling.more_still_reaches(pooled.baseline, gain, loss, gain, pooling.no_change, level)
+      means.more_still_reaches(pooled.baseline, gain, loss, gain, means.no_change, level)
     }
   }
 }

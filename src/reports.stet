@@ -6,7 +6,8 @@ import format { Flat }
 import json { Json }
 import ./action_sets { Package, includes, is_possible }
 import ./effects
-import ./pooling { Mean, Points, Pooled, is_rounded_down, is_sum, shows_chance }
+import ./means { Mean, Points, is_rounded_down, is_sum, shows_chance }
+import ./pooling { Pooled }
 import ./reach { is_attainable }
 import ./results { Results }
 import ./scenario { Scenario }

@@ -1,6 +1,7 @@
 // What closing works out. It's saved, so a study's results stay as they were first shown.
 import ./action_sets { Package, is_possible }
-import ./pooling { Mean, Pooled, answered, own_gain }
+import ./means { Mean }
+import ./pooling { Pooled, answered, own_gain }
 import ./search { Choice }
 import ./securing { Rule }
 import ./sheet { Estimate, Sheet }

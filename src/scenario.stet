@@ -3,7 +3,8 @@
 import error
 import ./action_sets { Package }
 import ./ceiling
-import ./pooling { Points, Pooled }
+import ./means { Points }
+import ./pooling { Pooled }
 import ./results { Results }
 import ./search { Choice, exact_cost, exact_count }
 import ./securing { shown_chance }

@@ -1,4 +1,5 @@
-import ./pooling { Mean }
+import ./means { Mean }
+import ./pooling
 import ./sheet { Estimate }
 import ./study { Action, Cost }
 

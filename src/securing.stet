@@ -3,8 +3,9 @@ part securing_lemmas
 
 import ./action_sets { ActionPosition, Package, adding, includes }
 import ./effects { effect_of, gain_in, is_largest, largest, largest_of, loss_in }
+import ./means { Mean, is_at_least, is_less, is_net, net_reaches }
 import ./old_rule
-import ./pooling { Mean, Pooled, is_at_least, is_less, is_net, net_reaches }
+import ./pooling { Pooled }
 import ./study { Level, max_actions }
 
 // How a species' chance is worked out. A study keeps the rule that it was closed under, which for
@@ -65,7 +66,7 @@ pub fn credit(pooled: Pooled, package: Package, rule: Rule) -> Credit {
 
 // The species' chance in the package with harm counted, as it's shown, in hundredths of a point.
 pub spec fn shown_chance(pooled: Pooled, package: Package) -> Int {
-  pooling.shown_net(pooled.baseline, gain_in(pooled, package), loss_in(pooled, package))
+  means.shown_net(pooled.baseline, gain_in(pooled, package), loss_in(pooled, package))
 }
 
 // ## Whether it's secure
@@ -105,10 +106,10 @@ pub proof fn only_help_raises_a_chance(pooled: Pooled, package: Package, action:
   claim every level: Level {
     if is_secured(pooled, level, larger, rule) { is_secured(pooled, level, package, rule) }
   } by {
-    (base, zero) = (pooled.baseline, pooling.no_change)
+    (base, zero) = (pooled.baseline, means.no_change)
     prove effect_of(pooled, action, :gain) == zero and includes(larger, action) and larger != 0
     if package == 0 {
-      pooling.more_still_reaches(base, zero, effect_of(pooled, action, :loss), zero, zero, level)
+      means.more_still_reaches(base, zero, effect_of(pooled, action, :loss), zero, zero, level)
     } else {
       prove every other in 0..max_actions {
         if withstands(pooled, action, other, level) { withstands(pooled, other, other, level) }
@@ -125,5 +126,5 @@ pub proof fn a_plan_shows_the_same_chance(pooled: Pooled, package: Package) {
 
   chance = credit(pooled, package, :gain_less_loss).chance
   (gain, loss) = (gain_in(pooled, package), loss_in(pooled, package))
-  pooling.net_is_shown(pooled.baseline, gain, loss, chance, chance.as_chance())
+  means.net_is_shown(pooled.baseline, gain, loss, chance, chance.as_chance())
 }

@@ -32,8 +32,8 @@ proof fn the_largest_decide(
         }
     }
   } by {
-    pooling.more_still_reaches(base, gain, loss, gain, effect_of(pooled, other, :loss), level)
-    pooling.more_still_reaches(base, effect_of(pooled, other, :gain), loss, gain, loss, level)
+    means.more_still_reaches(base, gain, loss, gain, effect_of(pooled, other, :loss), level)
+    means.more_still_reaches(base, effect_of(pooled, other, :gain), loss, gain, loss, level)
   }
 }
 
@@ -45,5 +45,5 @@ pub proof fn shown_chance_decides(pooled: Pooled, package: Package, level: Level
   (action, gain) = largest_of(:gain, pooled, package, max_actions)
   (harmed_by, loss) = largest_of(:loss, pooled, package, max_actions)
   the_largest_decide(pooled, package, action, gain, harmed_by, loss, level)
-  pooling.shown_net_reaches(pooled.baseline, gain, loss, level)
+  means.shown_net_reaches(pooled.baseline, gain, loss, level)
 }

@@ -6,7 +6,8 @@
 // but it's slower, so it's only asked about the packages that tie.
 import ./action_sets { ActionPosition, Package, adding, includes, is_within, union }
 import ./effects { Effect, effect_of, effect_size, gain_in, is_stronger, largest_of, loss_in }
-import ./pooling { Pooled, shown_net }
+import ./means { shown_net }
+import ./pooling { Pooled }
 import ./securing { is_secured, shown_chance, withstands }
 import ./study { Level, max_actions }
 
@@ -189,10 +190,10 @@ proof fn the_bytes_decide(pooled: Pooled, package: Package) {
   one_part_has_the_largest(:gain, pooled, package, low, high)
   one_part_has_the_largest(:loss, pooled, package, low, high)
   (base, gain, loss) = (pooled.baseline, gain_in(pooled, package), loss_in(pooled, package))
-  pooling.more_shows_no_less(base, gain, loss, gain, loss_in(pooled, low))
-  pooling.more_shows_no_less(base, gain, loss, gain, loss_in(pooled, high))
-  pooling.more_shows_no_less(base, gain_in(pooled, low), loss, gain, loss)
-  pooling.more_shows_no_less(base, gain_in(pooled, high), loss, gain, loss)
+  means.more_shows_no_less(base, gain, loss, gain, loss_in(pooled, low))
+  means.more_shows_no_less(base, gain, loss, gain, loss_in(pooled, high))
+  means.more_shows_no_less(base, gain_in(pooled, low), loss, gain, loss)
+  means.more_shows_no_less(base, gain_in(pooled, high), loss, gain, loss)
 }
 
 // The chance with one package's largest gain and another's largest loss.
