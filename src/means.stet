@@ -47,15 +47,16 @@ pub spec fn is_net(net: Mean, base: Mean, gain: Mean, loss: Mean) -> Bool {
   net.count == base.count * gain.count * loss.count and net.total == net_total(base, gain, loss)
 }
 
-pub spec fn net_reaches(base: Mean, gain: Mean, loss: Mean, level: Level) -> Bool {
-  net_total(base, gain, loss) >= level * (base.count * gain.count * loss.count)
+// Whether base + gain + loss is at least this many hundredths of a point.
+pub spec fn net_gives(base: Mean, gain: Mean, loss: Mean, hundredths: Int) -> Bool {
+  net_total(base, gain, loss) * 100 >= hundredths * (base.count * gain.count * loss.count)
 }
 
 // A loss is below zero, so it's added too.
 pub fn Mean.net(self, gain: Mean, loss: Mean) -> Mean {
   claim is_net(result, self, gain, loss)
   claim every level: Level {
-    is_at_least(result, level) == net_reaches(self, gain, loss, level)
+    is_at_least(result, level) == net_gives(self, gain, loss, level * 100)
   }
 
   @plus(gain).plus(loss)
@@ -107,8 +108,4 @@ pub spec fn shown_net(base: Mean, gain: Mean, loss: Mean) -> Int {
 
   (total, count) = (net_total(base, gain, loss), base.count * gain.count * loss.count)
   if total < 0 { 0 } else { min(total * 100 / count, 10_000) }
-}
-
-spec fn net_gives(base: Mean, gain: Mean, loss: Mean, hundredths: Int) -> Bool {
-  net_total(base, gain, loss) * 100 >= hundredths * (base.count * gain.count * loss.count)
 }

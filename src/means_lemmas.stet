@@ -28,38 +28,6 @@ pub proof fn net_is_shown(base: Mean, gain: Mean, loss: Mean, net: Mean, shown: 
   claim shown.units == shown_net(base, gain, loss)
 }
 
-pub proof fn shown_net_reaches(base: Mean, gain: Mean, loss: Mean, level: Level) {
-  claim (shown_net(base, gain, loss) >= level * 100) == net_reaches(base, gain, loss, level)
-}
-
-// A larger gain or a smaller loss never takes a species below a level.
-pub proof fn more_still_reaches(
-  base: Mean,
-  gain: Mean,
-  loss: Mean,
-  larger_gain: Mean,
-  smaller_loss: Mean,
-  level: Level,
-) {
-  require not is_less(larger_gain, gain), not is_less(smaller_loss, loss)
-
-  claim if net_reaches(base, gain, loss, level) {
-    net_reaches(base, larger_gain, smaller_loss, level)
-  }
-
-  more_of_one_reaches(base, gain, larger_gain, loss, level)
-  more_of_one_reaches(base, loss, smaller_loss, larger_gain, level)
-}
-
-proof fn more_of_one_reaches(base: Mean, term: Mean, larger: Mean, other: Mean, level: Level) {
-  require not is_less(larger, term)
-  claim if net_reaches(base, term, other, level) { net_reaches(base, larger, other, level) }
-
-  count = base.count * other.count
-  spare = base.total * other.count + other.total * base.count - level * count
-  prove net_reaches(base, term, other, level) == covers(term, spare, count)
-}
-
 // A larger gain or a smaller loss never lowers the chance that's shown.
 pub proof fn more_shows_no_less(
   base: Mean,

@@ -48,7 +48,7 @@ pub proof fn no_package_goes_further(pooled: Pooled, level: Level, package: Pack
       }
     } by {
       (gain, loss) = (effect_of(pooled, helper, :gain), effect_of(pooled, harmer, :loss))
-      means.more_still_reaches(pooled.baseline, gain, loss, gain, means.no_change, level)
+      means.more_shows_no_less(pooled.baseline, gain, loss, gain, means.no_change)
     }
   }
 }

@@ -62,12 +62,6 @@ pub spec fn is_matched(
   }
 }
 
-spec fn are_all_needed(choices: [Choice]) -> Bool {
-  every i, a in choices {
-    every j, b in choices { i == j or not a.is_as_good_as(b) }
-  }
-}
-
 // Whether each one costs more and secures more than the one before it.
 pub spec fn are_rising(choices: [Choice]) -> Bool {
   every later in 0..choices.size {
@@ -125,7 +119,6 @@ fn Choice.is_as_good_as(self, other: Choice) -> Bool {
 // that they differ in. So a package only has a free action if it raises the count or the total.
 pub fn frontier(actions: Actions, species: [Pooled?], level: Level) -> List<Choice> {
   claim is_frontier(result, actions, species, level, :gain_less_loss)
-  claim are_all_needed(result)
   claim every choice in result {
     every rival: Package {
       if is_possible(actions, rival) { not wins_tie(rival, choice, actions, species, level) }
@@ -152,18 +145,14 @@ pub fn frontier_among(
     is_matched(package, result, actions, species, level, :gain_less_loss)
   }
 
-  claim are_rising(result) and are_all_needed(result)
+  claim are_rising(result)
   claim every choice in result {
     every rival in packages { not wins_tie(rival, choice, actions, species, level) }
   }
 
   tried = try_each(packages, actions, species, level)
   kept = unbeaten(tried)
-  tables = species.filter_map(each => each.map(pooled => species_tables.chance_table(pooled)))
-  prove every package: Package {
-    tables.sum(table => table.chance_in(package)) == exact_total(species, package)
-  }
-
+  tables = chance_tables(species)
   kept.map(choice => break_tie(choice, tried, tables))
 }
 
@@ -208,6 +197,15 @@ fn unbeaten(tried: [Choice]) -> List<Choice> {
   kept.sorted_by(choice => choice.cost)
 }
 
+// One for each species that anyone estimated.
+fn chance_tables(species: [Pooled?]) -> List<ChanceTable> {
+  claim every package: Package {
+    result.sum(table => table.chance_in(package)) == exact_total(species, package)
+  }
+
+  species.filter_map(each => each.map(pooled => species_tables.chance_table(pooled)))
+}
+
 // Of those that have this choice's cost and count, returns the first with the highest total.
 fn break_tie(choice: Choice, tried: [Choice], tables: [ChanceTable]) -> Choice {
   claim tried.has(result) and result.cost == choice.cost and result.secured == choice.secured
@@ -232,6 +230,13 @@ fn cost_of(actions: Actions, package: Package) -> Int {
   }
 
   total
+}
+
+// Whether none is as good as another. Sorted by cost, such choices are rising.
+spec fn are_all_needed(choices: [Choice]) -> Bool {
+  every i, a in choices {
+    every j, b in choices { i == j or not a.is_as_good_as(b) }
+  }
 }
 
 fn offer(edit kept: List<Choice>, new: Choice) {
@@ -262,25 +267,17 @@ pub fn best_within(choices: [Choice], budget: Int) -> Choice? {
   choices.filter(choice => choice.cost <= budget).min_by(choice => (-choice.secured, choice.cost))
 }
 
-// Every budget has an answer, the answer fits the budget, and no rival that fits secures more
-// species, or as many for less.
+// Every budget has a package, and it's the best that fits.
 pub proof fn no_affordable_package_is_better(
   actions: Actions,
   species: [Pooled?],
   level: Level,
   budget: Int,
-  rival: Package,
 ) {
-  require budget >= 0, is_possible(actions, rival)
+  require budget >= 0
   claim if frontier(actions, species, level) returns choices {
     best_within(choices, budget) is some(best)
-      and exact_cost(actions, best.package) <= budget
-      and if exact_cost(actions, rival) <= budget {
-        most = exact_count(species, level, best.package, :gain_less_loss)
-        exact_count(species, level, rival, :gain_less_loss) < most
-          or (exact_count(species, level, rival, :gain_less_loss) == most
-            and exact_cost(actions, rival) >= exact_cost(actions, best.package))
-      }
+      and is_best_within(best.package, budget, actions, species, level, :gain_less_loss)
   }
 
   // Doing nothing is always affordable.

@@ -3,7 +3,7 @@ part securing_lemmas
 
 import ./action_sets { ActionPosition, Package, adding, includes }
 import ./effects { effect_of, gain_in, is_largest, largest, largest_of, loss_in }
-import ./means { Mean, is_at_least, is_less, is_net, net_reaches }
+import ./means { Mean, is_at_least, is_less, is_net, net_gives }
 import ./old_rule
 import ./pooling { Pooled }
 import ./study { Level, max_actions }
@@ -54,7 +54,8 @@ pub fn credit(pooled: Pooled, package: Package, rule: Rule) -> Credit {
       (action, gain) = largest(:gain, pooled, package)
       (harmed_by, loss) = largest(:loss, pooled, package)
       prove every level: Level {
-        net_reaches(pooled.baseline, gain, loss, level) == is_secured(pooled, level, package, rule)
+        net_gives(pooled.baseline, gain, loss, level * 100)
+          == is_secured(pooled, level, package, rule)
       } by {
         the_largest_decide(pooled, package, action, gain, harmed_by, loss, level)
       }
@@ -75,7 +76,7 @@ pub spec fn shown_chance(pooled: Pooled, package: Package) -> Int {
 // any.
 pub spec fn withstands(pooled: Pooled, helper: Int, harmer: Int, level: Level) -> Bool {
   (gain, loss) = (effect_of(pooled, helper, :gain), effect_of(pooled, harmer, :loss))
-  net_reaches(pooled.baseline, gain, loss, level)
+  net_gives(pooled.baseline, gain, loss, level * 100)
 }
 
 // The largest gain makes up for the largest loss just if some gain makes up for each loss, as
@@ -109,7 +110,7 @@ pub proof fn only_help_raises_a_chance(pooled: Pooled, package: Package, action:
     (base, zero) = (pooled.baseline, means.no_change)
     prove effect_of(pooled, action, :gain) == zero and includes(larger, action) and larger != 0
     if package == 0 {
-      means.more_still_reaches(base, zero, effect_of(pooled, action, :loss), zero, zero, level)
+      means.more_shows_no_less(base, zero, effect_of(pooled, action, :loss), zero, zero)
     } else {
       prove every other in 0..max_actions {
         if withstands(pooled, action, other, level) { withstands(pooled, other, other, level) }

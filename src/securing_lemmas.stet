@@ -13,7 +13,7 @@ proof fn the_largest_decide(
 ) {
   require is_largest(action, gain, :gain, pooled, package, max_actions)
   require is_largest(harmed_by, loss, :loss, pooled, package, max_actions)
-  claim net_reaches(pooled.baseline, gain, loss, level)
+  claim net_gives(pooled.baseline, gain, loss, level * 100)
     == is_secured(pooled, level, package, :gain_less_loss)
 
   base = pooled.baseline
@@ -24,16 +24,16 @@ proof fn the_largest_decide(
 
   prove every other in 0..max_actions {
     if includes(package, other) {
-      (if net_reaches(base, gain, loss, level) {
-        net_reaches(base, gain, effect_of(pooled, other, :loss), level)
+      (if net_gives(base, gain, loss, level * 100) {
+        net_gives(base, gain, effect_of(pooled, other, :loss), level * 100)
       })
-        and if net_reaches(base, effect_of(pooled, other, :gain), loss, level) {
-          net_reaches(base, gain, loss, level)
+        and if net_gives(base, effect_of(pooled, other, :gain), loss, level * 100) {
+          net_gives(base, gain, loss, level * 100)
         }
     }
   } by {
-    means.more_still_reaches(base, gain, loss, gain, effect_of(pooled, other, :loss), level)
-    means.more_still_reaches(base, effect_of(pooled, other, :gain), loss, gain, loss, level)
+    means.more_shows_no_less(base, gain, loss, gain, effect_of(pooled, other, :loss))
+    means.more_shows_no_less(base, effect_of(pooled, other, :gain), loss, gain, loss)
   }
 }
 
@@ -45,5 +45,4 @@ pub proof fn shown_chance_decides(pooled: Pooled, package: Package, level: Level
   (action, gain) = largest_of(:gain, pooled, package, max_actions)
   (harmed_by, loss) = largest_of(:loss, pooled, package, max_actions)
   the_largest_decide(pooled, package, action, gain, harmed_by, loss, level)
-  means.shown_net_reaches(pooled.baseline, gain, loss, level)
 }
