@@ -149,10 +149,10 @@ spec fn Outcome.describes(
     }
 }
 
-// Whether this names just those of the package's actions that nobody estimated for the species, and
-// is left out if there are none. A plan under the old rule never has it.
+// Whether this names just those of the package's actions that nobody estimated for the species. A
+// plan under the old rule names none.
 spec fn is_warning(
-  warning: List<Text>??,
+  warning: [Text],
   study: Study,
   pooled: Pooled,
   package: Package,
@@ -161,11 +161,7 @@ spec fn is_warning(
   skipped = range_list(0, study.actions.size)
     .filter(at => includes(package, at) and not effects.is_estimated(pooled, at))
     .map(at => study.actions[at].name)
-  if skipped.is_empty() or rule == :best_action_only {
-    warning is none
-  } else {
-    warning is some(some(names)) and names == skipped
-  }
+  if rule == :best_action_only { warning.is_empty() } else { warning == skipped }
 }
 
 spec fn times_named(outcomes: [Outcome], name: Text) -> Int {

@@ -104,16 +104,22 @@ pub data Plan is Json {
   not_estimated: List<Text>,
 }
 
-// `best_action` is null if no action helps, and `harmed_by` is left out if none harms.
 pub data Outcome {
   species: Text,
-  best_action: Text?,
+  best_action: Text?,  // It's null if no action helps.
+
+  // It's left out if no action harms. A `Text?` would be null here, as `best_action` is, but a
+  // `Text??` is left out when it's none. So it's either none or `some(some(name))`.
   harmed_by: Text??,
+
   chance: Points,
-  actions_not_estimated: List<Text>??,  // Of the package's. It's left out if there are none.
+  actions_not_estimated: List<Text> = [],  // Of the package's. It's left out if it's empty.
 }
 
-pub Outcome is Json { writes_null = true }
+pub Outcome is Json {
+  writes_null = true
+  omits_defaults = true
+}
 
 pub fn plan(study: Study, results: Results, budget: Budget) -> Plan {
   claim result.cost <= budget
@@ -195,12 +201,11 @@ pub fn plan(study: Study, results: Results, budget: Budget) -> Plan {
 }
 
 // A study that was closed under the old rule keeps its own plans exactly as they were.
-fn warning_of_skips(study: Study, pooled: Pooled, package: Package, rule: Rule) -> List<Text>?? {
+fn warning_of_skips(study: Study, pooled: Pooled, package: Package, rule: Rule) -> List<Text> {
   claim is_warning(result, study, pooled, package, rule)
 
-  if rule == :best_action_only { return none }
-  names = action_names(study, action_sets.intersection(package, effects.skipped_actions(pooled)))
-  if names.is_empty() { none } else { some(some(names)) }
+  if rule == :best_action_only { return [] }
+  action_names(study, action_sets.intersection(package, effects.skipped_actions(pooled)))
 }
 
 // The pooled figures that the packages rest on. What nobody estimated is left out.

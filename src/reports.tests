@@ -72,9 +72,8 @@ fn World.secured(self, package: [Int]) -> List<Text> {
   names
 }
 
-fn World.warning(self, species: Int, package: [Int]) -> List<Text>?? {
-  skipped = package.filter(action => @gains(species, action).is_empty())
-  if skipped.is_empty() { none } else { some(some(skipped.map(action => "a{action}"))) }
+fn World.warning(self, species: Int, package: [Int]) -> List<Text> {
+  package.filter(action => @gains(species, action).is_empty()).map(action => "a{action}")
 }
 
 fn World.cost(self, package: [Int]) -> Int { package.sum(action => Int(@prices[action])) }
