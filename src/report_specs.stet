@@ -15,16 +15,16 @@ spec fn price_of(study: Study, names: [Text]) -> Int {
   study.actions.sum(action => if names.has(action.name) { action.cost } else { 0 })
 }
 
-spec fn pooled_at(results: Results, at: Int) -> Pooled? { try results.species.get(at) }
+spec fn pooled_at(species: [Pooled?], at: Int) -> Pooled? { try species.get(at) }
 
-spec fn unknown_species(study: Study, results: Results) -> [Text] {
+spec fn unknown_species(study: Study, species: [Pooled?]) -> [Text] {
   range_list(0, study.species.size)
-    .filter(at => pooled_at(results, at) is none)
+    .filter(at => pooled_at(species, at) is none)
     .map(at => study.species[at])
 }
 
-spec fn times_unknown(study: Study, results: Results, name: Text, end: Int) -> Int {
-  range_list(0, end).count(at => pooled_at(results, at) is none and study.species.get(at) == name)
+spec fn times_unknown(study: Study, species: [Pooled?], name: Text, end: Int) -> Int {
+  range_list(0, end).count(at => pooled_at(species, at) is none and study.species.get(at) == name)
 }
 
 // ## The summary
@@ -64,12 +64,13 @@ proof fn reach_is_the_same_under_each_rule(study: Study, pooled: Pooled, rule: R
 // Whether there's one item, in order, for each estimated species that no package secures.
 spec fn are_out_of_reach(listed: [OutOfReach], study: Study, results: Results, end: Int) -> Bool {
   species = range_list(0, end).filter(at => {
-    pooled_at(results, at) is some(pooled) and not can_be_secured(study, pooled, results.rule)
+    pooled_at(results.species, at) is some(pooled)
+      and not can_be_secured(study, pooled, results.rule)
   })
 
   listed.size == species.size and every at, lost in listed {
     study.species.get(species[at]) == lost.species
-      and pooled_at(results, species[at]) is some(pooled)
+      and pooled_at(results.species, species[at]) is some(pooled)
       and lost.describes(study, pooled)
   }
 }
@@ -95,12 +96,18 @@ spec fn is_best_chance(best: Points, pooled: Pooled) -> Bool {
 
 // ## One budget's plan
 
-spec fn Plan.describes(self, study: Study, results: Results, package: Package) -> Bool {
+spec fn Plan.describes(
+  self,
+  study: Study,
+  species: [Pooled?],
+  rule: Rule,
+  package: Package,
+) -> Bool {
   end = study.species.size
   @actions == names_in(study, package)
-    and are_outcomes(@secured, study, results, package, are_secured: true, end)
-    and are_outcomes(@not_secured, study, results, package, are_secured: false, end)
-    and @not_estimated == unknown_species(study, results)
+    and are_outcomes(@secured, study, species, rule, package, are_secured: true, end)
+    and are_outcomes(@not_secured, study, species, rule, package, are_secured: false, end)
+    and @not_estimated == unknown_species(study, species)
 }
 
 // Whether there's one outcome, in order, for each estimated species that the package secures, or
@@ -108,33 +115,36 @@ spec fn Plan.describes(self, study: Study, results: Results, package: Package) -
 spec fn are_outcomes(
   outcomes: [Outcome],
   study: Study,
-  results: Results,
+  species: [Pooled?],
+  rule: Rule,
   package: Package,
   are_secured: Bool,
   end: Int,
 ) -> Bool {
-  species = range_list(0, end).filter(at => {
-    pooled = pooled_at(results, at)
-    pooled is not none and is_secured(pooled, study.secure_at, package, results.rule) == are_secured
+  positions = range_list(0, end).filter(at => {
+    pooled = pooled_at(species, at)
+    pooled is not none and is_secured(pooled, study.secure_at, package, rule) == are_secured
   })
 
-  outcomes.size == species.size
-    and every at, outcome in outcomes { outcome.describes(study, results, species[at], package) }
+  outcomes.size == positions.size and every at, outcome in outcomes {
+    outcome.describes(study, species, rule, positions[at], package)
+  }
 }
 
 spec fn Outcome.describes(
   self,
   study: Study,
-  results: Results,
-  species: Int,
+  species: [Pooled?],
+  rule: Rule,
+  at: Int,
   package: Package,
 ) -> Bool {
   opaque
-  study.species.get(species) == @species
-    and pooled_at(results, species) is some(pooled)
-    and is_warning(@actions_not_estimated, study, pooled, package, results.rule)
+  study.species.get(at) == @species
+    and pooled_at(species, at) is some(pooled)
+    and is_warning(@actions_not_estimated, study, pooled, package, rule)
     and any credit: Credit {
-      is_credit(credit, pooled, package, results.rule)
+      is_credit(credit, pooled, package, rule)
         and shows_chance(@chance, credit.chance)
         and if credit.action is some(action) {
           action < study.actions.size and @best_action == study.actions[action].name
@@ -168,8 +178,18 @@ spec fn times_named(outcomes: [Outcome], name: Text) -> Int {
   outcomes.count(outcome => outcome.species == name)
 }
 
-spec fn Plan.times_listed(self, name: Text) -> Int {
-  times_named(@secured, name) + times_named(@not_secured, name) + @not_estimated.count_of(name)
+// No species is left out, listed twice or made up.
+spec fn Plan.lists_each_species_once(self, study: Study) -> Bool {
+  every name: Text {
+    times_named(@secured, name) + times_named(@not_secured, name) + @not_estimated.count_of(name)
+      == study.species.count(each => each == name)
+  }
+}
+
+// No species is called secure beside a chance that's below the level, or the reverse.
+spec fn Plan.is_split_at(self, level: Level) -> Bool {
+  (every outcome in @secured { outcome.chance.units >= level * 100 })
+    and every outcome in @not_secured { outcome.chance.units < level * 100 }
 }
 
 // ## The pooled figures
@@ -181,10 +201,10 @@ spec fn are_species_figures(
   results: Results,
   end: Int,
 ) -> Bool {
-  species = range_list(0, end).filter(at => pooled_at(results, at) is not none)
+  species = range_list(0, end).filter(at => pooled_at(results.species, at) is not none)
   listed.size == species.size and every at, figures in listed {
     study.species.get(species[at]) == figures.name
-      and pooled_at(results, species[at]) is some(pooled)
+      and pooled_at(results.species, species[at]) is some(pooled)
       and figures.experts == pooled.baseline.count
       and is_rounded_down(figures.baseline, pooled.baseline)
       and are_action_figures(figures.actions, study, pooled, end: study.actions.size)

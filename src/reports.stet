@@ -13,7 +13,7 @@ import ./results { Results }
 import ./scenario { Scenario }
 import ./search { Choice }
 import ./securing { Credit, Rule, is_credit, is_secured }
-import ./study { Budget, Study, max_actions }
+import ./study { Budget, Level, Study, max_actions }
 import ./terms { Terms }
 
 pub data Summary is Json {
@@ -38,7 +38,7 @@ pub fn summary(study: Study, results: Results) -> Summary {
     are_out_of_reach(result.cannot_be_secured, study, results, end: study.species.size)
   }
 
-  claim result.not_estimated == unknown_species(study, results)
+  claim result.not_estimated == unknown_species(study, results.species)
 
   // No species is given up on beside a chance that would be enough.
   claim every lost in result.cannot_be_secured { lost.best_chance.units < study.secure_at * 100 }
@@ -57,7 +57,7 @@ pub fn summary(study: Study, results: Results) -> Summary {
     secure_at: study.secure_at,
     packages: steps_of(study, results.choices),
     cannot_be_secured,
-    not_estimated: not_estimated(study, results),
+    not_estimated: not_estimated(study, results.species),
   }
 }
 
@@ -122,23 +122,16 @@ pub Outcome is Json {
 }
 
 pub fn plan(study: Study, results: Results, budget: Budget) -> Plan {
+  spec species = results.species
+  spec rule = results.rule
   claim result.cost <= budget
   claim if results.fit(study) {
     any choice in results.choices {
-      search.is_best_within(
-        choice.package, budget, study.actions, results.species, study.secure_at, results.rule,
-      )
-        and result.describes(study, results, choice.package)
+      search.is_best_within(choice.package, budget, study.actions, species, study.secure_at, rule)
+        and result.describes(study, species, rule, choice.package)
         and result.cost == choice.cost
         and result.secured.size == choice.secured
     }
-  }
-
-  // This is for a scenario, whose packages are the best of just those that it allows.
-  claim if results.species.size == study.species.size {
-    search.best_within(results.choices, budget) is some(best)
-      and result.describes(study, results, best.package)
-      and result.cost == best.cost
   }
 
   // A manager who pays for the actions that are named spends just what's reported.
@@ -146,44 +139,58 @@ pub fn plan(study: Study, results: Results, budget: Budget) -> Plan {
     result.cost == price_of(study, result.actions)
   }
 
-  // No species is left out, listed twice or made up.
-  claim every name: Text {
-    result.times_listed(name) == study.species.count(each => each == name)
+  claim result.lists_each_species_once(study) and result.is_split_at(study.secure_at)
+
+  // This shows that true results never reach the panic.
+  prove if results.fit(study) {
+    any choice in results.choices { choice.cost <= budget }
+  } by {
+    prove is_possible(study.actions, 0) and search.exact_cost(study.actions, 0) == 0
   }
 
-  // No species is called secure beside a chance that's below the level, or the reverse.
-  claim every outcome in result.secured { outcome.chance.units >= study.secure_at * 100 }
-  claim every outcome in result.not_secured { outcome.chance.units < study.secure_at * 100 }
+  best = search.best_within(results.choices, budget) else panic("a study has a free package")
+  plan_of(best, study, results.species, results.rule)
+}
 
-  // A study always has a free package, and `scenario_plan` tests its budget first.
-  best = search.best_within(results.choices, budget) else panic("a package fits the budget")
+// What one package does for each species, whether it was chosen for a study or for a scenario.
+fn plan_of(choice: Choice, study: Study, species: [Pooled?], rule: Rule) -> Plan {
+  spec level = study.secure_at
+  claim result.cost == choice.cost and result.describes(study, species, rule, choice.package)
+  claim if species.size == study.species.size {
+    result.secured.size == search.exact_count(species, level, choice.package, rule)
+  }
+
+  claim if study.has_distinct_names() {
+    price_of(study, result.actions) == search.exact_cost(study.actions, choice.package)
+  }
+
+  claim result.lists_each_species_once(study) and result.is_split_at(level)
+
+  package = choice.package
   var secured = List<Outcome>(), not_secured = List<Outcome>()
-  for at, species in study.species {
-    invariant are_outcomes(secured, study, results, best.package, are_secured: true, end: at)
-    invariant are_outcomes(not_secured, study, results, best.package, are_secured: false, end: at)
-    invariant at <= results.species.size
-      and secured.size
-        == search.exact_count(results.species[..at], study.secure_at, best.package, results.rule)
-    invariant every name: Text {
-      times_named(secured, name)
-          + times_named(not_secured, name)
-          + times_unknown(study, results, name, end: at)
-        == study.species[..at].count(each => each == name)
+  for at, name in study.species {
+    invariant are_outcomes(secured, study, species, rule, package, are_secured: true, end: at)
+    invariant are_outcomes(not_secured, study, species, rule, package, are_secured: false, end: at)
+    invariant at <= species.size
+      and secured.size == search.exact_count(species[..at], level, package, rule)
+    invariant every listed: Text {
+      times_named(secured, listed)
+          + times_named(not_secured, listed)
+          + times_unknown(study, species, listed, end: at)
+        == study.species[..at].count(each => each == listed)
     }
 
-    pooled = results.species[at] else continue
-    credit = securing.credit(pooled, best.package, results.rule)
-    best_action = credit.action.map(action => copy study.actions[action].name)
-    harmed_by = credit.harmed_by.map(action => some(copy study.actions[action].name))
+    pooled = species[at] else continue
+    credit = securing.credit(pooled, package, rule)
     outcome = Outcome {
-      species,
-      best_action,
-      harmed_by,
+      species: name,
+      best_action: credit.action.map(action => copy study.actions[action].name),
+      harmed_by: credit.harmed_by.map(action => some(copy study.actions[action].name)),
       chance: credit.chance.as_chance(),
-      actions_not_estimated: warning_of_skips(study, pooled, best.package, results.rule),
+      actions_not_estimated: warning_of_skips(study, pooled, package, rule),
     }
 
-    prove outcome.describes(study, results, at, best.package)
+    prove outcome.describes(study, species, rule, at, package)
     if credit.chance.reaches(study.secure_at) {
       secured.push(outcome)
     } else {
@@ -192,11 +199,11 @@ pub fn plan(study: Study, results: Results, budget: Budget) -> Plan {
   }
 
   Plan {
-    cost: best.cost,
-    actions: action_names(study, best.package),
+    cost: choice.cost,
+    actions: action_names(study, package),
     secured,
     not_secured,
-    not_estimated: not_estimated(study, results),
+    not_estimated: not_estimated(study, species),
   }
 }
 
@@ -249,15 +256,15 @@ fn action_figures(study: Study, pooled: Pooled) -> List<ActionFigures> {
   figures
 }
 
-fn not_estimated(study: Study, results: Results) -> List<Text> {
-  claim result == unknown_species(study, results)
+fn not_estimated(study: Study, species: [Pooled?]) -> List<Text> {
+  claim result == unknown_species(study, species)
   claim every name: Text {
-    result.count_of(name) == times_unknown(study, results, name, end: study.species.size)
+    result.count_of(name) == times_unknown(study, species, name, end: study.species.size)
   }
 
   var names = List<Text>()
   for at, name in study.species {
-    if results.species[at] is none { names.push(name) }
+    if species[at] is none { names.push(name) }
   }
 
   names

@@ -5,7 +5,6 @@ import ./action_sets { Package }
 import ./ceiling
 import ./means { Points }
 import ./pooling { Pooled }
-import ./results { Results }
 import ./search { Choice, exact_cost, exact_count }
 import ./securing { shown_chance }
 import ./study { Name, Study }
@@ -88,14 +87,6 @@ pub spec fn Scenario.is_best_within(
       rivals_count < count or (rivals_count == count and exact_cost(actions, rival) >= cost)
     }
   }
-}
-
-// The study's results with this scenario's packages. It counts harm, whichever rule they were
-// under.
-pub fn Scenario.applied_to(self, results: Results) -> Results {
-  claim result.species == results.species and result.rule == :gain_less_loss
-
-  Results { ..results, choices: @choices, rule: :gain_less_loss }
 }
 
 // A scenario that's ready to save, with what it was worked out from. Only `work_out` makes one.

@@ -14,7 +14,7 @@ pub fn scenario_summary(study: Study, results: Results, scenario: Scenario) -> S
     are_beyond(listed.cannot_be_secured, scenario, in_scenario, results, end: study.species.size)
   }
 
-  claim listed.not_estimated == unknown_species(study, results)
+  claim listed.not_estimated == unknown_species(study, results.species)
 
   // Nobody is shown a package that breaks a promise, or has a vetoed action or both of a pair.
   claim if scenario.fits(in_scenario, results.species) and study.has_distinct_names() {
@@ -34,7 +34,7 @@ pub fn scenario_summary(study: Study, results: Results, scenario: Scenario) -> S
     secure_at: revised.secure_at,
     packages: steps_of(revised, scenario.choices),
     cannot_be_secured: out_of_scenarios_reach(scenario, revised, results),
-    not_estimated: not_estimated(revised, results),
+    not_estimated: not_estimated(revised, results.species),
   }
 
   ScenarioSummary { title: scenario.title, terms: scenario.terms, results: Flat(shown) }
@@ -90,7 +90,9 @@ pub fn scenario_plan(
   claim if is_sound and succeeds {
     any choice in scenario.choices {
       scenario.is_best_within(choice.package, budget, in_scenario, results.species)
-        and result.plan.value.describes(in_scenario, scenario.applied_to(results), choice.package)
+        and result.plan.value.describes(
+          in_scenario, results.species, :gain_less_loss, choice.package,
+        )
         and result.plan.value.cost == search.exact_cost(in_scenario.actions, choice.package)
     }
   }
@@ -107,22 +109,28 @@ pub fn scenario_plan(
       and result.plan.value.keeps(scenario.terms)
   }
 
-  cheapest = scenario.choices[0].cost
-  if budget < cheapest {
+  claim if succeeds {
+    result.plan.value.cost <= budget
+      and result.plan.value.lists_each_species_once(study)
+      and result.plan.value.is_split_at(in_scenario.secure_at)
+  }
+
+  best = search.best_within(scenario.choices, budget) else {
+    cheapest = scenario.choices[0].cost
     fail error.conflict("The cheapest allowed package costs {cheapest}.", code: "over_budget")
   }
 
-  (revised, counted) = (scenario.terms.applied_to(study), scenario.applied_to(results))
-  shown = plan(revised, counted, budget)
-  spec best = search.best_within(counted.choices, budget)?.package else 0
+  // A scenario counts harm, whichever rule its study was closed under.
+  revised = scenario.terms.applied_to(study)
+  shown = plan_of(best, revised, results.species, :gain_less_loss)
   prove if is_sound {
-    scenario.is_best_within(best, budget, revised, results.species)
+    scenario.is_best_within(best.package, budget, revised, results.species)
   }
 
   prove if is_sound and study.has_distinct_names() {
     shown.keeps(scenario.terms) and price_of(revised, shown.actions) <= budget
   } by {
-    an_allowed_plan_keeps_the_terms(shown, scenario.terms, revised, counted, best)
+    an_allowed_plan_keeps_the_terms(shown, scenario.terms, revised, results.species, best.package)
   }
 
   own = plan(study, results, budget)

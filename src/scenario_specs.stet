@@ -47,11 +47,11 @@ proof fn an_allowed_plan_keeps_the_terms(
   shown: Plan,
   terms: Terms,
   revised: Study,
-  results: Results,
+  species: [Pooled?],
   package: Package,
 ) {
-  require results.rule == :gain_less_loss, shown.describes(revised, results, package)
-  require terms.require_only_known_names(revised), terms.allow(package, revised, results.species)
+  require shown.describes(revised, species, :gain_less_loss, package)
+  require terms.require_only_known_names(revised), terms.allow(package, revised, species)
   require revised.has_distinct_names()
   claim shown.keeps(terms)
   claim price_of(revised, shown.actions) == search.exact_cost(revised.actions, package)
@@ -59,7 +59,9 @@ proof fn an_allowed_plan_keeps_the_terms(
   names_tell_the_package(revised, package)
   prove every at, name in revised.species {
     if (terms.must_secure else []).has(name) {
-      any outcome in shown.secured { outcome.describes(revised, results, at, package) }
+      any outcome in shown.secured {
+        outcome.describes(revised, species, :gain_less_loss, at, package)
+      }
     }
   }
 }
@@ -101,13 +103,13 @@ spec fn are_beyond(
   end: Int,
 ) -> Bool {
   species = range_list(0, end).filter(at => {
-    pooled_at(results, at) is some(pooled)
+    pooled_at(results.species, at) is some(pooled)
       and not can_secure(scenario, pooled, revised, results.species)
   })
 
   listed.size == species.size and every at, lost in listed {
     revised.species.get(species[at]) == lost.species
-      and pooled_at(results, species[at]) is some(pooled)
+      and pooled_at(results.species, species[at]) is some(pooled)
       and scenario.is_best_chance(lost.best_chance, pooled, revised, results.species)
       and lost.actions_not_estimated == skipped_names(revised, pooled)
   }
