@@ -158,6 +158,6 @@ pub fn results_keep_only_pooled_figures(
   claim result
 
   (saved, other) = (work_out(study, panel, now), work_out(study, other_panel, now))
-  prove if saved.are_pooled_from(study, other_panel) { saved.species == other.species }
-  proof_only(not saved.are_pooled_from(study, other_panel) or identical(saved, other))
+  prove if saved.is_pooled_from(study, other_panel) { saved.species == other.species }
+  proof_only(not saved.is_pooled_from(study, other_panel) or identical(saved, other))
 }

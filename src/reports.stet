@@ -34,7 +34,7 @@ pub fn summary(study: Study, results: Results) -> Summary {
   claim result.closed_at == results.closed_at and result.experts == results.experts
   claim result.secure_at == study.secure_at
   claim are_steps(result.packages, study, results.choices)
-  claim if results.fit(study) {
+  claim if results.fits(study) {
     are_out_of_reach(result.cannot_be_secured, study, results, end: study.species.size)
   }
 
@@ -45,7 +45,9 @@ pub fn summary(study: Study, results: Results) -> Summary {
 
   var cannot_be_secured = List<OutOfReach>()
   for at, species in study.species {
-    invariant if results.fit(study) { are_out_of_reach(cannot_be_secured, study, results, end: at) }
+    invariant if results.fits(study) {
+      are_out_of_reach(cannot_be_secured, study, results, end: at)
+    }
 
     pooled = results.species[at] else continue
     if out_of_reach(study, species, pooled) is some(lost) { cannot_be_secured.push(lost) }
@@ -125,7 +127,7 @@ pub fn plan(study: Study, results: Results, budget: Budget) -> Plan {
   spec species = results.species
   spec rule = results.rule
   claim result.cost <= budget
-  claim if results.fit(study) {
+  claim if results.fits(study) {
     any choice in results.choices {
       search.is_best_within(choice.package, budget, study.actions, species, study.secure_at, rule)
         and result.describes(study, species, rule, choice.package)
@@ -135,14 +137,14 @@ pub fn plan(study: Study, results: Results, budget: Budget) -> Plan {
   }
 
   // A manager who pays for the actions that are named spends just what's reported.
-  claim if results.fit(study) and study.has_distinct_names() {
+  claim if results.fits(study) and study.has_distinct_names() {
     result.cost == price_of(study, result.actions)
   }
 
   claim result.lists_each_species_once(study) and result.is_split_at(study.secure_at)
 
   // This shows that true results never reach the panic.
-  prove if results.fit(study) {
+  prove if results.fits(study) {
     any choice in results.choices { choice.cost <= budget }
   } by {
     prove is_possible(study.actions, 0) and search.exact_cost(study.actions, 0) == 0

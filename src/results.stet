@@ -54,7 +54,7 @@ spec fn is_pooled(pooled: Pooled?, sheets: [Sheet], species: Int, action_count: 
     }
 }
 
-pub spec fn Results.are_pooled_from(self, study: Study, sheets: [Sheet]) -> Bool {
+pub spec fn Results.is_pooled_from(self, study: Study, sheets: [Sheet]) -> Bool {
   @experts == sheets.size
     and @species.size == study.species.size
     and every at, pooled in @species { is_pooled(pooled, sheets, at, study.actions.size) }
@@ -62,7 +62,7 @@ pub spec fn Results.are_pooled_from(self, study: Study, sheets: [Sheet]) -> Bool
 
 // Whether these have a place for each of the study's species and actions, and the packages are the
 // best for the pooled figures.
-pub spec fn Results.fit(self, study: Study) -> Bool {
+pub spec fn Results.fits(self, study: Study) -> Bool {
   @species.size == study.species.size
     and (every each in @species {
       if each is some(pooled) { pooled.improvements.size == study.actions.size }
@@ -70,9 +70,9 @@ pub spec fn Results.fit(self, study: Study) -> Bool {
     and search.is_frontier(@choices, study.actions, @species, study.secure_at, @rule)
 }
 
-// This isn't part of `fit`, since results that were saved before chances broke ties needn't meet
+// This isn't part of `fits`, since results that were saved before chances broke ties needn't meet
 // it.
-pub spec fn Results.break_ties_by_chances(self, study: Study) -> Bool {
+pub spec fn Results.breaks_ties_by_chances(self, study: Study) -> Bool {
   every choice in @choices {
     every rival: Package {
       if is_possible(study.actions, rival) {
@@ -83,8 +83,8 @@ pub spec fn Results.break_ties_by_chances(self, study: Study) -> Bool {
 }
 
 pub fn work_out(study: Study, sheets: [Sheet], now: Moment) -> Results {
-  claim result.are_pooled_from(study, sheets)
-  claim result.fit(study) and result.break_ties_by_chances(study)
+  claim result.is_pooled_from(study, sheets)
+  claim result.fits(study) and result.breaks_ties_by_chances(study)
   claim result.closed_at == now and result.rule == :gain_less_loss
 
   species = List.filled_by(study.species.size, at => pool_species(sheets, at, study.actions.size))

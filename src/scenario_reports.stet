@@ -1,34 +1,39 @@
 // A scenario's reports. They have the shapes of the study's own, with a few more fields.
+// `revised` is the study with the scenario's level and costs.
 part of reports
 
 pub data ScenarioSummary is Json { title: Text, terms: Terms, results: Flat<Summary> }
 
 pub fn scenario_summary(study: Study, results: Results, scenario: Scenario) -> ScenarioSummary {
-  spec in_scenario = scenario.terms.applied_to(study)
+  spec revised = scenario.terms.applied_to(study)
   spec listed = result.results.value
   claim result.title == scenario.title and identical(result.terms, scenario.terms)
   claim listed.closed_at == results.closed_at and listed.experts == results.experts
-  claim listed.secure_at == in_scenario.secure_at
-  claim are_steps(listed.packages, in_scenario, scenario.choices)
-  claim if scenario.fits(in_scenario, results.species) {
-    are_beyond(listed.cannot_be_secured, scenario, in_scenario, results, end: study.species.size)
+  claim listed.secure_at == revised.secure_at
+  claim are_steps(listed.packages, revised, scenario.choices)
+  claim if scenario.fits(revised, results.species) {
+    are_beyond(listed.cannot_be_secured, scenario, revised, results, end: study.species.size)
   }
 
   claim listed.not_estimated == unknown_species(study, results.species)
 
   // Nobody is shown a package that breaks a promise, or has a vetoed action or both of a pair.
-  claim if scenario.fits(in_scenario, results.species) and study.has_distinct_names() {
+  claim if scenario.fits(revised, results.species) and study.has_distinct_names() {
     every step in listed.packages { meets_terms(step.actions, scenario.terms) }
   } by {
     prove every choice in scenario.choices {
-      meets_terms(names_in(in_scenario, choice.package), scenario.terms)
+      meets_terms(names_in(revised, choice.package), scenario.terms)
     } by {
-      allowed_names_meet_the_terms(scenario.terms, in_scenario, results.species, choice.package)
+      allowed_names_meet_the_terms(scenario.terms, revised, results.species, choice.package)
     }
   }
 
-  revised = scenario.terms.applied_to(study)
-  shown = Summary {
+  shown = summary_under(scenario, scenario.terms.applied_to(study), results)
+  ScenarioSummary { title: scenario.title, terms: scenario.terms, results: Flat(shown) }
+}
+
+fn summary_under(scenario: Scenario, revised: Study, results: Results) -> Summary {
+  Summary {
     closed_at: results.closed_at,
     experts: results.experts,
     secure_at: revised.secure_at,
@@ -36,8 +41,6 @@ pub fn scenario_summary(study: Study, results: Results, scenario: Scenario) -> S
     cannot_be_secured: out_of_scenarios_reach(scenario, revised, results),
     not_estimated: not_estimated(revised, results.species),
   }
-
-  ScenarioSummary { title: scenario.title, terms: scenario.terms, results: Flat(shown) }
 }
 
 fn out_of_scenarios_reach(
@@ -77,23 +80,21 @@ pub fn scenario_plan(
   scenario: Scenario,
   budget: Budget,
 ) -> ScenarioPlan {
-  spec in_scenario = scenario.terms.applied_to(study)
+  spec revised = scenario.terms.applied_to(study)
   spec is_sound =
-    scenario.fits(in_scenario, results.species) and results.species.size == study.species.size
+    scenario.fits(revised, results.species) and results.species.size == study.species.size
   claim if is_sound {
     succeeds == any package: Package {
-      scenario.terms.allow(package, in_scenario, results.species)
-        and search.exact_cost(in_scenario.actions, package) <= budget
+      scenario.terms.allow(package, revised, results.species)
+        and search.exact_cost(revised.actions, package) <= budget
     }
   }
 
   claim if is_sound and succeeds {
     any choice in scenario.choices {
-      scenario.is_best_within(choice.package, budget, in_scenario, results.species)
-        and result.plan.value.describes(
-          in_scenario, results.species, :gain_less_loss, choice.package,
-        )
-        and result.plan.value.cost == search.exact_cost(in_scenario.actions, choice.package)
+      scenario.is_best_within(choice.package, budget, revised, results.species)
+        and result.plan.value.describes(revised, results.species, :gain_less_loss, choice.package)
+        and result.plan.value.cost == search.exact_cost(revised.actions, choice.package)
     }
   }
 
@@ -105,14 +106,14 @@ pub fn scenario_plan(
 
   // Whoever pays for the actions that are named stays within the budget and keeps every term.
   claim if is_sound and succeeds and study.has_distinct_names() {
-    price_of(in_scenario, result.plan.value.actions) <= budget
+    price_of(revised, result.plan.value.actions) <= budget
       and result.plan.value.keeps(scenario.terms)
   }
 
   claim if succeeds {
     result.plan.value.cost <= budget
       and result.plan.value.lists_each_species_once(study)
-      and result.plan.value.is_split_at(in_scenario.secure_at)
+      and result.plan.value.is_split_at(revised.secure_at)
   }
 
   best = search.best_within(scenario.choices, budget) else {
@@ -121,8 +122,7 @@ pub fn scenario_plan(
   }
 
   // A scenario counts harm, whichever rule its study was closed under.
-  revised = scenario.terms.applied_to(study)
-  shown = plan_of(best, revised, results.species, :gain_less_loss)
+  shown = plan_of(best, scenario.terms.applied_to(study), results.species, :gain_less_loss)
   prove if is_sound {
     scenario.is_best_within(best.package, budget, revised, results.species)
   }

@@ -218,7 +218,7 @@ spec fn State.counts_harm_if_closed_since(self, before: State) -> Bool {
 spec fn State.breaks_ties_by_chances_since(self, before: State) -> Bool {
   (every id: Text {
     if before.results.row(id) is none and inside(@results.row(id)) is some(saved) {
-      inside(@studies.row(id)) is some(study) and saved.break_ties_by_chances(study)
+      inside(@studies.row(id)) is some(study) and saved.breaks_ties_by_chances(study)
     }
   })
     and every key: (Text, Text) {
@@ -260,10 +260,10 @@ pub spec fn State.are_all_sheets(
 pub spec fn State.has_true_results(self, study_id: Text) -> Bool {
   inside(@studies.row(study_id)) is some(study)
     and inside(@results.row(study_id)) is some(saved)
-    and saved.fit(study)
+    and saved.fits(study)
     and any keys: List<(Text, Text)> {
       any sheets: List<Sheet> {
-        @are_all_sheets(study_id, keys, sheets) and saved.are_pooled_from(study, sheets)
+        @are_all_sheets(study_id, keys, sheets) and saved.is_pooled_from(study, sheets)
       }
     }
 }
