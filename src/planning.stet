@@ -8,10 +8,11 @@ import server/saved_state { Tx }
 import server/verbs { Verbs }
 import ./access
 import ./closing { Spending, closed_study, may_see_results }
+import ./names { Name, NewName }
 import ./reports { ScenarioPlan, ScenarioSummary }
 import ./scenario { Draft, work_out }
 import ./state { State, database, inside }
-import ./study { Budget, Name, NewName }
+import ./study { Budget }
 import ./terms { Terms }
 
 pub fn add_routes(edit router: http.Router<Text>) {

@@ -68,7 +68,7 @@ fn steps_of(study: Study, choices: [Choice]) -> List<Step> {
 
   choices.map(choice => Step {
     cost: choice.cost,
-    actions: action_names(study, choice.package),
+    actions: actions_in(study, choice.package),
     species_secured: choice.secured,
   })
 }
@@ -94,7 +94,7 @@ fn out_of_reach(study: Study, species: Str, pooled: Pooled) -> OutOfReach? {
   best_chance = highest.as_chance()
   prove is_best_chance(best_chance, pooled)
   skipped = effects.skipped_actions(pooled)
-  OutOfReach { species, best_chance, actions_not_estimated: action_names(study, skipped) }
+  OutOfReach { species, best_chance, actions_not_estimated: actions_in(study, skipped) }
 }
 
 // The best package at one budget, and what it does for each species.
@@ -202,7 +202,7 @@ fn plan_of(choice: Choice, study: Study, species: [Pooled?], rule: Rule) -> Plan
 
   Plan {
     cost: choice.cost,
-    actions: action_names(study, package),
+    actions: actions_in(study, package),
     secured,
     not_secured,
     not_estimated: not_estimated(study, species),
@@ -214,7 +214,7 @@ fn warning_of_skips(study: Study, pooled: Pooled, package: Package, rule: Rule) 
   claim is_warning(result, study, pooled, package, rule)
 
   if rule == :best_action_only { return [] }
-  action_names(study, action_sets.intersection(package, effects.skipped_actions(pooled)))
+  actions_in(study, action_sets.intersection(package, effects.skipped_actions(pooled)))
 }
 
 // The pooled figures that the packages rest on. What nobody estimated is left out.
@@ -272,7 +272,7 @@ fn not_estimated(study: Study, species: [Pooled?]) -> List<Text> {
   names
 }
 
-fn action_names(study: Study, package: Package) -> List<Text> {
+fn actions_in(study: Study, package: Package) -> List<Text> {
   claim result == names_in(study, package)
   claim if study.has_distinct_names() {
     price_of(study, result) == search.exact_cost(study.actions, package)

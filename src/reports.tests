@@ -1,5 +1,6 @@
 // Compares what managers are sent with a slow model, written from SPEC.md and NOTES.md, that goes
 // from the experts' raw figures to the answer and calls none of the real code.
+import ./names { Name }
 import ./sheet { Entry }
 import ./study { Action }
 
@@ -111,7 +112,7 @@ fn World.study(self) -> Study {
     title: "Model",
     secure_at: @level * 10,
     actions: List.filled_by(action_count, at => Action { name: "a{at}", cost: @prices[at] }),
-    species: List.filled_by<study.Name>(species_count, at => "s{at}"),
+    species: List.filled_by<Name>(species_count, at => "s{at}"),
   }
 }
 
@@ -274,14 +275,14 @@ fn World.allowed(self, wishes: [Wish]) -> List<List<Int>> {
   }))
 }
 
-fn with_name(names: List<study.Name>?, name: study.Name) -> List<study.Name> {
+fn with_name(names: List<Name>?, name: Name) -> List<Name> {
   var longer = copy names else []
   longer.push_unique(name)
   longer
 }
 
 fn terms_of(wishes: [Wish]) -> Terms {
-  var sent = Terms {}, costs = Map<study.Name, study.Cost>(), pairs = List<terms.Pair>()
+  var sent = Terms {}, costs = Map<Name, study.Cost>(), pairs = List<terms.Pair>()
   for wish in wishes {
     match wish {
       :level(tenths) => if tenths >= 1 { sent.secure_at = tenths * 10 }

@@ -4,10 +4,11 @@ import error
 import ./action_sets { Package }
 import ./ceiling
 import ./means { Points }
+import ./names { Name }
 import ./pooling { Pooled }
 import ./search { Choice, exact_cost, exact_count }
 import ./securing { shown_chance }
-import ./study { Name, Study }
+import ./study { Study }
 import ./terms { Terms }
 
 pub data Scenario {

@@ -62,7 +62,7 @@ fn out_of_scenarios_reach(
     best_chance = scenario.best_chances[at] else panic("an estimated species has a best chance")
     proof the_best_chance_decides(scenario, best_chance, pooled, revised, results.species)
     if best_chance.units < revised.secure_at * 100 {
-      actions_not_estimated = action_names(revised, effects.skipped_actions(pooled))
+      actions_not_estimated = actions_in(revised, effects.skipped_actions(pooled))
       listed.push(OutOfReach { species, best_chance, actions_not_estimated })
     }
   }

@@ -1,7 +1,7 @@
 // One expert's estimates for one study, as they're sent and as they're stored.
 import json { Json }
-import ./lookup { Roster, is_at, repeated }
-import ./study { Name, Study, are_distinct }
+import ./names { Name, Roster, are_distinct, is_at, repeated }
+import ./study { Study }
 
 // A chance of survival.
 pub type Percent = Int where 0 <= it <= 100
@@ -60,7 +60,7 @@ spec fn holds(
 }
 
 pub fn from_entries(study: Study, entries: [Entry]) -> Sheet {
-  spec actions = study.actions.map(action => action.name)
+  spec actions = study.action_names()
   claim if succeeds { result.estimates.size == study.species.size }
 
   // Everything that was sent is kept, under the species that it names.
@@ -94,7 +94,7 @@ pub fn from_entries(study: Study, entries: [Entry]) -> Sheet {
   }
 
   known_species = Roster(study.species)
-  known_actions = Roster(study.actions.map(action => action.name))
+  known_actions = Roster(study.action_names())
   var estimates = List.filled<Estimate?>(study.species.size, none)
   for index, entry in entries {
     field = "estimates[{index}].species"
@@ -169,7 +169,7 @@ spec fn Entry.types_out(self, short: Entry, actions: [Name]) -> Bool {
 // Using others_no_effect makes the same sheet as typing out the figures that it fills in. Only the
 // sheet is stored, so all that's worked out from it is the same too.
 pub fn filling_in_is_typing_out(study: Study, short: [Entry], typed: [Entry]) -> Bool {
-  spec actions = study.actions.map(action => action.name)
+  spec actions = study.action_names()
   proved require are_distinct(study.species), are_distinct(actions)
   proved require typed.size == short.size,
     every at, entry in typed { entry.types_out(short[at], actions) }

@@ -1,10 +1,11 @@
 // These tests break each rule in `State.rules` on purpose. The routes never do, so nothing else
 // would notice if a rule were weakened or removed.
+import ./names { Name }
 import ./sheet { Estimate }
 import ./study { Action }
 import ./terms { Terms }
 
-fn study_row(id: Str, title: study.Name) -> Private<Study> {
+fn study_row(id: Str, title: Name) -> Private<Study> {
   actions: List<Action> = [Action { name: "Fencing", cost: 1 }]
   Private(id, Study { title, secure_at: 70, actions, species: ["Bilby"] })
 }
@@ -139,7 +140,7 @@ test "only its owner deletes a study, and all of it goes" {
   expect not is_allowed(before, user, state => state.studies.remove("s"))
 }
 
-fn put_scenario(edit state: State, id: Str, title: study.Name = "What if") {
+fn put_scenario(edit state: State, id: Str, title: Name = "What if") {
   saved = Scenario { title, terms: Terms {}, choices: [], best_chances: [] }
   state.scenarios.put(("s", id), Private("s", saved))
 }

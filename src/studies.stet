@@ -1,5 +1,4 @@
 // The routes that create, show and delete studies.
-import error
 import json { Json }
 import server/http { Created, Reply, Request, Response, SignedIn }
 import server/members { Members }
@@ -7,10 +6,9 @@ import server/private_rows { Private }
 import server/verbs { Verbs }
 import ./access
 import ./accounts
+import ./names { refuse_repeats }
 import ./state { Role, State, database }
-import ./study {
-  Actions, Level, Name, NewStudy, SpeciesNames, Study, are_distinct, are_told_apart, first_repeat,
-}
+import ./study { Actions, Level, NewStudy, SpeciesNames, Study }
 
 pub fn add_routes(edit router: http.Router<Text>) {
   router.with(http.Options { max_body: 512 << 10 }, group => group.write("POST /studies", create))
@@ -26,24 +24,14 @@ fn create(caller: SignedIn<Text>, request: Request, new: NewStudy) -> Response {
     study = new.to_study()
 
     // These are inside the change so that the proof of `State.rules` can see them.
-    refuse_repeats("actions", study.actions.map(action => action.name))
-    refuse_repeats("species", study.species)
+    refuse_repeats(study.action_names(), "actions")
+    refuse_repeats(study.species, "species")
 
     id = tx.new_id()
     state.studies.insert(id, Private(id, study))
     state.seats.insert((id, tx.user_id), :owner)
     Created(CreatedStudy { id }).respond()
   })
-}
-
-// A species that was listed twice would count twice in a package.
-fn refuse_repeats(field: Str, names: [Name]) {
-  claim if succeeds { are_distinct(names) }
-  claim succeeds == are_told_apart(names)
-
-  if first_repeat(names) is some(at) {
-    fail error.with_field(error.bad_request("is listed twice", code: "repeated"), "{field}[{at}]")
-  }
 }
 
 pub type PageSize = Int where 1 <= it <= 200

@@ -1,11 +1,11 @@
 // A scenario's terms, which change a study's level and costs, and say which packages are allowed.
 import json { Json }
 import ./action_sets { Package, adding, are_apart, includes, is_possible, is_within }
-import ./lookup { Roster, are_spellings, is_spelling, repeated, spell_all }
+import ./names { Name, Roster, are_spellings, is_spelling, repeated, spell_all }
 import ./pooling { Pooled }
 import ./securing { is_secured }
 import ./species_tables
-import ./study { Action, Cost, Level, Name, Study, max_actions }
+import ./study { Action, Cost, Level, Study, max_actions }
 
 pub type Pair = List<Name> where it.size == 2, "must be a pair of actions"
 pub type Pairs = List<Pair> where it.size <= 120, "must have at most 120 pairs"
@@ -41,7 +41,7 @@ spec fn are_spelled_costs(spelled: Map<Name, Cost>, sent: Map<Name, Cost>, known
 
 // Whether these are the terms that were sent, and no others, with the study's own names.
 pub spec fn Terms.are_as_sent(self, sent: Terms, study: Study) -> Bool {
-  actions = study.actions.map(action => action.name)
+  actions = study.action_names()
   @secure_at == sent.secure_at
     and (@costs is none) == (sent.costs is none)
     and (if @costs is some(costs) and sent.costs is some(given) {
@@ -69,7 +69,7 @@ pub fn Terms.spelled_as(self, study: Study) -> Terms {
     result.are_as_sent(self, study) and result.require_only_known_names(study)
   }
 
-  actions = Roster(study.actions.map(action => action.name))
+  actions = Roster(study.action_names())
   Terms {
     secure_at: @secure_at,
     costs: @costs.map(costs => spell_costs(costs, actions)),
