@@ -1,4 +1,5 @@
-import ./sheet { Estimate, Percent }
+import ./pooling { one_expert, pool_panel }
+import ./sheet { Percent }
 import ./study { Action }
 
 fn free_actions(count: Size) -> List<Action> {
@@ -6,8 +7,7 @@ fn free_actions(count: Size) -> List<Action> {
 }
 
 fn best(packages: [Package], baseline: Percent, with_action: [Percent?]) -> Points? {
-  pooled = pooling.pool([Estimate { baseline, with_action: copy with_action }], with_action.size)
-  best_chances(packages, free_actions(with_action.size), [pooled])[0]
+  best_chances(packages, free_actions(with_action.size), [one_expert(baseline, with_action)])[0]
 }
 
 test "a gain only counts along with the losses that it can't be had without" {
@@ -35,9 +35,7 @@ test "the best chance is the highest of those that the packages are credited wit
   first: SmallPackage,
   others: [SmallPackage],
 ) {
-  estimates =
-    experts.map(((baseline, chances)) => Estimate { baseline, with_action: copy chances[..] })
-  pooled = pooling.pool(estimates, 5) else panic("there are estimates")
+  pooled = pool_panel(experts) else panic("there are experts")
   packages = [u16(first)] + others.map(bits => u16(bits))
   chances =
     packages.map(package => securing.credit(pooled, package, :gain_less_loss).chance.as_chance())

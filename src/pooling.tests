@@ -1,5 +1,16 @@
 import ./sheet { Percent }
 
+// These two are for other modules' tests as well.
+pub fn one_expert(baseline: Percent, with_action: [Percent?]) -> Pooled {
+  estimate = Estimate { baseline, with_action: copy with_action }
+  pool([estimate], with_action.size) else panic("there's an estimate")
+}
+
+// Each expert has a baseline and their figures. Returns none if there are no experts.
+pub fn pool_panel<n>(experts: [(Percent, [Percent?; n])]) -> Pooled? {
+  pool(experts.map(((baseline, sent)) => Estimate { baseline, with_action: copy sent[..] }), n)
+}
+
 fn says(baseline: Percent, chance: Percent?) -> Estimate {
   Estimate { baseline, with_action: [chance] }
 }

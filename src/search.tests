@@ -1,14 +1,12 @@
 import ./means { Mean }
-import ./pooling
-import ./sheet { Estimate }
+import ./pooling { one_expert }
 import ./study { Action, Cost }
 
 fn costing(costs: [Cost]) -> List<Action> { costs.map(cost => Action { name: "{cost}", cost }) }
 
 // A species that's doomed with no help, and that each of these actions would secure.
 fn saved_by(helpers: [Int]) -> Pooled? {
-  with_action = List.filled_by<sheet.Percent?>(4, at => if helpers.has(at) { 90 } else { 10 })
-  pooling.pool([Estimate { baseline: 10, with_action }], 4)
+  one_expert(10, List.filled_by(4, at => if helpers.has(at) { 90 } else { 10 }))
 }
 
 fn steps(costs: [Cost], species: [Pooled?]) -> List<(Package, Int, Int)> {

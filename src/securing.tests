@@ -1,11 +1,6 @@
-import ./pooling
-import ./sheet { Estimate, Percent }
+import ./pooling { one_expert, pool_panel }
+import ./sheet { Percent }
 import ./species_tables { outlook }
-
-fn one_expert(baseline: Percent, with_action: [Percent?]) -> Pooled {
-  estimate = Estimate { baseline, with_action: copy with_action }
-  pooling.pool([estimate], with_action.size) else panic("there's an estimate")
-}
 
 test "two actions' improvements aren't added together" {
   pooled = one_expert(30, [55, 60])
@@ -57,9 +52,7 @@ test "a species is secured just when the chance that it's credited with reaches 
   experts: [(Percent, [Percent?; 4])],
   level: Level,
 ) {
-  estimates =
-    experts.map(((baseline, chances)) => Estimate { baseline, with_action: copy chances[..] })
-  pooled = pooling.pool(estimates, 4) else return
+  pooled = pool_panel(experts) else return
   for package in u16(0)..16 {
     expect outlook(pooled, level).is_secured_by(package)
       == credit(pooled, package, :gain_less_loss).chance.reaches(level)

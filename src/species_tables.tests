@@ -1,12 +1,12 @@
+import ./pooling { pool_panel }
 import ./securing
-import ./sheet { Estimate, Percent }
+import ./sheet { Percent }
 
 test "a chance that's looked up is the one that the package is credited with" (
   experts: [(Percent, [Percent?; max_actions]); 3],
   packages: [Package],
 ) {
-  estimates = experts.map(((baseline, sent)) => Estimate { baseline, with_action: copy sent[..] })
-  pooled = pooling.pool(estimates, max_actions) else panic("there are estimates")
+  pooled = pool_panel(experts) else panic("there are experts")
   table = chance_table(pooled)
   for package in packages + [0, 0x00ff, 0xff00, 0xffff] {
     expect table.chance_in(package)

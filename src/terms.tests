@@ -1,4 +1,4 @@
-import ./sheet { Estimate, Percent }
+import ./pooling { one_expert }
 
 const desert = Study {
   title: "Desert",
@@ -87,14 +87,10 @@ test "a new level and new costs replace the study's, and the other actions keep 
   expect Terms {}.applied_to(desert) == desert
 }
 
-fn one_expert(baseline: Percent, with_action: [Percent?]) -> Pooled? {
-  pooling.pool([Estimate { baseline, with_action: copy with_action }], 3)
-}
-
 // Fence saves the Bilby unless there's Burn, only Bait harms the parrot, and nobody knows the Moth.
 fn allowed(sent: Str) -> List<Package> {
   terms = json.decode<Terms>(sent)
-  species = [one_expert(60, [85, none, 40]), one_expert(80, [none, 50, none]), none]
+  species: List<Pooled?> = [one_expert(60, [85, none, 40]), one_expert(80, [none, 50, none]), none]
   terms.allowed_packages(terms.applied_to(desert), species)
 }
 
