@@ -5,7 +5,7 @@ import server/access_test { Customer }
 import server/request_search
 import server/scenarios { Reply, TestClient, anonymous, as_user, power_loss, start }
 import server/two_worlds
-import ./server_tests/steps { refusal, sign_up }
+import ./server_tests/steps { close, refusal, seat, sign_up }
 
 with scenarios
 
@@ -25,14 +25,6 @@ fn create_study(owner: TestClient, body: Str = desert) -> Text {
   "/studies/{owner.post("/studies", body).text_at("id")}"
 }
 
-// Signs someone up, and has `manager` give them a seat in the study.
-fn seat(manager: TestClient, path: Str, name: Str, role: Str) -> TestClient {
-  person = sign_up(name)
-  expect manager.put("{path}/people/{name}", json.object().put("role", role).finish()).status()
-    == 204
-  person
-}
-
 // `entries` is the inside of the JSON list.
 fn estimate(expert: TestClient, path: Str, entries: Str) -> Reply {
   expert.put("{path}/estimates", `{"estimates":[` + entries + "]}")
@@ -41,55 +33,6 @@ fn estimate(expert: TestClient, path: Str, entries: Str) -> Reply {
 const bilby = `{"species":"Bilby","baseline":20,"actions":{"Fencing":80}}`
 
 // ## Studies
-
-test "a member can create a study, and a stranger can't" {
-  with_server(() => {
-    expect sign_up("ann").post("/studies", desert).status() == 201
-    expect anonymous().post("/studies", desert).status() == 401
-  })
-}
-
-test "a study with a repeated name or a number out of range is refused" {
-  with_server(() => {
-    ann = sign_up("ann")
-    for (good, bad, expected) in [
-      (`"Moth"`, `"bilby "`, "400 repeated species[4]"),
-      (`"Weeding"`, `"FENCING"`, "400 repeated actions[2]"),
-      (`"Moth"`, `" "`, "400 bad_request species[4]"),
-      ("500", "-1", "400 bad_request actions[0].cost"),
-      ("70", "0", "400 bad_request secure_at"),
-      ("70", "0.7", "400 bad_request secure_at"),
-      ("70", "101", "400 bad_request secure_at"),
-    ] {
-      expect refusal(ann.post("/studies", desert.replace(good, bad))) == expected
-    }
-  })
-}
-
-fn numbered_study(action_count: Size, species_count: Size) -> Text {
-  actions = List.filled_by(action_count, at => `{"cost":1,"name":` + json.quote("{at}") + "}")
-  species = List.filled_by(species_count, at => json.quote("{at}"))
-  `{"title":"Sizes","secure_at":70,"actions":[`
-    + actions.join(",")
-    + `],"species":[`
-    + species.join(",")
-    + "]}"
-}
-
-test "a study has 1 to 16 actions, and 1 to 500 species" {
-  with_server(() => {
-    ann = sign_up("ann")
-    for count in [0, 17] {
-      expect refusal(ann.post("/studies", numbered_study(count, 1))) == "400 bad_request actions"
-    }
-
-    for count in [0, 501] {
-      expect refusal(ann.post("/studies", numbered_study(1, count))) == "400 bad_request species"
-    }
-
-    expect ann.post("/studies", numbered_study(16, 500)).status() == 201
-  })
-}
 
 test "a name that's pasted twice is a repeat, even if the copies differ in ways that don't show" {
   with_server(() => {
@@ -119,100 +62,6 @@ test "a name that shows nothing is refused as a blank one is" {
     }
 
     expect ann.post("/studies", desert.replace("Bilby", "Bil\u{ad}by")).status() == 201
-  })
-}
-
-test "a study is shown only to its people, and survives a power loss" {
-  with_server(() => {
-    (ann, bo) = (sign_up("ann"), sign_up("bo"))
-    path = create_study(ann)
-    power_loss()
-    start([])
-
-    shown = ann.get(path)
-    expect shown.text_at("your_role") == "owner" and shown.int_at("secure_at") == 70
-    expect shown.json_at("actions.1") == `{"name":"Baiting","cost":200}`
-    expect shown.text_at("species.4") == "Moth"
-    expect bo.get(path).status() == 404 and bo.get("/studies").int_at("studies.size") == 0
-  })
-}
-
-test "a member's studies are listed in pages" {
-  with_server(() => {
-    ann = sign_up("ann")
-    for title in ["A", "B", "C"] { _ = create_study(ann, desert.replace("Desert", title)) }
-    first = ann.get("/studies?limit=2")
-    second = ann.get("/studies?limit=2&from={first.text_at("next")}")
-    expect first.int_at("studies.size") == 2 and first.text_at("studies.0.title") == "A"
-    expect second.text_at("studies.0.title") == "C" and second.json_at("next") == "null"
-  })
-}
-
-test "a member owns at most 100 studies" {
-  with_server(() => {
-    ann = sign_up("ann")
-    for _ in 0..100 { expect ann.post("/studies", desert).status() == 201 }
-    expect ann.post("/studies", desert).status() == 409
-    expect ann.delete("/studies/{ann.get("/studies").text_at("studies.0.id")}").status() == 204
-    expect ann.post("/studies", desert).status() == 201
-  })
-}
-
-// ## People
-
-test "managers add and remove people, and experts can't" {
-  with_server(() => {
-    ann = sign_up("ann")
-    path = create_study(ann)
-    max = seat(ann, path, "max", "manager")
-    eve = seat(max, path, "eve", "expert")
-    expect eve.get(path).text_at("your_role") == "expert"
-      and eve.get(path).text_at("owner") == "ann"
-    expect eve.get("/studies").text_at("studies.0.title") == "Desert"
-    expect max.get("{path}/people").int_at("people.size") == 3
-    expect refusal(eve.get("{path}/people")) == "403 wrong_role"
-    expect refusal(eve.put("{path}/people/eve", `{"role":"manager"}`)) == "403 wrong_role"
-    expect refusal(eve.delete("{path}/people/max")) == "403 wrong_role"
-
-    expect max.delete("{path}/people/eve").status() == 204
-    expect eve.get(path).status() == 404
-    expect max.delete("{path}/people/eve").status() == 404
-  })
-}
-
-test "a person has one role, and the owner keeps theirs" {
-  with_server(() => {
-    ann = sign_up("ann")
-    path = create_study(ann)
-    max = seat(ann, path, "max", "manager")
-    expect ann.put("{path}/people/MAX", `{"role":"manager"}`).status() == 204
-    expect refusal(max.put("{path}/people/ann", `{"role":"expert"}`)) == "409 has_other_role"
-    expect refusal(max.put("{path}/people/max", `{"role":"owner"}`)) == "400 bad_request role"
-    expect refusal(max.delete("{path}/people/ann")) == "409 is_owner"
-    expect refusal(ann.put("{path}/people/nobody", `{"role":"expert"}`)) == "404 unknown_member"
-  })
-}
-
-test "a manager who isn't the owner can remove themself" {
-  with_server(() => {
-    ann = sign_up("ann")
-    path = create_study(ann)
-    max = seat(ann, path, "max", "manager")
-    expect max.delete("{path}/people/max").status() == 204
-    expect max.get(path).status() == 404
-  })
-}
-
-test "an expert who is removed and added again has no estimates" {
-  with_server(() => {
-    ann = sign_up("ann")
-    path = create_study(ann)
-    eve = seat(ann, path, "eve", "expert")
-    expect estimate(eve, path, `{"species":"Bilby","baseline":20}`).status() == 204
-    expect ann.delete("{path}/people/eve").status() == 204
-    expect ann.put("{path}/people/eve", `{"role":"expert"}`).status() == 204
-    expect eve.get("{path}/estimates").json_at("estimates") == "[]"
-    expect refusal(close(ann, path)) == "409 no_estimates"
   })
 }
 
@@ -402,8 +251,6 @@ fn estimated_study(ann: TestClient) -> (Text, TestClient) {
   (path, eve)
 }
 
-fn close(manager: TestClient, path: Str) -> Reply { manager.post("{path}/close", "") }
-
 test "closing finds the best package at each budget, and the species that none secures" {
   with_server(() => {
     ann = sign_up("ann")
@@ -509,30 +356,6 @@ test "an improvement is added to the baselines of those who skipped the action t
     expect plan.json_at("secured") == `[{"species":"Bilby","best_action":"Fence","chance":80.00}]`
     expect ann.get("{path}/results").json_at("cannot_be_secured")
       == `[{"species":"Quoll","best_chance":65.00,"actions_not_estimated":[]}]`
-  })
-}
-
-test "a removed expert's estimates aren't pooled" {
-  with_server(() => {
-    ann = sign_up("ann")
-    (path, _) = estimated_study(ann)
-    expect ann.delete("{path}/people/fay").status() == 204
-    _ = close(ann, path)
-    expect ann.get("{path}/results").json_at("not_estimated") == `["Parrot","Moth"]`
-  })
-}
-
-test "only its owner deletes a study, open or closed, and others are left alone" {
-  with_server(() => {
-    ann = sign_up("ann")
-    other = create_study(ann)
-    (path, eve) = estimated_study(ann)
-    max = seat(ann, path, "max", "manager")
-    if each(true, false) { _ = close(ann, path) }
-    expect refusal(max.delete(path)) == "403 wrong_role"
-    expect ann.delete(path).status() == 204
-    expect ann.get(path).status() == 404 and eve.get("/studies").int_at("studies.size") == 0
-    expect ann.get(other).status() == 200
   })
 }
 
