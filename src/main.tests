@@ -5,7 +5,7 @@ import server/access_test { Customer }
 import server/request_search
 import server/scenarios { Reply, TestClient, anonymous, as_user, power_loss, start }
 import server/two_worlds
-import ./server_tests/steps { close, refusal, seat, sign_up }
+import ./server_tests/steps { close, packages_of, propose, refusal, save_scenario, seat, sign_up }
 
 with scenarios
 
@@ -468,283 +468,6 @@ test "a baseline, a gain and a loss are added exactly" {
   })
 }
 
-// ## Scenarios
-
-// Its own packages are none, Burn, and Fence and Burn. Returns its path and its one expert.
-fn workshop(ann: TestClient) -> (Text, TestClient) {
-  body = `{"title":"Workshop","secure_at":70,`
-    + `"species":["Bilby","Quoll","Parrot","Skink","Wren","Moth"],"actions":[`
-    + `{"name":"Fence","cost":50},{"name":"Bait","cost":20},`
-    + `{"name":"Burn","cost":10},{"name":"Weed","cost":15}]}`
-  entries = [
-    `{"species":"Bilby","baseline":20,"actions":{"Fence":90,"Bait":75}}`,
-    `{"species":"Quoll","baseline":80,"actions":{"Fence":95,"Bait":50}}`,
-    `{"species":"Parrot","baseline":30,"actions":{"Burn":80,"Weed":70}}`,
-    `{"species":"Skink","baseline":60,"actions":{"Fence":85,"Burn":40}}`,
-    `{"species":"Wren","baseline":40,"actions":{"Burn":72,"Weed":65}}`,
-  ]
-  path = create_study(ann, body)
-  ida = seat(ann, path, "ida", "expert")
-  expect estimate(ida, path, entries.join(",")).status() == 204
-  expect close(ann, path).status() == 204
-  (path, ida)
-}
-
-// `terms` is the inside of a JSON object.
-fn propose(manager: TestClient, path: Str, terms: Str, title: Str = "What if") -> Reply {
-  comma = if terms.is_empty() { "" } else { "," }
-  manager.post("{path}/scenarios", `{"title":` + json.quote(title) + comma + terms + "}")
-}
-
-// Returns the new scenario's path.
-fn save_scenario(manager: TestClient, path: Str, terms: Str = "", title: Str = "What if") -> Text {
-  reply = propose(manager, path, terms, title)
-  expect reply.status() == 201
-  "{path}/scenarios/{reply.text_at("id")}"
-}
-
-fn scenario_titles(manager: TestClient, path: Str) -> List<Text> {
-  listing = manager.get("{path}/scenarios")
-  List.filled_by(listing.int_at("scenarios.size"), at => listing.text_at("scenarios.{at}.title"))
-}
-
-test "scenarios are listed oldest first, and deleting one leaves the others" {
-  with_server(() => {
-    ann = sign_up("ann")
-    (path, _) = workshop(ann)
-    expect ann.get("{path}/scenarios").body == `{"scenarios":[]}`
-    saved = ["C", "A", "B", "A"].map(title => save_scenario(ann, path, title: title))
-    expect "{path}/scenarios/{ann.get("{path}/scenarios").text_at("scenarios.1.id")}" == saved[1]
-    expect ann.delete(saved[1]).status() == 204 and ann.delete(saved[1]).status() == 404
-    power_loss()
-    start([])
-
-    expect scenario_titles(ann, path) == ["C", "B", "A"]
-    expect ann.delete(path).status() == 204 and ann.get("{path}/scenarios").status() == 404
-  })
-}
-
-fn pairs_of_fence_and_burn(count: Size) -> Text {
-  `"not_together":[` + List.filled<Text>(count, `["Fence","Burn"]`).join(",") + "]"
-}
-
-test "bad or impossible terms are refused, and nothing is saved" {
-  with_server(() => {
-    ann = sign_up("ann")
-    (path, _) = workshop(ann)
-    _ = save_scenario(ann, path, pairs_of_fence_and_burn(120))
-    listed = ann.get("{path}/scenarios").body
-    for (terms, expected) in [
-      (`"must_secure":["Skink","Wren"]`, "409 impossible"),
-      (`"must_secure":["Moth"]`, "409 impossible"),
-      (`"committed":["Bait"],"ruled_out":["Bait"]`, "409 impossible"),
-      (`"committed":["Bait"],"must_secure":["Quoll"]`, "409 impossible"),
-      (`"committed":["Dam"]`, "400 unknown_name committed[0]"),
-      (`"committed":"Bait"`, "400 bad_request committed"),
-      (`"ruled_out":["Burn","BURN"]`, "400 repeated ruled_out[1]"),
-      (`"costs":{"Fence":-1}`, "400 bad_request costs.Fence"),
-      (`"costs":{"Fence":100000000000001}`, "400 bad_request costs.Fence"),
-      (`"costs":{"Fence":null}`, "400 bad_request costs.Fence"),
-      (`"costs":{"Fence":1,"Fence":1}`, "400 bad_request costs.Fence"),
-      (`"secure_at":0`, "400 bad_request secure_at"),
-      (`"secure_at":101`, "400 bad_request secure_at"),
-      (`"not_together":[["Fence","Fence"]]`, "400 repeated not_together[0][1]"),
-      (`"not_together":[["Fence","Bait","Burn"]]`, "400 bad_request not_together[0]"),
-      (`"not_together":[["Fence"]]`, "400 bad_request not_together[0]"),
-      (`"must_secure":["Moth","Dodo"]`, "400 unknown_name must_secure[1]"),
-      (`"vetoed":["Burn"]`, "400 unknown_name vetoed"),
-    ] {
-      expect refusal(propose(ann, path, terms)) == expected
-    }
-
-    expect refusal(propose(ann, path, pairs_of_fence_and_burn(121)))
-      == "400 bad_request not_together"
-    for title in ["", "\u{200b}", "x".repeat(121)] {
-      expect refusal(propose(ann, path, "", title)) == "400 bad_request title"
-    }
-
-    expect refusal(ann.post("{path}/scenarios", `{}`)) == "400 bad_request title"
-    expect ann.get("{path}/scenarios").body == listed
-  })
-}
-
-test "a study holds 20 scenarios at a time, even if managers race for the last place" {
-  with_server(() => {
-    ann = sign_up("ann")
-    (path, _) = workshop(ann)
-    managers = [ann, seat(ann, path, "max", "manager")]
-    saved = List.filled_by(19, _ => save_scenario(ann, path))
-    statuses = simulate(
-      only: [],
-      () => tasks.map_index(2, turn => propose(managers[turn], path, "").status()),
-    )
-    expect statuses.sorted() == [201, 409] and scenario_titles(ann, path).size == 20
-
-    expect propose(ann, path, "").text_at("message").contains("20 scenarios")
-    expect refusal(propose(ann, path, `"must_secure":["Moth"]`)) == "409 impossible"
-    expect ann.delete(saved[0]).status() == 204 and propose(ann, path, "").status() == 201
-  })
-}
-
-// Its packages as the ticket writes them, as in "none 0/1, Fence and Burn 60/4".
-fn packages_of(summary: Reply) -> Text {
-  List
-    .filled_by(summary.int_at("packages.size"), at => {
-      step = "packages.{at}"
-      actions = List.filled_by(summary.int_at("{step}.actions.size"), action => {
-        summary.text_at("{step}.actions.{action}")
-      })
-
-      named = if actions.is_empty() { "none" } else { actions.join(" and ") }
-      "{named} {summary.int_at("{step}.cost")}/{summary.int_at("{step}.species_secured")}"
-    })
-    .join(", ")
-}
-
-// Runs a scene with the workshop's owner, and the path of a scenario that has these terms.
-fn with_scenario(terms: Str, scene: fn(TestClient, Str)) {
-  with_server(() => {
-    ann = sign_up("ann")
-    saved = save_scenario(ann, workshop(ann).0, terms)
-    expect ann.get(saved).json_at("not_estimated") == `["Moth"]`
-    scene(ann, saved)
-  })
-}
-
-test "a scenario with just a title has the study's own packages and plans" {
-  with_server(() => {
-    ann = sign_up("ann")
-    (path, _) = workshop(ann)
-    saved = save_scenario(ann, path)
-    results = ann.get("{path}/results")
-    expect packages_of(results) == "none 0/1, Burn 10/3, Fence and Burn 60/4"
-    expect ann.get(saved).body == `{"title":"What if","terms":{},` + results.body[1..]
-    expect ann.get("{saved}/best?budget=60").body
-      == ann.get("{path}/results/best?budget=60").body.trim_suffix("}")
-        + `,"gained":[],"given_up":[]}`
-    expect ann.get("{saved}/best{each("", "?budget=-1", "?budget=1.5")}").status() == 400
-  })
-}
-
-test "ruling an action out finds packages that the study didn't list" {
-  with_scenario(`"ruled_out":[" burn"]`, (ann, saved) => {
-    shown = ann.get(saved)
-    expect shown.json_at("terms") == `{"ruled_out":["Burn"]}`
-    expect packages_of(shown) == "none 0/1, Weed 15/2, Fence 50/3, Fence and Weed 65/4"
-    expect shown.json_at("cannot_be_secured")
-      == `[{"species":"Wren","best_chance":65.00,"actions_not_estimated":["Fence","Bait"]}]`
-    plan = ann.get("{saved}/best?budget=65")
-    expect plan.json_at("gained") == `["Skink"]` and plan.json_at("given_up") == `["Wren"]`
-  })
-}
-
-test "a committed action's cost and harm always count" {
-  with_scenario(`"committed":["Bait"]`, (ann, saved) => {
-    shown = ann.get(saved)
-    expect packages_of(shown) == "Bait 20/1, Bait and Burn 30/3"
-    expect shown.json_at("cannot_be_secured")
-      == `[{"species":"Quoll","best_chance":65.00,"actions_not_estimated":["Burn","Weed"]}]`
-    too_little = ann.get("{saved}/best?budget=19")
-    expect refusal(too_little) == "409 over_budget"
-    expect too_little.text_at("message") == "The cheapest allowed package costs 20."
-    plan = ann.get("{saved}/best?budget=20")
-    expect plan.json_at("not_secured.0")
-      == `{"species":"Quoll","best_action":null,"harmed_by":"Bait","chance":50.00}`
-    expect plan.json_at("gained") == `["Bilby"]`
-    expect plan.json_at("given_up") == `["Quoll","Parrot","Wren"]`
-  })
-}
-
-const new_quote = `"secure_at":65,"costs":{"Fence":5}`
-
-test "a scenario has its own level and costs, and keeps a pair apart" {
-  terms = new_quote + `,"not_together":[["Fence","Burn"]]`
-  with_scenario(terms, (ann, saved) => {
-    shown = ann.get(saved)
-    expect shown.json_at("terms") == "\{" + terms + "}" and shown.int_at("secure_at") == 65
-    expect packages_of(shown) == "none 0/1, Fence 5/3, Fence and Weed 20/5"
-    plan = ann.get("{saved}/best?budget=19")
-    expect plan.json_at("actions") == `["Fence"]` and plan.int_at("cost") == 5
-    expect plan.json_at("gained") == `["Bilby","Skink"]`
-    expect plan.json_at("given_up") == `["Parrot","Wren"]`
-  })
-}
-
-test "without the pair, its two actions are bought together" {
-  with_scenario(new_quote, (ann, saved) => {
-    expect packages_of(ann.get(saved)) == "none 0/1, Fence 5/3, Fence and Burn 15/5"
-  })
-}
-
-test "a species that must be secured outranks securing more" {
-  with_scenario(`"must_secure":["Skink"]`, (ann, saved) => {
-    shown = ann.get(saved)
-    expect packages_of(shown) == "Fence 50/3, Fence and Weed 65/4"
-    expect shown.json_at("cannot_be_secured")
-      == `[{"species":"Wren","best_chance":65.00,"actions_not_estimated":["Fence","Bait"]}]`
-    expect ann.get("{saved}/best?budget=60").json_at("actions") == `["Fence"]`
-    expect refusal(ann.get("{saved}/best?budget=49")) == "409 over_budget"
-  })
-}
-
-// Returns the refusals of the five routes.
-fn scenario_refusals(caller: TestClient, path: Str, id: Str) -> List<Text> {
-  [
-    propose(caller, path, ""),
-    caller.get("{path}/scenarios"),
-    caller.get("{path}/scenarios/{id}"),
-    caller.get("{path}/scenarios/{id}/best?budget=1"),
-    caller.delete("{path}/scenarios/{id}"),
-  ].map(reply => refusal(reply))
-}
-
-test "scenarios are only for a closed study's managers, and only under that study" {
-  with_server(() => {
-    (ann, bo) = (sign_up("ann"), sign_up("bo"))
-    (path, ida) = workshop(ann)
-    id = propose(ann, path, "").text_at("id")
-    for (caller, asked, expected) in [
-      (ida, path, "403 wrong_role"),
-      (bo, path, "404 not_found"),
-      (ann, create_study(ann), "409 still_open"),
-    ] {
-      expect refusal(caller.get("{asked}/results")) == expected
-      expect scenario_refusals(caller, asked, id) == List.filled<Text>(5, expected)
-    }
-
-    other = closed_study(ann, desert, [bilby])
-    for missing in ["{other}/scenarios/{id}", "{path}/scenarios/{id}0"] {
-      expect ann.get(missing).status() == 404 and ann.delete(missing).status() == 404
-      expect ann.get("{missing}/best?budget=1").status() == 404
-    }
-
-    expect scenario_titles(ann, path) == ["What if"] and scenario_titles(ann, other).is_empty()
-  })
-}
-
-test "a scenario outlasts its author, and changes neither the results nor another scenario" {
-  with_server(() => {
-    ann = sign_up("ann")
-    (path, _) = workshop(ann)
-    first = save_scenario(ann, path, `"ruled_out":["Burn"]`)
-    others = ["/results", "/results/best?budget=60", "/results/pooled", ""].map(end => path + end)
-      + [first, "{first}/best?budget=60"]
-    before = others.map(other => ann.get(other).body)
-
-    max = seat(ann, path, "max", "manager")
-    saved = save_scenario(max, path, new_quote)
-    shown = max.get(saved).body
-    expect ann.delete("{path}/people/max").status() == 204
-    power_loss()
-    start([])
-
-    expect ann.get(saved).body == shown and max.get(saved).status() == 404
-    expect others.map(other => ann.get(other).body) == before
-    expect ann.delete(saved).status() == 204 and ann.get(saved).status() == 404
-    expect others.map(other => ann.get(other).body) == before
-  })
-}
-
 // ## Estimates stay sealed after closing
 
 test "closing tells an expert nothing of another's estimates, or that they sent any" {
@@ -856,53 +579,6 @@ test "whatever fails, accepted estimates are counted and a closed study stays cl
     kept = gus.get("{path}/estimates").int_at("estimates.size")
     if sent.end is :status(204) { expect kept == 1 }
     expect ann.get("{path}/results").int_at("experts") == 2 + kept
-  })
-}
-
-test "whatever fails, a scenario that's retried is saved once and deleted once" {
-  with_server(() => {
-    ann = sign_up("ann")
-    (path, _) = workshop(ann)
-    doomed = save_scenario(ann, path, title: "Doomed")
-    (saver, deleter) =
-      (ann.with_header("idempotency-key", "saving"), ann.with_header("idempotency-key", "deleting"))
-    (sent, _) = simulate(() => (propose(saver, path, new_quote), deleter.delete(doomed)))
-
-    again = propose(saver, path, new_quote)
-    expect again.status() == 201 and deleter.delete(doomed).status() == 204
-    if sent.end is :status(201) { expect again.body == sent.body }
-    expect scenario_titles(ann, path) == ["What if"]
-  })
-}
-
-test "a retry gets its first reply, though its author or its study has gone" {
-  with_server(() => {
-    ann = sign_up("ann")
-    (path, _) = workshop(ann)
-    max = seat(ann, path, "max", "manager").with_header("idempotency-key", "saving")
-    first = propose(max, path, "")
-    expect refusal(propose(max, path, `"must_secure":["Moth"]`)) == "409 key_reused"
-    expect ann.delete(path + each("", "/people/max")).status() == 204
-    again = propose(max, path, "")
-    expect again.status() == 201 and again.body == first.body
-  })
-}
-
-test "a scenario that races with its study's deletion or its author's removal is saved or refused" {
-  with_server(() => {
-    ann = sign_up("ann")
-    (path, _) = workshop(ann)
-    max = seat(ann, path, "max", "manager")
-    doomed = path + each("", "/people/max")
-    statuses = simulate(only: [], () => tasks.map_index(2, turn => {
-      if turn == 0 { propose(max, path, "").status() } else { ann.delete(doomed).status() }
-    }))
-
-    // The store's rules would refuse a deletion that left a scenario behind.
-    expect statuses[0] is 201 | 404 and statuses[1] == 204
-    if doomed != path {
-      expect scenario_titles(ann, path).is_empty() == (statuses[0] == 404)
-    }
   })
 }
 
@@ -1098,19 +774,6 @@ test "a free action is included just if it raises the total" {
       + `"actions":[{"name":"Signs","cost":0},{"name":"Patrol","cost":0}]}`
     entry = `{"species":"Bilby","baseline":20,"actions":{"Signs":20,"Patrol":30}}`
     expect packages_of(ann.get("{closed_study(ann, body, [entry])}/results")) == "Patrol 0/0"
-  })
-}
-
-test "a scenario's terms can force a useless free action, and shut out a useful one" {
-  with_server(() => {
-    ann = sign_up("ann")
-    body = `{"title":"Free","secure_at":70,"species":["Bilby"],"actions":[`
-      + `{"name":"Signs","cost":0},{"name":"Patrol","cost":0},{"name":"Fence","cost":10}]}`
-    entry = `{"species":"Bilby","baseline":20,"actions":{"Signs":20,"Patrol":30,"Fence":90}}`
-    path = closed_study(ann, body, [entry])
-    expect packages_of(ann.get("{path}/results")) == "Patrol 0/0, Fence 10/1"
-    saved = save_scenario(ann, path, `"committed":["Signs"],"not_together":[["Signs","Patrol"]]`)
-    expect packages_of(ann.get(saved)) == "Signs 0/0, Signs and Fence 10/1"
   })
 }
 

@@ -11,6 +11,21 @@ pub fn refusal(reply: Reply) -> Text {
   "{reply.status()} {reply.text_at("error")}{field}"
 }
 
+// Each package's actions, cost and count of species, as in "none 0/1, Fence and Burn 60/4".
+pub fn packages_of(summary: Reply) -> Text {
+  List
+    .filled_by(summary.int_at("packages.size"), at => {
+      step = "packages.{at}"
+      actions = List.filled_by(summary.int_at("{step}.actions.size"), action => {
+        summary.text_at("{step}.actions.{action}")
+      })
+
+      named = if actions.is_empty() { "none" } else { actions.join(" and ") }
+      "{named} {summary.int_at("{step}.cost")}/{summary.int_at("{step}.species_secured")}"
+    })
+    .join(", ")
+}
+
 // ## Members and studies
 
 pub fn sign_up(name: Str) -> TestClient {
@@ -56,4 +71,35 @@ pub fn open_study(
   }
 
   (path, experts)
+}
+
+// The same, and then closes it.
+pub fn closed_study(
+  owner: TestClient,
+  study: SentStudy,
+  sheets: [List<SentEntry>],
+) -> (Text, List<TestClient>) {
+  (path, experts) = open_study(owner, study, sheets)
+  expect close(owner, path).status() == 204
+  (path, experts)
+}
+
+// ## Scenarios
+
+// `terms` is the inside of a JSON object.
+pub fn propose(manager: TestClient, path: Str, terms: Str, title: Str = "What if") -> Reply {
+  comma = if terms.is_empty() { "" } else { "," }
+  manager.post("{path}/scenarios", `{"title":` + json.quote(title) + comma + terms + "}")
+}
+
+// Returns the new scenario's path.
+pub fn save_scenario(
+  manager: TestClient,
+  path: Str,
+  terms: Str = "",
+  title: Str = "What if",
+) -> Text {
+  reply = propose(manager, path, terms, title)
+  expect reply.status() == 201
+  "{path}/scenarios/{reply.text_at("id")}"
 }
