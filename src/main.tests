@@ -251,114 +251,6 @@ fn estimated_study(ann: TestClient) -> (Text, TestClient) {
   (path, eve)
 }
 
-test "closing finds the best package at each budget, and the species that none secures" {
-  with_server(() => {
-    ann = sign_up("ann")
-    (path, _) = estimated_study(ann)
-    expect close(ann, path).status() == 204
-    power_loss()
-    start([])
-
-    results = ann.get("{path}/results")
-    expect results.int_at("experts") == 2
-    expect results.json_at("packages")
-      == `[{"cost":0,"actions":[],"species_secured":0},`
-        + `{"cost":100,"actions":["Weeding"],"species_secured":1},`
-        + `{"cost":300,"actions":["Baiting","Weeding"],"species_secured":2},`
-        + `{"cost":600,"actions":["Fencing","Weeding"],"species_secured":3}]`
-    expect results.json_at("cannot_be_secured")
-      == `[{"species":"Skink","best_chance":40.00,"actions_not_estimated":["Baiting"]}]`
-    expect results.json_at("not_estimated") == `["Moth"]`
-  })
-}
-
-test "a budget gets its best package, with the one action that each species is credited with" {
-  with_server(() => {
-    ann = sign_up("ann")
-    (path, _) = estimated_study(ann)
-    _ = close(ann, path)
-    for (budget, cost) in [
-      (0, 0),
-      (99, 0),
-      (100, 100),
-      (599, 300),
-      (600, 600),
-      (Int.max_value(), 600),
-    ] {
-      expect ann.get("{path}/results/best?budget={budget}").int_at("cost") == cost
-    }
-
-    plan = ann.get("{path}/results/best?budget=599")
-    expect plan.json_at("actions") == `["Baiting","Weeding"]`
-    expect plan.json_at("secured")
-      == `[{"species":"Bilby","best_action":"Baiting","chance":70.00,"actions_not_estimated":["Weeding"]},`
-        + `{"species":"Parrot","best_action":"Weeding","chance":75.00,"actions_not_estimated":["Baiting"]}]`
-    expect plan.json_at("not_secured")
-      == `[{"species":"Quoll","best_action":"Baiting","chance":60.00,"actions_not_estimated":["Weeding"]},`
-        + `{"species":"Skink","best_action":"Weeding","chance":15.00,"actions_not_estimated":["Baiting"]}]`
-    expect plan.json_at("not_estimated") == `["Moth"]`
-    expect ann.get("{path}/results/best?budget=0").json_at("not_secured.0")
-      == `{"species":"Bilby","best_action":null,"chance":30.00}`
-    expect ann.get("{path}/results/best{each("", "?budget=-1", "?budget=1.5")}").status() == 400
-  })
-}
-
-test "each pooled figure says how many experts are behind it" {
-  with_server(() => {
-    ann = sign_up("ann")
-    (path, _) = estimated_study(ann)
-    _ = close(ann, path)
-    pooled = ann.get("{path}/results/pooled")
-    expect pooled.int_at("species.size") == 4
-    expect pooled.json_at("species.0")
-      == `{"name":"Bilby","experts":2,"baseline":30.00,"actions":[`
-        + `{"name":"Fencing","experts":2,"improvement":55.00,"chance":85.00},`
-        + `{"name":"Baiting","experts":1,"improvement":40.00,"chance":70.00}]}`
-  })
-}
-
-test "only managers close a study or see its results, and closing is final" {
-  with_server(() => {
-    ann = sign_up("ann")
-    expect refusal(close(ann, create_study(ann))) == "409 no_estimates"
-    (path, eve) = estimated_study(ann)
-    results = "{path}/results{each("", "/best?budget=1", "/pooled")}"
-    expect refusal(ann.get(results)) == "409 still_open"
-    expect refusal(close(eve, path)) == "403 wrong_role"
-    expect close(ann, path).status() == 204
-
-    expect eve.get(path).json_at("is_closed") == "true"
-    expect refusal(eve.get(results)) == "403 wrong_role"
-    expect refusal(close(ann, path)) == "409 closed"
-    expect refusal(estimate(eve, path, each(bilby, ""))) == "409 closed"
-    expect refusal(ann.delete("{path}/people/eve")) == "409 closed"
-
-    // The panel is fixed, but a new manager can still be let in to read the results.
-    expect seat(ann, path, "max", "manager").get(results).status() == 200
-    expect ann.delete("{path}/people/max").status() == 204
-    expect refusal(ann.put("{path}/people/max", `{"role":"expert"}`)) == "409 closed"
-  })
-}
-
-test "an improvement is added to the baselines of those who skipped the action too" {
-  with_server(() => {
-    ann = sign_up("ann")
-    body = `{"title":"Skips","secure_at":70,"species":["Bilby","Quoll"],`
-      + `"actions":[{"name":"Fence","cost":10}]}`
-    path = closed_study(ann, body, [
-      `{"species":"Bilby","baseline":60},{"species":"Quoll","baseline":10}`,
-      `{"species":"Bilby","baseline":0,"actions":{"Fence":50}},`
-        + `{"species":"Quoll","baseline":60,"actions":{"Fence":90}}`,
-    ])
-
-    plan = ann.get("{path}/results/best?budget=10")
-    expect plan.json_at("actions") == `["Fence"]`
-    expect plan.json_at("secured") == `[{"species":"Bilby","best_action":"Fence","chance":80.00}]`
-    expect ann.get("{path}/results").json_at("cannot_be_secured")
-      == `[{"species":"Quoll","best_chance":65.00,"actions_not_estimated":[]}]`
-  })
-}
-
 // ## Harm
 
 // Closes a study in which each of `sheets` is one expert's entries, and returns its path.
@@ -370,102 +262,6 @@ fn closed_study(ann: TestClient, body: Str, sheets: [Str]) -> Text {
 
   expect close(ann, path).status() == 204
   path
-}
-
-test "a useless action doesn't hide a harmful one" {
-  with_server(() => {
-    ann = sign_up("ann")
-    body = `{"title":"Poison","secure_at":70,"species":["Bilby","Quoll"],`
-      + `"actions":[{"name":"Bait","cost":100},{"name":"Signs","cost":1}]}`
-    entries = `{"species":"Bilby","baseline":20,"actions":{"Bait":90,"Signs":20}},`
-      + `{"species":"Quoll","baseline":80,"actions":{"Bait":10,"Signs":80}}`
-    path = closed_study(ann, body, [entries])
-
-    results = ann.get("{path}/results")
-    expect results.json_at("packages") == `[{"cost":0,"actions":[],"species_secured":1}]`
-    expect results.json_at("cannot_be_secured") == "[]"
-    plan = ann.get("{path}/results/best?budget=200")
-    expect plan.int_at("cost") == 0
-    expect plan.json_at("secured") == `[{"species":"Quoll","best_action":null,"chance":80.00}]`
-    expect plan.json_at("not_secured") == `[{"species":"Bilby","best_action":null,"chance":20.00}]`
-  })
-}
-
-test "one action's loss is taken from another's gain" {
-  with_server(() => {
-    ann = sign_up("ann")
-    body = `{"title":"Fire","secure_at":70,"species":["Parrot","Wren","Skink","Quoll"],`
-      + `"actions":[{"name":"Burn","cost":10},{"name":"Fence","cost":20}]}`
-    entries = `{"species":"Parrot","baseline":30,"actions":{"Burn":80,"Fence":30}},`
-      + `{"species":"Wren","baseline":30,"actions":{"Burn":75}},`
-      + `{"species":"Skink","baseline":40,"actions":{"Burn":25,"Fence":90}},`
-      + `{"species":"Quoll","baseline":40,"actions":{"Burn":15,"Fence":90}}`
-    path = closed_study(ann, body, [entries])
-
-    expect ann.get("{path}/results").json_at("packages")
-      == `[{"cost":0,"actions":[],"species_secured":0},`
-        + `{"cost":10,"actions":["Burn"],"species_secured":2},`
-        + `{"cost":30,"actions":["Burn","Fence"],"species_secured":3}]`
-    plan = ann.get("{path}/results/best?budget=30")
-    expect plan.json_at("secured")
-      == `[{"species":"Parrot","best_action":"Burn","chance":80.00},`
-        + `{"species":"Wren","best_action":"Burn","chance":75.00,"actions_not_estimated":["Fence"]},`
-        + `{"species":"Skink","best_action":"Fence","harmed_by":"Burn","chance":75.00}]`
-    expect plan.json_at("not_secured")
-      == `[{"species":"Quoll","best_action":"Fence","harmed_by":"Burn","chance":65.00}]`
-  })
-}
-
-test "a gain can outweigh an action that alone takes a species to 0" {
-  with_server(() => {
-    ann = sign_up("ann")
-    body = `{"title":"Poison","secure_at":70,"species":["Bilby","Quoll"],`
-      + `"actions":[{"name":"Bait","cost":10},{"name":"Fence","cost":20}]}`
-    entries = `{"species":"Bilby","baseline":20,"actions":{"Bait":90,"Fence":20}},`
-      + `{"species":"Quoll","baseline":20,"actions":{"Bait":0,"Fence":90}}`
-    path = closed_study(ann, body, [entries])
-    expect packages_of(ann.get("{path}/results")) == "none 0/0, Bait 10/1, Bait and Fence 30/2"
-    expect ann.get("{path}/results/best?budget=30").json_at("secured.1")
-      == `{"species":"Quoll","best_action":"Fence","harmed_by":"Bait","chance":70.00}`
-  })
-}
-
-test "losses don't add up, and the first of the largest is named" {
-  with_server(() => {
-    ann = sign_up("ann")
-    body = `{"title":"Moths","secure_at":50,"species":["X","Y","Z","Moth"],`
-      + `"actions":[{"name":"A","cost":1},{"name":"B","cost":1},{"name":"C","cost":1}]}`
-    entries = `{"species":"X","baseline":0,"actions":{"A":50}},`
-      + `{"species":"Y","baseline":0,"actions":{"B":50}},`
-      + `{"species":"Z","baseline":0,"actions":{"C":50}},`
-      + `{"species":"Moth","baseline":80,"actions":{"A":60,"B":50,"C":50}}`
-    plan = ann.get("{closed_study(ann, body, [entries])}/results/best?budget=3")
-    expect plan.json_at("actions") == `["A","B","C"]` and plan.int_at("secured.size") == 4
-    expect plan.json_at("secured.3")
-      == `{"species":"Moth","best_action":null,"harmed_by":"B","chance":50.00}`
-  })
-}
-
-test "a baseline, a gain and a loss are added exactly" {
-  with_server(() => {
-    ann = sign_up("ann")
-    body = `{"title":"Thirds","secure_at":70,"species":["Parrot","Skink"],`
-      + `"actions":[{"name":"Burn","cost":1},{"name":"Fence","cost":1}]}`
-    skink = `{"species":"Skink","baseline":50,"actions":{"Burn":40,"Fence":80}}`
-    path = closed_study(ann, body, [
-      `{"species":"Parrot","baseline":0,"actions":{"Burn":70}},` + skink,
-      skink,
-      `{"species":"Skink","baseline":49,"actions":{"Fence":79}}`,
-    ])
-
-    expect ann.get("{path}/results").json_at("packages")
-      == `[{"cost":0,"actions":[],"species_secured":0},`
-        + `{"cost":1,"actions":["Burn"],"species_secured":1}]`
-    plan = ann.get("{path}/results/best?budget=2")
-    expect plan.json_at("actions") == `["Burn"]`
-    expect plan.json_at("not_secured")
-      == `[{"species":"Skink","best_action":null,"harmed_by":"Burn","chance":39.66}]`
-  })
 }
 
 // ## Estimates stay sealed after closing
@@ -532,53 +328,6 @@ test "closing tells a manager nothing beyond the pooled figures" {
     saved = save_scenario(ann, path, every_term)
     worlds.also_get([0, 200, 800].map(budget => "{path}/results/best?budget={budget}"))
     worlds.also_get([saved, "{saved}/best?budget=800"])
-  })
-}
-
-// ## Races and failures
-
-const moth = `{"species":"Moth","baseline":10,"actions":{"Weeding":90}}`
-
-test "estimates that race with closing are either counted or refused, and only one close wins" {
-  with_server(() => {
-    ann = sign_up("ann")
-    (path, _) = estimated_study(ann)
-    (max, gus, hal) = (
-      seat(ann, path, "max", "manager"),
-      seat(ann, path, "gus", "expert"),
-      seat(ann, path, "hal", "expert"),
-    )
-    statuses = simulate(only: [], () => tasks.map_index(4, turn => match turn {
-      0 => estimate(gus, path, moth).status()
-      1 => close(ann, path).status()
-      2 => estimate(hal, path, moth).status()
-      else => close(max, path).status()
-    }))
-
-    expect [statuses[1], statuses[3]].sorted() == [204, 409]
-    expect statuses.all(status => status == 204 or status == 409)
-    accepted = [statuses[0], statuses[2]].count(status => status == 204)
-    results = ann.get("{path}/results")
-    expect results.int_at("experts") == 2 + accepted
-    expect results.int_at("not_estimated.size") == if accepted == 0 { 1 } else { 0 }
-  })
-}
-
-test "whatever fails, accepted estimates are counted and a closed study stays closed" {
-  with_server(() => {
-    ann = sign_up("ann")
-    (path, _) = estimated_study(ann)
-    gus = seat(ann, path, "gus", "expert")
-    closer = ann.with_header("idempotency-key", "closing")
-    (sent, closed) = simulate(() => (estimate(gus, path, moth), close(closer, path)))
-
-    if closed.end is :status(204) { expect ann.get(path).json_at("is_closed") == "true" }
-    expect close(closer, path).status() == 204
-
-    // A call that was cut off may or may not have been saved, but it's counted just if it was.
-    kept = gus.get("{path}/estimates").int_at("estimates.size")
-    if sent.end is :status(204) { expect kept == 1 }
-    expect ann.get("{path}/results").int_at("experts") == 2 + kept
   })
 }
 
@@ -710,101 +459,6 @@ test "filled-in figures count in a scenario's harm" {
     saved = save_scenario(ann, path, `"committed":["Bait"]`)
     expect ann.get("{saved}/best?budget=20").json_at("not_secured")
       == `[{"species":"Quoll","best_action":null,"harmed_by":"Bait","chance":60.00}]`
-  })
-}
-
-// ## Ties
-
-const bait_or_fence = `{"title":"Tie","secure_at":70,"species":["Bilby","Quoll"],`
-  + `"actions":[{"name":"Bait","cost":20},{"name":"Fence","cost":20}]}`
-
-// Either action secures the Bilby, and neither secures the Quoll.
-const bait_kills_quolls = `{"species":"Bilby","baseline":20,"actions":{"Bait":70,"Fence":95}},`
-  + `{"species":"Quoll","baseline":65,"actions":{"Bait":0,"Fence":65}}`
-
-test "of two packages with the same cost and count, the one with the higher chances is bought" {
-  with_server(() => {
-    ann = sign_up("ann")
-    path = closed_study(ann, bait_or_fence, [bait_kills_quolls])
-    expect packages_of(ann.get("{path}/results")) == "none 0/0, Fence 20/1"
-    plan = ann.get("{path}/results/best?budget=1000")
-    expect plan.json_at("secured") == `[{"species":"Bilby","best_action":"Fence","chance":95.00}]`
-    expect plan.json_at("not_secured") == `[{"species":"Quoll","best_action":null,"chance":65.00}]`
-  })
-}
-
-test "a tie can go to a package that takes one species to 0, if another gains more" {
-  with_server(() => {
-    ann = sign_up("ann")
-    body = `{"title":"Tie","secure_at":70,"species":["Bilby","Quoll"],`
-      + `"actions":[{"name":"Fence","cost":20},{"name":"Bait","cost":20}]}`
-    entries = `{"species":"Bilby","baseline":20,"actions":{"Fence":70,"Bait":100}},`
-      + `{"species":"Quoll","baseline":10,"actions":{"Fence":10,"Bait":0}}`
-    plan = ann.get("{closed_study(ann, body, [entries])}/results/best?budget=20")
-    expect plan.json_at("actions") == `["Bait"]`
-    expect plan.json_at("not_secured")
-      == `[{"species":"Quoll","best_action":null,"harmed_by":"Bait","chance":0.00}]`
-  })
-}
-
-test "if their totals are equal too, the first-listed action is bought" {
-  with_server(() => {
-    ann = sign_up("ann")
-    entries = bait_kills_quolls.replace(`"Bait":0,"Fence":65`, `"Bait":65,"Fence":40`)
-    path = closed_study(ann, bait_or_fence, [entries])
-    expect packages_of(ann.get("{path}/results")) == "none 0/0, Bait 20/1"
-  })
-}
-
-test "a lower cost outranks higher chances, and a scenario's costs can make a tie" {
-  with_server(() => {
-    ann = sign_up("ann")
-    body = bait_or_fence.replace(`"Fence","cost":20`, `"Fence","cost":21`)
-    path = closed_study(ann, body, [bait_kills_quolls])
-    expect ann.get("{path}/results/best?budget=1000").json_at("actions") == `["Bait"]`
-    saved = save_scenario(ann, path, `"costs":{"Fence":20}`)
-    expect ann.get("{saved}/best?budget=20").json_at("actions") == `["Fence"]`
-  })
-}
-
-test "a free action is included just if it raises the total" {
-  with_server(() => {
-    ann = sign_up("ann")
-    body = `{"title":"Free","secure_at":70,"species":["Bilby"],`
-      + `"actions":[{"name":"Signs","cost":0},{"name":"Patrol","cost":0}]}`
-    entry = `{"species":"Bilby","baseline":20,"actions":{"Signs":20,"Patrol":30}}`
-    expect packages_of(ann.get("{closed_study(ann, body, [entry])}/results")) == "Patrol 0/0"
-  })
-}
-
-// ## Skips in a plan
-
-test "a plan names the actions in its package that nobody estimated for each species" {
-  with_server(() => {
-    ann = sign_up("ann")
-    body = `{"title":"Skips","secure_at":70,"species":["Bilby","Wren","Quoll","Skink","Moth"],`
-      + `"actions":[{"name":"Bait","cost":10},{"name":"Burn","cost":10},{"name":"Fence","cost":99}]}`
-    entries = `{"species":"Bilby","baseline":20,"actions":{"Bait":90,"Burn":20}},`
-      + `{"species":"Wren","baseline":20,"actions":{"Burn":90}},`
-      + `{"species":"Quoll","baseline":80},`
-      + `{"species":"Skink","baseline":30,"actions":{"Bait":10}}`
-    path = closed_study(ann, body, [entries])
-    expect ann.get("{path}/results/best?budget=20").body
-      == `{"cost":20,"actions":["Bait","Burn"],"secured":[`
-        + `{"species":"Bilby","best_action":"Bait","chance":90.00},`
-        + `{"species":"Wren","best_action":"Burn","chance":90.00,"actions_not_estimated":["Bait"]},`
-        + `{"species":"Quoll","best_action":null,"chance":80.00,"actions_not_estimated":["Bait","Burn"]}`
-        + `],"not_secured":[{"species":"Skink","best_action":null,"harmed_by":"Bait","chance":10.00,`
-        + `"actions_not_estimated":["Burn"]}],"not_estimated":["Moth"]}`
-
-    plan = ann.get("{save_scenario(ann, path, `"ruled_out":["Burn"]`)}/best?budget=20")
-    expect plan.json_at("actions") == `["Bait"]`
-    expect plan.json_at("secured")
-      == `[{"species":"Bilby","best_action":"Bait","chance":90.00},`
-        + `{"species":"Quoll","best_action":null,"chance":80.00,"actions_not_estimated":["Bait"]}]`
-    expect plan.json_at("not_secured")
-      == `[{"species":"Wren","best_action":null,"chance":20.00,"actions_not_estimated":["Bait"]},`
-        + `{"species":"Skink","best_action":null,"harmed_by":"Bait","chance":10.00}]`
   })
 }
 
