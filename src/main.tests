@@ -67,21 +67,6 @@ test "a name that shows nothing is refused as a blank one is" {
 
 // ## Estimates
 
-test "an expert rereads just what they sent, and a zero isn't a skip" {
-  with_server(() => {
-    ann = sign_up("ann")
-    path = create_study(ann)
-    (eve, fay) = (seat(ann, path, "eve", "expert"), seat(ann, path, "fay", "expert"))
-    sent = `{"species":"quoll","baseline":0,"actions":{"weeding":0,"Fencing":null}}`
-    expect estimate(eve, path, sent).status() == 204
-    expect eve.get("{path}/estimates").json_at("estimates")
-      == `[{"species":"Quoll","baseline":0,"actions":{"Weeding":0}}]`
-    expect fay.get("{path}/estimates").json_at("estimates") == "[]"
-    expect refusal(ann.get("{path}/estimates")) == "403 wrong_role"
-    expect refusal(estimate(ann, path, bilby)) == "403 wrong_role"
-  })
-}
-
 test "an expert can type a name that was pasted into the study" {
   with_server(() => {
     ann = sign_up("ann")
@@ -90,117 +75,6 @@ test "an expert can type a name that was pasted into the study" {
     eve = seat(ann, path, "eve", "expert")
     expect estimate(eve, path, bilby.replace("Fencing", "Fox fencing")).status() == 204
     expect eve.get("{path}/estimates").text_at("estimates.0.species") == "\u{feff}Bilby"
-  })
-}
-
-test "new estimates replace the old ones, and an empty list withdraws them" {
-  with_server(() => {
-    ann = sign_up("ann")
-    path = create_study(ann)
-    eve = seat(ann, path, "eve", "expert")
-    _ = estimate(eve, path, `{"species":"Quoll","baseline":5}`)
-    _ = estimate(eve, path, bilby)
-    expect eve.get("{path}/estimates").json_at("estimates") == "[{bilby}]"
-    expect ann.get("{path}/people").json_at("people.1.has_estimated") == "true"
-
-    expect estimate(eve, path, "").status() == 204
-    expect ann.get("{path}/people").json_at("people.1.has_estimated") == "false"
-  })
-}
-
-test "retrying earlier estimates under their key doesn't undo a correction" {
-  with_server(() => {
-    ann = sign_up("ann")
-    path = create_study(ann)
-    eve = seat(ann, path, "eve", "expert")
-    for (key, baseline) in [("first", 20), ("second", 55), ("first", 20)] {
-      sent = bilby.replace("20", "{baseline}")
-      expect estimate(eve.with_header("idempotency-key", key), path, sent).status() == 204
-    }
-
-    expect eve.get("{path}/estimates").int_at("estimates.0.baseline") == 55
-  })
-}
-
-test "bad estimates are refused whole, and the earlier ones stay" {
-  with_server(() => {
-    ann = sign_up("ann")
-    path = create_study(ann)
-    eve = seat(ann, path, "eve", "expert")
-    _ = estimate(eve, path, bilby)
-    for (bad, code, field) in [
-      (`{"species":"Moth","actions":{"Fencing":80}}`, "bad_request", "baseline"),
-      (`{"species":"Moth","baseline":null}`, "bad_request", "baseline"),
-      (`{"species":"Moth","baseline":101}`, "bad_request", "baseline"),
-      (`{"species":"Moth","baseline":0.7}`, "bad_request", "baseline"),
-      (
-        `{"species":"Moth","baseline":1,"actions":{"Fencing":-1}}`,
-        "bad_request",
-        "actions.Fencing",
-      ),
-      (`{"species":"Moth","baseline":1,"actions":{"Fire":2}}`, "unknown_name", "actions.Fire"),
-      (
-        `{"species":"Moth","baseline":1,"actions":{"Fencing":2,"fencing":3}}`,
-        "repeated",
-        "actions.fencing",
-      ),
-      (
-        `{"species":"Moth","baseline":1,"actions":{"Fencing":2,"Fencing":3}}`,
-        "bad_request",
-        "actions.Fencing",
-      ),
-      (`{"species":"Dodo","baseline":1}`, "unknown_name", "species"),
-      (`{"species":"QUOLL","baseline":1}`, "repeated", "species"),
-    ] {
-      reply = estimate(eve, path, `{"species":"Quoll","baseline":5},` + bad)
-      expect refusal(reply) == "400 {code} estimates[1].{field}"
-    }
-
-    long_name = estimate(eve, path, bilby.replace("Fencing", "x".repeat(121)))
-    expect long_name.status() == 400 and long_name.text_at("error") == "bad_request"
-    expect eve.get("{path}/estimates").json_at("estimates") == "[{bilby}]"
-  })
-}
-
-test "an expert whose chance is out of range is told the true range" {
-  with_server(() => {
-    ann = sign_up("ann")
-    path = create_study(ann)
-    eve = seat(ann, path, "eve", "expert")
-    expect estimate(eve, path, bilby.replace("80", "800")).text_at("message")
-      == "estimates[0].actions.Fencing: must be 0 to 100"
-  })
-}
-
-test "a number is accepted at each end of its range, and is refused with that range beyond them" {
-  with_server(() => {
-    ann = sign_up("ann")
-    path = create_study(ann)
-    eve = seat(ann, path, "eve", "expert")
-    for (field, low, high) in [
-      ("secure_at", 1, 100),
-      ("cost", 0, 100_000_000_000_000),
-      ("baseline", 0, 100),
-      ("Fencing", 0, 100),
-      ("limit", 1, 200),
-    ] {
-      for number in [Int.min_value(), low - 1, low, high, high + 1, high * 10, Int.max_value()] {
-        reply = match field {
-          "secure_at" => ann.post("/studies", desert.replace("70", "{number}"))
-          "cost" => ann.post("/studies", desert.replace("500", "{number}"))
-          "baseline" => estimate(eve, path, bilby.replace("20", "{number}"))
-          "Fencing" => estimate(eve, path, bilby.replace("80", "{number}"))
-          else => ann.get("/studies?limit={number}")
-        }
-
-        if low <= number <= high {
-          expect reply.status() < 300
-        } else {
-          expect reply.status() == 400 and reply.text_at("field").ends_with(field)
-          expect reply.text_at("message").cut_text("must be ").1 == "{low} to {high}"
-        }
-      }
-    }
   })
 }
 
@@ -333,133 +207,12 @@ test "closing tells a manager nothing beyond the pooled figures" {
 
 // ## Saying that the other actions make no difference
 
-const three_actions = `{"title":"Plains","secure_at":70,"species":["Bilby","Quoll"],"actions":[`
-  + `{"name":"Fence","cost":50},{"name":"Bait","cost":20},{"name":"Burn","cost":10}]}`
-
 const fenced_bilby = `{"species":"Bilby","baseline":20,"actions":{"Fence":90}}`
-
-// Adds the field to an entry. `value` is written as JSON.
-fn with_no_effect(entry: Str, value: Str = "true") -> Text {
-  entry.trim_suffix("}") + `,"others_no_effect":` + value + "}"
-}
-
-// Runs a scene with an expert in a new study of three actions, and that study's path.
-fn with_expert(scene: fn(TestClient, Str)) {
-  with_server(() => {
-    ann = sign_up("ann")
-    path = create_study(ann, three_actions)
-    scene(seat(ann, path, "eve", "expert"), path)
-  })
-}
 
 // Sends the entries, and returns those that are then read back.
 fn read_back(expert: TestClient, path: Str, entries: Str) -> Text {
   expect estimate(expert, path, entries).status() == 204
   expert.get("{path}/estimates").json_at("estimates")
-}
-
-test "filled-in figures are read back written out, and sending that reply changes nothing" {
-  with_expert((eve, path) => {
-    expect estimate(eve, path, with_no_effect(fenced_bilby)).status() == 204
-    shown = eve.get("{path}/estimates").body
-    expect shown
-      == `{"estimates":[{"species":"Bilby","baseline":20,"actions":{"Fence":90,"Bait":20,"Burn":20}}]}`
-    expect eve.put("{path}/estimates", shown).status() == 204
-    expect eve.get("{path}/estimates").body == shown
-  })
-}
-
-test "others_no_effect needs no actions, and applies to its own entry alone" {
-  with_expert((eve, path) => {
-    quoll = with_no_effect(`{"species":"Quoll","baseline":80}`)
-    for other in [with_no_effect(fenced_bilby, "false"), fenced_bilby] {
-      expect read_back(eve, path, "{quoll},{other}")
-        == "[{fenced_bilby},"
-          + `{"species":"Quoll","baseline":80,"actions":{"Fence":80,"Bait":80,"Burn":80}}]`
-    }
-  })
-}
-
-test "a typed figure isn't filled in over, even if it's zero or its name is spelled another way" {
-  with_expert((eve, path) => {
-    sent = with_no_effect(`{"species":"Bilby","baseline":20,"actions":{" fence":90,"BAIT":0}}`)
-    expect read_back(eve, path, sent)
-      == `[{"species":"Bilby","baseline":20,"actions":{"Fence":90,"Bait":0,"Burn":20}}]`
-  })
-}
-
-test "an action that's sent as null is still a skip, and isn't filled in" {
-  with_expert((eve, path) => {
-    sent = with_no_effect(`{"species":"Bilby","baseline":20,"actions":{"Fence":90,"bait":null}}`)
-    expect read_back(eve, path, sent)
-      == `[{"species":"Bilby","baseline":20,"actions":{"Fence":90,"Burn":20}}]`
-  })
-}
-
-test "a bad entry with others_no_effect is refused, and the earlier estimates stay" {
-  with_expert((eve, path) => {
-    _ = estimate(eve, path, fenced_bilby)
-    for value in [`"yes"`, `"true"`, "null", "1", "0", "[]", `{}`] {
-      expect refusal(estimate(eve, path, with_no_effect(fenced_bilby, value)))
-        == "400 bad_request estimates[0].others_no_effect"
-    }
-
-    for (bad, code, field) in [
-      (`{"species":"Bilby"}`, "bad_request", "baseline"),
-      (fenced_bilby.replace("Fence", "Dam"), "unknown_name", "actions.Dam"),
-      (fenced_bilby.replace("90", `90,"fence":20`), "repeated", "actions.fence"),
-    ] {
-      expect refusal(estimate(eve, path, with_no_effect(bad))) == "400 {code} estimates[0].{field}"
-    }
-
-    expect eve.get("{path}/estimates").json_at("estimates") == "[{fenced_bilby}]"
-  })
-}
-
-const optimist = `{"species":"Bilby","baseline":40,"actions":{"Fence":80}}`
-const doubter = `{"species":"Bilby","baseline":50}`
-
-test "filled-in figures are pooled, so one optimist doesn't carry a species" {
-  with_server(() => {
-    ann = sign_up("ann")
-    path = closed_study(ann, three_actions, [optimist, with_no_effect(doubter)])
-    expect ann.get("{path}/results/pooled").json_at("species")
-      == `[{"name":"Bilby","experts":2,"baseline":45.00,"actions":[`
-        + `{"name":"Fence","experts":2,"improvement":20.00,"chance":65.00},`
-        + `{"name":"Bait","experts":1,"improvement":0.00,"chance":45.00},`
-        + `{"name":"Burn","experts":1,"improvement":0.00,"chance":45.00}]}]`
-    results = ann.get("{path}/results")
-    expect packages_of(results) == "none 0/0"
-    expect results.json_at("cannot_be_secured")
-      == `[{"species":"Bilby","best_chance":65.00,"actions_not_estimated":[]}]`
-  })
-}
-
-test "without others_no_effect, an expert has no say in the actions that they leave out" {
-  with_server(() => {
-    ann = sign_up("ann")
-    path = closed_study(ann, three_actions, [optimist, doubter])
-    expect ann.get("{path}/results/pooled").json_at("species.0.actions")
-      == `[{"name":"Fence","experts":1,"improvement":40.00,"chance":85.00}]`
-    expect ann.get("{path}/results/best?budget=50").json_at("secured")
-      == `[{"species":"Bilby","best_action":"Fence","chance":85.00}]`
-  })
-}
-
-test "filled-in figures count in a scenario's harm" {
-  with_server(() => {
-    ann = sign_up("ann")
-    path = closed_study(ann, three_actions, [
-      `{"species":"Quoll","baseline":80,"actions":{"Bait":50}}`,
-      with_no_effect(`{"species":"Quoll","baseline":70}`),
-    ])
-
-    expect ann.get("{path}/results/pooled").json_at("species.0.actions.1")
-      == `{"name":"Bait","experts":2,"improvement":-15.00,"chance":60.00}`
-    saved = save_scenario(ann, path, `"committed":["Bait"]`)
-    expect ann.get("{saved}/best?budget=20").json_at("not_secured")
-      == `[{"species":"Quoll","best_action":null,"harmed_by":"Bait","chance":60.00}]`
-  })
 }
 
 // ## Names that mislead

@@ -55,6 +55,12 @@ pub fn estimate(expert: TestClient, path: Str, entries: [SentEntry]) -> Reply {
   expert.put("{path}/estimates", json.object().put("estimates", copy entries).finish())
 }
 
+// Sends the entries, and returns the JSON of those that are then read back.
+pub fn read_back(expert: TestClient, path: Str, entries: [SentEntry]) -> Text {
+  expect estimate(expert, path, entries).status() == 204
+  expert.get("{path}/estimates").json_at("estimates")
+}
+
 pub fn close(manager: TestClient, path: Str) -> Reply { manager.post("{path}/close", "") }
 
 // Creates a study with one expert for each sheet, who sends it unless it's empty. Returns the
