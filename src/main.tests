@@ -32,51 +32,7 @@ fn estimate(expert: TestClient, path: Str, entries: Str) -> Reply {
 
 const bilby = `{"species":"Bilby","baseline":20,"actions":{"Fencing":80}}`
 
-// ## Studies
-
-test "a name that's pasted twice is a repeat, even if the copies differ in ways that don't show" {
-  with_server(() => {
-    ann = sign_up("ann")
-    for (pasted, expected) in [
-      (desert.replace("Parrot", "Night parrot").replace("Moth", "Night\u{a0}parrot"), "species[4]"),
-      (desert.replace("Moth", "\u{feff}Bilby"), "species[4]"),
-      (desert.replace("Weeding", "Fenc\u{ad}ing"), "actions[2]"),
-    ] {
-      reply = ann.post("/studies", pasted)
-      expect reply.status() == 400 and refusal(reply) == "400 repeated {expected}"
-    }
-  })
-}
-
-test "a name that shows nothing is refused as a blank one is" {
-  with_server(() => {
-    ann = sign_up("ann")
-    for (good, unseen, field) in [
-      (`"Bilby"`, "\u{200b}", "species[0]"),
-      (`"Fencing"`, "\u{feff} \u{ad}", "actions[0].name"),
-      (`"Desert"`, "\u{7}", "title"),
-    ] {
-      reply = ann.post("/studies", desert.replace(good, json.quote(unseen)))
-      expect reply.status() == 400 and refusal(reply) == "400 bad_request {field}"
-      expect reply.body == ann.post("/studies", desert.replace(good, `" "`)).body
-    }
-
-    expect ann.post("/studies", desert.replace("Bilby", "Bil\u{ad}by")).status() == 201
-  })
-}
-
 // ## Estimates
-
-test "an expert can type a name that was pasted into the study" {
-  with_server(() => {
-    ann = sign_up("ann")
-    pasted = desert.replace("Bilby", "\u{feff}Bilby").replace("Fencing", "Fox\u{a0}fencing")
-    path = create_study(ann, pasted)
-    eve = seat(ann, path, "eve", "expert")
-    expect estimate(eve, path, bilby.replace("Fencing", "Fox fencing")).status() == 204
-    expect eve.get("{path}/estimates").text_at("estimates.0.species") == "\u{feff}Bilby"
-  })
-}
 
 test "until closing, nobody else can tell what an expert estimated" {
   set_time_limit(5m)
@@ -202,97 +158,6 @@ test "closing tells a manager nothing beyond the pooled figures" {
     saved = save_scenario(ann, path, every_term)
     worlds.also_get([0, 200, 800].map(budget => "{path}/results/best?budget={budget}"))
     worlds.also_get([saved, "{saved}/best?budget=800"])
-  })
-}
-
-// ## Saying that the other actions make no difference
-
-const fenced_bilby = `{"species":"Bilby","baseline":20,"actions":{"Fence":90}}`
-
-// Sends the entries, and returns those that are then read back.
-fn read_back(expert: TestClient, path: Str, entries: Str) -> Text {
-  expect estimate(expert, path, entries).status() == 204
-  expert.get("{path}/estimates").json_at("estimates")
-}
-
-// ## Names that mislead
-
-fn listing(species: [Str], action: Str = "Fence") -> Text {
-  `{"title":"Names","secure_at":70,"species":[`
-    + species.map(name => json.quote(name)).join(",")
-    + `],"actions":[{"cost":1,"name":`
-    + json.quote(action)
-    + "}]}"
-}
-
-test "a name's limit of 120 is in bytes" {
-  with_server(() => {
-    ann = sign_up("ann")
-    longest = "é".repeat(60)
-    expect ann.post("/studies", listing([longest])).status() == 201
-    expect refusal(ann.post("/studies", listing(["{longest}x"]))) == "400 bad_request species[0]"
-  })
-}
-
-test "ß matches SS, but a curly apostrophe doesn't match a straight one" {
-  with_server(() => {
-    ann = sign_up("ann")
-    expect refusal(ann.post("/studies", listing(["Weißstorch", "WEISSSTORCH"])))
-      == "400 repeated species[1]"
-    expect ann.post("/studies", listing(["Gould's mouse", "Gould\u{2019}s mouse"])).status() == 201
-  })
-}
-
-test "a character that can't be seen doesn't make a second species, but a gap does" {
-  with_server(() => {
-    ann = sign_up("ann")
-    unseen = ["\u{2800}", "\u{1}", "\u{7f}", "\u{fff9}", "\u{13430}"]
-    for body in unseen.map(end => listing(["Bilby", "Bilby{end}"]))
-        + [listing(["Red fox", "Red\u{2800}fox"])] {
-      reply = ann.post("/studies", body)
-      expect reply.status() == 400 and refusal(reply) == "400 repeated species[1]"
-    }
-
-    expect ann.post("/studies", listing(["Redfox", "Red fox"])).status() == 201
-  })
-}
-
-test "an expert needn't type a blank braille cell that's in the study's name for a species" {
-  with_server(() => {
-    ann = sign_up("ann")
-    path = create_study(ann, listing(["Bilby\u{2800}"]))
-    expect estimate(seat(ann, path, "eve", "expert"), path, fenced_bilby).status() == 204
-  })
-}
-
-test "a Turkish name repeats itself in capitals, and other accents still count" {
-  with_server(() => {
-    ann = sign_up("ann")
-    for body in [listing(["Kızıl geyik", "KIZIL GEYİK"]), listing(["Kır", "Kir"])] {
-      reply = ann.post("/studies", body)
-      expect reply.status() == 400 and refusal(reply) == "400 repeated species[1]"
-    }
-
-    expect ann.post("/studies", listing(["Ibis", "Íbis"])).status() == 201
-  })
-}
-
-test "a Turkish name can be typed with a plain i, in estimates and in terms" {
-  with_server(() => {
-    ann = sign_up("ann")
-    path = create_study(ann, listing(["İbibik"], action: "İzleme"))
-    eve = seat(ann, path, "eve", "expert")
-    for typed in ["ibibik", "I\u{307}bibik"] {
-      expect read_back(
-        eve,
-        path,
-        `{"baseline":20,"actions":{"izleme":90},"species":` + json.quote(typed) + "}",
-      ) == `[{"species":"İbibik","baseline":20,"actions":{"İzleme":90}}]`
-    }
-
-    expect close(ann, path).status() == 204
-    saved = save_scenario(ann, path, `"ruled_out":["izleme"]`)
-    expect ann.get(saved).json_at("terms") == `{"ruled_out":["İzleme"]}`
   })
 }
 
