@@ -81,3 +81,7 @@ pub const desert_sheets: List<List<SentEntry>> = [
   ],
   [entry("Bilby", 40, [("Fencing", 90)]), entry("Parrot", 60, [("Weeding", 75)])],
 ]
+
+// One of each kind of term, for a scenario on the desert.
+pub const every_term = `"secure_at":20,"costs":{"Fencing":5,"Baiting":0},"committed":["Baiting"],`
+  + `"ruled_out":["Weeding"],"not_together":[["Fencing","Weeding"]],"must_secure":["Bilby"]`

@@ -107,9 +107,8 @@ test "an expert needn't type a blank braille cell that's in the study's name for
   with_server(() => {
     ann = sign_up("ann")
     path = create_study(ann, with_species(["Bilby\u{2800}"]))
-    expect estimate(seat(ann, path, "eve", "expert"), path, [entry("Bilby", 20, [("Fence", 90)])])
-        .status()
-      == 204
+    eve = seat(ann, path, "eve", "expert")
+    expect estimate(eve, path, [entry("Bilby", 20, [("Fence", 90)])]).status() == 204
   })
 }
 
