@@ -56,6 +56,13 @@ pub fn entry(species: Str, baseline: Int, figures: [(Str, Int?)] = []) -> SentEn
   sent
 }
 
+test "an entry is sent with its nulls and its false, and without what it wasn't given" {
+  expect json.encode(entry("Moth", 0)) == `{"species":"Moth","baseline":0}`
+  sent = SentEntry { ..entry("Moth", 0, [("Fence", 0), ("Bait", none)]), others_no_effect: false }
+  expect json.encode(sent)
+    == `{"species":"Moth","baseline":0,"actions":{"Fence":0,"Bait":null},"others_no_effect":false}`
+}
+
 // ## Examples that several files use
 
 pub const desert = study_of(

@@ -47,7 +47,7 @@ test "new estimates replace the old ones, and an empty list withdraws them" {
   })
 }
 
-test "retrying earlier estimates under their key doesn't undo a correction" {
+test "a prompt retry of earlier estimates, under their key, doesn't undo a correction" {
   with_server(() => {
     ann = sign_up("ann")
     path = create_study(ann)
