@@ -3,43 +3,19 @@
 reports against exact fractions worked out here. With so many experts nothing goes unestimated, so a
 second study of the same size has only three, who skip half of it. Each study's scenarios are checked
 in the same way. In a third study, every package ties on its cost and count."""
-import json
 import math
-import os
 import random
-import subprocess
-import time
-import urllib.error
-import urllib.request
 from fractions import Fraction
+
+from harness import PASSWORD, Refused, call, get, running, save_scenario, slowest
 
 ACTIONS, SPECIES, EXPERTS, LEVEL = 16, 500, 99, 70
 ALL_PACKAGES = (1 << 2**ACTIONS) - 1
 HAVING = [sum(1 << package for package in range(2**ACTIONS) if package >> at & 1) for at in range(ACTIONS)]
-slowest = {}
-
-
-def start():
-    server = subprocess.Popen([os.environ["PROGRAM"]], stdout=subprocess.PIPE)
-    assert server.stdout.readline(), "the server didn't start"
-    return server
-
-
-def call(label, method, path, token=None, body=None):
-    headers = {"Content-Type": "application/json"}
-    if token:
-        headers["Authorization"] = f"Bearer {token}"
-    data = None if body is None else json.dumps(body).encode()
-    began = time.monotonic()
-    request = urllib.request.Request(os.environ["URL"] + path, data, headers, method=method)
-    with urllib.request.urlopen(request, timeout=60) as reply:
-        text = reply.read()
-    slowest[label] = max(slowest.get(label, 0), time.monotonic() - began)
-    return json.loads(text, parse_float=Fraction) if text else None
 
 
 def join(name):
-    return call("join", "POST", "/join", body={"name": name, "password": "a long password"})["token"]
+    return call("POST", "/join", body={"name": name, "password": PASSWORD}, label="join")["token"]
 
 
 def longest_name(number):
@@ -212,19 +188,19 @@ def send_sheet(path, token, sheet, shorten=False):
         for at, (own, chances) in sheet.items()
     ]
     sent = [shortened(entry) for entry in entries] if shorten else entries
-    call("send estimates", "PUT", f"{path}/estimates", token, {"estimates": sent})
-    assert call("reread estimates", "GET", f"{path}/estimates", token)["estimates"] == entries
+    call("PUT", f"{path}/estimates", token, {"estimates": sent}, label="send estimates")
+    assert get(f"{path}/estimates", token, label="reread estimates")["estimates"] == entries
 
 
 def check_reports(path, owner, sheets):
     """Returns the number of packages."""
     pooled = pool(sheets)
-    assert call("pooled", "GET", f"{path}/results/pooled", owner)["species"] == expected_figures(pooled)
+    assert get(f"{path}/results/pooled", owner, label="pooled")["species"] == expected_figures(pooled)
 
     chances = exact_chances(pooled)
     steps = expected_steps(chances)
     not_estimated = [name for at, name in enumerate(species) if at not in pooled]
-    results = call("results", "GET", f"{path}/results", owner)
+    results = get(f"{path}/results", owner, label="results")
     assert [(step["cost"], step["species_secured"]) for step in results["packages"]] == steps
     assert results["cannot_be_secured"] == expected_out_of_reach(chances)
     assert (results["experts"], results["not_estimated"]) == (len(sheets), not_estimated)
@@ -232,7 +208,7 @@ def check_reports(path, owner, sheets):
     # Each package is asked for with the largest budget that should get it.
     budgets = [cost - 1 for cost, _ in steps[1:]] + [2**63 - 1]
     for step, budget in zip(results["packages"], budgets):
-        plan = call("best", "GET", f"{path}/results/best?budget={budget}", owner)
+        plan = get(f"{path}/results/best?budget={budget}", owner, label="best")
         package = [at for at, action in enumerate(actions) if action["name"] in plan["actions"]]
         assert plan["actions"] == step["actions"]
         assert plan["cost"] == step["cost"] == sum(actions[at]["cost"] for at in package)
@@ -291,25 +267,17 @@ def shown_hundredths(baseline, helped):
     return digits
 
 
-def save_scenario(path, owner, terms):
-    """Returns its path, or none if it's impossible."""
-    try:
-        saved = call("save a scenario", "POST", f"{path}/scenarios", owner, {"title": longest_name(0), **terms})
-    except urllib.error.HTTPError as refusal:
-        assert (refusal.code, json.load(refusal)["error"]) == (409, "impossible")
-        return None
-    return f"{path}/scenarios/{saved['id']}"
-
-
 def check_scenario(path, owner, chances, terms):
     """Returns whether the terms allow any package."""
     level, allowed = terms.get("secure_at", LEVEL), allowed_packages(terms, chances)
-    saved = save_scenario(path, owner, terms)
-    assert (saved is None) == (allowed == 0)
-    if saved is None:
+    try:
+        saved = save_scenario(path, owner, terms, title=longest_name(0))
+    except Refused as refusal:
+        assert (str(refusal), allowed) == ("409 impossible", 0)
         return False
+    assert allowed != 0
 
-    shown = call("scenario", "GET", saved, owner)
+    shown = get(saved, owner, label="scenario")
     steps = expected_steps(chances, level, terms.get("costs", {}), allowed)
     assert (shown["terms"], shown["secure_at"]) == (terms, level)
     assert [(step["cost"], step["species_secured"]) for step in shown["packages"]] == steps
@@ -323,8 +291,8 @@ def check_scenario(path, owner, chances, terms):
         package = [at for at, action in enumerate(actions) if action["name"] in step["actions"]]
         assert allowed >> sum(1 << at for at in package) & 1
         if step in (shown["packages"][0], shown["packages"][-1]):
-            plan = call("a scenario's best", "GET", f"{saved}/best?budget={step['cost']}", owner)
-            own = call("best", "GET", f"{path}/results/best?budget={step['cost']}", owner)
+            plan = get(f"{saved}/best?budget={step['cost']}", owner, label="a scenario's best")
+            own = get(f"{path}/results/best?budget={step['cost']}", owner, label="best")
             assert (plan["actions"], plan["cost"]) == (step["actions"], step["cost"])
             assert (plan["secured"], plan["not_secured"]) == expected_outcomes(chances, package, level)
             now, before = ({outcome["species"] for outcome in each["secured"]} for each in (plan, own))
@@ -370,23 +338,22 @@ def check_ties(path, owner, sheets):
     best = totals.index(max(totals))
     assert 0 < best < len(totals) - 1
     names = [action["name"] for at, action in enumerate(actions) if best >> at & 1]
-    for report in (f"{path}/results", save_scenario(path, owner, {})):
-        assert call("results", "GET", report, owner)["packages"] == [{"cost": 0, "actions": names, "species_secured": 0}]
+    for report in (f"{path}/results", save_scenario(path, owner, title=longest_name(0))):
+        assert get(report, owner, label="results")["packages"] == [{"cost": 0, "actions": names, "species_secured": 0}]
 
 
 def run_study(owner, experts, sheets, actions=actions):
     """Has one expert send each sheet, every third with others_no_effect, and closes the study. Returns its path."""
     study = {"title": longest_name(0), "secure_at": LEVEL, "actions": actions, "species": species}
-    path = "/studies/" + call("create", "POST", "/studies", owner, study)["id"]
+    path = "/studies/" + call("POST", "/studies", owner, study, label="create")["id"]
     for number, ((name, token), sheet) in enumerate(zip(experts.items(), sheets)):
-        call("add a person", "PUT", f"{path}/people/{name}", owner, {"role": "expert"})
+        call("PUT", f"{path}/people/{name}", owner, {"role": "expert"}, label="add a person")
         send_sheet(path, token, sheet, shorten=number % 3 == 0)
-    call("close", "POST", f"{path}/close", owner)
+    call("POST", f"{path}/close", owner, label="close")
     return path
 
 
-server = start()
-try:
+with running(ends_in_crash=True):
     owner = join("owner")
     experts = {f"expert{number}": join(f"expert{number}") for number in range(EXPERTS)}
     sheets = [make_sheet(0.05 if number % 2 else 0) for number in range(EXPERTS)]
@@ -396,21 +363,13 @@ try:
     gloomy_sheets = [make_gloomy_sheet() for _ in range(EXPERTS)]
     free_path = run_study(owner, experts, gloomy_sheets, [{**action, "cost": 0} for action in actions])
 
-    server.kill()
-    server.wait()
-    server = start()
-
-    assert call("show", "GET", path, owner)["species"] == species
-    assert len(call("list people", "GET", f"{path}/people", owner)["people"]) == EXPERTS + 1
+with running():
+    assert get(path, owner, label="show")["species"] == species
+    assert len(get(f"{path}/people", owner, label="list people")["people"]) == EXPERTS + 1
     package_count = check_reports(path, owner, sheets) + check_reports(patchy_path, owner, patchy_sheets)
     assert check_scenarios(path, owner, sheets) == [True, True, True, True]
     assert check_scenarios(patchy_path, owner, patchy_sheets) == [True, True, False, False]
     check_ties(free_path, owner, gloomy_sheets)
-    call("delete", "DELETE", path, owner)
-
-    server.terminate()
-    assert server.wait(10) == 0, "the server didn't stop cleanly"
-finally:
-    server.kill()
+    call("DELETE", path, owner, label="delete")
 
 print(f"{package_count} packages;", ", ".join(f"{name} {took * 1000:.0f} ms" for name, took in slowest.items()))

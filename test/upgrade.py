@@ -4,30 +4,15 @@
 Each folder in old_store/ was written by the build of the commit that it's named for, so never make it
 again with a later one. It has that server's data, and its replies to GETs about its closed studies.
 Ann owns every study, and Eve is an expert in each."""
-import contextlib
-import json
 import os
 import pathlib
 import re
 import shutil
-import subprocess
 import tarfile
-import urllib.error
-import urllib.request
+
+from harness import PASSWORD, Refused, call, call_for_text, get, running, save_scenario
 
 OLD_STORE = pathlib.Path(__file__).parent / "old_store"
-
-
-@contextlib.contextmanager
-def running():
-    server = subprocess.Popen([os.environ["PROGRAM"]], stdout=subprocess.PIPE)
-    try:
-        assert server.stdout.readline(), "the server didn't start"
-        yield
-        server.terminate()
-        assert server.wait(10) == 0, "the server didn't stop cleanly"
-    finally:
-        server.kill()
 
 
 def restore(build):
@@ -38,31 +23,16 @@ def restore(build):
             pathlib.Path(file.name).write_bytes(archive.extractfile(file).read())
 
 
-def call(method, path, token=None, body=None):
-    headers = {"Content-Type": "application/json"}
-    if token:
-        headers["Authorization"] = f"Bearer {token}"
-    data = None if body is None else json.dumps(body).encode()
-    request = urllib.request.Request(os.environ["URL"] + path, data, headers, method=method)
-    with urllib.request.urlopen(request, timeout=60) as reply:
-        return reply.read().decode()
-
-
-def get(path, token):
-    return json.loads(call("GET", path, token))
-
-
 def refusal(method, path, token, body):
     try:
         call(method, path, token, body)
-    except urllib.error.HTTPError as refused:
-        reply = json.load(refused)
-        return f"{refused.code} {reply['error']} {reply['field']}"
+    except Refused as refused:
+        return str(refused)
     return "accepted"
 
 
 def log_in(name):
-    return json.loads(call("POST", "/login", body={"name": name, "password": "a long password"}))["token"]
+    return call("POST", "/login", body={"name": name, "password": PASSWORD})["token"]
 
 
 def study_paths(ann):
@@ -73,7 +43,7 @@ def check_old_replies(build, ann, warned=None):
     """The plans under the path `warned` have gained warnings of skips, which are checked apart."""
     for line in (OLD_STORE / build / "replies.txt").read_text().splitlines():
         path, reply = line.split(" ", 1)
-        shown = call("GET", path, ann)
+        shown = call_for_text("GET", path, ann)
         if warned and path.startswith(warned) and "/best" in path:
             shown = re.sub(r',"actions_not_estimated":\[.*?\]', "", shown)
         assert shown == reply, path
@@ -111,11 +81,6 @@ def read_back(path, eve, entries):
     return get(f"{path}/estimates", eve)["estimates"]
 
 
-def save_scenario(path, ann, **terms):
-    saved = json.loads(call("POST", f"{path}/scenarios", ann, {"title": "What if", **terms}))
-    return f"{path}/scenarios/{saved['id']}"
-
-
 # These studies were saved before harm was counted.
 restore("781c54b")
 with running():
@@ -132,7 +97,7 @@ with running():
     # Its scenarios count that harm all the same.
     untermed = save_scenario(paths["Closed"], ann)
     check_scenario_counts_harm(untermed, ann)
-    promised = save_scenario(paths["Closed"], ann, committed=["Bait", "Signs"])
+    promised = save_scenario(paths["Closed"], ann, {"committed": ["Bait", "Signs"]})
     plan = get(f"{promised}/best?budget=200", ann)
     assert plan["not_secured"] == [{"species": "Quoll", "best_action": None, "harmed_by": "Bait", "chance": 10}]
 
@@ -155,7 +120,7 @@ with running():
     plan = get(f"{unseen}/results/best?budget=1", ann)
     assert plan["secured"] == [{"species": "\u200b", "best_action": "\ufeff \u00ad", "chance": 90}]
     terms = {"committed": ["\ufeff \u00ad"], "must_secure": ["\u200b"]}
-    assert get(save_scenario(unseen, ann, **terms), ann)["terms"] == terms
+    assert get(save_scenario(unseen, ann, terms), ann)["terms"] == terms
 
 with running():
     check_old_replies("781c54b", ann)
@@ -171,7 +136,7 @@ with running():
 
     # A veto goes to the action that's spelled that way, and is refused if it could mean either.
     for vetoed in (["Fox bait"], ["Fox bait", "Fox  bait"]):
-        saved = save_scenario(paths["Closed"], ann, ruled_out=vetoed)
+        saved = save_scenario(paths["Closed"], ann, {"ruled_out": vetoed})
         assert get(saved, ann)["terms"] == {"ruled_out": vetoed}
         assert get(f"{saved}/best?budget=20", ann)["actions"] == []
     vague = {"title": "What if", "ruled_out": ["fox bait"]}
@@ -217,7 +182,7 @@ with running():
 
     # So do these, and the two actions. The study goes on counting both species.
     terms = {"ruled_out": ["İzleme"], "must_secure": ["Kızıl geyik", "KIZIL GEYİK"]}
-    shown = get(save_scenario(paths["Deer"], ann, **terms), ann)
+    shown = get(save_scenario(paths["Deer"], ann, terms), ann)
     assert shown["terms"] == terms
     assert shown["packages"] == [{"cost": 20, "actions": ["izleme"], "species_secured": 2}]
     vague = {"title": "What if", "must_secure": ["kızıl geyik"]}
