@@ -1,14 +1,16 @@
 #!/usr/bin/env python3
-"""Starts the built server on data that earlier builds saved.
+"""Starts the built server on data that earlier builds saved. Each test gets a fresh copy of it.
 
 Each folder in old_store/ was written by the build of the commit that it's named for, so never make it
 again with a later one. It has that server's data, and its replies to GETs about its closed studies.
 Ann owns every study, and Eve is an expert in each."""
+import contextlib
 import os
 import pathlib
 import re
 import shutil
 import tarfile
+import unittest
 
 from harness import PASSWORD, Refused, call, call_for_text, get, running, save_scenario
 
@@ -23,51 +25,16 @@ def restore(build):
             pathlib.Path(file.name).write_bytes(archive.extractfile(file).read())
 
 
+def log_in(name):
+    return call("POST", "/login", body={"name": name, "password": PASSWORD})["token"]
+
+
 def refusal(method, path, token, body):
     try:
         call(method, path, token, body)
     except Refused as refused:
         return str(refused)
     return "accepted"
-
-
-def log_in(name):
-    return call("POST", "/login", body={"name": name, "password": PASSWORD})["token"]
-
-
-def study_paths(ann):
-    return {study["title"]: f"/studies/{study['id']}" for study in get("/studies", ann)["studies"]}
-
-
-def check_old_replies(build, ann, warned=None):
-    """The plans under the path `warned` have gained warnings of skips, which are checked apart."""
-    for line in (OLD_STORE / build / "replies.txt").read_text().splitlines():
-        path, reply = line.split(" ", 1)
-        shown = call_for_text("GET", path, ann)
-        if warned and path.startswith(warned) and "/best" in path:
-            shown = re.sub(r',"actions_not_estimated":\[.*?\]', "", shown)
-        assert shown == reply, path
-
-
-def check_harm_is_counted(path, ann):
-    results = get(f"{path}/results", ann)
-    assert results["packages"] == [{"cost": 0, "actions": [], "species_secured": 1}]
-    assert results["cannot_be_secured"] == []
-    assert get(f"{path}/results/best?budget=200", ann) == {
-        "cost": 0,
-        "actions": [],
-        "secured": [{"species": "Quoll", "best_action": None, "chance": 80}],
-        "not_secured": [{"species": "Bilby", "best_action": None, "chance": 20}],
-        "not_estimated": [],
-    }
-
-
-def check_scenario_counts_harm(path, ann):
-    shown = get(path, ann)
-    assert shown["packages"] == [{"cost": 0, "actions": [], "species_secured": 1}]
-    assert shown["cannot_be_secured"] == []
-    plan = get(f"{path}/best?budget=200", ann)
-    assert (plan["gained"], plan["given_up"]) == ([], ["Bilby"])
 
 
 def warnings(path, ann):
@@ -81,109 +48,170 @@ def read_back(path, eve, entries):
     return get(f"{path}/estimates", eve)["estimates"]
 
 
-# These studies were saved before harm was counted.
-restore("781c54b")
-with running():
-    ann = log_in("ann")
-    paths = study_paths(ann)
-    check_old_replies("781c54b", ann)
+class OnOldData(unittest.TestCase):
+    """Each subclass names its build. `paths` has the studies by title, and `old_replies` is by path."""
 
-    # Here Signs hid what Bait does to the Quoll, and money may have been spent on that.
-    packages = get(f"{paths['Closed']}/results", ann)["packages"]
-    assert packages[1] == {"cost": 101, "actions": ["Bait", "Signs"], "species_secured": 2}
-    plan = get(f"{paths['Closed']}/results/best?budget=200", ann)
-    assert plan["secured"][1] == {"species": "Quoll", "best_action": "Signs", "chance": 80}
+    def setUp(self):
+        restore(self.build)
+        self.server = contextlib.ExitStack()
+        self.addCleanup(self.server.close)
+        self.server.enter_context(running())
+        self.ann, self.eve = log_in("ann"), log_in("eve")
+        self.paths = {study["title"]: f"/studies/{study['id']}" for study in get("/studies", self.ann)["studies"]}
+        lines = (OLD_STORE / self.build / "replies.txt").read_text().splitlines()
+        self.old_replies = dict(line.split(" ", 1) for line in lines)
 
-    # Its scenarios count that harm all the same.
-    untermed = save_scenario(paths["Closed"], ann)
-    check_scenario_counts_harm(untermed, ann)
-    promised = save_scenario(paths["Closed"], ann, {"committed": ["Bait", "Signs"]})
-    plan = get(f"{promised}/best?budget=200", ann)
-    assert plan["not_secured"] == [{"species": "Quoll", "best_action": None, "harmed_by": "Bait", "chance": 10}]
+    def restart(self):
+        self.server.close()
+        self.server.enter_context(running())
 
-    # Such a study's own plans don't warn of skips, but its scenarios' do.
-    assert warnings(f"{paths['Patchy']}/results/best?budget=5", ann) == {}
-    weeded = f"{save_scenario(paths['Patchy'], ann)}/best?budget=5"
-    assert warnings(weeded, ann) == {"Parrot": ["Weed"], "Wren": ["Weed"], "Skink": ["Weed"]}
+    def check_unchanged(self, paths):
+        for path in paths:
+            assert call_for_text("GET", path, self.ann) == self.old_replies[path], path
 
-    # The same study was left open, so it gets the new rule.
-    call("POST", f"{paths['Open']}/close", ann)
-    check_harm_is_counted(paths["Open"], ann)
 
-    # Names that show nothing were once accepted, and a study that has them still works.
-    unseen, eve = paths["\a"], log_in("eve")
-    assert get(unseen, eve)["species"] == ["\u200b"]
-    sent = {"estimates": [{"species": "\u200b", "baseline": 10, "actions": {"\ufeff \u00ad": 90}}]}
-    call("PUT", f"{unseen}/estimates", eve, sent)
-    assert get(f"{unseen}/estimates", eve) == sent
-    call("POST", f"{unseen}/close", ann)
-    plan = get(f"{unseen}/results/best?budget=1", ann)
-    assert plan["secured"] == [{"species": "\u200b", "best_action": "\ufeff \u00ad", "chance": 90}]
-    terms = {"committed": ["\ufeff \u00ad"], "must_secure": ["\u200b"]}
-    assert get(save_scenario(unseen, ann, terms), ann)["terms"] == terms
+class BeforeHarmWasCounted(OnOldData):
+    """The studies "Closed" and "Open" are alike. In each, Signs hid what Bait does to the Quoll."""
 
-with running():
-    check_old_replies("781c54b", ann)
-    check_harm_is_counted(paths["Open"], ann)
-    check_scenario_counts_harm(untermed, ann)
+    build = "781c54b"
 
-# These were saved before extra spaces were ignored, and each has both "Fox bait" and "Fox  bait".
-restore("19d08b4")
-with running():
-    ann, eve = log_in("ann"), log_in("eve")
-    paths = study_paths(ann)
-    check_old_replies("19d08b4", ann)
+    def before_and_after_a_restart(self):
+        """Runs a loop's body twice, and then checks that the old replies haven't changed."""
+        yield
+        self.restart()
+        yield
+        self.check_unchanged(self.old_replies)
 
-    # A veto goes to the action that's spelled that way, and is refused if it could mean either.
-    for vetoed in (["Fox bait"], ["Fox bait", "Fox  bait"]):
-        saved = save_scenario(paths["Closed"], ann, {"ruled_out": vetoed})
-        assert get(saved, ann)["terms"] == {"ruled_out": vetoed}
-        assert get(f"{saved}/best?budget=20", ann)["actions"] == []
-    vague = {"title": "What if", "ruled_out": ["fox bait"]}
-    assert refusal("POST", f"{paths['Closed']}/scenarios", ann, vague) == "400 ambiguous_name ruled_out[0]"
+    def test_a_closed_study_keeps_its_replies(self):
+        self.check_unchanged(self.old_replies)
+        packages = get(f"{self.paths['Closed']}/results", self.ann)["packages"]
+        assert packages[1] == {"cost": 101, "actions": ["Bait", "Signs"], "species_secured": 2}
+        plan = get(f"{self.paths['Closed']}/results/best?budget=200", self.ann)
+        assert plan["secured"][1] == {"species": "Quoll", "best_action": "Signs", "chance": 80}
 
-    # So does a figure.
-    typed = {"species": "Bilby", "baseline": 20, "actions": {"Fox bait": 90}}
-    filled = {**typed, "actions": {"Fox bait": 90, "Fox  bait": 20}}
-    assert get(f"{paths['Open']}/estimates", eve)["estimates"] == [typed]
-    assert read_back(paths["Open"], eve, [typed]) == [typed]
-    assert read_back(paths["Open"], eve, [{**typed, "others_no_effect": True}]) == [filled]
-    assert read_back(paths["Open"], eve, [filled]) == [filled]
+    def test_its_scenarios_count_harm(self):
+        untermed = save_scenario(self.paths["Closed"], self.ann)
+        promised = save_scenario(self.paths["Closed"], self.ann, {"committed": ["Bait", "Signs"]})
+        for _ in self.before_and_after_a_restart():
+            shown = get(untermed, self.ann)
+            assert shown["packages"] == [{"cost": 0, "actions": [], "species_secured": 1}]
+            assert shown["cannot_be_secured"] == []
+            plan = get(f"{untermed}/best?budget=200", self.ann)
+            assert (plan["gained"], plan["given_up"]) == ([], ["Bilby"])
+            plan = get(f"{promised}/best?budget=200", self.ann)
+            assert plan["not_secured"] == [{"species": "Quoll", "best_action": None, "harmed_by": "Bait", "chance": 10}]
 
-# These were saved before chances broke ties, and while a blank braille cell or the dot on an i could
-# tell two names apart. Each closed one has a scenario.
-restore("1e1527d")
-with running():
-    ann, eve = log_in("ann"), log_in("eve")
-    paths = study_paths(ann)
-    check_old_replies("1e1527d", ann, warned=paths["Skips"])
+    def test_only_its_scenarios_warn_of_skips(self):
+        patchy = self.paths["Patchy"]
+        assert warnings(f"{patchy}/results/best?budget=5", self.ann) == {}
+        weeded = f"{save_scenario(patchy, self.ann)}/best?budget=5"
+        for _ in self.before_and_after_a_restart():
+            assert warnings(weeded, self.ann) == {"Parrot": ["Weed"], "Wren": ["Weed"], "Skink": ["Weed"]}
 
-    # This study and its scenario still buy Bait, but a new scenario breaks the tie by the chances.
-    assert get(f"{paths['Tie']}/results/best?budget=1000", ann)["actions"] == ["Bait"]
-    assert get(f"{save_scenario(paths['Tie'], ann)}/best?budget=1000", ann)["actions"] == ["Fence"]
-    check_old_replies("1e1527d", ann, warned=paths["Skips"])
+    def test_an_open_study_closes_under_the_new_rule(self):
+        path = self.paths["Open"]
+        call("POST", f"{path}/close", self.ann)
+        for _ in self.before_and_after_a_restart():
+            results = get(f"{path}/results", self.ann)
+            assert results["packages"] == [{"cost": 0, "actions": [], "species_secured": 1}]
+            assert results["cannot_be_secured"] == []
+            assert get(f"{path}/results/best?budget=200", self.ann) == {
+                "cost": 0,
+                "actions": [],
+                "secured": [{"species": "Quoll", "best_action": None, "chance": 80}],
+                "not_secured": [{"species": "Bilby", "best_action": None, "chance": 20}],
+                "not_estimated": [],
+            }
 
-    # A study that was already closed warns of skips, and so does a scenario that was already saved.
-    skips = paths["Skips"]
-    assert warnings(f"{skips}/results/best?budget=20", ann) == {
-        "Wren": ["Bait"],
-        "Quoll": ["Bait", "Burn"],
-        "Skink": ["Burn"],
-    }
-    [saved] = get(f"{skips}/scenarios", ann)["scenarios"]
-    assert warnings(f"{skips}/scenarios/{saved['id']}/best?budget=20", ann) == {"Wren": ["Bait"], "Quoll": ["Bait"]}
+    def test_a_study_whose_names_show_nothing_still_works(self):
+        path = self.paths["\a"]
+        assert get(path, self.eve)["species"] == ["\u200b"]
+        sent = {"estimates": [{"species": "\u200b", "baseline": 10, "actions": {"\ufeff \u00ad": 90}}]}
+        call("PUT", f"{path}/estimates", self.eve, sent)
+        assert get(f"{path}/estimates", self.eve) == sent
+        call("POST", f"{path}/close", self.ann)
+        terms = {"committed": ["\ufeff \u00ad"], "must_secure": ["\u200b"]}
+        saved = save_scenario(path, self.ann, terms)
+        for _ in self.before_and_after_a_restart():
+            plan = get(f"{path}/results/best?budget=1", self.ann)
+            assert plan["secured"] == [{"species": "\u200b", "best_action": "\ufeff \u00ad", "chance": 90}]
+            assert get(saved, self.ann)["terms"] == terms
 
-    # These two species now match, so each has to be spelled exactly.
-    both = [{"species": name, "baseline": own, "actions": {}} for name, own in [("Bilby", 20), ("Bilby\u2800", 30)]]
-    assert read_back(paths["Braille"], eve, both) == both
-    vague = {"estimates": [{"species": "bilby", "baseline": 40}]}
-    assert refusal("PUT", f"{paths['Braille']}/estimates", eve, vague) == "400 ambiguous_name estimates[0].species"
-    assert get(f"{paths['Braille']}/estimates", eve)["estimates"] == both
 
-    # So do these, and the two actions. The study goes on counting both species.
-    terms = {"ruled_out": ["İzleme"], "must_secure": ["Kızıl geyik", "KIZIL GEYİK"]}
-    shown = get(save_scenario(paths["Deer"], ann, terms), ann)
-    assert shown["terms"] == terms
-    assert shown["packages"] == [{"cost": 20, "actions": ["izleme"], "species_secured": 2}]
-    vague = {"title": "What if", "must_secure": ["kızıl geyik"]}
-    assert refusal("POST", f"{paths['Deer']}/scenarios", ann, vague) == "400 ambiguous_name must_secure[0]"
+class BeforeExtraSpacesWereIgnored(OnOldData):
+    """Each study has both "Fox bait" and "Fox  bait"."""
+
+    build = "19d08b4"
+
+    def test_a_closed_study_keeps_its_replies(self):
+        self.check_unchanged(self.old_replies)
+
+    def test_a_veto_goes_to_the_action_that_it_spells_or_is_refused(self):
+        path = self.paths["Closed"]
+        for vetoed in (["Fox bait"], ["Fox bait", "Fox  bait"]):
+            saved = save_scenario(path, self.ann, {"ruled_out": vetoed})
+            assert get(saved, self.ann)["terms"] == {"ruled_out": vetoed}
+            assert get(f"{saved}/best?budget=20", self.ann)["actions"] == []
+        vague = {"title": "What if", "ruled_out": ["fox bait"]}
+        assert refusal("POST", f"{path}/scenarios", self.ann, vague) == "400 ambiguous_name ruled_out[0]"
+
+    def test_a_figure_goes_to_the_action_that_it_spells(self):
+        path = self.paths["Open"]
+        typed = {"species": "Bilby", "baseline": 20, "actions": {"Fox bait": 90}}
+        filled = {**typed, "actions": {"Fox bait": 90, "Fox  bait": 20}}
+        assert get(f"{path}/estimates", self.eve)["estimates"] == [typed]
+        assert read_back(path, self.eve, [typed]) == [typed]
+        assert read_back(path, self.eve, [{**typed, "others_no_effect": True}]) == [filled]
+        assert read_back(path, self.eve, [filled]) == [filled]
+
+
+class BeforeChancesBrokeTies(OnOldData):
+    """Plans didn't yet warn of skips, and a blank braille cell or the dot on an i could tell two names
+    apart. Each closed study has a scenario."""
+
+    build = "1e1527d"
+
+    def check_only_warnings_are_new(self):
+        """Only the plans of the study "Skips" have anything to warn of."""
+        plans = [path for path in self.old_replies if path.startswith(self.paths["Skips"]) and "/best" in path]
+        self.check_unchanged(path for path in self.old_replies if path not in plans)
+        for path in plans:
+            shown = call_for_text("GET", path, self.ann)
+            assert re.sub(r',"actions_not_estimated":\[.*?\]', "", shown) == self.old_replies[path], path
+
+    def test_closed_studies_and_saved_scenarios_keep_their_figures(self):
+        self.check_only_warnings_are_new()
+
+    def test_only_a_new_scenario_breaks_a_tie_by_chances(self):
+        path = self.paths["Tie"]
+        assert get(f"{path}/results/best?budget=1000", self.ann)["actions"] == ["Bait"]
+        assert get(f"{save_scenario(path, self.ann)}/best?budget=1000", self.ann)["actions"] == ["Fence"]
+        self.check_only_warnings_are_new()
+
+    def test_a_closed_study_and_its_saved_scenario_warn_of_skips(self):
+        path = self.paths["Skips"]
+        shown = warnings(f"{path}/results/best?budget=20", self.ann)
+        assert shown == {"Wren": ["Bait"], "Quoll": ["Bait", "Burn"], "Skink": ["Burn"]}
+        [saved] = get(f"{path}/scenarios", self.ann)["scenarios"]
+        shown = warnings(f"{path}/scenarios/{saved['id']}/best?budget=20", self.ann)
+        assert shown == {"Wren": ["Bait"], "Quoll": ["Bait"]}
+
+    def test_species_that_now_match_have_to_be_spelled_exactly(self):
+        path = self.paths["Braille"]
+        both = [{"species": name, "baseline": own, "actions": {}} for name, own in [("Bilby", 20), ("Bilby\u2800", 30)]]
+        assert read_back(path, self.eve, both) == both
+        vague = {"estimates": [{"species": "bilby", "baseline": 40}]}
+        assert refusal("PUT", f"{path}/estimates", self.eve, vague) == "400 ambiguous_name estimates[0].species"
+        assert get(f"{path}/estimates", self.eve)["estimates"] == both
+
+    def test_species_that_now_match_both_count_in_a_scenario(self):
+        path = self.paths["Deer"]
+        terms = {"ruled_out": ["İzleme"], "must_secure": ["Kızıl geyik", "KIZIL GEYİK"]}
+        shown = get(save_scenario(path, self.ann, terms), self.ann)
+        assert shown["terms"] == terms
+        assert shown["packages"] == [{"cost": 20, "actions": ["izleme"], "species_secured": 2}]
+        vague = {"title": "What if", "must_secure": ["kızıl geyik"]}
+        assert refusal("POST", f"{path}/scenarios", self.ann, vague) == "400 ambiguous_name must_secure[0]"
+
+
+unittest.main()
