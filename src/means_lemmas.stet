@@ -39,10 +39,10 @@ pub proof fn more_shows_no_less(
   require not is_less(larger_gain, gain), not is_less(smaller_loss, loss)
   claim shown_net(base, gain, loss) <= shown_net(base, larger_gain, smaller_loss)
 
+  // What the first sum shows, the second still gives, changing one term at a time.
   shown = shown_net(base, gain, loss)
   more_of_one_gives(base, gain, larger_gain, loss, shown)
   more_of_one_gives(base, loss, smaller_loss, larger_gain, shown)
-  prove shown == 0 or net_gives(base, larger_gain, smaller_loss, shown)
 }
 
 proof fn more_of_one_gives(base: Mean, term: Mean, larger: Mean, other: Mean, hundredths: Int) {

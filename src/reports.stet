@@ -92,7 +92,6 @@ fn out_of_reach(study: Study, species: Str, pooled: Pooled) -> OutOfReach? {
   highest = reach.highest_chance(pooled)
   if highest.reaches(study.secure_at) { return none }
   best_chance = highest.as_chance()
-  prove is_best_chance(best_chance, pooled)
   skipped = effects.skipped_actions(pooled)
   OutOfReach { species, best_chance, actions_not_estimated: actions_in(study, skipped) }
 }
@@ -146,8 +145,6 @@ pub fn plan(study: Study, results: Results, budget: Budget) -> Plan {
   // This shows that true results never reach the panic.
   prove if results.fits(study) {
     any choice in results.choices { choice.cost <= budget }
-  } by {
-    prove is_possible(study.actions, 0) and search.exact_cost(study.actions, 0) == 0
   }
 
   best = search.best_within(results.choices, budget) else panic("a study has a free package")

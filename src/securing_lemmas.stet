@@ -32,7 +32,10 @@ proof fn the_largest_decide(
         }
     }
   } by {
+    // Another action's loss is no larger than the largest.
     means.more_shows_no_less(base, gain, loss, gain, effect_of(pooled, other, :loss))
+
+    // Nor is its gain.
     means.more_shows_no_less(base, effect_of(pooled, other, :gain), loss, gain, loss)
   }
 }
