@@ -36,6 +36,10 @@
 - Any run of spaces, tabs, line breaks or blank braille cells is one gap between two words, and every other blank character is ignored. Other differences count, such as a curly apostrophe.
 - A name or a title is refused as blank if it has only spaces, control characters and invisible characters, such as a zero-width space or a blank braille cell.
 
+### Estimates
+- `others_no_effect` is true, false or left out. Anything else is refused, even null.
+- An entry needs its `baseline`, but needn't have `actions`.
+
 ### Results
 - A package's cost is the sum of its actions' costs, and any actions can be combined, unless a scenario's terms say otherwise.
 - A species that's secure with no help counts in a package like any other. One that nobody estimated is never counted.
@@ -51,7 +55,3 @@
 - `gained` and `given_up` compare with the study's own plan as that's shown, at the study's level and costs and under the study's rule.
 - A scenario belongs to its study, so it outlasts its author's seat. Two can have the same title.
 - Bad or impossible terms are refused as such even when the study already holds 20 scenarios.
-
-### Older data
-- In a study that was closed before harm was counted, a species' chance is its baseline plus the largest improvement among the package's actions, even if that's zero or less. That action is its `best_action`, and it has no `harmed_by`.
-- In a study whose names match each other, naming two of them exactly isn't a repeat.
