@@ -197,13 +197,22 @@ fn unbeaten(tried: [Choice]) -> List<Choice> {
   kept.sorted_by(choice => choice.cost)
 }
 
-// One for each species that anyone estimated.
-fn chance_tables(species: [Pooled?]) -> List<ChanceTable> {
+// One for each species that anyone estimated. The search measures 4% slower if this is a call.
+inline fn chance_tables(species: [Pooled?]) -> List<ChanceTable> {
   claim every package: Package {
     result.sum(table => table.chance_in(package)) == exact_total(species, package)
   }
 
-  species.filter_map(each => each.map(pooled => species_tables.chance_table(pooled)))
+  var tables = List<ChanceTable>()
+  for at, each in species {
+    invariant every package: Package {
+      tables.sum(table => table.chance_in(package)) == exact_total(species[..at], package)
+    }
+
+    if each is some(pooled) { tables.push(species_tables.chance_table(pooled)) }
+  }
+
+  tables
 }
 
 // Of those that have this choice's cost and count, returns the first with the highest total.
